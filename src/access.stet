@@ -1,14 +1,39 @@
 // Who may do what. Handlers get a worker's id only through this module.
 import error
+import json { Json }
 import server/http { SignedIn }
+import server/members { Member }
+import server/verbs
 import ./state { database }
 
-// A worker whose records the caller may see.
-pub check Worker { pub id: Text, pub name: Text }
+// A role may do all that the lower ones may, but only a worker has an allowance. Ranks are stored
+// with the accounts, so they can't be renumbered.
+pub table Role | rank: Int {
+  worker       | 0
+  register     | 1
+  manager      | 2
+  owner        | 3
+}
 
-// Another worker's name gets 404, as if nobody had it.
+pub Role is Json
+
+// A handler's first parameter is one of these, or a `SignedIn` if a worker may call it too.
+pub type Register = verbs.HasRole<Text, 1>
+pub type Manager = http.Staff<Text>
+
+pub fn role_of(member: Member) -> Role {
+  Role.all.first_where(role => role.rank == member.role) else panic("every account has a Role")
+}
+
+// A worker whose records the caller may see.
+pub check Worker { pub id: Text, pub name: Text, pub has_left: Bool }
+
+// Workers see only themselves. Another worker's name gets 404, as if nobody had it.
 pub fn worker(caller: SignedIn<Text>, name: Str) -> Worker {
+  claim if succeeds { result.id == caller.id or caller.role >= 1 }
+
   member = error.found(database.members().by_name(name))
-  if member.id != caller.id { fail error.not_found() }
-  Worker { id: member.id, name: member.name }
+  may_see = member.id == caller.id or caller.role >= Role.register.rank
+  if not may_see or role_of(member) is not :worker { fail error.not_found() }
+  Worker { id: member.id, name: member.name, has_left: member.disabled }
 }

@@ -1,28 +1,94 @@
-// Signing up, and logging in and out.
-import server/http { Anyone, NoLimit, Request, Response, SignedIn }
-import server/members
+// Logging in, and the accounts that managers keep. Nobody can sign themselves up.
+import error
+import json { Json }
+import server/account
+import server/http { Anyone, Created, NoLimit, Reply, Request, Response, SignedIn }
+import server/members { Member }
 import server/verbs { Verbs }
+import ./access { Manager, Role }
 import ./state { database }
 
 pub fn add_routes(edit router: http.Router<Text>) {
   router.write("POST /logout", log_out)
+  router.read("GET /accounts", list)
+  router.write("POST /accounts/:name/disable", disable)
+  router.write("POST /accounts/:name/enable", enable)
 
   // These hash a password, so they get a longer time limit.
   router.with(members.slow, group => {
-    group.write("POST /join", join)
     group.write("POST /login", log_in)
+    group.write("PUT /password", change_password)
+    group.write("POST /accounts", add)
+    group.write("PUT /accounts/:name/password", reset_password)
   })
 }
 
-// server/members limits these two itself.
-fn join(_: Anyone<NoLimit>, request: Request) -> Response {
-  members.sign_up_by_name(request, database)
-}
-
+// server/members limits the rate of logins itself.
 fn log_in(_: Anyone<NoLimit>, request: Request) -> Response {
   members.log_in_by_name(request, database)
 }
 
 fn log_out(caller: SignedIn<Text>, request: Request) -> Response {
   members.log_out(request, caller, database)
+}
+
+data PasswordChange is Json { password: account.Password, new_password: account.Password }
+
+fn change_password(caller: SignedIn<Text>, request: Request, change: PasswordChange) -> Response {
+  members.new_password(request, caller, change.password, change.new_password, database, (_, _) => {
+    http.json(200, "\{}")
+  })
+}
+
+data AccountView is Json { name: Text, role: Role, disabled: Bool }
+
+fn view(member: Member) -> AccountView {
+  AccountView { name: member.name, role: access.role_of(member), disabled: member.disabled }
+}
+
+data Wanted is http.Query { from: Text = "" }
+data Accounts is Json { accounts: List<AccountView>, next: Text? }
+
+fn list(_: Manager, wanted: Wanted) -> Accounts {
+  page = database.members().list(wanted.from, 200)
+  Accounts { accounts: page.items.map(view), next: page.next }
+}
+
+data NewAccount is Json { name: Text, password: Text, role: Role }
+
+fn add(caller: Manager, request: Request, new: NewAccount) -> Response {
+  password = members.hash_password(new.password, database)
+  database.write(request, caller, (_, tx) => {
+    member = members.add_account(edit tx, new.name, password, database)
+    members.set_role(edit tx, member.id, new.role.rank, members.as_staff(caller), database)
+    Created(AccountView { name: member.name, role: new.role, disabled: false }).respond()
+  })
+}
+
+data NewPassword is Json { password: Text }
+
+fn reset_password(caller: Manager, request: Request, name: Str, new: NewPassword) -> Response {
+  password = members.hash_password(new.password, database)
+  database.write(request, caller, (_, tx) => {
+    member = error.found(tx.members.by_name(name))
+    members.set_password(edit tx, member.id, password, members.as_staff(caller), database)
+    http.empty(204)
+  })
+}
+
+// Accounts are disabled and never removed, since a worker who has left may still return something.
+fn disable(caller: Manager, request: Request, name: Str) -> Response {
+  database.write(request, caller, (_, tx) => {
+    member = error.found(tx.members.by_name(name))
+    members.disable(edit tx, member.id, members.as_staff(caller), database)
+    http.empty(204)
+  })
+}
+
+fn enable(caller: Manager, request: Request, name: Str) -> Response {
+  database.write(request, caller, (_, tx) => {
+    member = error.found(tx.members.by_name(name))
+    members.enable(edit tx, member.id, members.as_staff(caller), database)
+    http.empty(204)
+  })
 }

@@ -1,19 +1,81 @@
 // These tests run the real server on a simulated network, disk and clock.
-import server/scenarios { TestClient, anonymous, as_user }
+import json
+import server/scenarios { Reply, TestClient, anonymous, as_user }
 
 with scenarios
 
-fn with_server(scene: fn()) { scenarios.run(main, scene) }
+fn with_server(scene: fn()) {
+  scenarios.run(main, settings: ["OWNER_NAME=boss", "OWNER_PASSWORD=boss password"], scene)
+}
 
-fn sign_up(name: Str) -> TestClient {
-  as_user(name).with_login(anonymous().post("/join", "name={name}&password={name}+password", :form))
+fn try_login(name: Str, password: Str) -> Reply {
+  anonymous().post("/login", json.object().put("name", name).put("password", password).finish())
+}
+
+fn log_in(name: Str) -> TestClient { as_user(name).with_login(try_login(name, "{name} password")) }
+
+fn add_account(by: TestClient, name: Str, role: Str) -> Reply {
+  body = json.object().put("name", name).put("password", "{name} password").put("role", role)
+  by.post("/accounts", body.finish())
+}
+
+fn hire(by: TestClient, name: Str, role: Str) -> TestClient {
+  expect add_account(by, name, role).status() == 201
+  log_in(name)
+}
+
+data Shop { manager: TestClient, till: TestClient, ann: TestClient }
+
+fn open_shop() -> Shop {
+  manager = hire(log_in("boss"), "mia", "manager")
+  Shop { manager, till: hire(manager, "till", "register"), ann: hire(manager, "ann", "worker") }
 }
 
 test "a new worker has no allowance, and no other worker can see it" {
   with_server(() => {
-    (ann, bo) = (sign_up("ann"), sign_up("bo"))
-    expect ann.get("/workers/ann").json_at("remaining") == `{"general":0,"workwear":0}`
-    expect bo.get("/workers/ann").status() == 404
+    Shop { manager, till, ann } = open_shop()
+    for client in [ann, till, manager] {
+      expect client.get("/workers/ann").json_at("remaining") == `{"general":0,"workwear":0}`
+    }
+
+    expect hire(manager, "bo", "worker").get("/workers/ann").status() == 404
     expect anonymous().get("/workers/ann").status() == 401
+    expect manager.get("/workers/mia").status() == 404
+  })
+}
+
+test "only a manager keeps accounts, and only those below their own" {
+  with_server(() => {
+    Shop { manager, till, ann } = open_shop()
+    expect add_account(ann, "bo", "worker").status() == 403
+    expect add_account(till, "bo", "worker").status() == 403
+    expect add_account(manager, "bo", "owner").status() == 403
+    expect add_account(manager, "ANN", "worker").status() == 409
+    expect manager.post("/accounts/boss/disable", "").status() == 403
+    expect manager.put("/accounts/boss/password", `{"password":"taken over"}`).status() == 403
+    expect manager.get("/accounts").int_at("accounts.size") == 4
+  })
+}
+
+test "a disabled worker is shut out until they're enabled" {
+  with_server(() => {
+    Shop { manager, till, ann } = open_shop()
+    expect manager.post("/accounts/ann/disable", "").status() == 204
+    expect ann.get("/workers/ann").status() == 401
+    expect till.get("/workers/ann").json_at("has_left") == "true"
+    expect manager.post("/accounts/ann/enable", "").status() == 204
+    expect log_in("ann").get("/workers/ann").json_at("has_left") == "false"
+  })
+}
+
+test "a worker changes their password, and a manager can reset it" {
+  with_server(() => {
+    Shop { manager, ann, .. } = open_shop()
+    change = `{"password":"ann password","new_password":"her own secret"}`
+    expect ann.put("/password", change).status() == 200
+    expect try_login("ann", "her own secret").status() == 200
+    expect manager.put("/accounts/ann/password", `{"password":"a fresh start"}`).status() == 204
+    expect try_login("ann", "her own secret").status() == 401
+    expect try_login("ann", "a fresh start").status() == 200
   })
 }

@@ -11,11 +11,13 @@ import server/members
 import server/saved_state
 import ./access { Role }
 import ./accounts
+import ./policy_routes
 import ./state { database }
 import ./workers
 
 fn add_routes(edit router: http.Router<Text>) {
   accounts.add_routes(edit router)
+  policy_routes.add_routes(edit router)
   workers.add_routes(edit router)
   router.health("/healthz", () => true)
 }

@@ -26,8 +26,19 @@ fn hire(by: TestClient, name: Str, role: Str) -> TestClient {
 
 data Shop { manager: TestClient, till: TestClient, ann: TestClient }
 
+// A shift earns $20 and $10.
+fn policy_with(general_percent: Int) -> Text {
+  json
+    .object()
+    .object("general", json.object().put("percent", general_percent).put("per_shift", 2000))
+    .object("workwear", json.object().put("percent", 50).put("per_shift", 1000))
+    .put("excluded_brands", ["Lux"])
+    .finish()
+}
+
 fn open_shop() -> Shop {
   manager = hire(log_in("boss"), "mia", "manager")
+  expect manager.put("/policy", policy_with(30)).status() == 200
   Shop { manager, till: hire(manager, "till", "register"), ann: hire(manager, "ann", "worker") }
 }
 
@@ -77,5 +88,17 @@ test "a worker changes their password, and a manager can reset it" {
     expect manager.put("/accounts/ann/password", `{"password":"a fresh start"}`).status() == 204
     expect try_login("ann", "her own secret").status() == 401
     expect try_login("ann", "a fresh start").status() == 200
+  })
+}
+
+test "there's no policy until a manager sets one, and then the latest applies" {
+  with_server(() => {
+    expect log_in("boss").get("/policy").text_at("error") == "no_policy"
+    Shop { manager, till, ann } = open_shop()
+    expect ann.put("/policy", policy_with(100)).status() == 403
+    expect till.put("/policy", policy_with(100)).status() == 403
+    expect manager.put("/policy", policy_with(101)).status() == 400
+    expect manager.put("/policy", policy_with(25)).status() == 200
+    expect ann.get("/policy").int_at("general.percent") == 25
   })
 }

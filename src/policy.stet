@@ -1,0 +1,54 @@
+// The store's terms: what a shift earns, how large the discount is, and which brands it leaves out.
+import json { Json }
+import unicode
+
+// One price or one shift's earnings, in cents. The limit is $100,000.
+pub type Price = Int where 0 <= it <= 10_000_000
+pub type Percent = Int where 0 <= it <= 100
+
+pub type Label = Text
+  where 1 <= it.size <= 200 and not unicode.trim(it).is_empty(),
+    "must have 1 to 200 bytes, and not be blank"
+
+pub data Terms { percent: Percent, per_shift: Price }
+
+pub data Policy is Json { general: Terms, workwear: Terms, excluded_brands: List<Label> }
+
+// Case and spacing don't make a different brand, so "LE COQ" is the same as "LeCoq".
+fn brand_key(brand: Str) -> Text { unicode.name_key(brand).words().list().join("") }
+
+// Which of a worker's two allowances an item draws on.
+pub type Pot = general | workwear
+
+pub data StaffRate { pot: Pot, percent: Percent }
+
+// A policy that's ready for looking up many items.
+pub type Rates { general: Percent, workwear: Percent, excluded: Set<Text> }
+
+pub fn Policy.rates(self) -> Rates {
+  Rates {
+    general: @general.percent,
+    workwear: @workwear.percent,
+    excluded: Set.of(@excluded_brands.map(brand => brand_key(brand))),
+  }
+}
+
+// Returns none if the brand is excluded.
+pub fn Rates.for_item(self, brand: Str, is_workwear: Bool) -> StaffRate? {
+  if @excluded.has(brand_key(brand)) { return none }
+  if is_workwear { return StaffRate { pot: :workwear, percent: @workwear } }
+  StaffRate { pot: :general, percent: @general }
+}
+
+test "an item's rate depends on its brand and on whether it's workwear" {
+  rates = Policy {
+    general: Terms { percent: 30, per_shift: 0 },
+    workwear: Terms { percent: 50, per_shift: 0 },
+    excluded_brands: ["Hermès Paris"],
+  }.rates()
+
+  expect rates.for_item("Acme", false) == StaffRate { pot: :general, percent: 30 }
+  expect rates.for_item("Acme", true) == StaffRate { pot: :workwear, percent: 50 }
+  spelling = each("Hermès Paris", "HERMÈS PARIS", " hermès  paris ", "Herme\u{300}s Paris")
+  expect rates.for_item(spelling, each(false, true)) is none
+}

@@ -28,12 +28,23 @@ pub fn role_of(member: Member) -> Role {
 // A worker whose records the caller may see.
 pub check Worker { pub id: Text, pub name: Text, pub has_left: Bool }
 
-// Workers see only themselves. Another worker's name gets 404, as if nobody had it.
-pub fn worker(caller: SignedIn<Text>, name: Str) -> Worker {
-  claim if succeeds { result.id == caller.id or caller.role >= 1 }
-
+fn find_worker(name: Str) -> Worker {
   member = error.found(database.members().by_name(name))
-  may_see = member.id == caller.id or caller.role >= Role.register.rank
-  if not may_see or role_of(member) is not :worker { fail error.not_found() }
+  if role_of(member) is not :worker { fail error.not_found() }
   Worker { id: member.id, name: member.name, has_left: member.disabled }
 }
+
+// Workers see only themselves. Another worker's name gets 404, as if nobody had it.
+pub fn worker(caller: SignedIn<Text>, name: Str) -> Worker {
+  found = find_worker(name)
+  if found.id != caller.id and caller.role < Role.register.rank { fail error.not_found() }
+  found
+}
+
+// A register needs a worker's allowance, but has no need to know when they worked.
+pub fn worker_for_shifts(caller: SignedIn<Text>, name: Str) -> Worker {
+  if caller.role == Role.register.rank { fail error.forbidden() }
+  worker(caller, name)
+}
+
+pub fn managed_worker(_: Manager, name: Str) -> Worker { find_worker(name) }

@@ -6,6 +6,7 @@ import server/http { Anyone, Created, NoLimit, Reply, Request, Response, SignedI
 import server/members { Member }
 import server/verbs { Verbs }
 import ./access { Manager, Role }
+import ./paging { Page, Wanted }
 import ./state { database }
 
 pub fn add_routes(edit router: http.Router<Text>) {
@@ -46,12 +47,9 @@ fn view(member: Member) -> AccountView {
   AccountView { name: member.name, role: access.role_of(member), disabled: member.disabled }
 }
 
-data Wanted is http.Query { from: Text = "" }
-data Accounts is Json { accounts: List<AccountView>, next: Text? }
-
-fn list(_: Manager, wanted: Wanted) -> Accounts {
-  page = database.members().list(wanted.from, 200)
-  Accounts { accounts: page.items.map(view), next: page.next }
+fn list(_: Manager, wanted: Wanted) -> Page<AccountView> {
+  page = database.members().list(wanted.from, wanted.limit)
+  Page { items: page.items.map(view), next: page.next }
 }
 
 data NewAccount is Json { name: Text, password: Text, role: Role }

@@ -7,6 +7,10 @@ pub type Cents = Int where 0 <= it
 // An amount for each of the two allowances. Workwear is clothing that's worn at work.
 pub data Amounts is Json { general: Cents = 0, workwear: Cents = 0 }
 
+pub fn Amounts.plus(self, other: Amounts) -> Amounts {
+  Amounts { general: @general + other.general, workwear: @workwear + other.workwear }
+}
+
 pub fn Amounts.minus(self, other: Amounts) -> Amounts {
   require @covers(other)
 
@@ -21,6 +25,16 @@ pub data Allowance { earned: Amounts = Amounts {}, used: Amounts = Amounts {} }
   where used.general <= earned.general and used.workwear <= earned.workwear
 
 pub fn Allowance.remaining(self) -> Amounts { @earned.minus(@used) }
+
+pub fn Allowance.with_shift(self, earned: Amounts) -> Allowance {
+  Allowance { earned: @earned.plus(earned), used: @used }
+}
+
+// Returns none if the worker has used more than their other shifts earned.
+pub fn Allowance.without_shift(self, earned: Amounts) -> Allowance? {
+  if not @remaining().covers(earned) { return none }
+  Allowance { earned: @earned.minus(earned), used: @used }
+}
 
 test "each allowance has its own remainder" {
   allowance = Allowance {

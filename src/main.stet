@@ -12,6 +12,7 @@ import server/saved_state
 import ./access { Role }
 import ./accounts
 import ./policy_routes
+import ./shifts
 import ./state { database }
 import ./workers
 
@@ -19,6 +20,7 @@ fn add_routes(edit router: http.Router<Text>) {
   accounts.add_routes(edit router)
   policy_routes.add_routes(edit router)
   workers.add_routes(edit router)
+  shifts.add_routes(edit router)
   router.health("/healthz", () => true)
 }
 

@@ -64,7 +64,7 @@ test "only a manager keeps accounts, and only those below their own" {
     expect add_account(manager, "ANN", "worker").status() == 409
     expect manager.post("/accounts/boss/disable", "").status() == 403
     expect manager.put("/accounts/boss/password", `{"password":"taken over"}`).status() == 403
-    expect manager.get("/accounts").int_at("accounts.size") == 4
+    expect manager.get("/accounts").int_at("items.size") == 4
   })
 }
 
@@ -100,5 +100,64 @@ test "there's no policy until a manager sets one, and then the latest applies" {
     expect manager.put("/policy", policy_with(101)).status() == 400
     expect manager.put("/policy", policy_with(25)).status() == 200
     expect ann.get("/policy").int_at("general.percent") == 25
+  })
+}
+
+// The tests begin on 2027-03-01, so every day of February is over.
+fn work(manager: TestClient, name: Str, day: Int, from: Int = 9, to: Int = 17) -> Reply {
+  (start, end) = (february(day, from), february(day, to))
+  manager.post("/workers/{name}/shifts", json.object().put("start", start).put("end", end).finish())
+}
+
+fn february(day: Int, hour: Int) -> Text {
+  "2027-02-{day.zero_pad(2)}T{hour.zero_pad(2)}:00:00.000Z"
+}
+
+fn remaining(client: TestClient, name: Str = "ann") -> (Int, Int) {
+  reply = client.get("/workers/{name}")
+  (reply.int_at("remaining.general"), reply.int_at("remaining.workwear"))
+}
+
+test "each shift grows both allowances, and a mistaken one can be withdrawn" {
+  with_server(() => {
+    Shop { manager, till, ann } = open_shop()
+    first = work(manager, "ann", 1).text_at("id")
+    expect work(manager, "ann", 2).status() == 201
+    expect remaining(ann) == (4000, 2000)
+    expect work(ann, "ann", 3).status() == 403 and work(till, "ann", 3).status() == 403
+
+    page = ann.get("/workers/ann/shifts?limit=1")
+    expect page.text_at("items.0.start") == february(2, 9)
+    expect ann.get("/workers/ann/shifts?from={page.text_at("next")}").text_at("items.0.id") == first
+    expect till.get("/workers/ann/shifts").status() == 403
+
+    _ = hire(manager, "bo", "worker")
+    expect manager.delete("/workers/bo/shifts/{first}").status() == 404
+    expect manager.delete("/workers/ann/shifts/{first}").status() == 204
+    expect manager.delete("/workers/ann/shifts/{first}").status() == 404
+    expect remaining(ann) == (2000, 1000)
+  })
+}
+
+test "a shift counts once, and only when it's over" {
+  with_server(() => {
+    Shop { manager, ann, .. } = open_shop()
+    expect work(manager, "ann", 1).status() == 201
+    for (from, to) in [(9, 17), (8, 10), (16, 18), (10, 11), (8, 18)] {
+      expect work(manager, "ann", 1, from, to).text_at("error") == "overlap"
+    }
+
+    expect work(manager, "ann", 2, 9, 9).status() == 400
+    too_long = `{"start":"2027-02-03T09:00:00Z","end":"2027-02-04T09:00:01Z"}`
+    expect manager.post("/workers/ann/shifts", too_long).status() == 400
+    unfinished = `{"start":"2027-03-01T08:00:00Z","end":"2027-03-01T16:00:00Z"}`
+    expect manager.post("/workers/ann/shifts", unfinished).text_at("error") == "not_completed"
+    expect remaining(ann) == (2000, 1000)
+
+    // Shifts may touch, and another worker's don't get in the way.
+    expect work(manager, "ann", 1, 17, 20).status() == 201
+    expect work(manager, "ann", 1, 6, 9).status() == 201
+    _ = hire(manager, "bo", "worker")
+    expect work(manager, "bo", 1).status() == 201
   })
 }

@@ -3,12 +3,22 @@ import error
 import server/saved_state { Tx }
 import server/store
 import ./access { Role }
-import ./allowance { Allowance }
+import ./allowance { Allowance, Amounts }
 import ./policy { Policy }
+
+// `earned` is what the policy gave for a shift when this one was recorded.
+pub data Shift { worker: Text, start: Moment, end: Moment, earned: Amounts }
+
+pub data ShiftIndexes { start: store.Index<(Text, Moment)> }
+
+pub ShiftIndexes is store.Indexes<Text, Shift> {
+  fn add_keys(edit self, _id: Text, shift: Shift) { @start.add((shift.worker, shift.start)) }
+}
 
 pub type State {
   pub policies: store.Table<Text, Policy> = store.Table(),       // in the order that they were set
   pub allowances: store.Table<Text, Allowance> = store.Table(),  // by the worker's id
+  pub shifts: store.Table<Text, Shift, store.InMemory, ShiftIndexes> = store.Table(),
 }
 
 pub State is store.Tables
@@ -24,15 +34,33 @@ pub fn State.policy(self) -> Policy {
 // A worker has no row until their first shift.
 pub fn State.allowance(self, worker: Str) -> Allowance { @allowances.get(worker) else Allowance {} }
 
+inline fn earned_matches(before: State, after: State, part: pure fn(Amounts) -> Int) -> Bool {
+  after.shifts.totals_match(
+    before.shifts,
+    key: shift => shift.worker,
+    amount: shift => part(shift.earned),
+    totals: after.allowances,
+    totals_before: before.allowances,
+    total: allowance => part(allowance.earned),
+  )
+}
+
 pub State is saved_state.Stored {
   keeps_members = true
 
   fn rules(before: State, after: State, edit tx: Tx) {
     // A new table won't compile until it's listed here.
-    State { policies, allowances: _ } = after
+    State { policies, allowances: _, shifts } = after
     is_manager = tx.role >= Role.manager.rank
 
     policy_by_manager = policies.all_changes(before.policies, (_, _, _) => is_manager)
     tx.guard_rule("only a manager sets the policy", policy_by_manager)
+
+    shifts_by_manager = shifts.all_changes(before.shifts, (_, _, _) => is_manager)
+    tx.guard_rule("only a manager records shifts", shifts_by_manager)
+
+    earned_adds_up = earned_matches(before, after, amounts => amounts.general)
+      and earned_matches(before, after, amounts => amounts.workwear)
+    tx.guard_rule("a worker has earned just what their shifts add up to", earned_adds_up)
   }
 }

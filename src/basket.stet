@@ -1,0 +1,106 @@
+// What's in a basket, how its items fall into groups, and what an ordinary customer pays for them.
+import json { Json }
+import ./allowance { Cents }
+import ./policy { Label, Percent, Price, StaffRate }
+
+pub type BundleSize = Int where 2 <= it <= 1000
+
+// "3 for $10".
+pub data FixedPrice { quantity: BundleSize, price: Price }
+
+// "3 for 2", which takes 100 percent off the cheapest, or "buy one, get one half price".
+pub data CheapestOff { quantity: BundleSize, percent: Percent }
+
+pub type Deal = fixed_price(FixedPrice) | cheapest_off(CheapestOff)
+pub Deal is Json { tag = :member("type") }
+
+// A multi-buy offer. Items are bundled together only if both its code and its deal are the same.
+pub data Offer { code: Label, deal: Deal }
+
+// One unit of a product. `line` is its number on the receipt, and `sale_price` is the same as
+// `price` if it isn't on sale. It has no `staff_rate` if its brand is excluded.
+pub data Item {
+  line: Int,
+  sku: Label,
+  brand: Label,
+  price: Price,
+  sale_price: Price,
+  offer: Offer?,
+  staff_rate: StaffRate?,
+} where sale_price <= price
+
+// Half a cent is rounded in the customer's favor.
+pub fn percent_of(price: Price, percent: Percent) -> Price {
+  claim result <= price
+  claim -50 < 100 * result - price * percent <= 50
+
+  (price * percent + 50) / 100
+}
+
+fn Deal.quantity(self) -> BundleSize {
+  match self {
+    :fixed_price(deal) => deal.quantity
+    :cheapest_off(deal) => deal.quantity
+  }
+}
+
+// A deal comes off the sale prices, and is ignored if it would cost more than they do.
+fn Deal.saving(self, bundle: [Item]) -> Cents {
+  require not bundle.is_empty()
+  claim result <= bundle.sum(item => item.sale_price)
+
+  match self {
+    :fixed_price(deal) => max(bundle.sum(item => item.sale_price) - deal.price, 0)
+    :cheapest_off(deal) => {
+      cheapest = bundle.min_by(item => item.sale_price) else panic("a bundle has items")
+      percent_of(cheapest.sale_price, deal.percent)
+    }
+  }
+}
+
+// Items that are priced together: one whole bundle of a multi-buy offer, or else a single item.
+pub type Group { pub readonly items: List<Item>, pub readonly offer_saving: Cents }
+  claim @offer_saving <= @items.sum(item => item.sale_price)
+
+pub fn Group.ordinary_price(self) -> Int { @items.sum(item => item.sale_price) - @offer_saving }
+
+// Divides items that all have this offer into bundles, in order, and leaves the rest single.
+fn add_groups(edit found: List<Group>, offer: Offer?, items: [Item]) {
+  claim found.sum(group => group.items.sum(item => item.price))
+    == (old found).sum(group => group.items.sum(item => item.price)) + items.sum(item => item.price)
+
+  var at = 0
+  while at < items.size {
+    group = if offer is some(multi_buy) and multi_buy.deal.quantity() <= items.size - at {
+      bundle = items[at..at + multi_buy.deal.quantity()]
+      Group { items: bundle, offer_saving: multi_buy.deal.saving(bundle) }
+    } else {
+      Group { items: [items[at]], offer_saving: 0 }
+    }
+
+    at += group.items.size
+    found.push(group)
+  }
+}
+
+// Each offer bundles its dearest items first, which saves the customer the most.
+pub fn groups(items: [Item]) -> List<Group> {
+  claim result.sum(group => group.items.sum(item => item.price)) == items.sum(item => item.price)
+
+  dearest_first = items.sorted_by(item => (-item.sale_price, -item.price, item.line))
+  by_offer = dearest_first.group_by(item => item.offer)
+  proof sum_by_groups(dearest_first, item => item.offer, by_offer, item => item.price)
+  var found = List<Group>()
+  entries = by_offer.entry_list()
+  for at, entry in entries {
+    invariant found.sum(group => group.items.sum(item => item.price))
+      == entries[..at].sum(done => done.value.sum(item => item.price))
+
+    add_groups(edit found, entry.key, entry.value)
+  }
+
+  found
+}
+
+// What a customer with no staff discount pays.
+pub fn ordinary_price(items: [Item]) -> Int { groups(items).sum(group => group.ordinary_price()) }

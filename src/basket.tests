@@ -1,0 +1,25 @@
+import ./samples { in_offer, item, on_sale, three_for, three_for_two }
+
+expect percent_of(105, 10) == 11 and percent_of(104, 10) == 10
+expect ordinary_price([]) == 0
+expect ordinary_price([item(1000), on_sale(1000, 600)]) == 1600
+
+test "a fixed price covers each whole bundle, and the rest cost their own price" {
+  (count, total) = each((2, 1200), (3, 1000), (4, 1600), (6, 2000))
+  expect ordinary_price(in_offer(three_for(1000), List.filled(count, item(600)))) == total
+}
+
+test "an offer never raises the price" {
+  expect ordinary_price(in_offer(three_for(1000), List.filled(3, on_sale(600, 300)))) == 900
+}
+
+test "the dearest items are bundled, and the cheapest of those is free" {
+  items = [item(100), item(900), on_sale(2000, 500), item(700)]
+  expect ordinary_price(in_offer(three_for_two(), items)) == 1700
+}
+
+test "items in different offers aren't bundled" {
+  other = each(three_for(900), Offer { ..three_for(1000), code: "other" })
+  items = in_offer(three_for(1000), [item(600), item(600)]) + in_offer(other, [item(600)])
+  expect ordinary_price(items) == 1800
+}

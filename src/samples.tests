@@ -1,0 +1,29 @@
+// Items and offers for the tests. The staff discount is 30%, or 50% on workwear.
+import ./basket { CheapestOff, FixedPrice, Item, Offer }
+import ./policy { Price, StaffRate }
+
+pub fn item(price: Price) -> Item {
+  Item {
+    line: 0,
+    sku: "sku",
+    brand: "Acme",
+    price,
+    sale_price: price,
+    offer: none,
+    staff_rate: StaffRate { pot: :general, percent: 30 },
+  }
+}
+
+pub fn on_sale(price: Price, sale_price: Price) -> Item { Item { ..item(price), sale_price } }
+
+pub fn three_for(price: Price) -> Offer {
+  Offer { code: "three", deal: :fixed_price(FixedPrice { quantity: 3, price }) }
+}
+
+pub fn three_for_two() -> Offer {
+  Offer { code: "three", deal: :cheapest_off(CheapestOff { quantity: 3, percent: 100 }) }
+}
+
+pub fn in_offer(offer: Offer, items: [Item]) -> List<Item> {
+  items.map(plain => Item { ..plain, offer })
+}

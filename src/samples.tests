@@ -16,6 +16,12 @@ pub fn item(price: Price) -> Item {
 
 pub fn on_sale(price: Price, sale_price: Price) -> Item { Item { ..item(price), sale_price } }
 
+pub fn workwear(price: Price) -> Item {
+  Item { ..item(price), staff_rate: StaffRate { pot: :workwear, percent: 50 } }
+}
+
+pub fn excluded(price: Price) -> Item { Item { ..item(price), staff_rate: none } }
+
 pub fn three_for(price: Price) -> Offer {
   Offer { code: "three", deal: :fixed_price(FixedPrice { quantity: 3, price }) }
 }
@@ -26,4 +32,8 @@ pub fn three_for_two() -> Offer {
 
 pub fn in_offer(offer: Offer, items: [Item]) -> List<Item> {
   items.map(plain => Item { ..plain, offer })
+}
+
+pub fn numbered(items: [Item], first: Int = 1) -> List<Item> {
+  List.filled_by(items.size, at => Item { ..items[at], line: first + at })
 }

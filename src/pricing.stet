@@ -1,0 +1,161 @@
+// What a worker pays. Each group of items gets the better of its public price and the staff
+// discount, for as long as the allowance lasts.
+import server/store
+import ./allowance { Amounts, Cents }
+import ./basket { Group, Item }
+import ./policy { Pot, Price }
+
+// An item and its discounts. The staff discount comes off the regular price.
+pub type Line {
+  pub readonly item: Item,
+  pub readonly sale_discount: Price = 0,
+  pub readonly offer_discount: Price = 0,
+  pub readonly staff_discount: Price = 0,
+}
+  // No line costs less than nothing.
+  claim @sale_discount + @offer_discount + @staff_discount <= @item.price
+  // The staff discount is never added to a public one.
+  claim @staff_discount == 0 or @sale_discount + @offer_discount == 0
+  // It's never more than the item's rate, to the nearest cent, so an excluded brand gets none.
+  claim 100 * @staff_discount <= @item.price * (@item.staff_rate?.percent else 0) + 50
+
+pub Line is store.Row
+
+pub fn Line.discount(self) -> Int { @sale_discount + @offer_discount + @staff_discount }
+
+pub fn Line.paid(self) -> Int { @item.price - @discount() }
+
+// How much of one allowance this line uses.
+pub fn Line.drawn(self, pot: Pot) -> Price {
+  if @item.staff_rate?.pot == pot { @staff_discount } else { 0 }
+}
+
+pub fn total(lines: [Line]) -> Int { lines.sum(line => line.paid()) }
+
+pub fn allowance_used(lines: [Line]) -> Amounts {
+  // Every cent of staff discount is counted against one of the allowances.
+  claim result.general + result.workwear == lines.sum(line => line.staff_discount)
+  claim result.general == lines.sum(line => line.drawn(:general))
+  claim result.workwear == lines.sum(line => line.drawn(:workwear))
+
+  Amounts {
+    general: lines.sum(line => Int(line.drawn(:general))),
+    workwear: lines.sum(line => Int(line.drawn(:workwear))),
+  }
+}
+
+type WholeCents = Decimal(0)
+
+// Splits an amount in proportion to the weights, with no cent lost.
+fn split(amount: Cents, weights: [Int]) -> List<Int> {
+  require weights.all(weight => weight >= 0) and amount <= weights.sum()
+  claim result.size == weights.size and result.sum() == amount
+  claim every at in 0..weights.size { 0 <= result[at] <= weights[at] }
+
+  if amount == 0 { return weights.map(_ => 0) }
+  shares = WholeCents.units(amount).split_by_weights(weights) else panic("a weight is positive")
+  shares.map(share => share.units)
+}
+
+// The group as any customer gets it, with the offer's saving shared among its lines.
+fn public_lines(group: Group) -> List<Line> {
+  claim result.sum(line => line.offer_discount) == group.offer_saving
+  claim result.sum(line => line.paid()) == group.ordinary_price()
+  claim result.sum(line => line.item.price) == group.items.sum(item => item.price)
+  claim every line in result { line.staff_discount == 0 }
+
+  shares = split(group.offer_saving, group.items.map(item => Int(item.sale_price)))
+  var lines = List<Line>()
+  for at, item in group.items {
+    lines.push(Line {
+      item,
+      sale_discount: item.price - item.sale_price,
+      offer_discount: shares[at],
+    })
+  }
+
+  lines
+}
+
+// One item outside any offer. A tie goes to its sale price, which uses no allowance.
+fn staff_line(item: Item, left: Amounts) -> Line {
+  claim result.item == item and result.paid() <= item.sale_price
+  claim result.drawn(:general) <= left.general and result.drawn(:workwear) <= left.workwear
+
+  sale_discount = item.price - item.sale_price
+  if item.staff_rate is some(rate) {
+    available = match rate.pot {
+      :general => left.general
+      :workwear => left.workwear
+    }
+
+    staff_discount = min(basket.percent_of(item.price, rate.percent), available)
+    if staff_discount > sale_discount { return Line { item, staff_discount } }
+  }
+
+  Line { item, sale_discount }
+}
+
+fn staff_lines(items: [Item], budget: Amounts) -> List<Line> {
+  claim result.sum(line => line.item.price) == items.sum(item => item.price)
+  claim stays_within(result, budget)
+
+  var lines = List<Line>(), left = budget
+  for item in items {
+    line = staff_line(item, left)
+    left = left.minus(Amounts { general: line.drawn(:general), workwear: line.drawn(:workwear) })
+    lines.push(line)
+  }
+
+  lines
+}
+
+pub spec fn stays_within(lines: [Line], budget: Amounts) -> Bool {
+  lines.sum(line => line.drawn(:general)) <= budget.general
+    and lines.sum(line => line.drawn(:workwear)) <= budget.workwear
+}
+
+fn price_group(group: Group, budget: Amounts) -> List<Line> {
+  claim result.sum(line => line.paid()) <= group.ordinary_price()
+  claim result.sum(line => line.item.price) == group.items.sum(item => item.price)
+  claim stays_within(result, budget)
+
+  // Allowance is only used where it makes the group cheaper.
+  claim result.sum(line => line.paid()) < group.ordinary_price()
+    or result.all(line => line.staff_discount == 0)
+
+  staff = staff_lines(group.items, budget)
+  if total(staff) < group.ordinary_price() { staff } else { public_lines(group) }
+}
+
+// The allowance goes first to the groups with the smallest public saving, as a share of their
+// price, since it gains the worker most there. Then it goes to the dearest, and then by line.
+fn priority(group: Group) -> (Int, Int, Int) {
+  price = group.items.sum(item => Int(item.price))
+  basis_points = if price == 0 { 0 } else { (price - group.ordinary_price()) * 10_000 / price }
+  (basis_points, -price, group.items[0].line)
+}
+
+// Prices a basket for a worker who may use up to `budget` of their allowance.
+pub fn price(items: [Item], budget: Amounts) -> List<Line> {
+  claim result.sum(line => line.paid()) <= basket.ordinary_price(items)
+  claim result.sum(line => line.item.price) == items.sum(item => item.price)
+  claim stays_within(result, budget)
+
+  groups = basket.groups(items).sorted_by(priority)
+  var lines = List<Line>(), left = budget
+  for at, group in groups {
+    invariant lines.sum(line => line.paid()) <= groups[..at].sum(done => done.ordinary_price())
+    invariant lines.sum(line => line.item.price)
+      == groups[..at].sum(done => done.items.sum(item => item.price))
+    invariant lines.sum(line => line.drawn(:general)) + left.general == budget.general
+    invariant lines.sum(line => line.drawn(:workwear)) + left.workwear == budget.workwear
+
+    priced = price_group(group, left)
+    left = left.minus(allowance_used(priced))
+    lines.append(priced)
+  }
+
+  lines.sort_by(line => line.item.line)
+  lines
+}

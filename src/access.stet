@@ -3,6 +3,7 @@ import error
 import json { Json }
 import server/http { SignedIn }
 import server/members { Member }
+import server/saved_state { Tx }
 import server/verbs
 import ./state { database }
 
@@ -48,3 +49,8 @@ pub fn worker_for_shifts(caller: SignedIn<Text>, name: Str) -> Worker {
 }
 
 pub fn managed_worker(_: Manager, name: Str) -> Worker { find_worker(name) }
+
+// Asks again inside a change, since the worker may have been disabled after they were looked up.
+pub fn has_left(tx: Tx, worker: Worker) -> Bool {
+  (tx.members.get(worker.id) else panic("accounts are never removed")).disabled
+}

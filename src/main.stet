@@ -11,6 +11,7 @@ import server/members
 import server/saved_state
 import ./access { Role }
 import ./accounts
+import ./checkout
 import ./policy_routes
 import ./shifts
 import ./state { database }
@@ -21,6 +22,7 @@ fn add_routes(edit router: http.Router<Text>) {
   policy_routes.add_routes(edit router)
   workers.add_routes(edit router)
   shifts.add_routes(edit router)
+  checkout.add_routes(edit router)
   router.health("/healthz", () => true)
 }
 

@@ -161,3 +161,70 @@ test "a shift counts once, and only when it's over" {
     expect work(manager, "bo", 1).status() == 201
   })
 }
+
+const mixed_basket: Text = [
+  `{"offers":{"socks":{"type":"cheapest_off","quantity":3,"percent":100}},"items":[`,
+  `{"sku":"kettle","brand":"Acme","price":4000},`,
+  `{"sku":"lamp","brand":"Acme","price":2000,"sale_price":1000},`,
+  `{"sku":"socks","brand":"Acme","price":500,"quantity":3,"offer":"socks"},`,
+  `{"sku":"scent","brand":"LUX","price":6000},`,
+  `{"sku":"shirt","brand":"Acme","price":3000,"workwear":true}]}`,
+].join("")
+
+const kettle = `{"items":[{"sku":"kettle","brand":"Acme","price":4000}]}`
+
+// Returns one of the amounts of each line of the reply's receipt.
+fn column(reply: Reply, name: Str) -> List<Int> {
+  List.filled_by(
+    reply.int_at("receipt.lines.size"),
+    at => reply.int_at("receipt.lines.{at}.amounts.{name}"),
+  )
+}
+
+test "a sale shows the discount on every line, and uses up the allowance" {
+  with_server(() => {
+    Shop { manager, till, ann } = open_shop()
+    shift = work(manager, "ann", 1).text_at("id")
+    sale = till.post("/workers/ann/receipts", mixed_basket)
+    expect column(sale, "sale_discount") == [0, 1000, 0, 0, 0, 0, 0]
+    expect column(sale, "offer_discount") == [0, 0, 167, 167, 166, 0, 0]
+    expect column(sale, "staff_discount") == [1200, 0, 0, 0, 0, 0, 1000]
+    expect column(sale, "paid") == [2800, 1000, 333, 333, 334, 6000, 2000]
+    expect sale.int_at("receipt.discount") == 3700 and sale.int_at("receipt.paid") == 12_800
+    expect sale.int_at("receipt.ordinary_price") == 15_000
+    expect remaining(ann) == (800, 0)
+
+    expect column(till.post("/workers/ann/receipts", kettle), "paid") == [3200]
+    expect column(till.post("/workers/ann/receipts", kettle), "paid") == [4000]
+    expect manager.delete("/workers/ann/shifts/{shift}").text_at("error") == "already_used"
+  })
+}
+
+test "a worker can't ring up their own sale, or get a discount once they've left" {
+  with_server(() => {
+    Shop { manager, till, ann } = open_shop()
+    expect ann.post("/workers/ann/receipts", kettle).status() == 403
+    _ = manager.post("/accounts/ann/disable", "")
+    expect till.post("/workers/ann/receipts", kettle).text_at("error") == "worker_left"
+  })
+}
+
+test "a basket that makes no sense is refused, with the reason" {
+  with_server(() => {
+    till = open_shop().till
+    for (fields, field) in [
+      (`"price":-1`, "items[0].price"),
+      (`"price":5,"sale_price":6`, "items[0].sale_price"),
+      (`"price":5,"quantity":0`, "items[0].quantity"),
+      (`"price":5,"offer":"unknown"`, "items[0].offer"),
+    ] {
+      reply =
+        till.post("/workers/ann/receipts", `{"items":[{"sku":"a","brand":"b",` + fields + `}]}`)
+      expect reply.status() == 400 and reply.text_at("field") == field
+    }
+
+    expect till.post("/workers/ann/receipts", `{"items":[]}`).status() == 400
+    too_many = mixed_basket.replace(`"quantity":3,"offer"`, `"quantity":497,"offer"`)
+    expect till.post("/workers/ann/receipts", too_many).text_at("error") == "too_many_lines"
+  })
+}

@@ -20,7 +20,7 @@ fn brand_key(brand: Str) -> Text { unicode.name_key(brand).words().list().join("
 // Which of a worker's two allowances an item draws on.
 pub type Pot = general | workwear
 
-pub data StaffRate { pot: Pot, percent: Percent }
+pub data StaffRate is Json { pot: Pot, percent: Percent }
 
 // A policy that's ready for looking up many items.
 pub type Rates { general: Percent, workwear: Percent, excluded: Set<Text> }

@@ -5,6 +5,7 @@ import server/store
 import ./access { Role }
 import ./allowance { Allowance, Amounts }
 import ./policy { Policy }
+import ./receipt { Receipt }
 
 // `earned` is what the policy gave for a shift when this one was recorded.
 pub data Shift { worker: Text, start: Moment, end: Moment, earned: Amounts }
@@ -15,10 +16,19 @@ pub ShiftIndexes is store.Indexes<Text, Shift> {
   fn add_keys(edit self, _id: Text, shift: Shift) { @start.add((shift.worker, shift.start)) }
 }
 
+pub data Purchase { worker: Text, at: Moment, receipt: Receipt }
+
+pub data PurchaseIndexes { worker: store.Index<Text> }
+
+pub PurchaseIndexes is store.Indexes<Text, Purchase> {
+  fn add_keys(edit self, _id: Text, purchase: Purchase) { @worker.add(purchase.worker) }
+}
+
 pub type State {
   pub policies: store.Table<Text, Policy> = store.Table(),       // in the order that they were set
   pub allowances: store.Table<Text, Allowance> = store.Table(),  // by the worker's id
   pub shifts: store.Table<Text, Shift, store.InMemory, ShiftIndexes> = store.Table(),
+  pub purchases: store.Table<Text, Purchase, store.InMemory, PurchaseIndexes> = store.Table(),
 }
 
 pub State is store.Tables
@@ -45,12 +55,23 @@ inline fn earned_matches(before: State, after: State, part: pure fn(Amounts) -> 
   )
 }
 
+inline fn used_matches(before: State, after: State, part: pure fn(Amounts) -> Int) -> Bool {
+  after.purchases.totals_match(
+    before.purchases,
+    key: purchase => purchase.worker,
+    amount: purchase => part(purchase.receipt.used),
+    totals: after.allowances,
+    totals_before: before.allowances,
+    total: allowance => part(allowance.used),
+  )
+}
+
 pub State is saved_state.Stored {
   keeps_members = true
 
   fn rules(before: State, after: State, edit tx: Tx) {
     // A new table won't compile until it's listed here.
-    State { policies, allowances: _, shifts } = after
+    State { policies, allowances: _, shifts, purchases } = after
     is_manager = tx.role >= Role.manager.rank
 
     policy_by_manager = policies.all_changes(before.policies, (_, _, _) => is_manager)
@@ -62,5 +83,13 @@ pub State is saved_state.Stored {
     earned_adds_up = earned_matches(before, after, amounts => amounts.general)
       and earned_matches(before, after, amounts => amounts.workwear)
     tx.guard_rule("a worker has earned just what their shifts add up to", earned_adds_up)
+
+    is_register = tx.role >= Role.register.rank
+    sold_by_register = purchases.all_changes(before.purchases, (_, _, _) => is_register)
+    tx.guard_rule("a worker can't change a receipt", sold_by_register)
+
+    used_adds_up = used_matches(before, after, amounts => amounts.general)
+      and used_matches(before, after, amounts => amounts.workwear)
+    tx.guard_rule("a worker has used just what their receipts add up to", used_adds_up)
   }
 }

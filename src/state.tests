@@ -1,6 +1,8 @@
 // These tests break each rule in `State.rules` on purpose. The routes never do, so nothing else
 // would notice if a rule were weakened or removed.
 import ./policy { Terms }
+import ./receipt
+import ./samples { item, workwear }
 
 // Returns the name of the rule that stops someone in `role` from making this edit, if any does.
 fn refusal(role: Role, make_edit: fn(edit State)) -> Text? {
@@ -34,4 +36,30 @@ test "allowance comes only from shifts that a manager records" {
     == "only a manager records shifts"
   expect refusal(:manager, state => state.allowances.put("ann", Allowance { earned }))
     == "a worker has earned just what their shifts add up to"
+}
+
+// Returns the allowance that's left, without saving it.
+fn add_purchase(edit state: State, earned: Amounts) -> Allowance {
+  var allowance = Allowance { earned }
+  sold = receipt.sell([item(100), workwear(100)], edit allowance)
+  state.purchases.put("p", Purchase { worker: "ann", at: Moment.epoch(), receipt: sold })
+  allowance
+}
+
+test "a worker can't change a receipt" {
+  expect refusal(:register, state => { _ = add_purchase(edit state, Amounts {}) }) is none
+  expect refusal(:worker, state => { _ = add_purchase(edit state, Amounts {}) })
+    == "a worker can't change a receipt"
+}
+
+test "a discount has to be taken from the allowance" {
+  (earned, is_taken) = (each(some_amounts), each(true, false))
+  broken = refusal(:manager, state => {
+    add_shift(edit state, earned)
+    left = add_purchase(edit state, earned)
+    if is_taken { state.allowances.put("ann", left) }
+  })
+
+  expect broken
+    == if is_taken { none } else { some("a worker has used just what their receipts add up to") }
 }

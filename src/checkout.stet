@@ -1,0 +1,43 @@
+// The routes by which a register changes a worker's receipts.
+import error
+import json { Json }
+import server/http { Created, Reply, Request, Response }
+import server/saved_state { Tx }
+import server/verbs { Verbs }
+import ./access { Register, Worker }
+import ./basket { Deal }
+import ./receipt
+import ./scanning { Scans }
+import ./state { database, Purchase }
+import ./views { ReceiptView }
+
+pub fn add_routes(edit router: http.Router<Text>) {
+  router.with(http.Options { max_body: 1 << 20 }, group => {
+    group.write("POST /workers/:name/receipts", sell)
+  })
+}
+
+data Outcome is Json { id: Text, receipt: ReceiptView }
+
+fn check_employed(tx: Tx, worker: Worker) {
+  if access.has_left(tx, worker) {
+    fail error.conflict("This worker no longer gets a staff discount.", code: "worker_left")
+  }
+}
+
+data NewSale is Json { items: Scans, offers: Map<Text, Deal> = Map() }
+
+fn sell(register: Register, request: Request, name: Str, sale: NewSale) -> Response {
+  worker = access.worker(register.caller, name)
+  database.write(request, register.caller, (state, tx) => {
+    check_employed(tx, worker)
+    items = scanning.items(sale.items, sale.offers, state.policy())
+    var allowance = state.allowance(worker.id)
+    sold = receipt.sell(items, edit allowance)
+
+    id = tx.new_id()
+    state.purchases.insert(id, Purchase { worker: worker.id, at: tx.now, receipt: sold })
+    state.allowances.put(worker.id, allowance)
+    Created(Outcome { id, receipt: views.receipt_view(sold) }).respond()
+  })
+}

@@ -1,0 +1,60 @@
+// The basket as a register sends it, and how that becomes items to price.
+import error
+import json { Json }
+import ./basket { Deal, Item, Offer }
+import ./policy { Label, Policy, Price }
+
+const max_lines = 500
+
+type Quantity = Int where 1 <= it <= max_lines
+
+// `offer` is a key of the basket's `offers`.
+pub data Scan is Json {
+  sku: Label,
+  brand: Label,
+  price: Price,
+  sale_price: Price? = none,
+  quantity: Quantity = 1,
+  workwear: Bool = false,
+  offer: Label? = none,
+}
+
+pub type Scans = List<Scan> where 1 <= it.size <= max_lines
+
+// Gives each unit a line of its own, so that it can have its own discounts and be returned alone.
+pub fn items(scans: [Scan], offers: Map<Text, Deal>, policy: Policy) -> List<Item> {
+  if scans.sum(scan => Int(scan.quantity)) > max_lines {
+    fail error.bad_request("A receipt has at most {max_lines} lines.", code: "too_many_lines")
+  }
+
+  rates = policy.rates()
+  var found = List<Item>()
+  for at, scan in scans {
+    sale_price = scan.sale_price else scan.price
+    if sale_price > scan.price {
+      fail error.with_field(error.bad_request("is more than the price"), "items[{at}].sale_price")
+    }
+
+    offer = if scan.offer is some(code) {
+      deal = error.check_field("items[{at}].offer", offers.get(code), "isn't one of the offers")
+      some(Offer { code, deal })
+    } else {
+      none
+    }
+
+    staff_rate = rates.for_item(scan.brand, scan.workwear)
+    for _ in 0..scan.quantity {
+      found.push(Item {
+        line: found.size + 1,
+        sku: scan.sku,
+        brand: scan.brand,
+        price: scan.price,
+        sale_price,
+        offer,
+        staff_rate,
+      })
+    }
+  }
+
+  found
+}

@@ -96,12 +96,20 @@ fn staff_line(item: Item, left: Amounts) -> Line {
   Line { item, sale_discount }
 }
 
+// The allowance goes first where the public saving is the smallest share of the price, since it
+// gains the worker most there. Then it goes to the dearest, and then by line.
+fn priority(items: [Item], public_price: Int) -> (Int, Int, Int) {
+  price = items.sum(item => Int(item.price))
+  basis_points = if price == 0 { 0 } else { (price - public_price) * 10_000 / price }
+  (basis_points, -price, items[0].line)
+}
+
 fn staff_lines(items: [Item], budget: Amounts) -> List<Line> {
   claim result.sum(line => line.item.price) == items.sum(item => item.price)
   claim stays_within(result, budget)
 
   var lines = List<Line>(), left = budget
-  for item in items {
+  for item in items.sorted_by(item => priority([item], item.sale_price)) {
     line = staff_line(item, left)
     left = left.minus(Amounts { general: line.drawn(:general), workwear: line.drawn(:workwear) })
     lines.push(line)
@@ -128,21 +136,13 @@ fn price_group(group: Group, budget: Amounts) -> List<Line> {
   if total(staff) < group.ordinary_price() { staff } else { public_lines(group) }
 }
 
-// The allowance goes first to the groups with the smallest public saving, as a share of their
-// price, since it gains the worker most there. Then it goes to the dearest, and then by line.
-fn priority(group: Group) -> (Int, Int, Int) {
-  price = group.items.sum(item => Int(item.price))
-  basis_points = if price == 0 { 0 } else { (price - group.ordinary_price()) * 10_000 / price }
-  (basis_points, -price, group.items[0].line)
-}
-
 // Prices a basket for a worker who may use up to `budget` of their allowance.
 pub fn price(items: [Item], budget: Amounts) -> List<Line> {
   claim result.sum(line => line.paid()) <= basket.ordinary_price(items)
   claim result.sum(line => line.item.price) == items.sum(item => item.price)
   claim stays_within(result, budget)
 
-  groups = basket.groups(items).sorted_by(priority)
+  groups = basket.groups(items).sorted_by(group => priority(group.items, group.ordinary_price()))
   var lines = List<Line>(), left = budget
   for at, group in groups {
     invariant lines.sum(line => line.paid()) <= groups[..at].sum(done => done.ordinary_price())

@@ -42,6 +42,11 @@ test "a bundle gets the better of its offer and the staff discount" {
   expect outcome(in_offer(three_for(2400), shirts), 601) == ([700, 700, 999], 601)
 }
 
+test "inside a bundle too, the allowance goes first where there's no public saving" {
+  items = [on_sale(2000, 1500), item(1000), item(1000)]
+  expect outcome(in_offer(three_for(3300), items), 600) == ([1500, 700, 700], 600)
+}
+
 test "what's left over from a bundle is a group of its own" {
   expect outcome(in_offer(three_for_two(), List.filled(4, item(900))), 5000)
     == ([600, 600, 600, 630], 270)

@@ -5,7 +5,7 @@ import server/http { SignedIn }
 import server/members { Member }
 import server/saved_state { Tx }
 import server/verbs
-import ./state { database }
+import ./state { database, Purchase, State }
 
 // A role may do all that the lower ones may, but only a worker has an allowance. Ranks are stored
 // with the accounts, so they can't be renumbered.
@@ -53,4 +53,13 @@ pub fn managed_worker(_: Manager, name: Str) -> Worker { find_worker(name) }
 // Asks again inside a change, since the worker may have been disabled after they were looked up.
 pub fn has_left(tx: Tx, worker: Worker) -> Bool {
   (tx.members.get(worker.id) else panic("accounts are never removed")).disabled
+}
+
+// Someone else's receipt gets 404, as if it didn't exist.
+pub fn purchase(state: State, worker: Worker, id: Str) -> Purchase {
+  claim if succeeds { result.worker == worker.id }
+
+  found = error.found(state.purchases.get(id))
+  if found.worker != worker.id { fail error.not_found() }
+  found
 }

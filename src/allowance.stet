@@ -17,6 +17,10 @@ pub fn Amounts.minus(self, other: Amounts) -> Amounts {
   Amounts { general: @general - other.general, workwear: @workwear - other.workwear }
 }
 
+pub fn Amounts.at_most(self, limit: Amounts) -> Amounts {
+  Amounts { general: min(@general, limit.general), workwear: min(@workwear, limit.workwear) }
+}
+
 pub fn Amounts.covers(self, other: Amounts) -> Bool {
   other.general <= @general and other.workwear <= @workwear
 }

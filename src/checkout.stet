@@ -6,7 +6,7 @@ import server/saved_state { Tx }
 import server/verbs { Verbs }
 import ./access { Register, Worker }
 import ./basket { Deal }
-import ./receipt
+import ./receipt { NotKept }
 import ./scanning { Scans }
 import ./state { database, Purchase }
 import ./views { ReceiptView }
@@ -14,6 +14,7 @@ import ./views { ReceiptView }
 pub fn add_routes(edit router: http.Router<Text>) {
   router.with(http.Options { max_body: 1 << 20 }, group => {
     group.write("POST /workers/:name/receipts", sell)
+    group.write("POST /workers/:name/receipts/:id/returns", take_back)
   })
 }
 
@@ -39,5 +40,37 @@ fn sell(register: Register, request: Request, name: Str, sale: NewSale) -> Respo
     state.purchases.insert(id, Purchase { worker: worker.id, at: tx.now, receipt: sold })
     state.allowances.put(worker.id, allowance)
     Created(Outcome { id, receipt: views.receipt_view(sold) }).respond()
+  })
+}
+
+type LineNumbers = List<Int>
+  where not it.is_empty() and Set.of(it).size == it.size,
+    "must have one or more line numbers, with none twice"
+
+fn refusal(missing: NotKept) -> error.Error {
+  error.conflict(
+    "Line {missing.line} isn't on the receipt, or is already returned.",
+    code: "not_kept",
+  )
+}
+
+data NewReturn is Json { lines: LineNumbers }
+
+fn take_back(
+  register: Register,
+  request: Request,
+  name: Str,
+  id: Str,
+  sent: NewReturn,
+) -> Response {
+  worker = access.worker(register.caller, name)
+  database.write(request, register.caller, (state, tx) => {
+    var purchase = access.purchase(state, worker, id), allowance = state.allowance(worker.id)
+    has_left = access.has_left(tx, worker)
+    purchase.receipt.take_back(sent.lines, edit allowance, has_left) catch e { fail refusal(e) }
+
+    state.purchases.put(id, purchase)
+    state.allowances.put(worker.id, allowance)
+    Created(Outcome { id, receipt: views.receipt_view(purchase.receipt) }).respond()
   })
 }

@@ -228,3 +228,43 @@ test "a basket that makes no sense is refused, with the reason" {
     expect till.post("/workers/ann/receipts", too_many).text_at("error") == "too_many_lines"
   })
 }
+
+fn give_back(till: TestClient, id: Str, lines: List<Int>, name: Str = "ann") -> Reply {
+  till.post("/workers/{name}/receipts/{id}/returns", json.object().put("lines", lines).finish())
+}
+
+test "a return reprices the rest, and returning everything undoes the sale" {
+  with_server(() => {
+    Shop { manager, till, ann } = open_shop()
+    _ = work(manager, "ann", 1)
+    id = till.post("/workers/ann/receipts", mixed_basket).text_at("id")
+
+    // The two socks that are left are no longer a bundle, so they get the staff discount.
+    first = give_back(till, id, [5])
+    expect column(first, "paid") == [2800, 1000, 350, 350, 6000, 2000]
+    expect first.int_at("receipt.refunded") == 300 and first.int_at("receipt.returned.0.line") == 5
+    expect remaining(ann) == (500, 0)
+
+    expect give_back(till, id, [1, 5]).text_at("error") == "not_kept"
+    expect give_back(till, id, [8]).text_at("error") == "not_kept"
+    expect give_back(till, id, [1, 1]).status() == 400 and give_back(till, id, []).status() == 400
+    expect give_back(ann, id, [1]).status() == 403
+    _ = hire(manager, "bo", "worker")
+    expect give_back(till, id, [1], "bo").status() == 404
+
+    // It works after the worker has left, too.
+    _ = manager.post("/accounts/ann/disable", "")
+    expect give_back(till, id, [7, 6, 4, 3, 2, 1]).int_at("receipt.refunded") == 12_800
+    expect remaining(till) == (2000, 1000)
+  })
+}
+
+test "a return reprices by the policy of the sale" {
+  with_server(() => {
+    Shop { manager, till, .. } = open_shop()
+    _ = work(manager, "ann", 1)
+    id = till.post("/workers/ann/receipts", mixed_basket).text_at("id")
+    _ = manager.put("/policy", policy_with(0).replace("Lux", "Acme"))
+    expect column(give_back(till, id, [6]), "paid") == [2800, 1000, 333, 333, 334, 2000]
+  })
+}

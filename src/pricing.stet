@@ -5,15 +5,17 @@ import ./allowance { Amounts, Cents }
 import ./basket { Group, Item }
 import ./policy { Pot, Price }
 
-// An item and its discounts. The staff discount comes off the regular price.
+// An item and its discounts. The staff discount comes off the regular price. `waived` is what the
+// store forgoes when a return would otherwise have raised the price of the rest.
 pub type Line {
   pub readonly item: Item,
   pub readonly sale_discount: Price = 0,
   pub readonly offer_discount: Price = 0,
   pub readonly staff_discount: Price = 0,
+  pub readonly waived: Price = 0,
 }
   // No line costs less than nothing.
-  claim @sale_discount + @offer_discount + @staff_discount <= @item.price
+  claim @sale_discount + @offer_discount + @staff_discount + @waived <= @item.price
   // The staff discount is never added to a public one.
   claim @staff_discount == 0 or @sale_discount + @offer_discount == 0
   // It's never more than the item's rate, to the nearest cent, so an excluded brand gets none.
@@ -21,7 +23,7 @@ pub type Line {
 
 pub Line is store.Row
 
-pub fn Line.discount(self) -> Int { @sale_discount + @offer_discount + @staff_discount }
+pub fn Line.discount(self) -> Int { @sale_discount + @offer_discount + @staff_discount + @waived }
 
 pub fn Line.paid(self) -> Int { @item.price - @discount() }
 
@@ -158,4 +160,20 @@ pub fn price(items: [Item], budget: Amounts) -> List<Line> {
 
   lines.sort_by(line => line.item.line)
   lines
+}
+
+// Lowers the lines' total to `ceiling` if it's more than that, in proportion to what each costs.
+pub fn waive_above(lines: [Line], ceiling: Cents) -> List<Line> {
+  claim result.sum(line => line.paid()) == min(lines.sum(line => line.paid()), ceiling)
+  claim result.sum(line => line.item.price) == lines.sum(line => line.item.price)
+  claim result.sum(line => line.drawn(:general)) == lines.sum(line => line.drawn(:general))
+  claim result.sum(line => line.drawn(:workwear)) == lines.sum(line => line.drawn(:workwear))
+
+  shares = split(max(total(lines) - ceiling, 0), lines.map(line => line.paid()))
+  var lowered = List<Line>()
+  for at, line in lines {
+    lowered.push(Line { ..line, waived: line.waived + shares[at] })
+  }
+
+  lowered
 }

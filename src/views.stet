@@ -12,6 +12,7 @@ pub data Figures is Json {
   sale_discount: Int,
   offer_discount: Int,
   staff_discount: Int,
+  waived: Int,
   discount: Int,
   paid: Int,
 }
@@ -22,6 +23,7 @@ fn figures(line: Line) -> Figures {
     sale_discount: line.sale_discount,
     offer_discount: line.offer_discount,
     staff_discount: line.staff_discount,
+    waived: line.waived,
     discount: line.discount(),
     paid: line.paid(),
   }
@@ -47,13 +49,19 @@ fn line_view(line: Line) -> LineView {
   }
 }
 
+data ReturnedView is Json { line: Int, sku: Text, brand: Text, price: Int }
+
+// `price`, `discount`, `paid` and `ordinary_price` are those of the lines that are kept.
 pub data ReceiptView is Json {
+  charged: Int,
+  refunded: Int,
   price: Int,
   discount: Int,
   paid: Int,
   ordinary_price: Int,
   allowance_used: Amounts,
   lines: List<LineView>,
+  returned: List<ReturnedView>,
 }
 
 // The totals come from the money that changed hands, and not from adding up the lines.
@@ -62,13 +70,18 @@ pub fn receipt_view(receipt: Receipt) -> ReceiptView {
   claim result.lines.sum(line => line.amounts.paid) == result.paid
 
   price = receipt.kept.sum(line => Int(line.item.price))
-  paid = receipt.charged
+  paid = receipt.paid()
   ReceiptView {
+    charged: receipt.charged,
+    refunded: receipt.refunded,
     price,
     discount: price - paid,
     paid,
-    ordinary_price: basket.ordinary_price(receipt.kept.map(line => line.item)),
+    ordinary_price: basket.ordinary_price(receipt.kept_items()),
     allowance_used: receipt.used,
     lines: receipt.kept.map(line_view),
+    returned: receipt.returned.map(item => {
+      ReturnedView { line: item.line, sku: item.sku, brand: item.brand, price: item.price }
+    }),
   }
 }

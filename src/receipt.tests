@@ -1,0 +1,70 @@
+import ./samples { excluded, in_offer, item, numbered, three_for, three_for_two }
+
+// A worker with one receipt.
+data Shopper { receipt: Receipt, allowance: Allowance }
+
+fn buy(items: [Item], earned: Cents) -> Shopper {
+  var allowance = Allowance { earned: Amounts { general: earned } }
+  receipt = sell(numbered(items), edit allowance)
+  Shopper { receipt, allowance }
+}
+
+// Returns the refund.
+fn Shopper.give_back(edit self, numbers: [Int], has_left: Bool = false) -> Int {
+  before = @receipt.paid()
+  @receipt.take_back(numbers, edit @allowance, has_left)
+  before - @receipt.paid()
+}
+
+fn Shopper.earn(edit self, general: Cents) {
+  @allowance = @allowance.with_shift(Amounts { general })
+}
+
+fn Shopper.used(self) -> Int { @allowance.used.general }
+
+test "the allowance that a return frees moves to what was kept" {
+  var ann = buy([item(1000), item(1000)], earned: 300)
+  expect ann.give_back([1]) == 1000 and ann.used() == 300
+  expect ann.give_back([2]) == 700 and ann.used() == 0
+}
+
+test "the free item of a bundle refunds nothing" {
+  var ann = buy(in_offer(three_for_two(), List.filled(3, excluded(900))), earned: 0)
+  expect ann.give_back([each(1..=3)]) == 0
+}
+
+test "a broken bundle falls back on the staff discount" {
+  var ann = buy(in_offer(three_for_two(), List.filled(3, item(1000))), earned: 5000)
+  expect ann.give_back([3]) == 600 and ann.used() == 600
+}
+
+test "if the rest would cost more than was paid, the difference is waived" {
+  var ann = buy(in_offer(three_for(1000), List.filled(3, item(900))), earned: 5000)
+  expect ann.give_back([1]) == 0 and ann.used() == 0
+  expect ann.receipt.kept.map(line => Int(line.waived)) == [400, 400]
+  expect ann.give_back([2]) == 370 and ann.used() == 270
+  expect ann.give_back([3]) == 630 and ann.used() == 0
+}
+
+test "a return doesn't spend allowance that was earned after the sale" {
+  var ann = buy([item(10_000), item(100)], earned: 0)
+  ann.earn(5000)
+  expect ann.give_back([2]) == 100 and ann.used() == 0
+}
+
+test "a return doesn't spend allowance that another receipt has used since" {
+  var ann = buy(in_offer(three_for_two(), List.filled(3, item(1000))), earned: 600)
+  _ = sell(numbered([item(1500)]), edit ann.allowance)
+  expect ann.give_back([3]) == 150 and ann.used() == 600
+}
+
+test "a worker who has left draws no more allowance" {
+  var ann = buy(in_offer(three_for_two(), List.filled(3, item(1000))), earned: 5000)
+  expect ann.give_back([3], has_left: true) == 0 and ann.used() == 0
+}
+
+test "a line can't be returned twice" {
+  var ann = buy([item(1000), item(1000)], earned: 0)
+  _ = ann.give_back([1])
+  expect ann.give_back([2, 1]) fails NotKept { line: 1 }
+}

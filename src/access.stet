@@ -50,10 +50,14 @@ pub fn worker_for_shifts(caller: SignedIn<Text>, name: Str) -> Worker {
 
 pub fn managed_worker(_: Manager, name: Str) -> Worker { find_worker(name) }
 
-// Asks again inside a change, since the worker may have been disabled after they were looked up.
-pub fn has_left(tx: Tx, worker: Worker) -> Bool {
-  (tx.members.get(worker.id) else panic("accounts are never removed")).disabled
+fn account(tx: Tx, id: Str) -> Member {
+  tx.members.get(id) else panic("accounts are never removed")
 }
+
+pub fn caller_name(tx: Tx) -> Text { account(tx, tx.user_id).name }
+
+// Asks again inside a change, since the worker may have been disabled after they were looked up.
+pub fn has_left(tx: Tx, worker: Worker) -> Bool { account(tx, worker.id).disabled }
 
 // Someone else's receipt gets 404, as if it didn't exist.
 pub fn purchase(state: State, worker: Worker, id: Str) -> Purchase {

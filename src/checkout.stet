@@ -5,10 +5,12 @@ import server/http { Created, Reply, Request, Response }
 import server/saved_state { Tx }
 import server/verbs { Verbs }
 import ./access { Register, Worker }
+import ./allowance { Allowance }
 import ./basket { Deal }
-import ./receipt { NotKept }
+import ./history { Kind, Transaction }
+import ./receipt { NotKept, Receipt }
 import ./scanning { Scans }
-import ./state { database, Purchase }
+import ./state { database, Purchase, State }
 import ./views { ReceiptView }
 
 pub fn add_routes(edit router: http.Router<Text>) {
@@ -18,7 +20,24 @@ pub fn add_routes(edit router: http.Router<Text>) {
   })
 }
 
-data Outcome is Json { id: Text, receipt: ReceiptView }
+data Outcome is Json { id: Text, transaction: Transaction, receipt: ReceiptView }
+
+// Saves a receipt along with its worker's allowance and the record of what changed.
+fn save(
+  edit state: State,
+  edit tx: Tx,
+  kind: Kind,
+  id: Str,
+  purchase: Purchase,
+  allowance: Allowance,
+) -> Response {
+  before = state.purchases.get(id)?.receipt else Receipt.empty()
+  transaction = history.transaction(kind, tx.now, access.caller_name(tx), before, purchase.receipt)
+  state.purchases.put(id, purchase)
+  state.allowances.put(purchase.worker, allowance)
+  state.transactions.insert((id, tx.new_id()), transaction)
+  Created(Outcome { id, transaction, receipt: views.receipt_view(purchase.receipt) }).respond()
+}
 
 fn check_employed(tx: Tx, worker: Worker) {
   if access.has_left(tx, worker) {
@@ -34,12 +53,14 @@ fn sell(register: Register, request: Request, name: Str, sale: NewSale) -> Respo
     check_employed(tx, worker)
     items = scanning.items(sale.items, sale.offers, state.policy())
     var allowance = state.allowance(worker.id)
-    sold = receipt.sell(items, edit allowance)
+    purchase = Purchase {
+      worker: worker.id,
+      at: tx.now,
+      receipt: receipt.sell(items, edit allowance),
+    }
 
     id = tx.new_id()
-    state.purchases.insert(id, Purchase { worker: worker.id, at: tx.now, receipt: sold })
-    state.allowances.put(worker.id, allowance)
-    Created(Outcome { id, receipt: views.receipt_view(sold) }).respond()
+    save(edit state, edit tx, :sale, id, purchase, allowance)
   })
 }
 
@@ -69,8 +90,6 @@ fn take_back(
     has_left = access.has_left(tx, worker)
     purchase.receipt.take_back(sent.lines, edit allowance, has_left) catch e { fail refusal(e) }
 
-    state.purchases.put(id, purchase)
-    state.allowances.put(worker.id, allowance)
-    Created(Outcome { id, receipt: views.receipt_view(purchase.receipt) }).respond()
+    save(edit state, edit tx, :returned, id, purchase, allowance)
   })
 }

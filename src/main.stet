@@ -13,6 +13,7 @@ import ./access { Role }
 import ./accounts
 import ./checkout
 import ./policy_routes
+import ./purchases
 import ./shifts
 import ./state { database }
 import ./workers
@@ -23,6 +24,7 @@ fn add_routes(edit router: http.Router<Text>) {
   workers.add_routes(edit router)
   shifts.add_routes(edit router)
   checkout.add_routes(edit router)
+  purchases.add_routes(edit router)
   router.health("/healthz", () => true)
 }
 

@@ -268,3 +268,43 @@ test "a return reprices by the policy of the sale" {
     expect column(give_back(till, id, [6]), "paid") == [2800, 1000, 333, 333, 334, 2000]
   })
 }
+
+test "the worker and the manager can see what a return did to each line" {
+  with_server(() => {
+    Shop { manager, till, ann } = open_shop()
+    _ = work(manager, "ann", 1)
+    id = till.post("/workers/ann/receipts", mixed_basket).text_at("id")
+    made = give_back(till, id, [5])
+    later = till.post("/workers/ann/receipts", kettle).text_at("id")
+
+    for client in [ann, manager] {
+      listed = client.get("/workers/ann/receipts")
+      expect listed.text_at("items.0.id") == later and listed.int_at("items.1.refunded") == 300
+      expect client.get("/workers/ann/receipts/{id}").json_at("receipt") == made.json_at("receipt")
+
+      history = client.get("/workers/ann/receipts/{id}/history")
+      expect history.int_at("items.0.due") == 12_800 and history.int_at("items.0.changes.size") == 7
+      expect history.json_at("items.1") == made.json_at("transaction")
+    }
+
+    expect made.text_at("transaction.kind") == "return" and made.text_at("transaction.by") == "till"
+    expect made.int_at("transaction.due") == 0 and made.int_at("transaction.refund") == 300
+    expect made.int_at("transaction.allowance_used_before.general") == 1200
+    expect made.int_at("transaction.allowance_used_after.general") == 1500
+    expect made.int_at("transaction.changes.size") == 3
+    expect made.int_at("transaction.changes.0.line") == 3
+    expect made.int_at("transaction.changes.0.before.offer_discount") == 167
+    expect made.int_at("transaction.changes.0.after.staff_discount") == 150
+    expect not made.json_at("transaction.changes.2").contains("after")
+
+    bo = hire(manager, "bo", "worker")
+    for path in [
+      "ann/receipts",
+      "ann/receipts/{id}",
+      "bo/receipts/{id}",
+      "bo/receipts/{id}/history",
+    ] {
+      expect bo.get("/workers/{path}").status() == 404
+    }
+  })
+}

@@ -22,6 +22,10 @@ pub type Receipt {
 
 pub Receipt is store.Row
 
+pub fn Receipt.empty() -> Receipt {
+  Receipt { kept: [], charged: 0, used: Amounts {}, budget: Amounts {} }
+}
+
 pub fn Receipt.paid(self) -> Cents { @charged - @refunded }
 
 pub fn Receipt.kept_items(self) -> List<Item> { @kept.map(line => line.item) }

@@ -4,6 +4,7 @@ import server/saved_state { Tx }
 import server/store
 import ./access { Role }
 import ./allowance { Allowance, Amounts }
+import ./history { Transaction }
 import ./policy { Policy }
 import ./receipt { Receipt }
 
@@ -29,6 +30,9 @@ pub type State {
   pub allowances: store.Table<Text, Allowance> = store.Table(),  // by the worker's id
   pub shifts: store.Table<Text, Shift, store.InMemory, ShiftIndexes> = store.Table(),
   pub purchases: store.Table<Text, Purchase, store.InMemory, PurchaseIndexes> = store.Table(),
+
+  // By the purchase's id, and then in the order that they happened.
+  pub transactions: store.Table<(Text, Text), Transaction> = store.Table(),
 }
 
 pub State is store.Tables
@@ -71,7 +75,7 @@ pub State is saved_state.Stored {
 
   fn rules(before: State, after: State, edit tx: Tx) {
     // A new table won't compile until it's listed here.
-    State { policies, allowances: _, shifts, purchases } = after
+    State { policies, allowances: _, shifts, purchases, transactions } = after
     is_manager = tx.role >= Role.manager.rank
 
     policy_by_manager = policies.all_changes(before.policies, (_, _, _) => is_manager)
@@ -91,5 +95,14 @@ pub State is saved_state.Stored {
     used_adds_up = used_matches(before, after, amounts => amounts.general)
       and used_matches(before, after, amounts => amounts.workwear)
     tx.guard_rule("a worker has used just what their receipts add up to", used_adds_up)
+
+    is_recorded = purchases.all_changes(before.purchases, (id, _, _) => {
+      transactions.count_under(id) > before.transactions.count_under(id)
+    })
+
+    tx.guard_rule("each change to a receipt is recorded", is_recorded)
+
+    history_is_fixed = transactions.all_old_rows(before.transactions, _ => false)
+    tx.guard_rule("history is never rewritten", history_is_fixed)
   }
 }

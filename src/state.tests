@@ -1,12 +1,12 @@
 // These tests break each rule in `State.rules` on purpose. The routes never do, so nothing else
 // would notice if a rule were weakened or removed.
+import ./history
 import ./policy { Terms }
 import ./receipt
 import ./samples { item, workwear }
 
 // Returns the name of the rule that stops someone in `role` from making this edit, if any does.
-fn refusal(role: Role, make_edit: fn(edit State)) -> Text? {
-  before = State {}
+fn refusal(role: Role, make_edit: fn(edit State), before: State = State {}) -> Text? {
   var after = copy before, tx = saved_state.fake_tx("someone", Moment.epoch(), role.rank)
   make_edit(edit after)
   saved_state.run_rules(before, after, edit tx)
@@ -43,6 +43,10 @@ fn add_purchase(edit state: State, earned: Amounts) -> Allowance {
   var allowance = Allowance { earned }
   sold = receipt.sell([item(100), workwear(100)], edit allowance)
   state.purchases.put("p", Purchase { worker: "ann", at: Moment.epoch(), receipt: sold })
+  state.transactions.put(
+    ("p", "t"),
+    history.transaction(:sale, Moment.epoch(), "till", Receipt.empty(), sold),
+  )
   allowance
 }
 
@@ -62,4 +66,13 @@ test "a discount has to be taken from the allowance" {
 
   expect broken
     == if is_taken { none } else { some("a worker has used just what their receipts add up to") }
+}
+
+test "a receipt's history is complete, and is never rewritten" {
+  var before = State {}
+  _ = add_purchase(edit before, Amounts {})
+  expect refusal(:owner, state => state.purchases.remove("p"), before)
+    == "each change to a receipt is recorded"
+  expect refusal(:owner, state => state.transactions.remove(("p", "t")), before)
+    == "history is never rewritten"
 }

@@ -2,32 +2,10 @@
 import json { Json }
 import ./allowance { Amounts }
 import ./basket
+import ./history { Figures, figures }
 import ./policy { StaffRate }
 import ./pricing { Line }
 import ./receipt { Receipt }
-
-// `discount` is the sum of the kinds before it, and `paid` is the price less that.
-pub data Figures is Json {
-  price: Int,
-  sale_discount: Int,
-  offer_discount: Int,
-  staff_discount: Int,
-  waived: Int,
-  discount: Int,
-  paid: Int,
-}
-
-fn figures(line: Line) -> Figures {
-  Figures {
-    price: line.item.price,
-    sale_discount: line.sale_discount,
-    offer_discount: line.offer_discount,
-    staff_discount: line.staff_discount,
-    waived: line.waived,
-    discount: line.discount(),
-    paid: line.paid(),
-  }
-}
 
 data LineView is Json {
   line: Int,

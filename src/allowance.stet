@@ -30,6 +30,14 @@ pub data Allowance { earned: Amounts = Amounts {}, used: Amounts = Amounts {} }
 
 pub fn Allowance.remaining(self) -> Amounts { @earned.minus(@used) }
 
+pub fn Allowance.spend(self, amounts: Amounts) -> Allowance {
+  Allowance { earned: @earned, used: @used.plus(amounts) }
+}
+
+pub fn Allowance.release(self, amounts: Amounts) -> Allowance {
+  Allowance { earned: @earned, used: @used.minus(amounts) }
+}
+
 pub fn Allowance.with_shift(self, earned: Amounts) -> Allowance {
   Allowance { earned: @earned.plus(earned), used: @used }
 }

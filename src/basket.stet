@@ -29,6 +29,13 @@ pub data Item {
   staff_rate: StaffRate?,
 } where sale_price <= price
 
+pub fn Item.has_same_terms(self, other: Item) -> Bool {
+  @price == other.price
+    and @sale_price == other.sale_price
+    and @offer == other.offer
+    and @staff_rate == other.staff_rate
+}
+
 // Half a cent is rounded in the customer's favor.
 pub fn percent_of(price: Price, percent: Percent) -> Price {
   claim result <= price

@@ -17,6 +17,7 @@ pub fn add_routes(edit router: http.Router<Text>) {
   router.with(http.Options { max_body: 1 << 20 }, group => {
     group.write("POST /workers/:name/receipts", sell)
     group.write("POST /workers/:name/receipts/:id/returns", take_back)
+    group.write("POST /workers/:name/receipts/:id/exchanges", exchange)
   })
 }
 
@@ -91,5 +92,24 @@ fn take_back(
     purchase.receipt.take_back(sent.lines, edit allowance, has_left) catch e { fail refusal(e) }
 
     save(edit state, edit tx, :returned, id, purchase, allowance)
+  })
+}
+
+data NewExchange is Json { lines: LineNumbers, items: Scans, offers: Map<Text, Deal> = Map() }
+
+fn exchange(
+  register: Register,
+  request: Request,
+  name: Str,
+  id: Str,
+  sent: NewExchange,
+) -> Response {
+  worker = access.worker(register.caller, name)
+  database.write(request, register.caller, (state, tx) => {
+    var purchase = access.purchase(state, worker, id), allowance = state.allowance(worker.id)
+    check_employed(tx, worker)
+    added = scanning.items(sent.items, sent.offers, state.policy(), purchase.receipt.line_count())
+    purchase.receipt.exchange(sent.lines, added, edit allowance) catch e { fail refusal(e) }
+    save(edit state, edit tx, :exchange, id, purchase, allowance)
   })
 }

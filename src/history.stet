@@ -30,7 +30,7 @@ pub fn figures(line: Line) -> Figures {
 // A line that was bought has no `before`, and one that was returned has no `after`.
 pub data LineChange is Json { line: Int, sku: Text, before: Figures?, after: Figures? }
 
-pub type Kind = sale | returned
+pub type Kind = sale | returned | exchange
 pub Kind is Json { returned as "return" }
 
 // `due` is what the register collects, and `refund` is what it pays out. `by` is its account's

@@ -308,3 +308,28 @@ test "the worker and the manager can see what a return did to each line" {
     }
   })
 }
+
+fn swap_for_kettle(till: TestClient, id: Str, line: Int) -> Reply {
+  till.post("/workers/ann/receipts/{id}/exchanges", "\{\"lines\":[{line}],{kettle[1..]}")
+}
+
+test "an exchange prices its new items by today's policy, on the same receipt" {
+  with_server(() => {
+    Shop { manager, till, ann } = open_shop()
+    _ = work(manager, "ann", 1)
+    id = till.post("/workers/ann/receipts", kettle).text_at("id")
+    even = swap_for_kettle(till, id, 1)
+    expect even.int_at("transaction.due") == 0 and even.int_at("transaction.refund") == 0
+    expect even.int_at("receipt.lines.0.line") == 2 and remaining(ann) == (800, 1000)
+    expect swap_for_kettle(till, id, 1).text_at("error") == "not_kept"
+
+    _ = manager.put("/policy", policy_with(10))
+    expect swap_for_kettle(till, id, 2).int_at("transaction.due") == 800
+    expect remaining(ann) == (1600, 1000)
+
+    _ = manager.post("/accounts/ann/disable", "")
+    expect swap_for_kettle(till, id, 3).text_at("error") == "worker_left"
+    expect give_back(till, id, [3]).int_at("transaction.refund") == 3600
+    expect remaining(till) == (2000, 1000)
+  })
+}

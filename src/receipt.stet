@@ -4,8 +4,8 @@ import ./allowance { Allowance, Amounts, Cents }
 import ./basket { Item }
 import ./pricing { Line }
 
-// `budget` is the allowance that the worker had at the sale. A return can't use more than that, so
-// bringing back one item doesn't spend later shifts on an old receipt.
+// `budget` is the allowance that the worker had at the sale, or at the latest exchange. A return
+// can't use more than that, so bringing back one item doesn't spend later shifts on an old receipt.
 pub type Receipt {
   pub readonly kept: List<Line>,
   pub readonly returned: List<Item> = [],
@@ -30,10 +30,17 @@ pub fn Receipt.paid(self) -> Cents { @charged - @refunded }
 
 pub fn Receipt.kept_items(self) -> List<Item> { @kept.map(line => line.item) }
 
-// The items that would be left if these lines were returned.
-pub fn Receipt.items_without(self, numbers: [Int]) -> List<Item> {
-  @kept_items().filter(item => not numbers.has(item.line))
+// What the worker would have after returning these lines and taking the `added` items.
+pub fn Receipt.items_after(self, numbers: [Int], added: [Item] = []) -> List<Item> {
+  @kept_items().filter(item => not numbers.has(item.line)) + added
 }
+
+fn Receipt.items_on(self, numbers: [Int]) -> List<Item> {
+  @kept_items().filter(item => numbers.has(item.line))
+}
+
+// Lines keep their numbers once they're returned.
+pub fn Receipt.line_count(self) -> Int { @kept.size + @returned.size }
 
 pub fn sell(items: [Item], edit allowance: Allowance) -> Receipt {
   claim result.charged <= basket.ordinary_price(items) and result.refunded == 0
@@ -43,7 +50,7 @@ pub fn sell(items: [Item], edit allowance: Allowance) -> Receipt {
   budget = allowance.remaining()
   kept = pricing.price(items, budget)
   used = pricing.allowance_used(kept)
-  allowance = Allowance { earned: allowance.earned, used: allowance.used.plus(used) }
+  allowance = allowance.spend(used)
   Receipt { charged: pricing.total(kept), kept, used, budget }
 }
 
@@ -78,7 +85,7 @@ pub fn Receipt.take_back(edit self, numbers: [Int], edit allowance: Allowance, h
   claim succeeds == numbers.all(number => (old @kept).any(line => line.item.line == number))
   claim if fails { identical(self, old self) and allowance == old allowance }
   claim if succeeds {
-    @paid() <= basket.ordinary_price((old self).items_without(numbers))
+    @paid() <= basket.ordinary_price((old self).items_after(numbers))
   }
 
   // A return never costs money, and one that refunds nothing costs no allowance either.
@@ -97,15 +104,65 @@ pub fn Receipt.take_back(edit self, numbers: [Int], edit allowance: Allowance, h
 
   @check_kept(numbers)
   budget = if has_left { @used } else { allowance.remaining().plus(@used).at_most(@budget) }
-  kept = reprice(@items_without(numbers), budget, held: @used, ceiling: @paid())
+  kept = reprice(@items_after(numbers), budget, held: @used, ceiling: @paid())
   used = pricing.allowance_used(kept)
   prove kept.sum(line => line.staff_discount) <= kept.sum(line => line.item.price)
-  allowance = Allowance { earned: allowance.earned, used: allowance.used.minus(@used).plus(used) }
+  allowance = allowance.release(@used).spend(used)
   self = Receipt {
     ..self,
-    returned: @returned + @kept_items().filter(item => numbers.has(item.line)),
+    returned: @returned + @items_on(numbers),
     refunded: @charged - pricing.total(kept),
     kept,
     used,
+  }
+}
+
+// The new items that don't just replace a returned one on the same terms, as another size does.
+fn extras(added: [Item], take returned: List<Item>) -> List<Item> {
+  var found = List<Item>()
+  for item in added {
+    match returned.find_where(other => other.has_same_terms(item)) {
+      some(at) => { _ = returned.swap_remove(at) }
+      none => found.push(item)
+    }
+  }
+
+  found
+}
+
+// Returns these lines and adds new ones, and prices them together with what's kept, so that a new
+// item can take a returned one's place in a bundle. The worker pays or is refunded the difference.
+pub fn Receipt.exchange(edit self, numbers: [Int], added: [Item], edit allowance: Allowance) {
+  require allowance.used.covers(@used)
+  claim succeeds == numbers.all(number => (old @kept).any(line => line.item.line == number))
+  claim if fails { identical(self, old self) and allowance == old allowance }
+  claim if basket.ordinary_price((old self).items_after(numbers, added)) returns ordinary {
+    if succeeds { @paid() <= ordinary }
+  }
+
+  // It never costs more than an ordinary customer would pay for just the new items.
+  claim if succeeds { @paid() <= old @paid() + basket.ordinary_price(added) }
+  claim @charged >= old @charged and @refunded >= old @refunded
+
+  // The allowance moves by just as much as the receipt's use of it.
+  claim allowance.earned == old allowance.earned
+  claim allowance.used.general - @used.general == old (allowance.used.general - @used.general)
+  claim allowance.used.workwear - @used.workwear == old (allowance.used.workwear - @used.workwear)
+
+  @check_kept(numbers)
+  returned = @items_on(numbers)
+  most_due = min(basket.ordinary_price(added), basket.ordinary_price(extras(added, returned)))
+  budget = allowance.remaining().plus(@used)
+  kept = reprice(@items_after(numbers, added), budget, held: @used, ceiling: @paid() + most_due)
+  difference = pricing.total(kept) - @paid()
+  used = pricing.allowance_used(kept)
+  allowance = allowance.release(@used).spend(used)
+  self = Receipt {
+    kept,
+    returned: @returned + returned,
+    charged: @charged + max(difference, 0),
+    refunded: @refunded + max(-difference, 0),
+    used,
+    budget,
   }
 }

@@ -1,4 +1,4 @@
-import ./samples { excluded, in_offer, item, numbered, three_for, three_for_two }
+import ./samples { excluded, in_offer, item, numbered, three_for, three_for_two, workwear }
 
 // A worker with one receipt.
 data Shopper { receipt: Receipt, allowance: Allowance }
@@ -46,6 +46,12 @@ test "if the rest would cost more than was paid, the difference is waived" {
   expect ann.give_back([3]) == 630 and ann.used() == 0
 }
 
+test "what was waived is set against a later refund from the same receipt" {
+  var ann = buy(in_offer(three_for(1000), List.filled(3, item(600))) + [item(500)], earned: 0)
+  expect ann.give_back([1]) == 0
+  expect ann.give_back([4]) == 300 and ann.receipt.paid() == 1200
+}
+
 test "a return doesn't spend allowance that was earned after the sale" {
   var ann = buy([item(10_000), item(100)], earned: 0)
   ann.earn(5000)
@@ -67,4 +73,42 @@ test "a line can't be returned twice" {
   var ann = buy([item(1000), item(1000)], earned: 0)
   _ = ann.give_back([1])
   expect ann.give_back([2, 1]) fails NotKept { line: 1 }
+}
+
+// Returns what's due, which is negative for a refund.
+fn Shopper.swap(edit self, numbers: [Int], items: [Item]) -> Int {
+  before = @receipt.paid()
+  @receipt.exchange(numbers, numbered(items, @receipt.line_count() + 1), edit @allowance)
+  @receipt.paid() - before
+}
+
+test "another size takes the returned one's place in a bundle" {
+  shirt = in_offer(three_for_two(), [item(1000)])
+  var ann = buy(shirt + shirt + shirt, earned: each(0, 300, 5000))
+  expect ann.swap([2], shirt) == 0 and ann.used() == 0
+  expect ann.receipt.kept.map(line => line.item.line) == [1, 3, 4]
+}
+
+test "an exchange reuses the allowance that it frees, and settles the difference" {
+  var ann = buy([item(1000)], earned: 300)
+  expect ann.swap([1], [item(1000)]) == 0 and ann.used() == 300
+  expect ann.swap([2], [item(2000)]) == 1000 and ann.used() == 300
+  expect ann.swap([3], [item(500)]) == -1350 and ann.used() == 150
+  expect ann.swap([4], [excluded(500)]) == 150 and ann.used() == 0
+  expect ann.give_back([5]) == 500 and ann.receipt.refunded == ann.receipt.charged
+}
+
+test "an exchange gives each allowance its own share" {
+  var ann = buy([item(1000)], earned: 300)
+  ann.allowance = ann.allowance.with_shift(Amounts { workwear: 400 })
+  expect ann.swap([1], [workwear(1000)]) == -100
+  expect ann.allowance.used == Amounts { workwear: 400 }
+}
+
+test "what was waived stays so for another size, but can't be spent on something else" {
+  shirt = in_offer(three_for(1000), [item(900)])
+  var ann = buy(shirt + shirt + shirt, earned: 0)
+  expect ann.swap([1], [item(100)]) == 100
+  expect ann.swap([2], shirt) == 0
+  expect ann.swap([3, 4, 5], [item(1900)]) == 800
 }

@@ -22,8 +22,13 @@ pub data Scan is Json {
 pub type Scans = List<Scan> where 1 <= it.size <= max_lines
 
 // Gives each unit a line of its own, so that it can have its own discounts and be returned alone.
-pub fn items(scans: [Scan], offers: Map<Text, Deal>, policy: Policy) -> List<Item> {
-  if scans.sum(scan => Int(scan.quantity)) > max_lines {
+pub fn items(
+  scans: [Scan],
+  offers: Map<Text, Deal>,
+  policy: Policy,
+  lines_before: Int = 0,
+) -> List<Item> {
+  if lines_before + scans.sum(scan => Int(scan.quantity)) > max_lines {
     fail error.bad_request("A receipt has at most {max_lines} lines.", code: "too_many_lines")
   }
 
@@ -45,7 +50,7 @@ pub fn items(scans: [Scan], offers: Map<Text, Deal>, policy: Policy) -> List<Ite
     staff_rate = rates.for_item(scan.brand, scan.workwear)
     for _ in 0..scan.quantity {
       found.push(Item {
-        line: found.size + 1,
+        line: lines_before + found.size + 1,
         sku: scan.sku,
         brand: scan.brand,
         price: scan.price,

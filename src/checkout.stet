@@ -21,9 +21,11 @@ pub fn add_routes(edit router: http.Router<Text>) {
   })
 }
 
-data Outcome is Json { id: Text, transaction: Transaction, receipt: ReceiptView }
+// A preview has no id.
+data Outcome is Json { id: Text?, transaction: Transaction, receipt: ReceiptView }
 
-// Saves a receipt along with its worker's allowance and the record of what changed.
+// Saves a receipt along with its worker's allowance and the record of what changed. A preview
+// gets the same answer, and saves nothing.
 fn save(
   edit state: State,
   edit tx: Tx,
@@ -31,13 +33,20 @@ fn save(
   id: Str,
   purchase: Purchase,
   allowance: Allowance,
+  is_preview: Bool,
 ) -> Response {
   before = state.purchases.get(id)?.receipt else Receipt.empty()
   transaction = history.transaction(kind, tx.now, access.caller_name(tx), before, purchase.receipt)
+  view = views.receipt_view(purchase.receipt)
+  if is_preview {
+    tx.rollback()  // This leaves the request's idempotency key free for the real one.
+    return http.json_of(200, Outcome { id: none, transaction, receipt: view })
+  }
+
   state.purchases.put(id, purchase)
   state.allowances.put(purchase.worker, allowance)
   state.transactions.insert((id, tx.new_id()), transaction)
-  Created(Outcome { id, transaction, receipt: views.receipt_view(purchase.receipt) }).respond()
+  Created(Outcome { id, transaction, receipt: view }).respond()
 }
 
 fn check_employed(tx: Tx, worker: Worker) {
@@ -46,7 +55,7 @@ fn check_employed(tx: Tx, worker: Worker) {
   }
 }
 
-data NewSale is Json { items: Scans, offers: Map<Text, Deal> = Map() }
+data NewSale is Json { items: Scans, offers: Map<Text, Deal> = Map(), preview: Bool = false }
 
 fn sell(register: Register, request: Request, name: Str, sale: NewSale) -> Response {
   worker = access.worker(register.caller, name)
@@ -61,7 +70,7 @@ fn sell(register: Register, request: Request, name: Str, sale: NewSale) -> Respo
     }
 
     id = tx.new_id()
-    save(edit state, edit tx, :sale, id, purchase, allowance)
+    save(edit state, edit tx, :sale, id, purchase, allowance, sale.preview)
   })
 }
 
@@ -76,7 +85,7 @@ fn refusal(missing: NotKept) -> error.Error {
   )
 }
 
-data NewReturn is Json { lines: LineNumbers }
+data NewReturn is Json { lines: LineNumbers, preview: Bool = false }
 
 fn take_back(
   register: Register,
@@ -91,11 +100,16 @@ fn take_back(
     has_left = access.has_left(tx, worker)
     purchase.receipt.take_back(sent.lines, edit allowance, has_left) catch e { fail refusal(e) }
 
-    save(edit state, edit tx, :returned, id, purchase, allowance)
+    save(edit state, edit tx, :returned, id, purchase, allowance, sent.preview)
   })
 }
 
-data NewExchange is Json { lines: LineNumbers, items: Scans, offers: Map<Text, Deal> = Map() }
+data NewExchange is Json {
+  lines: LineNumbers,
+  items: Scans,
+  offers: Map<Text, Deal> = Map(),
+  preview: Bool = false,
+}
 
 fn exchange(
   register: Register,
@@ -110,6 +124,6 @@ fn exchange(
     check_employed(tx, worker)
     added = scanning.items(sent.items, sent.offers, state.policy(), purchase.receipt.line_count())
     purchase.receipt.exchange(sent.lines, added, edit allowance) catch e { fail refusal(e) }
-    save(edit state, edit tx, :exchange, id, purchase, allowance)
+    save(edit state, edit tx, :exchange, id, purchase, allowance, sent.preview)
   })
 }

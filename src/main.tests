@@ -333,3 +333,28 @@ test "an exchange prices its new items by today's policy, on the same receipt" {
     expect remaining(till) == (2000, 1000)
   })
 }
+
+// Sends a request as a preview and then for real, under one idempotency key.
+fn preview_and_send(till: TestClient, path: Str, body: Str, key: Str) -> Reply {
+  (keyed, before) = (till.with_header("idempotency-key", key), remaining(till))
+  preview = keyed.post(path, `{"preview":true,` + body[1..])
+  expect preview.status() == 200 and remaining(till) == before
+
+  real = keyed.post(path, body)
+  expect real.status() == 201 and remaining(till) != before
+  expect real.json_at("receipt") == preview.json_at("receipt")
+  real
+}
+
+test "a preview shows what would happen, and saves nothing" {
+  with_server(() => {
+    Shop { manager, till, ann } = open_shop()
+    _ = work(manager, "ann", 1)
+    id = preview_and_send(till, "/workers/ann/receipts", mixed_basket, "a").text_at("id")
+    path = "/workers/ann/receipts/{id}"
+    _ = preview_and_send(till, "{path}/returns", `{"lines":[1]}`, "b")
+    _ = preview_and_send(till, "{path}/exchanges", `{"lines":[2],` + kettle[1..], "c")
+    expect ann.get("/workers/ann/receipts").int_at("items.size") == 1
+    expect ann.get("{path}/history").int_at("items.size") == 3
+  })
+}

@@ -1,6 +1,9 @@
 // These tests run the real server on a simulated network, disk and clock.
 import json
-import server/scenarios { Reply, TestClient, anonymous, as_user }
+import tasks
+import server/access_test { Customer }
+import server/request_search
+import server/scenarios { Reply, TestClient, anonymous, as_user, power_loss, start }
 
 with scenarios
 
@@ -105,8 +108,11 @@ test "there's no policy until a manager sets one, and then the latest applies" {
 
 // The tests begin on 2027-03-01, so every day of February is over.
 fn work(manager: TestClient, name: Str, day: Int, from: Int = 9, to: Int = 17) -> Reply {
-  (start, end) = (february(day, from), february(day, to))
-  manager.post("/workers/{name}/shifts", json.object().put("start", start).put("end", end).finish())
+  (began, ended) = (february(day, from), february(day, to))
+  manager.post(
+    "/workers/{name}/shifts",
+    json.object().put("start", began).put("end", ended).finish(),
+  )
 }
 
 fn february(day: Int, hour: Int) -> Text {
@@ -357,4 +363,89 @@ test "a preview shows what would happen, and saves nothing" {
     expect ann.get("/workers/ann/receipts").int_at("items.size") == 1
     expect ann.get("{path}/history").int_at("items.size") == 3
   })
+}
+
+test "registers that act at once can't spend or refund anything twice" {
+  with_server(() => {
+    Shop { manager, till, ann } = open_shop()
+    _ = tasks.map_index(2, _ => work(manager, "ann", 1))
+    sales =
+      simulate(only: [], () => tasks.map_index(3, _ => till.post("/workers/ann/receipts", kettle)))
+    expect sales.map(sale => sale.int_at("transaction.due")).sorted() == [2800, 3200, 4000]
+
+    returns = simulate(only: [], () => {
+      tasks.map_index(6, i => give_back(till, sales[i / 2].text_at("id"), [1]))
+    })
+
+    refunded = returns.filter(reply => reply.status() == 201)
+    expect refunded.size == 3
+      and refunded.sum(reply => reply.int_at("transaction.refund")) == 10_000
+    expect remaining(ann) == (2000, 1000)
+  })
+}
+
+fn sell_and_return(till: TestClient, id: Str) -> List<Reply> {
+  tasks.map_index(2, i => {
+    keyed = till.with_header("idempotency-key", "key-{i}")
+    if i == 0 { keyed.post("/workers/ann/receipts", kettle) } else { give_back(keyed, id, [7]) }
+  })
+}
+
+test "whatever fails, what was acknowledged is kept, and a retry does nothing twice" {
+  set_time_limit(5m)
+  with_server(() => {
+    Shop { manager, till, ann } = open_shop()
+    for day in 1..=2 { _ = work(manager, "ann", day) }
+    id = till.post("/workers/ann/receipts", mixed_basket).text_at("id")
+    replies = simulate(() => sell_and_return(till, id))
+
+    // A register that got no reply can't tell what was saved, so it tries again.
+    for at, retry in sell_and_return(till, id) {
+      expect retry.status() == 201
+      if replies[at].end is :status(201) { expect retry.body == replies[at].body }
+    }
+
+    power_loss()
+    start([])
+    expect remaining(ann) == (1600, 2000)
+    expect ann.get("/workers/ann/receipts").int_at("items.size") == 2
+    expect ann.get("/workers/ann/receipts/{id}/history").int_at("items.size") == 2
+  })
+}
+
+fn with_open_shop(scene: fn()) {
+  with_server(() => {
+    _ = open_shop()
+    scene()
+  })
+}
+
+// Here the "customers" that are kept apart are workers.
+fn set_up_worker(name: Str) -> Customer {
+  (manager, till) = (log_in("mia"), log_in("till"))
+  same = json.object().put("password", "{name} password").put("new_password", "{name} password")
+  _ = hire(manager, name, "worker").put("/password", same.finish())
+  (worker, spare) = (log_in(name), log_in(name))
+  _ = work(manager, name, 1)
+  _ = manager.delete("/workers/{name}/shifts/{work(manager, name, 2).text_at("id")}")
+  id = till.post("/workers/{name}/receipts", mixed_basket.replace("lamp", "{name} lamp"))
+    .text_at("id")
+  _ = give_back(till, id, [5], name)
+  _ = till.post("/workers/{name}/receipts/{id}/exchanges", `{"lines":[1],` + mixed_basket[1..])
+  Customer {
+    people: [worker],
+    staff: [manager, till],
+    staff_only: ["/accounts/*", "PUT /policy", "POST DELETE /workers/:name/*"],
+    refused: [(till, "/accounts/*"), (till, "PUT /policy"), (till, "/workers/:name/shifts/*")],
+    leavers: [(spare, spare.new_request("POST", "/logout", ""))],
+  }
+}
+
+test "each route keeps workers apart" {
+  set_time_limit(5m)
+  access_test.run(with_open_shop, set_up_worker)
+}
+
+test "no sequence of requests breaks a rule" (seed: request_search.Seed) {
+  request_search.run(with_open_shop, seed, set_up_worker)
 }

@@ -70,6 +70,7 @@ fn sell(register: Register, request: Request, name: Str, sale: NewSale) -> Respo
     }
 
     id = tx.new_id()
+    if state.purchases.has(id) { panic("a new id isn't in use") }
     save(edit state, edit tx, :sale, id, purchase, allowance, sale.preview)
   })
 }

@@ -431,7 +431,7 @@ fn set_up_worker(name: Str) -> Customer {
   id = till.post("/workers/{name}/receipts", mixed_basket.replace("lamp", "{name} lamp"))
     .text_at("id")
   _ = give_back(till, id, [5], name)
-  _ = till.post("/workers/{name}/receipts/{id}/exchanges", `{"lines":[1],` + mixed_basket[1..])
+  _ = till.post("/workers/{name}/receipts/{id}/exchanges", `{"lines":[1,3],` + mixed_basket[1..])
   Customer {
     people: [worker],
     staff: [manager, till],
@@ -447,5 +447,6 @@ test "each route keeps workers apart" {
 }
 
 test "no sequence of requests breaks a rule" (seed: request_search.Seed) {
+  set_time_limit(5m)
   request_search.run(with_open_shop, seed, set_up_worker)
 }

@@ -86,7 +86,9 @@ pub State is saved_state.Stored {
 
     earned_adds_up = earned_matches(before, after, amounts => amounts.general)
       and earned_matches(before, after, amounts => amounts.workwear)
-    tx.guard_rule("a worker has earned just what their shifts add up to", earned_adds_up)
+    kept_earned_adds_up =
+      tx.keeps_rule("a worker has earned just what their shifts add up to", earned_adds_up)
+    proved require kept_earned_adds_up
 
     is_register = tx.role >= Role.register.rank
     sold_by_register = purchases.all_changes(before.purchases, (_, _, _) => is_register)
@@ -94,15 +96,19 @@ pub State is saved_state.Stored {
 
     used_adds_up = used_matches(before, after, amounts => amounts.general)
       and used_matches(before, after, amounts => amounts.workwear)
-    tx.guard_rule("a worker has used just what their receipts add up to", used_adds_up)
+    kept_used_adds_up =
+      tx.keeps_rule("a worker has used just what their receipts add up to", used_adds_up)
+    proved require kept_used_adds_up
 
     is_recorded = purchases.all_changes(before.purchases, (id, _, _) => {
       transactions.count_under(id) > before.transactions.count_under(id)
     })
 
-    tx.guard_rule("each change to a receipt is recorded", is_recorded)
+    kept_is_recorded = tx.keeps_rule("each change to a receipt is recorded", is_recorded)
+    proved require kept_is_recorded
 
     history_is_fixed = transactions.all_old_rows(before.transactions, _ => false)
-    tx.guard_rule("history is never rewritten", history_is_fixed)
+    kept_history_is_fixed = tx.keeps_rule("history is never rewritten", history_is_fixed)
+    proved require kept_history_is_fixed
   }
 }

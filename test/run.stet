@@ -1,0 +1,121 @@
+// Runs the largest basket through the built server, on real sockets and files.
+import exec
+import json { Json }
+import settings
+import web
+
+data Login is Json { name: Text, password: Text }
+data Session is Json { token: Text }
+data Amounts is Json { general: Int, workwear: Int }
+data Worker is Json { used: Amounts }
+data Receipt is Json { charged: Int, refunded: Int, paid: Int, ordinary_price: Int }
+data Purchase is Json { id: Text, receipt: Receipt }
+
+data Scan is Json { sku: Text, brand: Text, price: Int, workwear: Bool, offer: Text }
+data Deal { kind: Text, quantity: Int, price: Int }
+Deal is Json { kind as "type" }
+data Sale is Json { items: List<Scan>, offers: Map<Text, Deal> }
+data Exchange is Json { lines: List<Int>, items: List<Scan>, offers: Map<Text, Deal> }
+data Return is Json { lines: List<Int> }
+
+data Terms is Json { percent: Int, per_shift: Int }
+data Policy is Json { general: Terms, workwear: Terms, excluded_brands: List<Text> }
+
+const max_lines = 500
+const max_price = 10_000_000
+const password = "a long password"
+
+fn longest_label(number: Int) -> Text { "{number}".pad_start(200, 'x') }
+
+// Starts the server, and waits until it says that it's ready.
+fn start() -> exec.Child {
+  program = settings.program("PROGRAM") else panic("PROGRAM isn't set")
+  options = exec.Start {
+    output: :pipe,
+    error: :inherit,
+    overrides: exec.any_environment(),
+    env: [
+      exec.Variable { name: "OWNER_NAME", value: "boss" },
+      exec.Variable { name: "OWNER_PASSWORD", value: password },
+    ],
+  }
+
+  :started(server) = exec.start(program, options) else panic("the server didn't start")
+  if Exec.stream(server, :output)?.next() is none { panic("the server didn't start") }
+  server
+}
+
+fn set_up(api: web.Client) {
+  terms = Terms { percent: 30, per_shift: max_price }
+  policy = Policy {
+    general: terms,
+    workwear: terms,
+    excluded_brands: List.filled_by(300, longest_label),
+  }
+
+  _ = api.request("/policy", web.Request { method: "PUT", body: :json(json.encode(policy)) })
+  _ = api.post("/accounts", :json(`{"name":"ann","password":"her own password","role":"worker"}`))
+  _ = api.post(
+    "/workers/ann/shifts",
+    :json(`{"start":"2020-01-01T09:00:00Z","end":"2020-01-01T17:00:00Z"}`),
+  )
+}
+
+fn main() {
+  url = settings.url("URL") else panic("URL isn't set")
+  var api = web.Client { site: web.site(url) }, server = start()
+  token = api.post_json<Session>("/login", json.encode(Login { name: "boss", password })).token
+  api.auth = web.bearer_from_secret(copy token, url)
+  set_up(api)
+
+  offer = longest_label(0)
+  offers =
+    Map.of_pairs([(offer, Deal { kind: "fixed_price", quantity: max_lines - 1, price: max_price })])
+  scans = List.filled_by(max_lines, at => Scan {
+    sku: longest_label(at),
+    brand: longest_label(at),
+    price: max_price - at,
+    workwear: at % 2 == 0,
+    offer,
+  })
+
+  // The exchange fills the receipt's last line, and the first return breaks its one huge bundle.
+  sale = api.post_json<Purchase>("/workers/ann/receipts", json.encode(Sale {
+    items: scans[1..],
+    offers,
+  }))
+
+  if sale.receipt.paid != max_price { panic("the bundle's price is wrong") }
+  swap = Exchange { lines: [2], items: scans[..1], offers }
+  swapped = api.post_json<Purchase>("/workers/ann/receipts/{sale.id}/exchanges", json.encode(swap))
+  if swapped.receipt.paid != max_price { panic("the exchange broke the bundle") }
+  _ = api.post("/workers/ann/receipts/{sale.id}/returns", :json(json.encode(Return { lines: [1] })))
+
+  // This one has no bundle, so it uses all of both allowances.
+  loose = Sale {
+    items: scans,
+    offers: Map.of_pairs([(offer, Deal { kind: "fixed_price", quantity: 1000, price: 0 })]),
+  }
+
+  second = api.post_json<Purchase>("/workers/ann/receipts", json.encode(loose))
+  if second.receipt.ordinary_price - second.receipt.paid != 2 * max_price {
+    panic("the discount is wrong")
+  }
+
+  // The receipts are really on the disk.
+  _ = exec.stop(server, :kill, 0s)
+  server = start()
+  for (id, first_kept) in [(sale.id, 3), (second.id, 1)] {
+    rest = Return { lines: List.filled_by(max_lines + 1 - first_kept, at => first_kept + at) }
+    emptied =
+      api.post_json<Purchase>("/workers/ann/receipts/{id}/returns", json.encode(rest)).receipt
+    if emptied.refunded != emptied.charged { panic("the refunds don't add up") }
+    _ = api.get("/workers/ann/receipts/{id}/history")
+  }
+
+  if api.get_json<Worker>("/workers/ann").used != Amounts { general: 0, workwear: 0 } {
+    panic("the allowance wasn't restored")
+  }
+
+  if exec.stop(server, :term, 10s) is not :exited(0) { panic("the server didn't stop cleanly") }
+}

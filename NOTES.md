@@ -6,9 +6,12 @@ SPEC.md is a brief, so these were decided without the owner.
 - **What does the allowance count?** Money taken off, and not money spent. The staff discount comes
   off the regular price, instead of a sale or an offer, and all of it counts against the allowance.
 - **What if a return breaks a multi-buy, and the rest then costs more than was paid?** The refund is
-  zero, and the store waives the difference. Nobody is charged for bringing something back.
+  zero, and the difference is shown as `waived`. Nobody is charged for bringing something back, but
+  a later return or exchange on that receipt reprices it again, so its refund is set against that.
 - **Can a refund be more than the returned line cost?** Yes, if the allowance that it frees moves to
   a line that was kept. "Never exceed what was paid" is read as being about the whole receipt.
+- **Who says what's on offer, and what's workwear?** The register, with each basket. Its word is
+  trusted, in an exchange too. The rates and the excluded brands come from the manager's policy.
 - **Does allowance expire with the season?** No. A manager disables a worker who has left.
 
 ## Rules that must always hold
@@ -20,3 +23,36 @@ SPEC.md is a brief, so these were decided without the owner.
    apart from the general one.
 6. An excluded brand never gets the staff discount.
 7. No other worker can see or spend my allowance, and only a manager can add to it.
+
+## Other rules
+Pricing
+- A group is one whole bundle of an offer, or else one item. An offer bundles its dearest items
+  first, works on sale prices, and is ignored if it would cost more.
+- A bundle gets either its offer, or each item's better of sale price and staff discount. A tie goes
+  to the public price, which uses no allowance.
+- The last of an allowance gives part of a discount, if that still beats the public price.
+- Allowance goes first where the public saving is the smallest share of the price, then to the
+  dearest, then by line. It isn't a search for the cheapest possible basket.
+- Workwear draws only on the workwear allowance, even when that's empty.
+- Percentages are rounded for each item, with half a cent going to the customer. An offer's saving,
+  or a waived amount, is shared among lines in proportion to their cost, by largest remainder.
+- Brands match whatever their case or spacing.
+- A price is at most $100,000. A receipt has at most 500 lines, counting those that were returned.
+
+Returns and exchanges
+- There's no deadline. Kept lines keep the prices, offers and rates that they were sold with.
+- A return may draw more allowance for what's kept, as when a bundle breaks. It can't use more than
+  the worker had at the sale or the latest exchange, and draws no more if it refunds nothing.
+- An exchange stays on its receipt, and may use all of the allowance that the worker has that day.
+  New items get that day's policy, and join kept ones whose offer has the same code and deal.
+- An exchange costs at most the ordinary price of its new items. Swapping for an item with the same
+  prices, offer and staff rate costs nothing.
+- A disabled worker can't buy or exchange. They can return, but that draws no more allowance.
+
+Shifts and accounts
+- Nothing is earned or sold until a manager sets a policy. A shift earns the policy's flat amounts
+  when it's recorded, whatever its length.
+- A shift has to be over, last at most 24 hours, and overlap no other of that worker's.
+- A shift can't be withdrawn if the worker would then have used more than they'd earned.
+- A manager can add accounts up to their own role, and reset or disable only those below it.
+  Accounts are never removed, and their roles don't change.

@@ -15,7 +15,7 @@ pub data Terms { percent: Percent, per_shift: Price }
 pub data Policy is Json { general: Terms, workwear: Terms, excluded_brands: List<Label> }
 
 // Case and spacing don't make a different brand, so "LE COQ" is the same as "LeCoq".
-fn brand_key(brand: Str) -> Text { unicode.name_key(brand).words().list().join("") }
+fn brand_key(brand: Str) -> Text { unicode.words(unicode.name_key(brand)).join("") }
 
 // Which of a worker's two allowances an item draws on.
 pub type Pot = general | workwear
@@ -51,4 +51,10 @@ test "an item's rate depends on its brand and on whether it's workwear" {
   expect rates.for_item("Acme", true) == StaffRate { pot: :workwear, percent: 50 }
   spelling = each("Hermès Paris", "HERMÈS PARIS", " hermès  paris ", "Herme\u{300}s Paris")
   expect rates.for_item(spelling, each(false, true)) is none
+}
+
+test "no kind of space makes a different brand" {
+  space = each("", " ", "\t", "\u{a0}", "\u{2009}", "\u{202f}", "\u{3000}")
+  expect brand_key("Le{space}Coq") == brand_key("le coq")
+  expect brand_key("Le{space}Coq") != brand_key("le coque")
 }

@@ -1,8 +1,9 @@
 // Compares sales, returns and exchanges with a slow model of the rules in README.md and NOTES.md.
-// The model calls none of the pricing code.
+// The model calls none of the pricing code, and works out every line and every entry of the
+// history.
 import ./allowance { Allowance, Amounts }
 import ./basket { CheapestOff, FixedPrice, Item, Offer }
-import ./history
+import ./history { Figures, LineChange }
 import ./policy { StaffRate }
 import ./receipt { Receipt }
 import ./samples { numbered }
@@ -25,6 +26,7 @@ type Products = List<Product> where 1 <= it.size <= 12
 fn to_items(products: Products, first: Int) -> List<Item> {
   items = products.map(product => Item {
     ..samples.on_sale(product.tag.price, product.tag.sale_price),
+    sku: product.tag.name,
     offer: match product.promotion {
       :no_offer => none
       :three_for_two => Offer {
@@ -92,61 +94,136 @@ fn turn(items: [Item], public_price: Int) -> (Int, Int, Int) {
   (10_000 * (full - public_price) / max(full, 1), -full, items[0].line)
 }
 
-// Returns the total and the allowance used.
-fn model_price(items: [Item], budget: Pots) -> (Int, Pots) {
-  var total = 0, used: Pots = [0, 0]
-  for (group, public_price) in model_groups(items).sorted_by(group => turn(group.0, group.1)) {
-    var staff_price = 0, would_use = used
-    for item in group.sorted_by(item => turn([item], item.sale_price)) {
-      pot = if item.staff_rate?.pot == :workwear { 1 } else { 0 }
-      off = min(percent(item.price, item.staff_rate?.percent else 0), budget[pot] - would_use[pot])
-      staff_price += min(item.price - off, item.sale_price)
-      if item.price - off < item.sale_price { would_use[pot] += off }
-    }
-
-    total += min(staff_price, public_price)
-    if staff_price < public_price { used = would_use }
+// Shares an amount in proportion to the weights. The cents that rounding down leaves over go one at
+// a time to whichever share is furthest below its exact value, or to the first of those that tie.
+fn model_shares(amount: Int, weights: [Int]) -> List<Int> {
+  whole = max(weights.sum(), 1)
+  var shares = weights.map(weight => amount * weight / whole)
+  while shares.sum() < amount {
+    excess = List.filled_by(weights.size, at => shares[at] * whole - amount * weights[at])
+    shares[excess.find(excess.min() else panic("there are weights")) else panic("it's there")] += 1
   }
 
-  (total, used)
+  shares
+}
+
+data ModelLine { item: Item, sale: Int = 0, offer: Int = 0, staff: Int = 0, waived: Int = 0 }
+
+fn ModelLine.paid(self) -> Int { @item.price - @sale - @offer - @staff - @waived }
+
+fn ModelLine.figures(self) -> Figures {
+  Figures {
+    price: @item.price,
+    sale_discount: @sale,
+    offer_discount: @offer,
+    staff_discount: @staff,
+    waived: @waived,
+    discount: @item.price - @paid(),
+    paid: @paid(),
+  }
+}
+
+fn total(lines: [ModelLine]) -> Int { lines.sum(line => line.paid()) }
+
+fn pot_of(item: Item) -> Int {
+  if item.staff_rate?.pot == :workwear { 1 } else { 0 }
+}
+
+fn used_by(lines: [ModelLine]) -> Pots {
+  var used: Pots = [0, 0]
+  for line in lines { used[pot_of(line.item)] += line.staff }
+  used
+}
+
+fn model_price(items: [Item], budget: Pots) -> List<ModelLine> {
+  var lines = List<ModelLine>()
+  for (group, public_price) in model_groups(items).sorted_by(group => turn(group.0, group.1)) {
+    var as_staff = List<ModelLine>()
+    for item in group.sorted_by(item => turn([item], item.sale_price)) {
+      left = budget[pot_of(item)] - used_by(lines + as_staff)[pot_of(item)]
+      staff = min(percent(item.price, item.staff_rate?.percent else 0), left)
+      sale = item.price - item.sale_price
+      as_staff.push(if staff > sale { ModelLine { item, staff } } else { ModelLine { item, sale } })
+    }
+
+    if total(as_staff) < public_price {
+      lines.append(as_staff)
+      continue
+    }
+
+    costs = group.map(item => Int(item.sale_price))
+    for at, offer in model_shares(costs.sum() - public_price, costs) {
+      lines.push(ModelLine { item: group[at], sale: group[at].price - costs[at], offer })
+    }
+  }
+
+  lines.sorted_by(line => line.item.line)
 }
 
 data ModelReceipt {
-  items: List<Item> = [],
-  paid: Int = 0,
-  used: Pots = [0, 0],
+  lines: List<ModelLine> = [],
+  returned: List<Item> = [],
+  charged: Int = 0,
+  refunded: Int = 0,
   limit: Pots = [0, 0],
 }
 
+fn ModelReceipt.items(self) -> List<Item> { @lines.map(line => line.item) }
+
+fn ModelReceipt.figures_of(self, number: Int) -> Figures? {
+  @lines.first_where(line => line.item.line == number)?.figures()
+}
+
 // A sale returns nothing, and a return adds nothing.
-fn ModelReceipt.change(edit self, numbers: [Int], added: [Item], edit left: Pots) {
-  free: Pots = [left[0] + @used[0], left[1] + @used[1]]
+fn ModelReceipt.change(edit self, numbers: [Int], added: [Item], edit left: Pots, has_left: Bool) {
+  (paid, held) = (total(@lines), used_by(@lines))
+  free: Pots = [left[0] + held[0], left[1] + held[1]]
   if not added.is_empty() { @limit = free }
 
   var extras = copy added
-  for gone in @items.filter(item => numbers.has(item.line)) {
+  for gone in @items().filter(item => numbers.has(item.line)) {
+    @returned.push(gone)
     if extras.find_where(item => Item { ..item, line: gone.line } == gone) is some(at) {
       _ = extras.remove(at)
     }
   }
 
-  most = @paid + min(model_ordinary(added), model_ordinary(extras))
-  @items = @items.filter(item => not numbers.has(item.line)) + added
-  var priced = model_price(@items, [min(free[0], @limit[0]), min(free[1], @limit[1])])
-  if priced.0 >= most { priced = model_price(@items, @used) }
-  @paid = min(priced.0, most)
-  @used = priced.1
-  left = [free[0] - @used[0], free[1] - @used[1]]
+  most = paid + min(model_ordinary(added), model_ordinary(extras))
+  items = @items().filter(item => not numbers.has(item.line)) + added
+  @lines = model_price(items, [min(free[0], @limit[0]), min(free[1], @limit[1])])
+  if has_left or total(@lines) >= most { @lines = model_price(items, held) }
+  for at, waived in model_shares(max(total(@lines) - most, 0), @lines.map(line => line.paid())) {
+    @lines[at].waived = waived
+  }
+
+  @charged += max(total(@lines) - paid, 0)
+  @refunded += max(paid - total(@lines), 0)
+  left = [free[0] - used_by(@lines)[0], free[1] - used_by(@lines)[1]]
+}
+
+// What the history should list for a change from `before` to this.
+fn ModelReceipt.changes_from(self, before: ModelReceipt) -> List<LineChange> {
+  every_item = (@items() + @returned).sorted_by(item => item.line)
+  changes = every_item.map(item => LineChange {
+    line: item.line,
+    sku: item.sku,
+    before: before.figures_of(item.line),
+    after: @figures_of(item.line),
+  })
+
+  changes.filter(change => change.before != change.after)
 }
 
 type Earnings = Int where 0 <= it <= 1500
 
-// The bits of `lines` choose among a receipt's lines.
+// The bits of `lines` choose among a receipt's lines. A worker who leaves is back for the next
+// step.
 type Step =
   | shift(general: Earnings, workwear: Earnings)
   | buy(Products)
   | give_back(receipt: u8, lines: u16)
   | swap(receipt: u8, lines: u16, products: Products)
+  | leave_and_give_back(receipt: u8, lines: u16)
 
 type Steps = List<Step> where it.size <= 20
 
@@ -164,29 +241,43 @@ fn World.take_step(edit self, step: Step) {
       @left = [@left[0] + general, @left[1] + workwear]
     }
     :buy(products) => {
-      @receipts.push(receipt.sell(to_items(products, 1), edit @allowance))
-      @models.push(ModelReceipt {})
-      @models[@models.size - 1].change([], to_items(products, 1), edit @left)
+      var model = ModelReceipt {}
+      sold = receipt.sell(to_items(products, 1), edit @allowance)
+      model.change([], to_items(products, 1), edit @left, has_left: false)
+      check_history(Receipt.empty(), sold, ModelReceipt {}, model)
+      @receipts.push(sold)
+      @models.push(model)
     }
     :give_back(which, bits) => @revise(which % @receipts.size, bits, none)
     :swap(which, bits, products) => @revise(which % @receipts.size, bits, products)
+    :leave_and_give_back(which, bits) => @revise(which % @receipts.size, bits, none, has_left: true)
   }
 }
 
-fn World.revise(edit self, at: Int, bits: u16, products: Products?) {
-  before = copy @receipts[at]
+fn World.revise(edit self, at: Int, bits: u16, products: Products?, has_left: Bool = false) {
+  (before, model_before) = (copy @receipts[at], copy @models[at])
   numbers = before.kept.map(line => line.item.line).filter(line => ((bits >> (line % 16)) & 1) == 1)
   if products is some(taken) {
     added = to_items(taken, before.line_count() + 1)
     @receipts[at].exchange(numbers, added, edit @allowance)
-    @models[at].change(numbers, added, edit @left)
+    @models[at].change(numbers, added, edit @left, has_left)
   } else {
-    @receipts[at].take_back(numbers, edit @allowance, has_left: false)
-    @models[at].change(numbers, [], edit @left)
+    @receipts[at].take_back(numbers, edit @allowance, has_left)
+    @models[at].change(numbers, [], edit @left, has_left)
   }
 
+  check_history(before, @receipts[at], model_before, @models[at])
+}
+
+fn check_history(before: Receipt, after: Receipt, model_before: ModelReceipt, model: ModelReceipt) {
+  made = history.transaction(:exchange, Moment.epoch(), "till", before, after)
+  expect made.changes == model.changes_from(model_before)
+  expect made.due == model.charged - model_before.charged
+  expect made.refund == model.refunded - model_before.refunded
+  expect pots(made.allowance_used_before) == used_by(model_before.lines)
+  expect pots(made.allowance_used_after) == used_by(model.lines)
+
   // The changes in the history explain all of the money.
-  made = history.transaction(:exchange, Moment.epoch(), "till", before, @receipts[at])
   expect made.changes.sum(change => (change.after?.paid else 0) - (change.before?.paid else 0))
     == made.due - made.refund
 }
@@ -203,10 +294,12 @@ test "receipts agree with the model, and returning everything undoes them" (
     expect pots(world.allowance.remaining()) == world.left
     for at, real in world.receipts {
       model = world.models[at]
-      expect real.kept_items() == model.items
-      expect real.paid() == model.paid and pots(real.used) == model.used
-      expect basket.ordinary_price(model.items) == model_ordinary(model.items)
-      expect real.paid() <= model_ordinary(model.items)
+      expect real.kept_items() == model.items() and real.returned == model.returned
+      expect real.kept.map(history.figures) == model.lines.map(line => line.figures())
+      expect real.charged == model.charged and real.refunded == model.refunded
+      expect real.paid() == total(model.lines) and pots(real.used) == used_by(model.lines)
+      expect basket.ordinary_price(model.items()) == model_ordinary(model.items())
+      expect real.paid() <= model_ordinary(model.items())
     }
   }
 

@@ -60,3 +60,15 @@ test "free items and an empty basket cost nothing" {
 test "every item comes back on its own line" (items: List<Item>, budget: Amounts) {
   expect price(numbered(items), budget).map(line => line.item) == numbered(items)
 }
+
+test "an offer's saving is shared in proportion to what each line costs" {
+  // The exact shares of 1001 are 500.5, 333.67 and 166.83, so the last two get the spare cents.
+  items = [excluded(3000), Item { ..excluded(9000), sale_price: 2000 }, excluded(1000)]
+  lines = price(numbered(in_offer(three_for(4999), items)), Amounts {})
+  expect lines.map(line => Int(line.offer_discount)) == [500, 334, 167]
+}
+
+test "a waived amount is shared in proportion to what each line costs" {
+  lines = price(numbered([item(0), on_sale(9000, 1000), item(3000)]), Amounts { general: 900 })
+  expect waive_above(lines, 2100).map(line => Int(line.waived)) == [0, 323, 677]
+}

@@ -265,6 +265,38 @@ test "a return reprices the rest, and returning everything undoes the sale" {
   })
 }
 
+test "once a worker has left, a return draws no more of their allowance" {
+  has_left = each(false, true)
+  with_server(() => {
+    Shop { manager, till, .. } = open_shop()
+    _ = work(manager, "ann", 1)
+    id = till.post("/workers/ann/receipts", mixed_basket).text_at("id")
+    if has_left {
+      expect manager.post("/accounts/ann/disable", "").status() == 204
+    }
+
+    // This breaks the bundle of socks, and only more allowance could make the other two cheaper.
+    made = give_back(till, id, [5])
+    expect column(made, "staff_discount")[2..4] == if has_left { [0, 0] } else { [150, 150] }
+    expect made.int_at("transaction.refund") == if has_left { 0 } else { 300 }
+    expect remaining(till) == if has_left { (800, 0) } else { (500, 0) }
+  })
+}
+
+test "a return doesn't spend shifts that were worked after the sale or the latest exchange" {
+  with_server(() => {
+    Shop { manager, till, ann } = open_shop()
+    kettles = kettle.replace("4000", `4000,"quantity":5`)
+    id = till.post("/workers/ann/receipts", kettles).text_at("id")
+    _ = work(manager, "ann", 1)
+    expect column(give_back(till, id, [1]), "staff_discount") == [0, 0, 0, 0]
+    expect column(swap_for_kettle(till, id, 2), "staff_discount") == [1200, 800, 0, 0]
+    _ = work(manager, "ann", 2)
+    expect column(give_back(till, id, [3]), "staff_discount") == [1200, 800, 0]
+    expect remaining(ann) == (2000, 2000)
+  })
+}
+
 test "a return reprices by the policy of the sale" {
   with_server(() => {
     Shop { manager, till, .. } = open_shop()
@@ -337,6 +369,31 @@ test "an exchange prices its new items by today's policy, on the same receipt" {
     expect swap_for_kettle(till, id, 3).text_at("error") == "worker_left"
     expect give_back(till, id, [3]).int_at("transaction.refund") == 3600
     expect remaining(till) == (2000, 1000)
+  })
+}
+
+test "an exchange into an excluded brand gets no staff discount, however the brand is spelled" {
+  (brand, is_workwear) = (each("Lux", " l\u{a0}UX "), each(false, true))
+  with_server(() => {
+    Shop { manager, till, ann } = open_shop()
+    _ = work(manager, "ann", 1)
+    id = till.post("/workers/ann/receipts", kettle).text_at("id")
+    item = kettle[1..].replace("Acme", brand).replace("4000", "4000,\"workwear\":{is_workwear}")
+    made = till.post("/workers/ann/receipts/{id}/exchanges", `{"lines":[1],` + item)
+    expect column(made, "discount") == [0] and made.int_at("transaction.due") == 1200
+    expect remaining(ann) == (2000, 1000)
+  })
+}
+
+test "a brand that was excluded after the sale keeps its discount only on the lines that are kept" {
+  with_server(() => {
+    Shop { manager, till, ann } = open_shop()
+    for day in 1..=2 { _ = work(manager, "ann", day) }
+    kettles = kettle.replace("4000", `4000,"quantity":2`)
+    id = till.post("/workers/ann/receipts", kettles).text_at("id")
+    _ = manager.put("/policy", policy_with(30).replace("Lux", "Acme"))
+    expect column(swap_for_kettle(till, id, 1), "discount") == [1200, 0]
+    expect remaining(ann) == (2800, 2000)
   })
 }
 

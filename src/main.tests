@@ -478,20 +478,26 @@ fn with_open_shop(scene: fn()) {
 }
 
 // Here the "customers" that are kept apart are workers.
-fn set_up_worker(name: Str) -> Customer {
-  (manager, till) = (log_in("mia"), log_in("till"))
+fn set_up_worker(customer: Str) -> Customer {
+  (owner, manager, till) = (log_in("boss"), log_in("mia"), log_in("till"))
+  expect add_account(owner, "{customer}-owner", "owner").status() == 201
+  name = "{customer}-Worker"
   same = json.object().put("password", "{name} password").put("new_password", "{name} password")
   _ = hire(manager, name, "worker").put("/password", same.finish())
   (worker, spare) = (log_in(name), log_in(name))
   _ = work(manager, name, 1)
   _ = manager.delete("/workers/{name}/shifts/{work(manager, name, 2).text_at("id")}")
+
+  // Asking in another spelling gives the reply a text that wasn't in the request, to know a leak
+  // by.
+  expect worker.get("/workers/{name.lower_ascii()}").text_at("name") == name
   id = till.post("/workers/{name}/receipts", mixed_basket.replace("lamp", "{name} lamp"))
     .text_at("id")
   _ = give_back(till, id, [5], name)
   _ = till.post("/workers/{name}/receipts/{id}/exchanges", `{"lines":[1,3],` + mixed_basket[1..])
   Customer {
     people: [worker],
-    staff: [manager, till],
+    staff: [owner, manager, till],
     staff_only: ["/accounts/*", "PUT /policy", "POST DELETE /workers/:name/*"],
     refused: [(till, "/accounts/*"), (till, "PUT /policy"), (till, "/workers/:name/shifts/*")],
     leavers: [(spare, spare.new_request("POST", "/logout", ""))],

@@ -4,6 +4,7 @@ import tasks
 import server/access_test { Customer }
 import server/request_search
 import server/scenarios { Reply, TestClient, anonymous, as_user, power_loss, start }
+import server/two_worlds
 
 with scenarios
 
@@ -467,6 +468,46 @@ test "whatever fails, what was acknowledged is kept, and a retry does nothing tw
     expect remaining(ann) == (1600, 2000)
     expect ann.get("/workers/ann/receipts").int_at("items.size") == 2
     expect ann.get("/workers/ann/receipts/{id}/history").int_at("items.size") == 2
+  })
+}
+
+// Uses each route that changes a worker's records, and returns the reply that has the receipt's id.
+fn work_and_shop(manager: TestClient, till: TestClient, name: Str, day: Int) -> Reply {
+  expect work(manager, name, day).status() == 201
+  mistake = work(manager, name, day + 1).text_at("id")
+  expect manager.delete("/workers/{name}/shifts/{mistake}").status() == 204
+  kettles = kettle.replace("4000", `4000,"quantity":2`)
+  id = till.post("/workers/{name}/receipts", kettles).text_at("id")
+  expect give_back(till, id, [1], name).status() == 201
+  till.post("/workers/{name}/receipts/{id}/exchanges", `{"lines":[2],` + kettle[1..])
+}
+
+test "nothing that a worker is sent depends on another's shifts, receipts or allowance" {
+  set_time_limit(5m)
+  two_worlds.run(with_server, worlds => {
+    Shop { manager, till, ann } = open_shop()
+    same = `{"password":"bo password","new_password":"bo password"}`
+    first_session = hire(manager, "bo", "worker")
+    bo = first_session.with_login(first_session.put("/password", same))
+
+    // Ann's records come between Bo's, so that his lists have to page past them.
+    _ = work_and_shop(manager, till, "bo", 1)
+    hidden = worlds.secretly(
+      owner: ann,
+      outsiders: [bo, anonymous()],
+      () => work_and_shop(manager, till, "ann", 3),
+    )
+
+    _ = work_and_shop(manager, till, "bo", 5)
+    for list in ["shifts", "receipts"] {
+      next = bo.get("/workers/bo/{list}?limit=1").text_at("next")
+      expect bo.get("/workers/bo/{list}?from={next}").int_at("items.size") == 1
+    }
+
+    for name in ["ann", "bo"] {
+      path = "/workers/{name}/receipts/{hidden.text_at("id")}"
+      worlds.also_get([path, "{path}/history"])
+    }
   })
 }
 

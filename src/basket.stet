@@ -1,4 +1,6 @@
 // What's in a basket, how its items fall into groups, and what an ordinary customer pays for them.
+part customer_price, proofs/basket
+
 import json { Json }
 import ./allowance { Cents }
 import ./policy { Label, Percent, Price, StaffRate }
@@ -55,6 +57,9 @@ fn Deal.quantity(self) -> BundleSize {
 fn Deal.saving(self, bundle: [Item]) -> Cents {
   require not bundle.is_empty()
   claim result <= bundle.sum(item => item.sale_price)
+  claim if is_dearest_first(bundle) {
+    sale_prices(bundle).sum() - result == bundle_price(self, sale_prices(bundle))
+  }
 
   match self {
     :fixed_price(deal) => max(bundle.sum(item => item.sale_price) - deal.price, 0)
@@ -69,15 +74,32 @@ fn Deal.saving(self, bundle: [Item]) -> Cents {
 pub type Group { pub readonly items: List<Item>, pub readonly offer_saving: Cents }
   claim @offer_saving <= @items.sum(item => item.sale_price)
 
-pub fn Group.ordinary_price(self) -> Int { @items.sum(item => item.sale_price) - @offer_saving }
+pub fn Group.ordinary_price(self) -> Int {
+  claim result == @customer_price()
+
+  @items.sum(item => item.sale_price) - @offer_saving
+}
+
+// The same with no risk of overflow, so that claims can add it up.
+pub spec fn Group.customer_price(self) -> Int {
+  @items.sum(item => item.sale_price) - @offer_saving
+}
 
 // Divides items that all have this offer into bundles, in order, and leaves the rest single.
 fn add_groups(edit found: List<Group>, offer: Offer?, items: [Item]) {
+  proved require is_dearest_first(items)
+  claim found.sum(group => group.customer_price())
+    == (old found).sum(group => group.customer_price()) + offer_price(offer, sale_prices(items))
   claim found.sum(group => group.items.sum(item => item.price))
     == (old found).sum(group => group.items.sum(item => item.price)) + items.sum(item => item.price)
 
   var at = 0
   while at < items.size {
+    spec rest = sale_prices(items[at..])
+
+    invariant found.sum(group => group.customer_price()) + offer_price(offer, rest)
+      == (old found).sum(group => group.customer_price()) + offer_price(offer, sale_prices(items))
+
     group = if offer is some(multi_buy) and multi_buy.deal.quantity() <= items.size - at {
       bundle = items[at..at + multi_buy.deal.quantity()]
       Group { items: bundle, offer_saving: multi_buy.deal.saving(bundle) }
@@ -86,6 +108,10 @@ fn add_groups(edit found: List<Group>, offer: Offer?, items: [Item]) {
     }
 
     at += group.items.size
+    prove rest[..group.items.size] == sale_prices(group.items)
+    prove rest[group.items.size..] == sale_prices(items[at..])
+    prove offer_price(offer, rest)
+      == group.customer_price() + offer_price(offer, sale_prices(items[at..]))
     found.push(group)
   }
 }
@@ -93,21 +119,32 @@ fn add_groups(edit found: List<Group>, offer: Offer?, items: [Item]) {
 // Each offer bundles its dearest items first, which saves the customer the most.
 pub fn groups(items: [Item]) -> List<Group> {
   claim result.sum(group => group.items.sum(item => item.price)) == items.sum(item => item.price)
+  claim result.sum(group => group.customer_price()) == customer_price(items)
 
   dearest_first = items.sorted_by(item => (-item.sale_price, -item.price, item.line))
   by_offer = dearest_first.group_by(item => item.offer)
   proof sum_by_groups(dearest_first, item => item.offer, by_offer, item => item.price)
   var found = List<Group>()
   entries = by_offer.entry_list()
+  prove is_dearest_first(dearest_first)
   for at, entry in entries {
+    invariant found.sum(group => group.customer_price())
+      == entries[..at].sum(done => offer_price(done.key, prices_in(done.key, items)))
     invariant found.sum(group => group.items.sum(item => item.price))
       == entries[..at].sum(done => done.value.sum(item => item.price))
 
+    prove entry.value == dearest_first.filter(item => item.offer == entry.key)
+    proof sorted_then_filtered(items, dearest_first, entry.key)
     add_groups(edit found, entry.key, entry.value)
   }
 
+  proof offer_by_offer(items, entries.map(entry => entry.key))
   found
 }
 
 // What a customer with no staff discount pays.
-pub fn ordinary_price(items: [Item]) -> Int { groups(items).sum(group => group.ordinary_price()) }
+pub fn ordinary_price(items: [Item]) -> Int {
+  claim result == customer_price(items)
+
+  groups(items).sum(group => group.ordinary_price())
+}

@@ -23,3 +23,28 @@ test "items in different offers aren't bundled" {
   items = in_offer(three_for(1000), [item(600), item(600)]) + in_offer(other, [item(600)])
   expect ordinary_price(items) == 1800
 }
+
+// The rule bundles the dearest first. This doesn't use it, and tries what a customer might instead.
+test "no other way to bundle the items would cost a customer less" (
+  prices: List<u16>,
+  percent: Percent,
+  bundle_price: u16,
+) {
+  quantity = each(2..=4)
+  deal: Deal = each(
+    :fixed_price(FixedPrice { quantity, price: bundle_price }),
+    :cheapest_off(CheapestOff { quantity, percent }),
+  )
+
+  as_scanned = prices.chunks(quantity).map(bundle => {
+    full = bundle.sum(price => Int(price))
+    if bundle.size < quantity { return full }
+    match deal {
+      :fixed_price(_) => min(full, bundle_price)
+      :cheapest_off(_) => full - percent_of(bundle.min() else panic("it has items"), percent)
+    }
+  })
+
+  items = in_offer(Offer { code: "a", deal }, prices.map(price => item(price)))
+  expect ordinary_price(items) <= as_scanned.sum()
+}

@@ -62,7 +62,7 @@ fn split(amount: Cents, weights: [Int]) -> List<Int> {
 // The group as any customer gets it, with the offer's saving shared among its lines.
 fn public_lines(group: Group) -> List<Line> {
   claim result.sum(line => line.offer_discount) == group.offer_saving
-  claim result.sum(line => line.paid()) == group.ordinary_price()
+  claim result.sum(line => line.paid()) == group.customer_price()
   claim result.sum(line => line.item.price) == group.items.sum(item => item.price)
   claim every line in result { line.staff_discount == 0 }
 
@@ -126,12 +126,12 @@ pub spec fn stays_within(lines: [Line], budget: Amounts) -> Bool {
 }
 
 fn price_group(group: Group, budget: Amounts) -> List<Line> {
-  claim result.sum(line => line.paid()) <= group.ordinary_price()
+  claim result.sum(line => line.paid()) <= group.customer_price()
   claim result.sum(line => line.item.price) == group.items.sum(item => item.price)
   claim stays_within(result, budget)
 
   // Allowance is only used where it makes the group cheaper.
-  claim result.sum(line => line.paid()) < group.ordinary_price()
+  claim result.sum(line => line.paid()) < group.customer_price()
     or result.all(line => line.staff_discount == 0)
 
   staff = staff_lines(group.items, budget)
@@ -140,14 +140,14 @@ fn price_group(group: Group, budget: Amounts) -> List<Line> {
 
 // Prices a basket for a worker who may use up to `budget` of their allowance.
 pub fn price(items: [Item], budget: Amounts) -> List<Line> {
-  claim result.sum(line => line.paid()) <= basket.ordinary_price(items)
+  claim result.sum(line => line.paid()) <= basket.customer_price(items)
   claim result.sum(line => line.item.price) == items.sum(item => item.price)
   claim stays_within(result, budget)
 
   groups = basket.groups(items).sorted_by(group => priority(group.items, group.ordinary_price()))
   var lines = List<Line>(), left = budget
   for at, group in groups {
-    invariant lines.sum(line => line.paid()) <= groups[..at].sum(done => done.ordinary_price())
+    invariant lines.sum(line => line.paid()) <= groups[..at].sum(done => done.customer_price())
     invariant lines.sum(line => line.item.price)
       == groups[..at].sum(done => done.items.sum(item => item.price))
     invariant lines.sum(line => line.drawn(:general)) + left.general == budget.general

@@ -43,7 +43,7 @@ fn Receipt.items_on(self, numbers: [Int]) -> List<Item> {
 pub fn Receipt.line_count(self) -> Int { @kept.size + @returned.size }
 
 pub fn sell(items: [Item], edit allowance: Allowance) -> Receipt {
-  claim result.charged <= basket.ordinary_price(items) and result.refunded == 0
+  claim result.charged <= basket.customer_price(items) and result.refunded == 0
   claim allowance.earned == old allowance.earned
   claim allowance.used == (old allowance).used.plus(result.used)
 
@@ -68,7 +68,7 @@ fn Receipt.check_kept(self, numbers: [Int]) {
 // Prices the items as a new basket, but at no more than `ceiling`. If the whole budget can't get
 // them under that, more allowance would gain the worker nothing, so only what's `held` is used.
 fn reprice(items: [Item], budget: Amounts, held: Amounts, ceiling: Cents) -> List<Line> {
-  claim result.sum(line => line.paid()) <= min(basket.ordinary_price(items), ceiling)
+  claim result.sum(line => line.paid()) <= min(basket.customer_price(items), ceiling)
   claim result.sum(line => line.item.price) == items.sum(item => item.price)
   claim pricing.stays_within(result, held)
     or (pricing.stays_within(result, budget) and result.sum(line => line.paid()) < ceiling)
@@ -85,7 +85,7 @@ pub fn Receipt.take_back(edit self, numbers: [Int], edit allowance: Allowance, h
   claim succeeds == numbers.all(number => (old @kept).any(line => line.item.line == number))
   claim if fails { identical(self, old self) and allowance == old allowance }
   claim if succeeds {
-    @paid() <= basket.ordinary_price((old self).items_after(numbers))
+    @paid() <= basket.customer_price((old self).items_after(numbers))
   }
 
   // A return never costs money, and one that refunds nothing costs no allowance either.
@@ -136,12 +136,12 @@ pub fn Receipt.exchange(edit self, numbers: [Int], added: [Item], edit allowance
   require allowance.used.covers(@used)
   claim succeeds == numbers.all(number => (old @kept).any(line => line.item.line == number))
   claim if fails { identical(self, old self) and allowance == old allowance }
-  claim if basket.ordinary_price((old self).items_after(numbers, added)) returns ordinary {
-    if succeeds { @paid() <= ordinary }
+  claim if succeeds {
+    @paid() <= basket.customer_price((old self).items_after(numbers, added))
   }
 
   // It never costs more than an ordinary customer would pay for just the new items.
-  claim if succeeds { @paid() <= old @paid() + basket.ordinary_price(added) }
+  claim if succeeds { @paid() <= old @paid() + basket.customer_price(added) }
   claim @charged >= old @charged and @refunded >= old @refunded
 
   // The allowance moves by just as much as the receipt's use of it.

@@ -46,6 +46,7 @@ pub data ReceiptView is Json {
 pub fn receipt_view(receipt: Receipt) -> ReceiptView {
   claim result.lines.sum(line => line.amounts.discount) == result.discount
   claim result.lines.sum(line => line.amounts.paid) == result.paid
+  claim result.ordinary_price == basket.customer_price(receipt.kept.map(line => line.item))
 
   price = receipt.kept.sum(line => Int(line.item.price))
   paid = receipt.paid()

@@ -1,0 +1,51 @@
+// Lemmas for the claims in basket.stet.
+part of basket
+
+spec fn is_dearest_first(items: [Item]) -> Bool {
+  every i in 0..items.size {
+    every j in 0..i { items[j].sale_price >= items[i].sale_price }
+  }
+}
+
+// Sorting the whole basket puts each offer's items in order too.
+proof fn sorted_then_filtered(items: [Item], sorted: [Item], offer: Offer?) {
+  require is_permutation(sorted, items), is_dearest_first(sorted)
+
+  spec alike = sorted.filter(item => item.offer == offer)
+  claim is_dearest_first(alike)
+  claim sale_prices(alike) == prices_in(offer, items)
+
+  permutation_filter(sorted, items, item => item.offer == offer)
+  permutation_map(alike, items.filter(item => item.offer == offer), item => Int(item.sale_price))
+  prove is_dearest_first(alike)
+  prove is_permutation(sale_prices(alike), prices_in(offer, items))
+  permutation_sorted(sale_prices(alike), prices_in(offer, items), (a, b) => a > b)
+}
+
+// The offers can be priced in any order.
+proof fn offer_by_offer(items: [Item], offers: [Offer?]) {
+  require offers.all_distinct(offer => offer), every item in items { offers.has(item.offer) }
+  claim offers.sum(offer => offer_price(offer, prices_in(offer, items))) == customer_price(items)
+  decreases items.size
+
+  if items.first() is some(first) and offers.find(first.offer) is some(at) {
+    rest = items.filter(item => item.offer != first.offer)
+    offer_by_offer(rest, offers.without(at))
+    prove every offer in offers.without(at) {
+      prices_in(offer, rest) == prices_in(offer, items)
+    } by {
+      prove offer != first.offer
+      other_offers_stay(items, first.offer, offer)
+    }
+
+    sum_without(offers, at, offer => offer_price(offer, prices_in(offer, items)))
+  } else {
+    prove every offer in offers { offer_price(offer, prices_in(offer, items)) == 0 }
+  }
+}
+
+proof fn other_offers_stay(items: [Item], removed: Offer?, offer: Offer?) {
+  require offer != removed
+  claim items.filter(item => item.offer != removed).filter(item => item.offer == offer)
+    == items.filter(item => item.offer == offer)
+}

@@ -31,6 +31,13 @@ pub data Item {
   staff_rate: StaffRate?,
 } where sale_price <= price
 
+// Each item has a higher line number than the one before it, so no two have the same.
+pub spec fn in_line_order(items: [Item]) -> Bool {
+  every i in 0..items.size {
+    every j in 0..i { items[j].line < items[i].line }
+  }
+}
+
 pub fn Item.has_same_terms(self, other: Item) -> Bool {
   @price == other.price
     and @sale_price == other.sale_price
@@ -85,13 +92,18 @@ pub spec fn Group.customer_price(self) -> Int {
   @items.sum(item => item.sale_price) - @offer_saving
 }
 
+pub spec fn count_in(found: [Group], item: Item) -> Int {
+  found.sum(group => group.items.count_of(item))
+}
+
 // Divides items that all have this offer into bundles, in order, and leaves the rest single.
 fn add_groups(edit found: List<Group>, offer: Offer?, items: [Item]) {
   proved require is_dearest_first(items)
   claim found.sum(group => group.customer_price())
     == (old found).sum(group => group.customer_price()) + offer_price(offer, sale_prices(items))
-  claim found.sum(group => group.items.sum(item => item.price))
-    == (old found).sum(group => group.items.sum(item => item.price)) + items.sum(item => item.price)
+  claim every item: Item {
+    count_in(found, item) == count_in(old found, item) + items.count_of(item)
+  }
 
   var at = 0
   while at < items.size {
@@ -99,6 +111,9 @@ fn add_groups(edit found: List<Group>, offer: Offer?, items: [Item]) {
 
     invariant found.sum(group => group.customer_price()) + offer_price(offer, rest)
       == (old found).sum(group => group.customer_price()) + offer_price(offer, sale_prices(items))
+    invariant every item: Item {
+      count_in(found, item) == count_in(old found, item) + items[..at].count_of(item)
+    }
 
     group = if offer is some(multi_buy) and multi_buy.deal.quantity() <= items.size - at {
       bundle = items[at..at + multi_buy.deal.quantity()]
@@ -118,20 +133,20 @@ fn add_groups(edit found: List<Group>, offer: Offer?, items: [Item]) {
 
 // Each offer bundles its dearest items first, which saves the customer the most.
 pub fn groups(items: [Item]) -> List<Group> {
-  claim result.sum(group => group.items.sum(item => item.price)) == items.sum(item => item.price)
+  claim every item: Item { count_in(result, item) == items.count_of(item) }
   claim result.sum(group => group.customer_price()) == customer_price(items)
 
   dearest_first = items.sorted_by(item => (-item.sale_price, -item.price, item.line))
   by_offer = dearest_first.group_by(item => item.offer)
-  proof sum_by_groups(dearest_first, item => item.offer, by_offer, item => item.price)
   var found = List<Group>()
   entries = by_offer.entry_list()
   prove is_dearest_first(dearest_first)
   for at, entry in entries {
     invariant found.sum(group => group.customer_price())
       == entries[..at].sum(done => offer_price(done.key, prices_in(done.key, items)))
-    invariant found.sum(group => group.items.sum(item => item.price))
-      == entries[..at].sum(done => done.value.sum(item => item.price))
+    invariant every item: Item {
+      count_in(found, item) == entries[..at].sum(done => done.value.count_of(item))
+    }
 
     prove entry.value == dearest_first.filter(item => item.offer == entry.key)
     proof sorted_then_filtered(items, dearest_first, entry.key)
@@ -139,6 +154,11 @@ pub fn groups(items: [Item]) -> List<Group> {
   }
 
   proof offer_by_offer(items, entries.map(entry => entry.key))
+  prove every item: Item { count_in(found, item) == items.count_of(item) } by {
+    count_by_offers(dearest_first, by_offer, item)
+    permutation_count_of(dearest_first, items, item)
+  }
+
   found
 }
 

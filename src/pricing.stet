@@ -32,6 +32,8 @@ pub fn Line.drawn(self, pot: Pot) -> Price {
   if @item.staff_rate?.pot == pot { @staff_discount } else { 0 }
 }
 
+pub spec fn items_of(lines: [Line]) -> [Item] { lines.map(line => line.item) }
+
 pub fn total(lines: [Line]) -> Int { lines.sum(line => line.paid()) }
 
 pub fn allowance_used(lines: [Line]) -> Amounts {
@@ -63,7 +65,7 @@ fn split(amount: Cents, weights: [Int]) -> List<Int> {
 fn public_lines(group: Group) -> List<Line> {
   claim result.sum(line => line.offer_discount) == group.offer_saving
   claim result.sum(line => line.paid()) == group.customer_price()
-  claim result.sum(line => line.item.price) == group.items.sum(item => item.price)
+  claim items_of(result) == group.items
   claim every line in result { line.staff_discount == 0 }
 
   shares = split(group.offer_saving, group.items.map(item => Int(item.sale_price)))
@@ -107,11 +109,14 @@ fn priority(items: [Item], public_price: Int) -> (Int, Int, Int) {
 }
 
 fn staff_lines(items: [Item], budget: Amounts) -> List<Line> {
-  claim result.sum(line => line.item.price) == items.sum(item => item.price)
+  claim is_permutation(items_of(result), items)
   claim stays_within(result, budget)
 
   var lines = List<Line>(), left = budget
-  for item in items.sorted_by(item => priority([item], item.sale_price)) {
+  in_turn = items.sorted_by(item => priority([item], item.sale_price))
+  for at, item in in_turn {
+    invariant items_of(lines) == in_turn[..at]
+
     line = staff_line(item, left)
     left = left.minus(Amounts { general: line.drawn(:general), workwear: line.drawn(:workwear) })
     lines.push(line)
@@ -127,7 +132,7 @@ pub spec fn stays_within(lines: [Line], budget: Amounts) -> Bool {
 
 fn price_group(group: Group, budget: Amounts) -> List<Line> {
   claim result.sum(line => line.paid()) <= group.customer_price()
-  claim result.sum(line => line.item.price) == group.items.sum(item => item.price)
+  claim is_permutation(items_of(result), group.items)
   claim stays_within(result, budget)
 
   // Allowance is only used where it makes the group cheaper.
@@ -141,31 +146,55 @@ fn price_group(group: Group, budget: Amounts) -> List<Line> {
 // Prices a basket for a worker who may use up to `budget` of their allowance.
 pub fn price(items: [Item], budget: Amounts) -> List<Line> {
   claim result.sum(line => line.paid()) <= basket.customer_price(items)
-  claim result.sum(line => line.item.price) == items.sum(item => item.price)
   claim stays_within(result, budget)
+
+  // Each item comes back once, just as it was given.
+  claim is_permutation(items_of(result), items)
+  claim if basket.in_line_order(items) { items_of(result) == items }
 
   groups = basket.groups(items).sorted_by(group => priority(group.items, group.ordinary_price()))
   var lines = List<Line>(), left = budget
   for at, group in groups {
     invariant lines.sum(line => line.paid()) <= groups[..at].sum(done => done.customer_price())
-    invariant lines.sum(line => line.item.price)
-      == groups[..at].sum(done => done.items.sum(item => item.price))
+    invariant every item: Item {
+      items_of(lines).count_of(item) == basket.count_in(groups[..at], item)
+    }
+
     invariant lines.sum(line => line.drawn(:general)) + left.general == budget.general
     invariant lines.sum(line => line.drawn(:workwear)) + left.workwear == budget.workwear
 
     priced = price_group(group, left)
+    prove every item: Item {
+      items_of(priced).count_of(item) == group.items.count_of(item)
+    } by {
+      permutation_count_of(items_of(priced), group.items, item)
+    }
+
+    prove items_of(lines + priced) == items_of(lines) + items_of(priced)
     left = left.minus(allowance_used(priced))
     lines.append(priced)
   }
 
+  prove every item: Item { items_of(lines).count_of(item) == items.count_of(item) } by {
+    permutation_sum(groups, basket.groups(items), group => group.items.count_of(item))
+  }
+
+  prove is_permutation(items_of(lines), items)
+  spec unsorted = lines
   lines.sort_by(line => line.item.line)
+  proof permutation_map(lines, unsorted, line => line.item)
+  prove is_permutation(items_of(lines), items)
+  prove if basket.in_line_order(items) { items_of(lines) == items } by {
+    permutation_sorted(items_of(lines), items, (a, b) => a.line < b.line)
+  }
+
   lines
 }
 
 // Lowers the lines' total to `ceiling` if it's more than that, in proportion to what each costs.
 pub fn waive_above(lines: [Line], ceiling: Cents) -> List<Line> {
   claim result.sum(line => line.paid()) == min(lines.sum(line => line.paid()), ceiling)
-  claim result.sum(line => line.item.price) == lines.sum(line => line.item.price)
+  claim items_of(result) == items_of(lines)
   claim result.sum(line => line.drawn(:general)) == lines.sum(line => line.drawn(:general))
   claim result.sum(line => line.drawn(:workwear)) == lines.sum(line => line.drawn(:workwear))
 

@@ -2,7 +2,7 @@
 import server/store
 import ./allowance { Allowance, Amounts, Cents }
 import ./basket { Item }
-import ./pricing { Line }
+import ./pricing { items_of, Line }
 
 // `budget` is the allowance that the worker had at the sale, or at the latest exchange. A return
 // can't use more than that, so bringing back one item doesn't spend later shifts on an old receipt.
@@ -19,6 +19,9 @@ pub type Receipt {
   claim @charged - @refunded == @kept.sum(line => line.paid())
   claim @used.general == @kept.sum(line => line.drawn(:general))
   claim @used.workwear == @kept.sum(line => line.drawn(:workwear))
+  // No number is on two of the lines that are kept, and the next to be given out is on none.
+  claim every at in 1..@kept.size { @kept[at - 1].item.line < @kept[at].item.line }
+  claim every line in @kept { 1 <= line.item.line <= @kept.size + @returned.size }
 
 pub Receipt is store.Row
 
@@ -42,7 +45,14 @@ fn Receipt.items_on(self, numbers: [Int]) -> List<Item> {
 // Lines keep their numbers once they're returned.
 pub fn Receipt.line_count(self) -> Int { @kept.size + @returned.size }
 
+// These items' numbers follow on from a receipt that has `lines_before` lines.
+pub spec fn are_next(items: [Item], lines_before: Int) -> Bool {
+  every at, item in items { item.line == lines_before + at + 1 }
+}
+
 pub fn sell(items: [Item], edit allowance: Allowance) -> Receipt {
+  proved require are_next(items, 0)
+  claim items_of(result.kept) == items and result.returned.is_empty()
   claim result.charged <= basket.customer_price(items) and result.refunded == 0
   claim allowance.earned == old allowance.earned
   claim allowance.used == (old allowance).used.plus(result.used)
@@ -69,13 +79,37 @@ fn Receipt.check_kept(self, numbers: [Int]) {
 // them under that, more allowance would gain the worker nothing, so only what's `held` is used.
 fn reprice(items: [Item], budget: Amounts, held: Amounts, ceiling: Cents) -> List<Line> {
   claim result.sum(line => line.paid()) <= min(basket.customer_price(items), ceiling)
-  claim result.sum(line => line.item.price) == items.sum(item => item.price)
+  claim if basket.in_line_order(items) { items_of(result) == items }
   claim pricing.stays_within(result, held)
     or (pricing.stays_within(result, budget) and result.sum(line => line.paid()) < ceiling)
 
   lines = pricing.price(items, budget)
   if pricing.total(lines) < ceiling { return lines }
   pricing.waive_above(pricing.price(items, held), ceiling)
+}
+
+// This receipt has the items of `before`, with the lines in `numbers` moved to `returned`, and
+// with `added` at the end.
+pub spec fn Receipt.follows(self, before: Receipt, numbers: [Int], added: [Item]) -> Bool {
+  had = items_of(before.kept)
+  items_of(@kept) == had.filter(item => not numbers.has(item.line)) + added
+    and @returned == before.returned + had.filter(item => numbers.has(item.line))
+}
+
+proof fn stays_in_order(receipt: Receipt, numbers: [Int], added: [Item]) {
+  spec count = receipt.kept.size + receipt.returned.size
+  spec had = items_of(receipt.kept)
+  spec staying = had.filter(item => not numbers.has(item.line))
+
+  require are_next(added, count)
+
+  claim basket.in_line_order(staying + added)
+  claim every item in staying + added { 1 <= item.line <= count + added.size }
+  claim staying.size + had.filter(item => numbers.has(item.line)).size == had.size
+
+  basket.in_order_by_neighbors(had)
+  prove basket.in_line_order(staying)
+  prove every item in staying { 1 <= item.line <= count }
 }
 
 // Returns these lines, and refunds what that takes off the price of the receipt. A worker who has
@@ -87,6 +121,9 @@ pub fn Receipt.take_back(edit self, numbers: [Int], edit allowance: Allowance, h
   claim if succeeds {
     @paid() <= basket.customer_price((old self).items_after(numbers))
   }
+
+  // Just those lines are returned, and the rest stay on the terms that they were sold with.
+  claim if succeeds { @follows(old self, numbers, []) }
 
   // A return never costs money, and one that refunds nothing costs no allowance either.
   claim @charged == old @charged and @refunded >= old @refunded
@@ -103,10 +140,10 @@ pub fn Receipt.take_back(edit self, numbers: [Int], edit allowance: Allowance, h
   }
 
   @check_kept(numbers)
+  proof stays_in_order(self, numbers, [])
   budget = if has_left { @used } else { allowance.remaining().plus(@used).at_most(@budget) }
   kept = reprice(@items_after(numbers), budget, held: @used, ceiling: @paid())
   used = pricing.allowance_used(kept)
-  prove kept.sum(line => line.staff_discount) <= kept.sum(line => line.item.price)
   allowance = allowance.release(@used).spend(used)
   self = Receipt {
     ..self,
@@ -134,11 +171,15 @@ fn extras(added: [Item], take returned: List<Item>) -> List<Item> {
 // item can take a returned one's place in a bundle. The worker pays or is refunded the difference.
 pub fn Receipt.exchange(edit self, numbers: [Int], added: [Item], edit allowance: Allowance) {
   require allowance.used.covers(@used)
+  proved require are_next(added, @kept.size + @returned.size)
   claim succeeds == numbers.all(number => (old @kept).any(line => line.item.line == number))
   claim if fails { identical(self, old self) and allowance == old allowance }
   claim if succeeds {
     @paid() <= basket.customer_price((old self).items_after(numbers, added))
   }
+
+  // Just those lines are returned, and the rest stay on the terms that they were sold with.
+  claim if succeeds { @follows(old self, numbers, added) }
 
   // It never costs more than an ordinary customer would pay for just the new items.
   claim if succeeds { @paid() <= old @paid() + basket.customer_price(added) }
@@ -150,6 +191,7 @@ pub fn Receipt.exchange(edit self, numbers: [Int], added: [Item], edit allowance
   claim allowance.used.workwear - @used.workwear == old (allowance.used.workwear - @used.workwear)
 
   @check_kept(numbers)
+  proof stays_in_order(self, numbers, added)
   returned = @items_on(numbers)
   most_due = min(basket.ordinary_price(added), basket.ordinary_price(extras(added, returned)))
   budget = allowance.remaining().plus(@used)

@@ -3,6 +3,7 @@ import error
 import json { Json }
 import ./basket { Deal, Item, Offer }
 import ./policy { Label, Policy, Price }
+import ./receipt
 
 const max_lines = 500
 
@@ -28,6 +29,8 @@ pub fn items(
   policy: Policy,
   lines_before: Int = 0,
 ) -> List<Item> {
+  claim if succeeds { receipt.are_next(result, lines_before) }
+
   if lines_before + scans.sum(scan => Int(scan.quantity)) > max_lines {
     fail error.bad_request("A receipt has at most {max_lines} lines.", code: "too_many_lines")
   }

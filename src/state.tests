@@ -3,7 +3,7 @@
 import ./history
 import ./policy { Terms }
 import ./receipt
-import ./samples { item, workwear }
+import ./samples { item, numbered, workwear }
 
 // Returns the name of the rule that stops someone in `role` from making this edit, if any does.
 fn refusal(role: Role, make_edit: fn(edit State), before: State = State {}) -> Text? {
@@ -41,7 +41,7 @@ test "allowance comes only from shifts that a manager records" {
 // Returns the allowance that's left, without saving it.
 fn add_purchase(edit state: State, earned: Amounts) -> Allowance {
   var allowance = Allowance { earned }
-  sold = receipt.sell([item(100), workwear(100)], edit allowance)
+  sold = receipt.sell(numbered([item(100), workwear(100)]), edit allowance)
   state.purchases.put("p", Purchase { worker: "ann", at: Moment.epoch(), receipt: sold })
   state.transactions.put(
     ("p", "t"),

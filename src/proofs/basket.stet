@@ -49,3 +49,29 @@ proof fn other_offers_stay(items: [Item], removed: Offer?, offer: Offer?) {
   claim items.filter(item => item.offer != removed).filter(item => item.offer == offer)
     == items.filter(item => item.offer == offer)
 }
+
+proof fn count_by_offers(items: [Item], by_offer: Map<Offer?, List<Item>>, wanted: Item) {
+  require every item in items { by_offer.has(item.offer) }
+  require every offer, alike in by_offer {
+    identical(alike, items.filter(item => item.offer == offer))
+  }
+
+  claim by_offer.entry_list().sum(entry => entry.value.count_of(wanted)) == items.count_of(wanted)
+
+  sum_by_groups(items, item => item.offer, by_offer, item => if item == wanted { 1 } else { 0 })
+  count_as_sum(items, wanted)
+  prove every entry in by_offer.entry_list() {
+    entry.value.count_of(wanted) == entry.value.sum(item => if item == wanted { 1 } else { 0 })
+  } by {
+    count_as_sum(entry.value, wanted)
+  }
+}
+
+proof fn count_as_sum(items: [Item], wanted: Item) {
+  claim items.count_of(wanted) == items.sum(item => if item == wanted { 1 } else { 0 })
+}
+
+pub proof fn in_order_by_neighbors(items: [Item]) {
+  require every at in 1..items.size { items[at - 1].line < items[at].line }
+  claim in_line_order(items)
+}

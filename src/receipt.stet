@@ -12,13 +12,14 @@ pub type Receipt {
   pub readonly charged: Cents,
   pub readonly refunded: Cents = 0,
   pub readonly used: Amounts,
-  budget: Amounts,
+  pub readonly budget: Amounts,
 }
   claim @refunded <= @charged
   // The lines account for every cent that was paid, and for all the allowance that's used.
   claim @charged - @refunded == @kept.sum(line => line.paid())
   claim @used.general == @kept.sum(line => line.drawn(:general))
   claim @used.workwear == @kept.sum(line => line.drawn(:workwear))
+  claim @used.general <= @budget.general and @used.workwear <= @budget.workwear
   // No number is on two of the lines that are kept, and the next to be given out is on none.
   claim every at in 1..@kept.size { @kept[at - 1].item.line < @kept[at].item.line }
   claim every line in @kept { 1 <= line.item.line <= @kept.size + @returned.size }
@@ -56,6 +57,7 @@ pub fn sell(items: [Item], edit allowance: Allowance) -> Receipt {
   claim result.charged <= basket.customer_price(items) and result.refunded == 0
   claim allowance.earned == old allowance.earned
   claim allowance.used == (old allowance).used.plus(result.used)
+  claim result.budget == (old allowance).remaining()
 
   budget = allowance.remaining()
   kept = pricing.price(items, budget)
@@ -129,6 +131,9 @@ pub fn Receipt.take_back(edit self, numbers: [Int], edit allowance: Allowance, h
   claim @charged == old @charged and @refunded >= old @refunded
   claim if @refunded == old @refunded or has_left { (old @used).covers(@used) }
 
+  // It uses no more allowance than the worker had at the sale or the latest exchange.
+  claim @budget == old @budget and (old @budget).covers(@used)
+
   // The allowance moves by just as much as the receipt's use of it.
   claim allowance.earned == old allowance.earned
   claim allowance.used.general - @used.general == old (allowance.used.general - @used.general)
@@ -184,6 +189,9 @@ pub fn Receipt.exchange(edit self, numbers: [Int], added: [Item], edit allowance
   // It never costs more than an ordinary customer would pay for just the new items.
   claim if succeeds { @paid() <= old @paid() + basket.customer_price(added) }
   claim @charged >= old @charged and @refunded >= old @refunded
+
+  // Later returns are limited to what the worker has today, counting what this receipt uses.
+  claim if succeeds { @budget == (old allowance).remaining().plus(old @used) }
 
   // The allowance moves by just as much as the receipt's use of it.
   claim allowance.earned == old allowance.earned

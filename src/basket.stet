@@ -80,6 +80,13 @@ fn Deal.saving(self, bundle: [Item]) -> Cents {
 // Items that are priced together: one whole bundle of a multi-buy offer, or else a single item.
 pub type Group { pub readonly items: List<Item>, pub readonly offer_saving: Cents }
   claim @offer_saving <= @items.sum(item => item.sale_price)
+  claim (@items.size == 1 and @offer_saving == 0) or is_bundle(@items)
+
+pub spec fn is_bundle(items: [Item]) -> Bool {
+  items.first()?.offer is some(offer)
+    and items.size == offer.deal.quantity()
+    and items.all(item => item.offer == offer)
+}
 
 pub fn Group.ordinary_price(self) -> Int {
   claim result == @customer_price()
@@ -98,7 +105,7 @@ pub spec fn count_in(found: [Group], item: Item) -> Int {
 
 // Divides items that all have this offer into bundles, in order, and leaves the rest single.
 fn add_groups(edit found: List<Group>, offer: Offer?, items: [Item]) {
-  proved require is_dearest_first(items)
+  proved require is_dearest_first(items) and items.all(item => item.offer == offer)
   claim found.sum(group => group.customer_price())
     == (old found).sum(group => group.customer_price()) + offer_price(offer, sale_prices(items))
   claim every item: Item {

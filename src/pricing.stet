@@ -1,5 +1,7 @@
 // What a worker pays. Each group of items gets the better of its public price and the staff
 // discount, for as long as the allowance lasts.
+part staff_price
+
 import server/store
 import ./allowance { Amounts, Cents }
 import ./basket { Group, Item }
@@ -85,6 +87,15 @@ fn public_lines(group: Group) -> List<Line> {
 fn staff_line(item: Item, left: Amounts) -> Line {
   claim result.item == item and result.paid() <= item.sale_price
   claim result.drawn(:general) <= left.general and result.drawn(:workwear) <= left.workwear
+  claim result.staff_discount <= full_discount(item) and result.paid() >= best_alone(item)
+  claim has_its_due(
+    result,
+    left.general - result.drawn(:general),
+    left.workwear - result.drawn(:workwear),
+  )
+  claim if need(item, :general) <= left.general and need(item, :workwear) <= left.workwear {
+    result.paid() == best_alone(item)
+  }
 
   sale_discount = item.price - item.sale_price
   if item.staff_rate is some(rate) {
@@ -111,11 +122,34 @@ fn priority(items: [Item], public_price: Int) -> (Int, Int, Int) {
 fn staff_lines(items: [Item], budget: Amounts) -> List<Line> {
   claim is_permutation(items_of(result), items)
   claim stays_within(result, budget)
+  claim result.sum(line => line.paid()) >= items.sum(item => best_alone(item))
+  claim if is_enough(budget, items) {
+    result.sum(line => line.paid()) == items.sum(item => best_alone(item))
+  }
+
+  claim if items.size == 1 { result[0] == staff_line(items[0], budget) }
 
   var lines = List<Line>(), left = budget
   in_turn = items.sorted_by(item => priority([item], item.sale_price))
   for at, item in in_turn {
     invariant items_of(lines) == in_turn[..at]
+    invariant lines.sum(line => line.drawn(:general)) + left.general == budget.general
+    invariant lines.sum(line => line.drawn(:workwear)) + left.workwear == budget.workwear
+    invariant lines.sum(line => line.paid()) >= in_turn[..at].sum(done => best_alone(done))
+    invariant if is_enough(budget, in_turn) {
+      is_enough(left, in_turn[at..])
+        and lines.sum(line => line.paid()) == in_turn[..at].sum(done => best_alone(done))
+    }
+
+    invariant if at == 0 { left == budget } else { lines[0] == staff_line(in_turn[0], budget) }
+
+    prove every pot: Pot {
+      needs(in_turn[at..], pot) == need(item, pot) + needs(in_turn[at + 1..], pot)
+    }
+
+    prove if is_enough(left, in_turn[at..]) {
+      need(item, :general) <= left.general and need(item, :workwear) <= left.workwear
+    }
 
     line = staff_line(item, left)
     left = left.minus(Amounts { general: line.drawn(:general), workwear: line.drawn(:workwear) })
@@ -130,10 +164,33 @@ pub spec fn stays_within(lines: [Line], budget: Amounts) -> Bool {
     and lines.sum(line => line.drawn(:workwear)) <= budget.workwear
 }
 
+// This leaves out items that have an offer, since a bundle gets its discount as a whole or not at
+// all.
+pub spec fn loose_items_have_their_due(lines: [Line], budget: Amounts) -> Bool {
+  general_left = budget.general - lines.sum(line => line.drawn(:general))
+  workwear_left = budget.workwear - lines.sum(line => line.drawn(:workwear))
+  every line in lines {
+    if line.item.offer is none { has_its_due(line, general_left, workwear_left) }
+  }
+}
+
+// No line takes more of an allowance than its item needs.
+proof fn draws_at_most_its_need(lines: [Line], items: [Item], pot: Pot) {
+  require is_permutation(items_of(lines), items)
+  claim lines.sum(line => line.drawn(pot)) <= needs(items, pot)
+
+  sum_le(lines, line => line.drawn(pot), line => need(line.item, pot))
+  permutation_sum(items_of(lines), items, item => need(item, pot))
+}
+
 fn price_group(group: Group, budget: Amounts) -> List<Line> {
   claim result.sum(line => line.paid()) <= group.customer_price()
   claim is_permutation(items_of(result), group.items)
   claim stays_within(result, budget)
+
+  claim result.sum(line => line.paid()) >= best_for(group)
+  claim if is_enough(budget, group.items) { result.sum(line => line.paid()) == best_for(group) }
+  claim loose_items_have_their_due(result, budget)
 
   // Allowance is only used where it makes the group cheaper.
   claim result.sum(line => line.paid()) < group.customer_price()
@@ -148,13 +205,36 @@ pub fn price(items: [Item], budget: Amounts) -> List<Line> {
   claim result.sum(line => line.paid()) <= basket.customer_price(items)
   claim stays_within(result, budget)
 
+  // Each group gets the better of its two prices if there's allowance for all of them, and a
+  // basket never costs less than that.
+  claim result.sum(line => line.paid()) >= best_price(basket.groups(items))
+  claim if is_enough(budget, items) {
+    result.sum(line => line.paid()) == best_price(basket.groups(items))
+  }
+
+  // With any budget, the discount only stops where the allowance runs out.
+  claim loose_items_have_their_due(result, budget)
+
   // Each item comes back once, just as it was given.
   claim is_permutation(items_of(result), items)
   claim if basket.in_line_order(items) { items_of(result) == items }
 
   groups = basket.groups(items).sorted_by(group => priority(group.items, group.ordinary_price()))
+  proof basket.sum_over_groups(basket.groups(items), items, item => need(item, :general))
+  proof basket.sum_over_groups(basket.groups(items), items, item => need(item, :workwear))
   var lines = List<Line>(), left = budget
   for at, group in groups {
+    invariant lines.sum(line => line.paid()) >= groups[..at].sum(done => best_for(done))
+    invariant if is_enough(budget, items) {
+      lines.sum(line => line.paid()) == groups[..at].sum(done => best_for(done))
+        and groups[at..].sum(next => needs(next.items, :general)) <= left.general
+        and groups[at..].sum(next => needs(next.items, :workwear)) <= left.workwear
+    }
+
+    invariant every line in lines {
+      if line.item.offer is none { has_its_due(line, left.general, left.workwear) }
+    }
+
     invariant lines.sum(line => line.paid()) <= groups[..at].sum(done => done.customer_price())
     invariant every item: Item {
       items_of(lines).count_of(item) == basket.count_in(groups[..at], item)
@@ -163,6 +243,8 @@ pub fn price(items: [Item], budget: Amounts) -> List<Line> {
     invariant lines.sum(line => line.drawn(:general)) + left.general == budget.general
     invariant lines.sum(line => line.drawn(:workwear)) + left.workwear == budget.workwear
 
+    prove needs(group.items, :general) <= groups[at..].sum(next => needs(next.items, :general))
+    prove needs(group.items, :workwear) <= groups[at..].sum(next => needs(next.items, :workwear))
     priced = price_group(group, left)
     prove every item: Item {
       items_of(priced).count_of(item) == group.items.count_of(item)
@@ -170,6 +252,8 @@ pub fn price(items: [Item], budget: Amounts) -> List<Line> {
       permutation_count_of(items_of(priced), group.items, item)
     }
 
+    proof draws_at_most_its_need(priced, group.items, :general)
+    proof draws_at_most_its_need(priced, group.items, :workwear)
     prove items_of(lines + priced) == items_of(lines) + items_of(priced)
     left = left.minus(allowance_used(priced))
     lines.append(priced)

@@ -59,6 +59,13 @@ pub fn sell(items: [Item], edit allowance: Allowance) -> Receipt {
   claim allowance.used == (old allowance).used.plus(result.used)
   claim result.budget == (old allowance).remaining()
 
+  // The worker gets the staff discount, until their allowance runs out.
+  claim if pricing.is_enough((old allowance).remaining(), items) {
+    result.charged == pricing.best_price(basket.groups(items))
+  }
+
+  claim pricing.loose_items_have_their_due(result.kept, (old allowance).remaining())
+
   budget = allowance.remaining()
   kept = pricing.price(items, budget)
   used = pricing.allowance_used(kept)
@@ -82,6 +89,10 @@ fn Receipt.check_kept(self, numbers: [Int]) {
 fn reprice(items: [Item], budget: Amounts, held: Amounts, ceiling: Cents) -> List<Line> {
   claim result.sum(line => line.paid()) <= min(basket.customer_price(items), ceiling)
   claim if basket.in_line_order(items) { items_of(result) == items }
+  claim if pricing.is_enough(budget, items) {
+    result.sum(line => line.paid()) == min(pricing.best_price(basket.groups(items)), ceiling)
+  }
+
   claim pricing.stays_within(result, held)
     or (pricing.stays_within(result, budget) and result.sum(line => line.paid()) < ceiling)
 
@@ -126,6 +137,15 @@ pub fn Receipt.take_back(edit self, numbers: [Int], edit allowance: Allowance, h
 
   // Just those lines are returned, and the rest stay on the terms that they were sold with.
   claim if succeeds { @follows(old self, numbers, []) }
+
+  // What's kept gets the staff discount, and the worker is refunded whatever they'd paid over that.
+  claim if succeeds and not has_left {
+    spec rest = (old self).items_after(numbers)
+    if pricing.is_enough(old @budget, rest)
+        and pricing.is_enough((old allowance).remaining().plus(old @used), rest) {
+      @paid() == min(pricing.best_price(basket.groups(rest)), old @paid())
+    }
+  }
 
   // A return never costs money, and one that refunds nothing costs no allowance either.
   claim @charged == old @charged and @refunded >= old @refunded
@@ -185,6 +205,11 @@ pub fn Receipt.exchange(edit self, numbers: [Int], added: [Item], edit allowance
 
   // Just those lines are returned, and the rest stay on the terms that they were sold with.
   claim if succeeds { @follows(old self, numbers, added) }
+
+  // What the worker then has gets the staff discount.
+  claim if succeeds and pricing.is_enough(@budget, (old self).items_after(numbers, added)) {
+    @paid() <= pricing.best_price(basket.groups((old self).items_after(numbers, added)))
+  }
 
   // It never costs more than an ordinary customer would pay for just the new items.
   claim if succeeds { @paid() <= old @paid() + basket.customer_price(added) }

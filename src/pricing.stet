@@ -52,11 +52,17 @@ pub fn allowance_used(lines: [Line]) -> Amounts {
 
 type WholeCents = Decimal(0)
 
+// The share is less than a cent away from `weight / whole` of the amount.
+spec fn is_fair(share: Int, amount: Int, weight: Int, whole: Int) -> Bool {
+  if whole == 0 { share == 0 } else { -whole < share * whole - amount * weight < whole }
+}
+
 // Splits an amount in proportion to the weights, with no cent lost.
 fn split(amount: Cents, weights: [Int]) -> List<Int> {
   require weights.all(weight => weight >= 0) and amount <= weights.sum()
   claim result.size == weights.size and result.sum() == amount
   claim every at in 0..weights.size { 0 <= result[at] <= weights[at] }
+  claim every at in 0..weights.size { is_fair(result[at], amount, weights[at], weights.sum()) }
 
   if amount == 0 { return weights.map(_ => 0) }
   shares = WholeCents.units(amount).split_by_weights(weights) else panic("a weight is positive")
@@ -69,6 +75,15 @@ fn public_lines(group: Group) -> List<Line> {
   claim result.sum(line => line.paid()) == group.customer_price()
   claim items_of(result) == group.items
   claim every line in result { line.staff_discount == 0 }
+  claim every line in result {
+    line.sale_discount == line.item.price - line.item.sale_price
+      and is_fair(
+        line.offer_discount,
+        group.offer_saving,
+        line.item.sale_price,
+        group.items.sum(item => item.sale_price),
+      )
+  }
 
   shares = split(group.offer_saving, group.items.map(item => Int(item.sale_price)))
   var lines = List<Line>()
@@ -281,6 +296,14 @@ pub fn waive_above(lines: [Line], ceiling: Cents) -> List<Line> {
   claim items_of(result) == items_of(lines)
   claim result.sum(line => line.drawn(:general)) == lines.sum(line => line.drawn(:general))
   claim result.sum(line => line.drawn(:workwear)) == lines.sum(line => line.drawn(:workwear))
+
+  // Only `waived` changes, and each line gets its share of that.
+  claim result.size == lines.size
+  claim every at, line in lines { result[at] == Line { ..line, waived: result[at].waived } }
+  claim every at, line in lines {
+    spec whole = lines.sum(other => other.paid())
+    is_fair(result[at].waived - line.waived, max(whole - ceiling, 0), line.paid(), whole)
+  }
 
   shares = split(max(total(lines) - ceiling, 0), lines.map(line => line.paid()))
   var lowered = List<Line>()

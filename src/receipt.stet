@@ -205,6 +205,7 @@ pub fn Receipt.exchange(edit self, numbers: [Int], added: [Item], edit allowance
 
   // Just those lines are returned, and the rest stay on the terms that they were sold with.
   claim if succeeds { @follows(old self, numbers, added) }
+  claim if succeeds { @line_count() == (old self).line_count() + added.size }
 
   // What the worker then has gets the staff discount.
   claim if succeeds and pricing.is_enough(@budget, (old self).items_after(numbers, added)) {

@@ -1,3 +1,7 @@
+import server/saved_state
+import ./access { Role }
+import ./history
+import ./state { Purchase, State }
 import ./samples { excluded, in_offer, item, numbered, three_for, three_for_two, workwear }
 
 // A worker with one receipt.
@@ -111,4 +115,21 @@ test "what was waived stays so for another size, but can't be spent on something
   expect ann.swap([1], [item(100)]) == 100
   expect ann.swap([2], shirt) == 0
   expect ann.swap([3, 4, 5], [item(1900)]) == 800
+}
+
+// This tests one of `State.rules`. It's here because no other module can make such a receipt.
+test "a receipt that leaves out an offer can't be saved" {
+  has_offer = each(true, false)
+  items = numbered(in_offer(three_for_two(), List.filled(3, item(100))))
+  one_by_one = items.flat_map(alone => pricing.price([alone], Amounts {}))
+  kept = if has_offer { pricing.price(items, Amounts {}) } else { one_by_one }
+  receipt = Receipt { ..Receipt.empty(), charged: pricing.total(kept), kept }
+
+  var after = State {}, tx = saved_state.fake_tx("till", Moment.epoch(), Role.register.rank)
+  made = history.transaction(:sale, Moment.epoch(), "till", Receipt.empty(), receipt)
+  after.purchases.put("p", Purchase { worker: "ann", at: Moment.epoch(), receipt })
+  after.transactions.put(("p", "t"), made)
+  saved_state.run_rules(State {}, after, edit tx)
+  expect tx.broken_rule.map(broken => "{broken.text()}")
+    == if has_offer { none } else { some("a worker never pays more than an ordinary customer") }
 }

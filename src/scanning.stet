@@ -30,6 +30,9 @@ pub fn items(
   lines_before: Int = 0,
 ) -> List<Item> {
   claim if succeeds { receipt.are_next(result, lines_before) }
+  claim if succeeds {
+    result.size == scans.sum(scan => scan.quantity) >= scans.size
+  }
 
   if lines_before + scans.sum(scan => Int(scan.quantity)) > max_lines {
     fail error.bad_request("A receipt has at most {max_lines} lines.", code: "too_many_lines")

@@ -4,6 +4,7 @@ import server/saved_state { Tx }
 import server/store
 import ./access { Role }
 import ./allowance { Allowance, Amounts }
+import ./basket
 import ./history { Transaction }
 import ./policy { Policy }
 import ./receipt { Receipt }
@@ -70,6 +71,13 @@ inline fn used_matches(before: State, after: State, part: pure fn(Amounts) -> In
   )
 }
 
+// Each item is still on the receipt, on the same terms, and the list of returns only grows.
+fn keeps_items(earlier: Receipt, later: Receipt) -> Bool {
+  kept = later.kept_items()
+  earlier.kept.all(line => kept.has(line.item) or later.returned.has(line.item))
+    and later.returned.first_items(earlier.returned.size) == earlier.returned
+}
+
 pub State is saved_state.Stored {
   keeps_members = true
 
@@ -110,5 +118,44 @@ pub State is saved_state.Stored {
     history_is_fixed = transactions.all_old_rows(before.transactions, _ => false)
     kept_history_is_fixed = tx.keeps_rule("history is never rewritten", history_is_fixed)
     proved require kept_history_is_fixed
+
+    is_no_dearer = purchases.all_changes(before.purchases, (_, _, now) => {
+      purchase = now else return true
+      purchase.receipt.paid() <= basket.ordinary_price(purchase.receipt.kept_items())
+    })
+
+    kept_is_no_dearer =
+      tx.keeps_rule("a worker never pays more than an ordinary customer", is_no_dearer)
+    proved require kept_is_no_dearer
+
+    loses_nothing = purchases.all_changes(before.purchases, (_, was, now) => {
+      earlier = was else return true
+      now is some(later)
+        and later.worker == earlier.worker
+        and keeps_items(earlier.receipt, later.receipt)
+    })
+
+    kept_loses_nothing = tx.keeps_rule("a receipt keeps its worker and its items", loses_nothing)
+    proved require kept_loses_nothing
+
+    returns_are_limited = purchases.all_changes(before.purchases, (_, was, now) => {
+      (earlier, later) = (was?.receipt else return true, now?.receipt else return true)
+      later.line_count() > earlier.line_count()
+        or (later.paid() <= earlier.paid() and later.budget == earlier.budget)
+    })
+
+    kept_returns_are_limited =
+      tx.keeps_rule("a return costs nothing, and can't use later shifts", returns_are_limited)
+    proved require kept_returns_are_limited
+
+    leavers_draw_nothing = purchases.all_changes(before.purchases, (_, was, now) => {
+      purchase = now else return true
+      tx.members.get(purchase.worker)?.disabled != true
+        or (was?.receipt.used else Amounts {}).covers(purchase.receipt.used)
+    })
+
+    kept_leavers_draw_nothing =
+      tx.keeps_rule("a worker who has left draws no more allowance", leavers_draw_nothing)
+    proved require kept_leavers_draw_nothing
   }
 }

@@ -1,5 +1,6 @@
 // These tests break each rule in `State.rules` on purpose. The routes never do, so nothing else
 // would notice if a rule were weakened or removed.
+import server/members
 import ./history
 import ./policy { Terms }
 import ./receipt
@@ -39,10 +40,10 @@ test "allowance comes only from shifts that a manager records" {
 }
 
 // Returns the allowance that's left, without saving it.
-fn add_purchase(edit state: State, earned: Amounts) -> Allowance {
+fn add_purchase(edit state: State, earned: Amounts, worker: Str = "ann") -> Allowance {
   var allowance = Allowance { earned }
   sold = receipt.sell(numbered([item(100), workwear(100)]), edit allowance)
-  state.purchases.put("p", Purchase { worker: "ann", at: Moment.epoch(), receipt: sold })
+  state.purchases.put("p", Purchase { worker, at: Moment.epoch(), receipt: sold })
   state.transactions.put(
     ("p", "t"),
     history.transaction(:sale, Moment.epoch(), "till", Receipt.empty(), sold),
@@ -66,6 +67,65 @@ test "a discount has to be taken from the allowance" {
 
   expect broken
     == if is_taken { none } else { some("a worker has used just what their receipts add up to") }
+}
+
+// Ann has a receipt for two items, which she bought with no allowance, and has since worked a
+// shift.
+fn after_a_shift() -> State {
+  var state = State {}
+  _ = add_purchase(edit state, Amounts {})
+  add_shift(edit state, Amounts { general: 500, workwear: 500 })
+  state
+}
+
+// Changes her receipt as a route would, with its allowance and its history.
+fn revise(edit state: State, change: fn(edit Purchase, edit Allowance) fails receipt.NotKept) {
+  before = state.purchases.get("p") else panic("she has a receipt")
+  var purchase = copy before, allowance = state.allowance("ann")
+  change(edit purchase, edit allowance) catch _ { panic("she has that line") }
+  made = history.transaction(:exchange, Moment.epoch(), "till", before.receipt, purchase.receipt)
+  state.purchases.put("p", purchase)
+  state.allowances.put("ann", allowance)
+  state.transactions.put(("p", "u"), made)
+}
+
+fn refusal_of(change: fn(edit Purchase, edit Allowance) fails receipt.NotKept) -> Text? {
+  refusal(:register, state => revise(edit state, change), after_a_shift())
+}
+
+test "a receipt keeps its worker and its items" {
+  broken = "a receipt keeps its worker and its items"
+  expect refusal_of((purchase, left) => purchase.receipt.take_back([1], edit left, false)) is none
+  expect refusal_of((purchase, _) => purchase.worker = "bo") == broken
+
+  second = each(none, some(workwear(99)), some(item(100)))
+  items = numbered(if second is some(other) { [item(100), other] } else { [item(100)] })
+  expect refusal_of((purchase, left) => purchase.receipt = receipt.sell(items, edit left)) == broken
+}
+
+test "only an exchange can use shifts that were worked after the sale" {
+  expect refusal_of(
+    (purchase, left) => purchase.receipt.exchange([1], numbered([item(100)], 3), edit left)
+  ) is none
+  expect refusal_of((purchase, left) => purchase.receipt.exchange([1], [], edit left))
+    == "a return costs nothing, and can't use later shifts"
+}
+
+test "a worker who has left draws no more allowance" {
+  (earned, has_left) = (each(some_amounts), each(true, false))
+  var tx = saved_state.fake_tx("someone", Moment.epoch(), Role.register.rank)
+  worker = members.add_account(edit tx, "ann", members.no_password(), database).id
+  if has_left {
+    members.disable(edit tx, worker, members.allowed_by_app(), database)
+  }
+
+  var before = State {}
+  before.allowances.put(worker, Allowance { earned })
+  var after = copy before
+  after.allowances.put(worker, add_purchase(edit after, earned, worker))
+  saved_state.run_rules(before, after, edit tx)
+  expect tx.broken_rule.map(broken => "{broken.text()}")
+    == if has_left { some("a worker who has left draws no more allowance") } else { none }
 }
 
 test "a receipt's history is complete, and is never rewritten" {

@@ -3,7 +3,7 @@ part customer_price, proofs/basket
 
 import json { Json }
 import ./allowance { Cents }
-import ./policy { Label, Percent, Price, StaffRate }
+import ./policy { Label, Percent, Price, Rates, StaffRate }
 
 pub type BundleSize = Int where 2 <= it <= 1000
 
@@ -36,6 +36,10 @@ pub spec fn in_line_order(items: [Item]) -> Bool {
   every i in 0..items.size {
     every j in 0..i { items[j].line < items[i].line }
   }
+}
+
+pub fn Item.respects(self, rates: Rates) -> Bool {
+  @staff_rate is none or not rates.excludes(@brand)
 }
 
 pub fn Item.has_same_terms(self, other: Item) -> Bool {

@@ -33,11 +33,31 @@ pub fn Policy.rates(self) -> Rates {
   }
 }
 
+pub fn Rates.excludes(self, brand: Str) -> Bool { @excluded.has(brand_key(brand)) }
+
 // Returns none if the brand is excluded.
 pub fn Rates.for_item(self, brand: Str, is_workwear: Bool) -> StaffRate? {
-  if @excluded.has(brand_key(brand)) { return none }
+  if @excludes(brand) { return none }
   if is_workwear { return StaffRate { pot: :workwear, percent: @workwear } }
   StaffRate { pot: :general, percent: @general }
+}
+
+// An item has no rate just when the policy lists its brand, in any spelling that has the same key.
+// Otherwise it has the policy's percentage for its own allowance.
+pub proof fn rates_follow_the_policy(policy: Policy, brand: Label, is_workwear: Bool) {
+  spec rate = policy.rates().for_item(brand, is_workwear)
+  claim (rate is none) == policy.rates().excludes(brand)
+  claim if policy.excluded_brands.has(brand) { rate is none }
+  claim (rate is none)
+    == policy.excluded_brands.any(listed => brand_key(listed) == brand_key(brand))
+  claim if rate is some(found) {
+    found
+      == if is_workwear {
+        StaffRate { pot: :workwear, percent: policy.workwear.percent }
+      } else {
+        StaffRate { pot: :general, percent: policy.general.percent }
+      }
+  }
 }
 
 test "an item's rate depends on its brand and on whether it's workwear" {

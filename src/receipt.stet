@@ -137,6 +137,7 @@ pub fn Receipt.take_back(edit self, numbers: [Int], edit allowance: Allowance, h
 
   // Just those lines are returned, and the rest stay on the terms that they were sold with.
   claim if succeeds { @follows(old self, numbers, []) }
+  claim @line_count() == (old self).line_count()
 
   // What's kept gets the staff discount, and the worker is refunded whatever they'd paid over that.
   claim if succeeds and not has_left {
@@ -206,6 +207,9 @@ pub fn Receipt.exchange(edit self, numbers: [Int], added: [Item], edit allowance
   // Just those lines are returned, and the rest stay on the terms that they were sold with.
   claim if succeeds { @follows(old self, numbers, added) }
   claim if succeeds { @line_count() == (old self).line_count() + added.size }
+  claim every line in @kept {
+    line.item.line <= (old self).line_count() or added.has(line.item)
+  }
 
   // What the worker then has gets the staff discount.
   claim if succeeds and pricing.is_enough(@budget, (old self).items_after(numbers, added)) {

@@ -22,6 +22,15 @@ pub data Scan is Json {
 
 pub type Scans = List<Scan> where 1 <= it.size <= max_lines
 
+spec fn is_unit_of(item: Item, scan: Scan, offers: Map<Text, Deal>) -> Bool {
+  item.sku == scan.sku
+    and item.brand == scan.brand
+    and item.price == scan.price
+    and item.sale_price == (scan.sale_price else scan.price)
+    and item.offer?.code == scan.offer
+    and (if item.offer is some(offer) { offers.get(offer.code) == offer.deal } else { true })
+}
+
 // Gives each unit a line of its own, so that it can have its own discounts and be returned alone.
 pub fn items(
   scans: [Scan],
@@ -32,6 +41,22 @@ pub fn items(
   claim if succeeds { receipt.are_next(result, lines_before) }
   claim if succeeds {
     result.size == scans.sum(scan => scan.quantity) >= scans.size
+  }
+
+  claim if succeeds {
+    spec today = policy.rates()
+    every item in result { item.respects(today) }
+  }
+
+  // Each item is one that was scanned, at the rate that the policy gives it.
+  claim if succeeds {
+    spec today = policy.rates()
+    every item in result {
+      scans.any(
+        scan => is_unit_of(item, scan, offers)
+          and item.staff_rate == today.for_item(scan.brand, scan.workwear)
+      )
+    }
   }
 
   if lines_before + scans.sum(scan => Int(scan.quantity)) > max_lines {

@@ -6,7 +6,7 @@ import ./access { Role }
 import ./allowance { Allowance, Amounts }
 import ./basket
 import ./history { Transaction }
-import ./policy { Policy }
+import ./policy { Policy, Rates }
 import ./receipt { Receipt }
 
 // `earned` is what the policy gave for a shift when this one was recorded.
@@ -40,9 +40,13 @@ pub State is store.Tables
 
 pub const database = saved_state.Database<State>.new()
 
+fn State.latest_policy(self) -> Policy? { @policies.all().reversed().limit(1).values().first() }
+
 // There's no default, since a shift would then earn an amount that nobody chose.
 pub fn State.policy(self) -> Policy {
-  @policies.all().reversed().limit(1).values().first()
+  claim if succeeds { result == @latest_policy() }
+
+  @latest_policy()
     else fail error.conflict("A manager has to set the policy first.", code: "no_policy")
 }
 
@@ -76,6 +80,29 @@ fn keeps_items(earlier: Receipt, later: Receipt) -> Bool {
   kept = later.kept_items()
   earlier.kept.all(line => kept.has(line.item) or later.returned.has(line.item))
     and later.returned.first_items(earlier.returned.size) == earlier.returned
+}
+
+// Lines that were there before keep the rates that they were sold with, so only new ones count. A
+// line with no rate can't have a staff discount, then or after any return or exchange.
+inline fn keeps_exclusions(before: State, after: State) -> Bool {
+  if after.purchases.all_changes(before.purchases, (_, _, _) => false) { return true }
+  rates = before.latest_policy()?.rates() else return true
+  after.purchases.all_changes(before.purchases, (_, was, now) => {
+    (purchase, lines_before) = (now else return true, was?.receipt.line_count() else 0)
+    new_lines_respect(purchase.receipt, lines_before, rates)
+  })
+}
+
+fn new_lines_respect(receipt: Receipt, lines_before: Int, rates: Rates) -> Bool {
+  claim if receipt.kept.size + receipt.returned.size <= lines_before { result }
+  claim result
+    == every line in receipt.kept { line.item.line <= lines_before or line.item.respects(rates) }
+
+  for line in receipt.kept {
+    if line.item.line > lines_before and not line.item.respects(rates) { return false }
+  }
+
+  true
 }
 
 pub State is saved_state.Stored {
@@ -157,5 +184,10 @@ pub State is saved_state.Stored {
     kept_leavers_draw_nothing =
       tx.keeps_rule("a worker who has left draws no more allowance", leavers_draw_nothing)
     proved require kept_leavers_draw_nothing
+
+    brands_are_excluded = keeps_exclusions(before, after)
+    kept_brands_are_excluded =
+      tx.keeps_rule("an excluded brand gets no staff discount", brands_are_excluded)
+    proved require kept_brands_are_excluded
   }
 }

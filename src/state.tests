@@ -4,7 +4,7 @@ import server/members
 import ./history
 import ./policy { Terms }
 import ./receipt
-import ./samples { item, numbered, workwear }
+import ./samples { excluded, item, numbered, workwear }
 
 // Returns the name of the rule that stops someone in `role` from making this edit, if any does.
 fn refusal(role: Role, make_edit: fn(edit State), before: State = State {}) -> Text? {
@@ -126,6 +126,28 @@ test "a worker who has left draws no more allowance" {
   saved_state.run_rules(before, after, edit tx)
   expect tx.broken_rule.map(broken => "{broken.text()}")
     == if has_left { some("a worker who has left draws no more allowance") } else { none }
+}
+
+test "an excluded brand gets no staff discount" {
+  (brand, terms) = (each("ACME", "Lux"), Terms { percent: 30, per_shift: 0 })
+  policy = Policy { general: terms, workwear: terms, excluded_brands: [brand] }
+  broken = if brand == "ACME" { some("an excluded brand gets no staff discount") } else { none }
+  var empty = State {}, with_receipt = after_a_shift()
+  empty.policies.put("p", policy)
+  with_receipt.policies.put("p", policy)
+
+  expect refusal(:register, state => { _ = add_purchase(edit state, Amounts {}) }, empty) == broken
+  for added in [item(100), excluded(100)] {
+    found = refusal(
+      :register,
+      state => revise(edit state, (purchase, left) => {
+        purchase.receipt.exchange([1], numbered([added], 3), edit left)
+      }),
+      with_receipt,
+    )
+
+    expect found == if added.staff_rate is none { none } else { broken }
+  }
 }
 
 test "a receipt's history is complete, and is never rewritten" {

@@ -37,6 +37,8 @@ fn find_worker(name: Str) -> Worker {
 
 // Workers see only themselves. Another worker's name gets 404, as if nobody had it.
 pub fn worker(caller: SignedIn<Text>, name: Str) -> Worker {
+  claim if succeeds and caller.role <= Role.worker.rank { result.id == caller.id }
+
   found = find_worker(name)
   if found.id != caller.id and caller.role < Role.register.rank { fail error.not_found() }
   found
@@ -44,6 +46,8 @@ pub fn worker(caller: SignedIn<Text>, name: Str) -> Worker {
 
 // A register needs a worker's allowance, but has no need to know when they worked.
 pub fn worker_for_shifts(caller: SignedIn<Text>, name: Str) -> Worker {
+  claim if succeeds and caller.role < Role.manager.rank { result.id == caller.id }
+
   if caller.role == Role.register.rank { fail error.forbidden() }
   worker(caller, name)
 }

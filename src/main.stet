@@ -13,6 +13,7 @@ import ./access { Role }
 import ./accounts
 import ./checkout
 import ./policy_routes
+import ./privacy
 import ./purchases
 import ./shifts
 import ./state { database }

@@ -2,13 +2,13 @@
 import json { Json }
 import server/http { Request, SignedIn }
 import server/verbs { Verbs }
-import ./access
+import ./access { Worker }
 import ./allowance { Amounts }
-import ./state { database }
+import ./state { database, State }
 
 pub fn add_routes(edit router: http.Router<Text>) { router.read("GET /workers/:name", show) }
 
-data WorkerView is Json {
+pub data WorkerView is Json {
   name: Text,
   has_left: Bool,
   earned: Amounts,
@@ -18,7 +18,11 @@ data WorkerView is Json {
 
 fn show(caller: SignedIn<Text>, request: Request, name: Str) -> WorkerView {
   worker = access.worker(caller, name)
-  allowance = database.read(request, state => state.allowance(worker.id))
+  database.read(request, state => view(state, worker))
+}
+
+pub fn view(state: State, worker: Worker) -> WorkerView {
+  allowance = state.allowance(worker.id)
   WorkerView {
     name: worker.name,
     has_left: worker.has_left,

@@ -134,10 +134,15 @@ fn add_groups(edit found: List<Group>, offer: Offer?, items: [Item]) {
     }
 
     at += group.items.size
+
+    // The group is the first bundle of what was left, or its first item.
     prove rest[..group.items.size] == sale_prices(group.items)
     prove rest[group.items.size..] == sale_prices(items[at..])
+
+    // So its price and that of what's left now add up to the same.
     prove offer_price(offer, rest)
       == group.customer_price() + offer_price(offer, sale_prices(items[at..]))
+
     found.push(group)
   }
 }
@@ -151,7 +156,6 @@ pub fn groups(items: [Item]) -> List<Group> {
   by_offer = dearest_first.group_by(item => item.offer)
   var found = List<Group>()
   entries = by_offer.entry_list()
-  prove is_dearest_first(dearest_first)
   for at, entry in entries {
     invariant found.sum(group => group.customer_price())
       == entries[..at].sum(done => offer_price(done.key, prices_in(done.key, items)))
@@ -167,7 +171,6 @@ pub fn groups(items: [Item]) -> List<Group> {
   proof offer_by_offer(items, entries.map(entry => entry.key))
   prove every item: Item { count_in(found, item) == items.count_of(item) } by {
     count_by_offers(dearest_first, by_offer, item)
-    permutation_count_of(dearest_first, items, item)
   }
 
   found

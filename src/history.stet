@@ -158,8 +158,6 @@ pub fn transaction(
   claim are_accurate(result.changes, before.kept, after.kept)
   claim are_complete(result.changes, before.kept, after.kept)
 
-  proof basket.in_order_by_neighbors(pricing.items_of(before.kept))
-  proof basket.in_order_by_neighbors(pricing.items_of(after.kept))
   Transaction {
     kind,
     at,

@@ -109,6 +109,7 @@ pub spec fn Receipt.follows(self, before: Receipt, numbers: [Int], added: [Item]
     and @returned == before.returned + had.filter(item => numbers.has(item.line))
 }
 
+// A return or an exchange keeps the lines in order, and gives out no number twice.
 proof fn stays_in_order(receipt: Receipt, numbers: [Int], added: [Item]) {
   spec count = receipt.kept.size + receipt.returned.size
   spec had = items_of(receipt.kept)
@@ -122,7 +123,6 @@ proof fn stays_in_order(receipt: Receipt, numbers: [Int], added: [Item]) {
 
   basket.in_order_by_neighbors(had)
   prove basket.in_line_order(staying)
-  prove every item in staying { 1 <= item.line <= count }
 }
 
 // Returns these lines, and refunds what that takes off the price of the receipt. A worker who has
@@ -234,6 +234,13 @@ pub fn Receipt.exchange(edit self, numbers: [Int], added: [Item], edit allowance
   most_due = min(basket.ordinary_price(added), basket.ordinary_price(extras(added, returned)))
   budget = allowance.remaining().plus(@used)
   kept = reprice(@items_after(numbers, added), budget, held: @used, ceiling: @paid() + most_due)
+
+  // Repricing changes the discounts, and not the items.
+  prove items_of(kept) == items_of(@kept).filter(item => not numbers.has(item.line)) + added
+
+  // The rest of the items are the returned ones.
+  prove returned == items_of(@kept).filter(item => numbers.has(item.line))
+
   difference = pricing.total(kept) - @paid()
   used = pricing.allowance_used(kept)
   allowance = allowance.release(@used).spend(used)

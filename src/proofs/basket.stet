@@ -57,18 +57,6 @@ proof fn count_by_offers(items: [Item], by_offer: Map<Offer?, List<Item>>, wante
   }
 
   claim by_offer.entry_list().sum(entry => entry.value.count_of(wanted)) == items.count_of(wanted)
-
-  sum_by_groups(items, item => item.offer, by_offer, item => if item == wanted { 1 } else { 0 })
-  count_as_sum(items, wanted)
-  prove every entry in by_offer.entry_list() {
-    entry.value.count_of(wanted) == entry.value.sum(item => if item == wanted { 1 } else { 0 })
-  } by {
-    count_as_sum(entry.value, wanted)
-  }
-}
-
-proof fn count_as_sum(items: [Item], wanted: Item) {
-  claim items.count_of(wanted) == items.sum(item => if item == wanted { 1 } else { 0 })
 }
 
 pub proof fn in_order_by_neighbors(items: [Item]) {

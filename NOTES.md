@@ -12,6 +12,8 @@ SPEC.md is a brief, so these were decided without the owner.
   a line that was kept. "Never exceed what was paid" is read as being about the whole receipt.
 - **Who says what's on offer, and what's workwear?** The register, with each basket. Its word is
   trusted, in an exchange too. The rates and the excluded brands come from the manager's policy.
+- **What if a brand is excluded after it was sold?** The lines that are kept keep their staff rate,
+  even when a return reprices them. Anything new gets none, including another size in an exchange.
 - **Does allowance expire with the season?** No. A manager disables a worker who has left.
 
 ## Rules that must always hold

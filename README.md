@@ -78,22 +78,62 @@ and they see only their own records.
 
 ## What's proved
 
-- After a sale, a return or an exchange, the worker has paid no more than the ordinary price of what
-  they keep. Working out that price, with its bundles and offers, is only tested.
-- A receipt's refunds never exceed its charges, and a return never charges anything.
+The proofs take the store library's word for how it keeps rows. They don't say that a route accepts
+a valid request, which is tested.
+
+**For every route** (`State.rules` in src/state.stet, which also checks these on every change):
+
+- No receipt is saved that costs more than an ordinary customer would pay for what's kept. That
+  price is proved to follow the rules for bundles and offers in src/customer_price.stet.
+- A receipt is never removed or given to another worker, and each of its items stays on it, kept or
+  returned, on the terms that it was sold with.
+- A return never costs money, and uses no more allowance than the worker had at the sale or the
+  latest exchange. A worker who has left draws no more allowance at all.
+- A brand that the policy excludes when an item is sold, or taken in exchange, gets no staff
+  discount on that line, then or later. Ignoring the brand's case and spacing, and finding the
+  latest policy, are only tested.
+- A worker's allowance is just what their shifts earned and their receipts use. A receipt can't
+  change without adding to its history, and that history is never rewritten.
+
+**For every receipt:**
+
+- Its refunds never exceed its charges.
+- The discounts on its lines add up to its discount, and what they cost adds up to what was paid, to
+  the cent. No two of the lines that are kept have the same number.
+- No line gets more than its staff rate, to the nearest cent, or gets it on top of a public discount.
+
+**Of pricing, returns and exchanges.** That the routes give these functions the right values, and
+reply with their results, is only tested.
+
+- If the allowance covers the full staff discount of every item, a sale costs exactly the better of
+  the public price and the staff price of each group. So does what's kept after a return by a worker
+  who hasn't left, unless they'd paid less. After an exchange it costs at most that.
+- With any allowance, an item that's sold without an offer gets at least its staff discount off, or
+  as much of it as the allowance has left. When the allowance is short, it's only tested which items
+  get it first, whether a bundle gets it, and what a return or an exchange gives.
+- Pricing stays within each of the two allowances, and gives back each item once, unchanged. A
+  return or an exchange moves just the lines that it names.
 - Returning everything refunds all that was paid, and gives back exactly the allowance that was used.
-- The discounts on a receipt's lines add up to its discount, and what they cost adds up to what was
-  paid, to the cent.
-- Pricing stays within each of the two allowances that it's given. No line gets more than its staff
-  rate, to the nearest cent, or gets it on top of a public discount. An item with no rate gets none.
-  Finding an item's rate, and so excluding its brand, is only tested.
-- No route can make a worker's allowance differ from what their shifts earned and their receipts
-  use, change a receipt without adding to its history, or rewrite that history.
+- An exchange costs at most the ordinary price of its new items.
+- A bundle's saving, and a waived amount, are shared among lines in proportion to their cost, to
+  within a cent. Which lines get the spare cents is only tested.
+- An entry in the history lists each line that changed, once, as it was before and after, and no
+  other line.
+
+**Of privacy** (src/privacy.stet, src/access.stet and src/purchases.stet). These trust the login to
+say who the caller is, and each route to ask src/access.stet. They say nothing of timing.
+
+- A worker can only ask about themselves.
+- What they're shown of their allowance or of any one receipt, including a refusal, is the same
+  whatever another worker's shifts, receipts or allowance are.
+- Their list of receipts, and a receipt's history, show only their own. For the order and paging of
+  those, the list of shifts and every other reply, it's only tested that another worker's records
+  make no difference.
 
 **Checked at run time, on every change:** nobody has used more than they've earned, only managers
 change the policy or shifts, and workers can't change receipts.
 
-**Only tested:** that each group really gets the better price, and the order in which the allowance
-is spent (against a slow model); that each kept item is on exactly one line; that an even swap is
-free; the line changes in the history; that shifts don't overlap; who may see what; and races,
-crashes and retries.
+**Also only tested:** every line and history entry of a series of sales, returns and exchanges
+(against a slow model); which of two items with the same sale price joins a bundle; that no other
+bundling would cost a customer less; that an even swap is free; what a shift earns, and that shifts
+don't overlap; what each role may do; and races, crashes and retries.

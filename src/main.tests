@@ -442,6 +442,20 @@ test "registers that act at once can't spend or refund anything twice" {
   })
 }
 
+test "a return that races with the worker's leaving is priced as before it or after it" {
+  with_server(() => {
+    Shop { manager, till, .. } = open_shop()
+    _ = work(manager, "ann", 1)
+    id = till.post("/workers/ann/receipts", mixed_basket).text_at("id")
+    replies = simulate(only: [], () => tasks.map_index(2, i => {
+      if i == 0 { give_back(till, id, [5]) } else { manager.post("/accounts/ann/disable", "") }
+    }))
+
+    expect replies.map(reply => reply.status()) == [201, 204]
+    expect (replies[0].int_at("transaction.refund"), remaining(till).0) is (300, 500) | (0, 800)
+  })
+}
+
 fn sell_and_return(till: TestClient, id: Str) -> List<Reply> {
   tasks.map_index(2, i => {
     keyed = till.with_header("idempotency-key", "key-{i}")

@@ -105,9 +105,9 @@ a valid request, which is tested.
 **Of pricing, returns and exchanges.** That the routes give these functions the right values, and
 reply with their results, is only tested.
 
-- If the allowance covers the full staff discount of every item, a sale costs exactly the better of
-  the public price and the staff price of each group. So does what's kept after a return by a worker
-  who hasn't left, unless they'd paid less. After an exchange it costs at most that.
+- If the allowance that it may use covers the full staff discount of every item, a sale costs exactly
+  the better of the public price and the staff price of each group. So does what's kept after a return
+  by a worker who hasn't left, unless they'd paid less. After an exchange it costs at most that.
 - With any allowance, an item that's sold without an offer gets at least its staff discount off, or
   as much of it as the allowance has left. When the allowance is short, it's only tested which items
   get it first, whether a bundle gets it, and what a return or an exchange gives.
@@ -115,8 +115,9 @@ reply with their results, is only tested.
   return or an exchange moves just the lines that it names.
 - Returning everything refunds all that was paid, and gives back exactly the allowance that was used.
 - An exchange costs at most the ordinary price of its new items.
-- A bundle's saving, and a waived amount, are shared among lines in proportion to their cost, to
-  within a cent. Which lines get the spare cents is only tested.
+- The functions that share out a bundle's saving or a waived amount do so in proportion to each
+  line's cost, to within a cent. That a receipt has those shares, and which lines get the spare
+  cents, is only tested.
 - An entry in the history lists each line that changed, once, as it was before and after, and no
   other line.
 

@@ -95,6 +95,20 @@ test "a worker changes their password, and a manager can reset it" {
   })
 }
 
+test "an account that's named by an email address is kept like any other" {
+  (name, role) = ("bo@shop.test", each("worker", "register", "manager"))
+  with_server(() => {
+    boss = log_in("boss")
+    bo = hire(boss, name, role)
+    expect boss.post("/accounts/{name}/disable", "").status() == 204
+    expect bo.get("/policy").status() == 401
+    expect boss.post("/accounts/{name}/enable", "").status() == 204
+    expect boss.put("/accounts/{name}/password", `{"password":"a fresh start"}`).status() == 204
+    expect try_login(name, "a fresh start").status() == 200
+    expect boss.get("/workers/{name}").status() == if role == "worker" { 200 } else { 404 }
+  })
+}
+
 test "there's no policy until a manager sets one, and then the latest applies" {
   with_server(() => {
     expect log_in("boss").get("/policy").text_at("error") == "no_policy"

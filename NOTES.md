@@ -58,3 +58,4 @@ Shifts and accounts
 - A shift can't be withdrawn if the worker would then have used more than they'd earned.
 - A manager can add accounts up to their own role, and reset or disable only those below it.
   Accounts are never removed, and their roles don't change.
+- An account's name may be an email address. No mail is sent to it.

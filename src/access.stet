@@ -2,7 +2,7 @@
 import error
 import json { Json }
 import server/http { SignedIn }
-import server/members { Member }
+import server/members { Member, Members }
 import server/saved_state { Tx }
 import server/verbs
 import ./state { database, Purchase, State }
@@ -26,11 +26,17 @@ pub fn role_of(member: Member) -> Role {
   Role.all.first_where(role => role.rank == member.role) else panic("every account has a Role")
 }
 
+// `by_name` leaves out an email address that isn't confirmed, in case a stranger signed up with it.
+// Here none is ever confirmed, and only a manager adds accounts.
+pub fn account_named(accounts: Members, name: Str) -> Member {
+  error.found(accounts.any_by_name(name))
+}
+
 // A worker whose records the caller may see.
 pub check Worker { pub id: Text, pub name: Text, pub has_left: Bool }
 
 fn find_worker(name: Str) -> Worker {
-  member = error.found(database.members().by_name(name))
+  member = account_named(database.members(), name)
   if role_of(member) is not :worker { fail error.not_found() }
   Worker { id: member.id, name: member.name, has_left: member.disabled }
 }

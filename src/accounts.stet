@@ -1,5 +1,4 @@
 // Logging in, and the accounts that managers keep. Nobody can sign themselves up.
-import error
 import json { Json }
 import server/account
 import server/http { Anyone, Created, NoLimit, Reply, Request, Response, SignedIn }
@@ -68,7 +67,7 @@ data NewPassword is Json { password: Text }
 fn reset_password(caller: Manager, request: Request, name: Str, new: NewPassword) -> Response {
   password = members.hash_password(new.password, database)
   database.write(request, caller, (_, tx) => {
-    member = error.found(tx.members.by_name(name))
+    member = access.account_named(tx.members, name)
     members.set_password(edit tx, member.id, password, members.as_staff(caller), database)
     http.empty(204)
   })
@@ -77,7 +76,7 @@ fn reset_password(caller: Manager, request: Request, name: Str, new: NewPassword
 // Accounts are disabled and never removed, since a worker who has left may still return something.
 fn disable(caller: Manager, request: Request, name: Str) -> Response {
   database.write(request, caller, (_, tx) => {
-    member = error.found(tx.members.by_name(name))
+    member = access.account_named(tx.members, name)
     members.disable(edit tx, member.id, members.as_staff(caller), database)
     http.empty(204)
   })
@@ -85,7 +84,7 @@ fn disable(caller: Manager, request: Request, name: Str) -> Response {
 
 fn enable(caller: Manager, request: Request, name: Str) -> Response {
   database.write(request, caller, (_, tx) => {
-    member = error.found(tx.members.by_name(name))
+    member = access.account_named(tx.members, name)
     members.enable(edit tx, member.id, members.as_staff(caller), database)
     http.empty(204)
   })

@@ -400,6 +400,17 @@ test "an exchange into an excluded brand gets no staff discount, however the bra
   })
 }
 
+test "an excluded brand gets no staff discount when it only looks the same as in the policy" {
+  (listed, scanned) = each(("Lux\u{200b}", "Lux"), ("Lux", "\u{feff}Lux"), ("Levi’s", "Levi's"))
+  with_server(() => {
+    Shop { manager, till, .. } = open_shop()
+    _ = work(manager, "ann", 1)
+    expect manager.put("/policy", policy_with(30).replace("Lux", listed)).status() == 200
+    sale = till.post("/workers/ann/receipts", kettle.replace("Acme", scanned))
+    expect column(sale, "discount") == [0]
+  })
+}
+
 test "a brand that was excluded after the sale keeps its discount only on the lines that are kept" {
   with_server(() => {
     Shop { manager, till, ann } = open_shop()

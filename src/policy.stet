@@ -78,3 +78,35 @@ test "no kind of space makes a different brand" {
   expect brand_key("Le{space}Coq") == brand_key("le coq")
   expect brand_key("Le{space}Coq") != brand_key("le coque")
 }
+
+fn chars_with(property: Str) -> List<Char> {
+  ranges = unicode.property_ranges(property) else panic("Unicode has that property")
+  var found = List<Char>()
+  for range in ranges.chunks(2) {
+    for code in range[0]..=range[1] { found.push(Char.of(u32(code)) else panic("it's a Char")) }
+  }
+
+  found
+}
+
+test "nothing that can't be seen makes a different brand, wherever it is" {
+  (before, after) = each(("", "Hermès"), ("Herme", "\u{300}s"), ("Hermès", ""))
+  for unseen in chars_with(each("Default_Ignorable_Code_Point", "White_Space", "Cc")) {
+    expect brand_key("{before}{unseen}{after}") == brand_key("Hermès")
+  }
+}
+
+test "the style of a letter, a dash or an apostrophe doesn't make a different brand" {
+  for plain in '!'..='~' {
+    full_width = Char.of(u32(plain) + 0xfee0) else panic("ASCII has a full-width form")
+    expect brand_key("A{full_width}") == brand_key("A{Char(plain)}")
+  }
+
+  for dash in chars_with("Pd") { expect brand_key("Ray{dash}Ban") == brand_key("Ray-Ban") }
+  for mark in "‘’ʼ`´".chars { expect brand_key("Levi{mark}s") == brand_key("Levi's") }
+}
+
+test "any other letter, digit or sign does make a different brand" {
+  for extra in '!'..='~' { expect brand_key("Lux{Char(extra)}") != brand_key("Lux") }
+  expect brand_key("Hermes") != brand_key("Hermès") and brand_key("無印") != brand_key("良品")
+}

@@ -38,7 +38,8 @@ Pricing
 - Workwear draws only on the workwear allowance, even when that's empty.
 - Percentages are rounded for each item, with half a cent going to the customer. An offer's saving,
   or a waived amount, is shared among lines in proportion to their cost, by largest remainder.
-- Brands match whatever their case or spacing.
+- Brands match whatever their case, spacing, invisible characters, or style of letter, dash or
+  apostrophe.
 - A price is at most $100,000. A receipt has at most 500 lines, counting those that were returned.
 
 Returns and exchanges

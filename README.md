@@ -90,8 +90,8 @@ a valid request, which is tested.
 - A return never costs money, and uses no more allowance than the worker had at the sale or the
   latest exchange. A worker who has left draws no more allowance at all.
 - A brand that the policy excludes when an item is sold, or taken in exchange, gets no staff
-  discount on that line, then or later. Ignoring the brand's case and spacing, and finding the
-  latest policy, are only tested.
+  discount on that line, then or later. Matching the brand's spelling, and finding the latest
+  policy, are only tested.
 - A worker's allowance is just what their shifts earned and their receipts use. A receipt can't
   change without adding to its history, and that history is never rewritten.
 

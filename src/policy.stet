@@ -14,8 +14,27 @@ pub data Terms { percent: Percent, per_shift: Price }
 
 pub data Policy is Json { general: Terms, workwear: Terms, excluded_brands: List<Label> }
 
-// Case and spacing don't make a different brand, so "LE COQ" is the same as "LeCoq".
-fn brand_key(brand: Str) -> Text { unicode.words(unicode.name_key(brand)).join("") }
+fn is_unseen(c: Char) -> Bool {
+  c.is_space() or unicode.is_default_ignorable(c) or unicode.category(c) is :control
+}
+
+fn plain_form(c: Char) -> Char {
+  if c is '‘' | '’' | 'ʼ' | '`' { return '\'' }
+  if unicode.category(c) is :dash_punctuation { '-' } else { c }
+}
+
+// Case, spacing and typography don't make a different brand, so "LE COQ" is the same as "LeCoq",
+// and "Levi’s" as "Levi's".
+fn brand_key(brand: Str) -> Text {
+  var plain = ""
+
+  // NFKD would turn a ´ that's typed as an apostrophe into an accent.
+  for c in unicode.nfkd(brand.replace("´", "'")).chars {
+    if not is_unseen(c) { plain.push_char(plain_form(c)) }
+  }
+
+  unicode.name_key(plain)
+}
 
 // Which of a worker's two allowances an item draws on.
 pub type Pot = general | workwear

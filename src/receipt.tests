@@ -2,7 +2,7 @@ import server/saved_state
 import ./access { Role }
 import ./history
 import ./state { Purchase, State }
-import ./samples { excluded, in_offer, item, numbered, three_for, three_for_two, workwear }
+import ./samples { excluded, in_offer, item, numbered, on_sale, three_for, three_for_two, workwear }
 
 // A worker with one receipt.
 data Shopper { receipt: Receipt, allowance: Allowance }
@@ -115,6 +115,22 @@ test "what was waived stays so for another size, but can't be spent on something
   expect ann.swap([1], [item(100)]) == 100
   expect ann.swap([2], shirt) == 0
   expect ann.swap([3, 4, 5], [item(1900)]) == 800
+}
+
+// The last of the allowance can't beat the coat's sale price, so it goes to the jumper. With the
+// socks' share too it just could, which would leave nothing for the jumper.
+fn buy_coat_jumper_and_socks() -> Shopper {
+  buy([on_sale(20_000, 18_000), on_sale(6000, 5100), item(1000)], earned: 2100)
+}
+
+test "the allowance that a return frees doesn't move where it would make the rest dearer" {
+  var ann = buy_coat_jumper_and_socks()
+  expect ann.give_back([3], has_left: each(false, true)) == 700 and ann.used() == 1800
+}
+
+test "the allowance that an exchange frees doesn't move where it would make the rest dearer" {
+  var ann = buy_coat_jumper_and_socks()
+  expect ann.swap([3], [excluded(500)]) == -200 and ann.used() == 1800
 }
 
 // This tests one of `State.rules`. It's here because no other module can make such a receipt.

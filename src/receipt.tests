@@ -1,5 +1,6 @@
 import server/saved_state
 import ./access { Role }
+import ./basket { Offer }
 import ./history
 import ./state { Purchase, State }
 import ./samples { excluded, in_offer, item, numbered, on_sale, three_for, three_for_two, workwear }
@@ -131,6 +132,65 @@ test "the allowance that a return frees doesn't move where it would make the res
 test "the allowance that an exchange frees doesn't move where it would make the rest dearer" {
   var ann = buy_coat_jumper_and_socks()
   expect ann.swap([3], [excluded(500)]) == -200 and ann.used() == 1800
+}
+
+// The tests below judge a return by its effect on the worker, and use no rule of pricing. Prices
+// are small so that they can try every size of allowance.
+table Tag | price: Int | sale_price: Int {
+  socks   | 10         | 10
+  shirt   | 40         | 40
+  jeans   | 50         | 50
+  jumper  | 60         | 51
+  boots   | 100        | 80
+  coat    | 200        | 180
+}
+
+type Sort = general | workwear | excluded
+data Product { tag: Tag, sort: Sort, is_in_offer: Bool }
+type Products = List<Product> where 1 <= it.size <= 8
+
+fn to_items(products: [Product], offer: Offer) -> List<Item> {
+  products.map(product => Item {
+    ..match product.sort {
+      :general => item(product.tag.price)
+      :workwear => workwear(product.tag.price)
+      :excluded => excluded(product.tag.price)
+    },
+    sale_price: product.tag.sale_price,
+    offer: if product.is_in_offer { some(offer) } else { none },
+  })
+}
+
+fn shoppers_at_every_allowance(items: [Item]) -> List<Shopper> {
+  List.filled_by(150, earned => {
+    var allowance = Allowance { earned: Amounts { general: earned, workwear: earned } }
+    Shopper { receipt: sell(numbered(items), edit allowance), allowance }
+  })
+}
+
+fn Shopper.loose_lines(self) -> List<Line> { @receipt.kept.filter(line => line.item.offer is none) }
+
+test "an item that's in no offer is refunded or credited at least what it cost" (
+  products: Products,
+  taken: Product,
+  has_left: Bool,
+) {
+  offer = each(three_for(100), three_for_two())
+
+  // With one of everything, there are always items that compete for the last of the allowance.
+  one_of_each = Tag.all.map(tag => Product { tag, sort: :general, is_in_offer: false })
+  for bought in shoppers_at_every_allowance(to_items(products + one_of_each, offer)) {
+    for line in bought.loose_lines() {
+      var swapper = copy bought
+      due = swapper.swap([line.item.line], to_items([taken], offer))
+      expect due <= taken.tag.sale_price - line.paid()
+    }
+
+    var ann = copy bought
+    while ann.loose_lines().last() is some(line) {
+      expect ann.give_back([line.item.line], has_left) >= line.paid()
+    }
+  }
 }
 
 // This tests one of `State.rules`. It's here because no other module can make such a receipt.

@@ -44,6 +44,9 @@ Pricing
 
 Returns and exchanges
 - There's no deadline. Kept lines keep the prices, offers and rates that they were sold with.
+- What's kept is priced as a new basket. If it's cheaper to leave its staff discounts where they are,
+  and price the other lines alone, that's done instead. So an item that's in no offer is refunded at
+  least what it cost, unless the receipt has something waived.
 - A return may draw more allowance for what's kept, as when a bundle breaks. It can't use more than
   the worker had at the sale or the latest exchange, and draws no more if it refunds nothing.
 - An exchange stays on its receipt, and may use all of the allowance that the worker has that day.

@@ -106,8 +106,9 @@ a valid request, which is tested.
 reply with their results, is only tested.
 
 - If the allowance that it may use covers the full staff discount of every item, a sale costs exactly
-  the better of the public price and the staff price of each group. So does what's kept after a return
-  by a worker who hasn't left, unless they'd paid less. After an exchange it costs at most that.
+  the better of the public price and the staff price of each group. After an exchange, a receipt costs
+  at most that. After a return by a worker who hasn't left, it costs exactly the least of that, what
+  they'd paid, and its price with its staff discounts left in place. Finding those is only tested.
 - With any allowance, an item that's sold without an offer gets at least its staff discount off, or
   as much of it as the allowance has left. When the allowance is short, it's only tested which items
   get it first, whether a bundle gets it, and what a return or an exchange gives.
@@ -136,5 +137,6 @@ change the policy or shifts, and workers can't change receipts.
 
 **Also only tested:** every line and history entry of a series of sales, returns and exchanges
 (against a slow model); which of two items with the same sale price joins a bundle; that no other
-bundling would cost a customer less; that an even swap is free; what a shift earns, and that shifts
-don't overlap; what each role may do; and races, crashes and retries.
+bundling would cost a customer less; that an item in no offer is refunded what it cost; that an even
+swap is free; what a shift earns, and that shifts don't overlap; what each role may do; and races,
+crashes and retries.

@@ -160,6 +160,15 @@ fn model_price(items: [Item], budget: Pots) -> List<ModelLine> {
   lines.sorted_by(line => line.item.line)
 }
 
+// The cheaper of a new basket, and one in which the `discounted` lines stay as they are.
+fn model_reprice(items: [Item], discounted: [ModelLine], budget: Pots) -> List<ModelLine> {
+  others = items.filter(item => discounted.all(line => line.item != item))
+  left: Pots = [budget[0] - used_by(discounted)[0], budget[1] - used_by(discounted)[1]]
+  as_before = (discounted + model_price(others, left)).sorted_by(line => line.item.line)
+  afresh = model_price(items, budget)
+  if total(as_before) < total(afresh) { as_before } else { afresh }
+}
+
 data ModelReceipt {
   lines: List<ModelLine> = [],
   returned: List<Item> = [],
@@ -190,8 +199,12 @@ fn ModelReceipt.change(edit self, numbers: [Int], added: [Item], edit left: Pots
 
   most = paid + min(model_ordinary(added), model_ordinary(extras))
   items = @items().filter(item => not numbers.has(item.line)) + added
-  @lines = model_price(items, [min(free[0], @limit[0]), min(free[1], @limit[1])])
-  if has_left or total(@lines) >= most { @lines = model_price(items, held) }
+  discounted = @lines
+    .filter(line => line.staff > 0 and items.has(line.item))
+    .map(line => ModelLine { ..line, waived: 0 })
+
+  @lines = model_reprice(items, discounted, [min(free[0], @limit[0]), min(free[1], @limit[1])])
+  if has_left or total(@lines) >= most { @lines = model_reprice(items, discounted, held) }
   for at, waived in model_shares(max(total(@lines) - most, 0), @lines.map(line => line.paid())) {
     @lines[at].waived = waived
   }

@@ -290,6 +290,95 @@ pub fn price(items: [Item], budget: Amounts) -> List<Line> {
   lines
 }
 
+// The staff discounts that a receipt has already given, by the number of their line.
+pub type Discounts = Map<Int, Price>
+
+// Gives each item the staff discount that it already has, and no more.
+fn unchanged_lines(items: [Item], discounts: Discounts, budget: Amounts) -> List<Line> {
+  claim items_of(result) == items
+  claim stays_within(result, budget)
+  claim result.sum(line => line.paid()) >= items.sum(item => unchanged_price(item, discounts))
+  claim if is_enough(budget, items) {
+    result.sum(line => line.paid()) == items.sum(item => unchanged_price(item, discounts))
+  }
+
+  var lines = List<Line>(), left = budget
+  for at, item in items {
+    invariant items_of(lines) == items[..at]
+    invariant lines.sum(line => line.drawn(:general)) + left.general == budget.general
+    invariant lines.sum(line => line.drawn(:workwear)) + left.workwear == budget.workwear
+    invariant lines.sum(line => line.paid())
+      >= items[..at].sum(done => unchanged_price(done, discounts))
+    invariant if is_enough(budget, items) {
+      is_enough(left, items[at..])
+        and lines.sum(line => line.paid())
+          == items[..at].sum(done => unchanged_price(done, discounts))
+    }
+
+    prove every pot: Pot {
+      needs(items[at..], pot) == need(item, pot) + needs(items[at + 1..], pot)
+    }
+
+    had = discounts.get(item.line) else 0
+    line = staff_line(item, left.at_most(Amounts { general: had, workwear: had }))
+    left = left.minus(Amounts { general: line.drawn(:general), workwear: line.drawn(:workwear) })
+    lines.push(line)
+  }
+
+  lines
+}
+
+// Leaves the `discounts` where they are, and prices the other items as a basket of their own.
+pub fn price_around(items: [Item], discounts: Discounts, budget: Amounts) -> List<Line> {
+  spec best = discounted_price(items, discounts)
+    + best_price(basket.groups(items.filter(item => not discounts.has(item.line))))
+
+  claim stays_within(result, budget)
+  claim result.sum(line => line.paid()) >= best
+  claim if is_enough(budget, items) { result.sum(line => line.paid()) == best }
+  claim if basket.in_line_order(items) { items_of(result) == items }
+
+  discounted = items.filter(item => discounts.has(item.line))
+  others = items.filter(item => not discounts.has(item.line))
+  proof permutation_partition(
+    items,
+    item => discounts.has(item.line),
+    item => not discounts.has(item.line),
+  )
+
+  prove every pot: Pot {
+    needs(items, pot) == needs(discounted, pot) + needs(others, pot)
+  } by {
+    permutation_sum(discounted + others, items, item => need(item, pot))
+  }
+
+  unchanged = unchanged_lines(discounted, discounts, budget)
+  proof draws_at_most_its_need(unchanged, discounted, :general)
+  proof draws_at_most_its_need(unchanged, discounted, :workwear)
+  left = budget.minus(allowance_used(unchanged))
+  prove if is_enough(budget, items) { is_enough(budget, discounted) and is_enough(left, others) }
+
+  repriced = price(others, left)
+  spec priced = unchanged.sum(line => line.paid()) + repriced.sum(line => line.paid())
+  prove unchanged.sum(line => line.paid()) >= discounted_price(items, discounts)
+  prove best == discounted_price(items, discounts) + best_price(basket.groups(others))
+  prove priced >= best
+  prove if is_enough(budget, items) { priced == best }
+  prove items_of(unchanged + repriced) == discounted + items_of(repriced)
+  var lines = unchanged + repriced
+  prove is_permutation(items_of(lines), items)
+  spec unsorted = lines
+  lines.sort_by(line => line.item.line)
+  prove lines.sum(line => line.paid()) == priced
+  proof permutation_map(lines, unsorted, line => line.item)
+  prove is_permutation(items_of(lines), items)
+  prove if basket.in_line_order(items) { items_of(lines) == items } by {
+    permutation_sorted(items_of(lines), items, (a, b) => a.line < b.line)
+  }
+
+  lines
+}
+
 // Lowers the lines' total to `ceiling` if it's more than that, in proportion to what each costs.
 pub fn waive_above(lines: [Line], ceiling: Cents) -> List<Line> {
   claim result.sum(line => line.paid()) == min(lines.sum(line => line.paid()), ceiling)

@@ -2,7 +2,7 @@
 import server/store
 import ./allowance { Allowance, Amounts, Cents }
 import ./basket { Item }
-import ./pricing { items_of, Line }
+import ./pricing { Discounts, items_of, Line }
 
 // `budget` is the allowance that the worker had at the sale, or at the latest exchange. A return
 // can't use more than that, so bringing back one item doesn't spend later shifts on an old receipt.
@@ -84,21 +84,44 @@ fn Receipt.check_kept(self, numbers: [Int]) {
   }
 }
 
-// Prices the items as a new basket, but at no more than `ceiling`. If the whole budget can't get
-// them under that, more allowance would gain the worker nothing, so only what's `held` is used.
-fn reprice(items: [Item], budget: Amounts, held: Amounts, ceiling: Cents) -> List<Line> {
+pub fn Receipt.staff_discounts(self) -> Discounts {
+  discounted = @kept.filter(line => line.staff_discount > 0)
+  Map.of(discounted, line => (line.item.line, line.staff_discount))
+}
+
+// Pricing isn't a search for the cheapest basket, so starting afresh can move the allowance to
+// where it saves less. The worker then keeps the discounts that they have.
+fn cheaper_lines(items: [Item], discounts: Discounts, budget: Amounts) -> List<Line> {
+  afresh = pricing.price(items, budget)
+  as_before = pricing.price_around(items, discounts, budget)
+  if pricing.total(as_before) < pricing.total(afresh) { as_before } else { afresh }
+}
+
+// Prices the items again, but at no more than `ceiling`. If the whole budget can't get them under
+// that, more allowance would gain the worker nothing, so only what's `held` is used.
+fn reprice(
+  items: [Item],
+  discounts: Discounts,
+  budget: Amounts,
+  held: Amounts,
+  ceiling: Cents,
+) -> List<Line> {
   claim result.sum(line => line.paid()) <= min(basket.customer_price(items), ceiling)
   claim if basket.in_line_order(items) { items_of(result) == items }
   claim if pricing.is_enough(budget, items) {
-    result.sum(line => line.paid()) == min(pricing.best_price(basket.groups(items)), ceiling)
+    spec others = items.filter(item => not discounts.has(item.line))
+    spec afresh = pricing.best_price(basket.groups(items))
+    spec as_before =
+      pricing.discounted_price(items, discounts) + pricing.best_price(basket.groups(others))
+    result.sum(line => line.paid()) == min(min(afresh, as_before), ceiling)
   }
 
   claim pricing.stays_within(result, held)
     or (pricing.stays_within(result, budget) and result.sum(line => line.paid()) < ceiling)
 
-  lines = pricing.price(items, budget)
+  lines = cheaper_lines(items, discounts, budget)
   if pricing.total(lines) < ceiling { return lines }
-  pricing.waive_above(pricing.price(items, held), ceiling)
+  pricing.waive_above(cheaper_lines(items, discounts, held), ceiling)
 }
 
 // This receipt has the items of `before`, with the lines in `numbers` moved to `returned`, and
@@ -139,12 +162,18 @@ pub fn Receipt.take_back(edit self, numbers: [Int], edit allowance: Allowance, h
   claim if succeeds { @follows(old self, numbers, []) }
   claim @line_count() == (old self).line_count()
 
-  // What's kept gets the staff discount, and the worker is refunded whatever they'd paid over that.
+  // What's kept gets the staff discount, afresh or as it had it, whichever is cheaper. The worker
+  // is refunded whatever they'd paid over that.
   claim if succeeds and not has_left {
     spec rest = (old self).items_after(numbers)
+    spec discounts = (old self).staff_discounts()
+    spec others = rest.filter(item => not discounts.has(item.line))
+    spec afresh = pricing.best_price(basket.groups(rest))
+    spec as_before =
+      pricing.discounted_price(rest, discounts) + pricing.best_price(basket.groups(others))
     if pricing.is_enough(old @budget, rest)
         and pricing.is_enough((old allowance).remaining().plus(old @used), rest) {
-      @paid() == min(pricing.best_price(basket.groups(rest)), old @paid())
+      @paid() == min(min(afresh, as_before), old @paid())
     }
   }
 
@@ -168,7 +197,7 @@ pub fn Receipt.take_back(edit self, numbers: [Int], edit allowance: Allowance, h
   @check_kept(numbers)
   proof stays_in_order(self, numbers, [])
   budget = if has_left { @used } else { allowance.remaining().plus(@used).at_most(@budget) }
-  kept = reprice(@items_after(numbers), budget, held: @used, ceiling: @paid())
+  kept = reprice(@items_after(numbers), @staff_discounts(), budget, held: @used, ceiling: @paid())
   used = pricing.allowance_used(kept)
   allowance = allowance.release(@used).spend(used)
   self = Receipt {
@@ -233,7 +262,8 @@ pub fn Receipt.exchange(edit self, numbers: [Int], added: [Item], edit allowance
   returned = @items_on(numbers)
   most_due = min(basket.ordinary_price(added), basket.ordinary_price(extras(added, returned)))
   budget = allowance.remaining().plus(@used)
-  kept = reprice(@items_after(numbers, added), budget, held: @used, ceiling: @paid() + most_due)
+  ceiling = @paid() + most_due
+  kept = reprice(@items_after(numbers, added), @staff_discounts(), budget, held: @used, ceiling)
 
   // Repricing changes the discounts, and not the items.
   prove items_of(kept) == items_of(@kept).filter(item => not numbers.has(item.line)) + added

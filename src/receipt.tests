@@ -1,6 +1,6 @@
 import server/saved_state
 import ./access { Role }
-import ./basket { Offer }
+import ./basket { FixedPrice, Offer }
 import ./history
 import ./state { Purchase, State }
 import ./samples { excluded, in_offer, item, numbered, on_sale, three_for, three_for_two, workwear }
@@ -132,6 +132,31 @@ test "the allowance that a return frees doesn't move where it would make the res
 test "the allowance that an exchange frees doesn't move where it would make the rest dearer" {
   var ann = buy_coat_jumper_and_socks()
   expect ann.swap([3], [excluded(500)]) == -200 and ann.used() == 1800
+}
+
+fn two_for(price: Int) -> Offer {
+  Offer { code: "two", deal: :fixed_price(FixedPrice { quantity: 2, price }) }
+}
+
+test "another size doesn't give back the allowance while the worker keeps its discount" {
+  // The first two are the bundle, and a swap puts its line last.
+  items = in_offer(two_for(12_000), [excluded(10_000), item(10_000), item(10_000)])
+  var ann = buy(items, earned: 3000)
+  expect ann.swap([1], items[..1]) == 0 and ann.used() == 3000
+  expect ann.receipt.paid() == 19_000 and ann.receipt.kept.all(line => line.waived == 0)
+}
+
+test "an item that's swapped for another size passes its staff discount on" {
+  items = in_offer(two_for(12_000), [excluded(10_000), item(10_000), item(10_000)])
+  var ann = buy(items, earned: 3000)
+  expect ann.swap([1, 3], [items[2], items[0]]) == 0 and ann.used() == 3000
+}
+
+test "new items that split up a discounted bundle don't give back its allowance" {
+  offer = two_for(15_000)
+  var ann = buy(in_offer(offer, [item(10_000), item(10_000)]) + [excluded(100)], earned: 6000)
+  expect ann.swap([3], in_offer(offer, [excluded(10_100), excluded(9900)])) == 14_900
+  expect ann.used() == 6000
 }
 
 // The tests below judge a return by its effect on the worker, and use no rule of pricing. Prices

@@ -159,8 +159,8 @@ test "new items that split up a discounted bundle don't give back its allowance"
   expect ann.used() == 6000
 }
 
-// The tests below judge a return by its effect on the worker, and use no rule of pricing. Prices
-// are small so that they can try every size of allowance.
+// The next two tests judge returns and exchanges by the harm that they mustn't do, and not by the
+// rules of repricing. Prices are small, so that a small range of allowances covers every case.
 table Tag | price: Int | sale_price: Int {
   socks   | 10         | 10
   shirt   | 40         | 40
@@ -186,11 +186,9 @@ fn to_items(products: [Product], offer: Offer) -> List<Item> {
   })
 }
 
-fn shoppers_at_every_allowance(items: [Item]) -> List<Shopper> {
-  List.filled_by(150, earned => {
-    var allowance = Allowance { earned: Amounts { general: earned, workwear: earned } }
-    Shopper { receipt: sell(numbered(items), edit allowance), allowance }
-  })
+fn buy_with_both(items: [Item], earned: Cents) -> Shopper {
+  var allowance = Allowance { earned: Amounts { general: earned, workwear: earned } }
+  Shopper { receipt: sell(numbered(items), edit allowance), allowance }
 }
 
 fn Shopper.loose_lines(self) -> List<Line> { @receipt.kept.filter(line => line.item.offer is none) }
@@ -204,7 +202,8 @@ test "an item that's in no offer is refunded or credited at least what it cost" 
 
   // With one of everything, there are always items that compete for the last of the allowance.
   one_of_each = Tag.all.map(tag => Product { tag, sort: :general, is_in_offer: false })
-  for bought in shoppers_at_every_allowance(to_items(products + one_of_each, offer)) {
+  for earned in 0..150 {
+    bought = buy_with_both(to_items(products + one_of_each, offer), earned)
     for line in bought.loose_lines() {
       var swapper = copy bought
       due = swapper.swap([line.item.line], to_items([taken], offer))
@@ -216,6 +215,35 @@ test "an item that's in no offer is refunded or credited at least what it cost" 
       expect ann.give_back([line.item.line], has_left) >= line.paid()
     }
   }
+}
+
+fn Shopper.expect_allowance_covers_saving(self) {
+  saving = basket.ordinary_price(@receipt.kept_items()) - @receipt.paid()
+  expect saving <= @allowance.used.general + @allowance.used.workwear
+  expect @receipt.kept.all(line => line.waived == 0)
+}
+
+test "until an offer loses an item, all that a worker saves comes out of their allowance" (
+  products: Products,
+  tag: Tag,
+  extras: Products,
+  earned: u8,
+  bits: u16,
+) {
+  offer = each(two_for(100), three_for(100), three_for_two())
+
+  // These cost the same, so a swap can change which of them are bundled.
+  alike = Sort.all.map(sort => Product { tag, sort, is_in_offer: true })
+  var ann = buy_with_both(to_items(products + alike, offer), earned)
+  for added in [[], [], to_items(extras, offer)] {
+    swapped = ann.receipt.kept_items().filter(item => ((bits >> (item.line % 16)) & 1) == 0)
+    due = ann.swap(swapped.map(item => item.line), swapped.reversed() + added)
+    expect due <= basket.ordinary_price(added)
+    ann.expect_allowance_covers_saving()
+  }
+
+  _ = ann.give_back(ann.loose_lines().map(line => line.item.line))
+  ann.expect_allowance_covers_saving()
 }
 
 // This tests one of `State.rules`. It's here because no other module can make such a receipt.

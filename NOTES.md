@@ -52,7 +52,8 @@ Returns and exchanges
 - An exchange stays on its receipt, and may use all of the allowance that the worker has that day.
   New items get that day's policy, and join kept ones whose offer has the same code and deal.
 - An exchange costs at most the ordinary price of its new items. Swapping for an item with the same
-  prices, offer and staff rate costs nothing.
+  prices, offer and staff rate costs nothing, and adds nothing to what's waived. The new item counts
+  as having the old one's staff discount.
 - A disabled worker can't buy or exchange. They can return, but that draws no more allowance.
 
 Shifts and accounts

@@ -189,20 +189,18 @@ fn ModelReceipt.change(edit self, numbers: [Int], added: [Item], edit left: Pots
   free: Pots = [left[0] + held[0], left[1] + held[1]]
   if not added.is_empty() { @limit = free }
 
-  var extras = copy added
-  for gone in @items().filter(item => numbers.has(item.line)) {
-    @returned.push(gone)
-    if extras.find_where(item => Item { ..item, line: gone.line } == gone) is some(at) {
-      _ = extras.remove(at)
+  // A line stays if it's kept, or if a new item on the same terms takes its place.
+  var extras = copy added, staying = @lines.filter(line => not numbers.has(line.item.line))
+  for gone in @lines.filter(line => numbers.has(line.item.line)) {
+    @returned.push(gone.item)
+    if extras.find_where(item => Item { ..item, line: gone.item.line } == gone.item) is some(at) {
+      staying.push(ModelLine { ..gone, item: extras.remove(at) })
     }
   }
 
   most = paid + min(model_ordinary(added), model_ordinary(extras))
   items = @items().filter(item => not numbers.has(item.line)) + added
-  discounted = @lines
-    .filter(line => line.staff > 0 and items.has(line.item))
-    .map(line => ModelLine { ..line, waived: 0 })
-
+  discounted = staying.filter(line => line.staff > 0).map(line => ModelLine { ..line, waived: 0 })
   @lines = model_reprice(items, discounted, [min(free[0], @limit[0]), min(free[1], @limit[1])])
   if has_left or total(@lines) >= most { @lines = model_reprice(items, discounted, held) }
   for at, waived in model_shares(max(total(@lines) - most, 0), @lines.map(line => line.paid())) {

@@ -209,17 +209,21 @@ pub fn Receipt.take_back(edit self, numbers: [Int], edit allowance: Allowance, h
   }
 }
 
-// The new items that don't just replace a returned one on the same terms, as another size does.
-fn extras(added: [Item], take returned: List<Item>) -> List<Item> {
-  var found = List<Item>()
+// A new item that replaces a returned one on the same terms, as another size does, takes over its
+// staff discount. Returns the new items that replace nothing.
+fn pass_on(edit discounts: Discounts, take returned: List<Item>, added: [Item]) -> List<Item> {
+  var extras = List<Item>()
   for item in added {
     match returned.find_where(other => other.has_same_terms(item)) {
-      some(at) => { _ = returned.swap_remove(at) }
-      none => found.push(item)
+      some(at) => {
+        replaced = returned.remove(at)
+        if discounts.get(replaced.line) is some(discount) { discounts[item.line] = discount }
+      }
+      none => extras.push(item)
     }
   }
 
-  found
+  extras
 }
 
 // Returns these lines and adds new ones, and prices them together with what's kept, so that a new
@@ -260,10 +264,12 @@ pub fn Receipt.exchange(edit self, numbers: [Int], added: [Item], edit allowance
   @check_kept(numbers)
   proof stays_in_order(self, numbers, added)
   returned = @items_on(numbers)
-  most_due = min(basket.ordinary_price(added), basket.ordinary_price(extras(added, returned)))
+  var discounts = @staff_discounts()
+  extras = pass_on(edit discounts, returned, added)
+  most_due = min(basket.ordinary_price(added), basket.ordinary_price(extras))
   budget = allowance.remaining().plus(@used)
   ceiling = @paid() + most_due
-  kept = reprice(@items_after(numbers, added), @staff_discounts(), budget, held: @used, ceiling)
+  kept = reprice(@items_after(numbers, added), discounts, budget, held: @used, ceiling)
 
   // Repricing changes the discounts, and not the items.
   prove items_of(kept) == items_of(@kept).filter(item => not numbers.has(item.line)) + added

@@ -159,6 +159,12 @@ test "new items that split up a discounted bundle don't give back its allowance"
   expect ann.used() == 6000
 }
 
+test "new items that make a bundle of their own cost no more than that bundle" {
+  coat = in_offer(three_for(10_000), [item(18_000)])
+  var ann = buy(coat + coat + coat, earned: 0)
+  expect ann.swap([1, 2], coat + coat + coat) == 10_000
+}
+
 // The next two tests judge returns and exchanges by the harm that they mustn't do, and not by the
 // rules of repricing. Prices are small, so that a small range of allowances covers every case.
 table Tag | price: Int | sale_price: Int {
@@ -217,10 +223,10 @@ test "an item that's in no offer is refunded or credited at least what it cost" 
   }
 }
 
-fn Shopper.expect_allowance_covers_saving(self) {
+fn Shopper.expect_allowance_covers_saving(self, apart_from: Int) {
   saving = basket.ordinary_price(@receipt.kept_items()) - @receipt.paid()
-  expect saving <= @allowance.used.general + @allowance.used.workwear
-  expect @receipt.kept.all(line => line.waived == 0)
+  expect saving - apart_from <= @allowance.used.general + @allowance.used.workwear
+  expect @receipt.kept.sum(line => Int(line.waived)) <= apart_from
 }
 
 test "until an offer loses an item, all that a worker saves comes out of their allowance" (
@@ -234,16 +240,19 @@ test "until an offer loses an item, all that a worker saves comes out of their a
 
   // These cost the same, so a swap can change which of them are bundled.
   alike = Sort.all.map(sort => Product { tag, sort, is_in_offer: true })
-  var ann = buy_with_both(to_items(products + alike, offer), earned)
+  var ann = buy_with_both(to_items(products + alike, offer), earned), open_to_anyone = 0
   for added in [[], [], to_items(extras, offer)] {
     swapped = ann.receipt.kept_items().filter(item => ((bits >> (item.line % 16)) & 1) == 0)
-    due = ann.swap(swapped.map(item => item.line), swapped.reversed() + added)
-    expect due <= basket.ordinary_price(added)
-    ann.expect_allowance_covers_saving()
+    taken = swapped.reversed() + added
+    expect ann.swap(swapped.map(item => item.line), taken) <= basket.ordinary_price(added)
+
+    // Anyone could have returned those lines, and bought what's taken as a bundle of its own.
+    open_to_anyone += max(basket.ordinary_price(added) - basket.ordinary_price(taken), 0)
+    ann.expect_allowance_covers_saving(apart_from: open_to_anyone)
   }
 
   _ = ann.give_back(ann.loose_lines().map(line => line.item.line))
-  ann.expect_allowance_covers_saving()
+  ann.expect_allowance_covers_saving(apart_from: open_to_anyone)
 }
 
 // This tests one of `State.rules`. It's here because no other module can make such a receipt.

@@ -340,6 +340,8 @@ pub fn price_around(items: [Item], discounts: Discounts, budget: Amounts) -> Lis
 
   discounted = items.filter(item => discounts.has(item.line))
   others = items.filter(item => not discounts.has(item.line))
+
+  // The two parts need just as much allowance as the whole does.
   proof permutation_partition(
     items,
     item => discounts.has(item.line),
@@ -359,11 +361,15 @@ pub fn price_around(items: [Item], discounts: Discounts, budget: Amounts) -> Lis
   prove if is_enough(budget, items) { is_enough(budget, discounted) and is_enough(left, others) }
 
   repriced = price(others, left)
+
+  // Each part costs at least its share of `best`, and exactly that if there's enough allowance.
   spec priced = unchanged.sum(line => line.paid()) + repriced.sum(line => line.paid())
   prove unchanged.sum(line => line.paid()) >= discounted_price(items, discounts)
   prove best == discounted_price(items, discounts) + best_price(basket.groups(others))
   prove priced >= best
   prove if is_enough(budget, items) { priced == best }
+
+  // Between them they have each item once, so sorting puts the items back as they were given.
   prove items_of(unchanged + repriced) == discounted + items_of(repriced)
   var lines = unchanged + repriced
   prove is_permutation(items_of(lines), items)

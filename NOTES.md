@@ -8,12 +8,28 @@ SPEC.md is a brief, so these were decided without the owner.
 - **What if a return breaks a multi-buy, and the rest then costs more than was paid?** The refund is
   zero, and the difference is shown as `waived`. Nobody is charged for bringing something back, but
   a later return or exchange on that receipt reprices it again, so its refund is set against that.
+- **Should the order of returns matter?** It does. Someone pays $70 for a kettle and $90 for three
+  $90 shirts. Returning the kettle and then a shirt refunds $70. The other way round, or together,
+  it refunds $10, and the kettle's allowance goes to the shirts. The alternative is to waive for each
+  offer on its own, which would cost the store more.
+- **Should a sale be the cheapest that the allowance could make it?** It isn't always. A $200 coat on
+  sale at $180 and a $60 jumper at $51 cost $222 with $20.00 of allowance, but $230.99 with $20.01,
+  since the coat then takes it all. And of three $100 items in a 2-for-$120 offer, the first two
+  scanned are the bundle, so they cost $190 if an excluded one is first and $220 if it's last. The
+  alternative is a search, whose answers would be harder to explain at the register.
+- **May an exchange spend later shifts on what was bought before?** Yes. Swapping $5 socks can refund
+  $300 on a television from the same receipt, out of allowance that was earned since. The alternative
+  is to let only the new items use that.
 - **Can a refund be more than the returned line cost?** Yes, if the allowance that it frees moves to
   a line that was kept. "Never exceed what was paid" is read as being about the whole receipt.
 - **Who says what's on offer, and what's workwear?** The register, with each basket. Its word is
   trusted, in an exchange too. The rates and the excluded brands come from the manager's policy.
 - **What if a brand is excluded after it was sold?** The lines that are kept keep their staff rate,
   even when a return reprices them. Anything new gets none, including another size in an exchange.
+- **Do punctuation and accents make a different brand?** Yes, so a manager has to list "Levis" as
+  well as "Levi's", and "Lux®", "Hermes", "Ray Ban" or "IPEK" (for "İpek") if a register sends them.
+  Ignoring those would be safer for the store, but would also make "A+" the same brand as "A".
+- **Is there a shortest or an oldest shift?** No. One second in 1926 earns as much as a day this week.
 - **Does allowance expire with the season?** No. A manager disables a worker who has left.
 
 ## Rules that must always hold
@@ -44,16 +60,16 @@ Pricing
 
 Returns and exchanges
 - There's no deadline. Kept lines keep the prices, offers and rates that they were sold with.
-- What's kept is priced as a new basket. If it's cheaper to leave its staff discounts where they are,
-  and price the other lines alone, that's done instead. So an item that's in no offer is refunded at
-  least what it cost, unless the receipt has something waived.
+- What's kept is priced as a new basket. If it's cheaper to leave its staff discounts where they
+  are, and price the other lines alone, that's done instead. So an item that's in no offer is
+  refunded at least what it cost, unless a broken multi-buy is set against it.
 - A return may draw more allowance for what's kept, as when a bundle breaks. It can't use more than
   the worker had at the sale or the latest exchange, and draws no more if it refunds nothing.
 - An exchange stays on its receipt, and may use all of the allowance that the worker has that day.
   New items get that day's policy, and join kept ones whose offer has the same code and deal.
-- An exchange costs at most the ordinary price of its new items. Swapping for an item with the same
-  prices, offer and staff rate costs nothing, and adds nothing to what's waived. The new item counts
-  as having the old one's staff discount.
+- An exchange costs at most the ordinary price of its new items, and anything over that is waived.
+- Swapping for an item with the same prices, offer and staff rate costs nothing, and adds nothing to
+  what's waived. The new item counts as having the old one's staff discount.
 - A disabled worker can't buy or exchange. They can return, but that draws no more allowance.
 
 Shifts and accounts

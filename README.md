@@ -106,16 +106,19 @@ a valid request, which is tested.
 reply with their results, is only tested.
 
 - If the allowance that it may use covers the full staff discount of every item, a sale costs exactly
-  the better of the public price and the staff price of each group. After an exchange, a receipt costs
-  at most that. After a return by a worker who hasn't left, it costs exactly the least of that, what
-  they'd paid, and its price with its staff discounts left in place. Finding those is only tested.
+  the better of the public price and the staff price of each group. After an exchange, a receipt
+  costs at most that.
+- With that much allowance, what's kept after a return by a worker who hasn't left costs exactly the
+  least of three amounts: its price as a new sale, its price with its staff discounts left in place,
+  and what they'd paid. Reading those discounts from the receipt is only tested.
 - With any allowance, an item that's sold without an offer gets at least its staff discount off, or
   as much of it as the allowance has left. When the allowance is short, it's only tested which items
   get it first, whether a bundle gets it, and what a return or an exchange gives.
 - Pricing stays within each of the two allowances, and gives back each item once, unchanged. A
   return or an exchange moves just the lines that it names.
 - Returning everything refunds all that was paid, and gives back exactly the allowance that was used.
-- An exchange costs at most the ordinary price of its new items.
+- An exchange costs at most the ordinary price of its new items. That it charges enough is only
+  tested, and so is that waiving never takes the place of the allowance in an even swap.
 - The functions that share out a bundle's saving or a waived amount do so in proportion to each
   line's cost, to within a cent. That a receipt has those shares, and which lines get the spare
   cents, is only tested.
@@ -137,6 +140,6 @@ change the policy or shifts, and workers can't change receipts.
 
 **Also only tested:** every line and history entry of a series of sales, returns and exchanges
 (against a slow model); which of two items with the same sale price joins a bundle; that no other
-bundling would cost a customer less; that an item in no offer is refunded what it cost; that an even
-swap is free; what a shift earns, and that shifts don't overlap; what each role may do; and races,
-crashes and retries.
+bundling would cost a customer less; that an item in no offer is refunded at least what it cost, if
+no multi-buy was broken; that an even swap is free; what a shift earns, and that shifts don't
+overlap; what each role may do; finding an account by its name; and races, crashes and retries.

@@ -3,8 +3,6 @@
 ## Open questions
 SPEC.md is a brief, so these were decided without the owner.
 
-- **What does the allowance count?** Money taken off, and not money spent. The staff discount comes
-  off the regular price, instead of a sale or an offer, and all of it counts against the allowance.
 - **What if a return breaks a multi-buy, and the rest then costs more than was paid?** The refund is
   zero, and the difference is shown as `waived`. Nobody is charged for bringing something back, but
   a later return or exchange on that receipt reprices it again, so its refund is set against that.
@@ -12,25 +10,11 @@ SPEC.md is a brief, so these were decided without the owner.
   $90 shirts. Returning the kettle and then a shirt refunds $70. The other way round, or together,
   it refunds $10, and the kettle's allowance goes to the shirts. The alternative is to waive for each
   offer on its own, which would cost the store more.
-- **Should a sale be the cheapest that the allowance could make it?** It isn't always. A $200 coat on
-  sale at $180 and a $60 jumper at $51 cost $222 with $20.00 of allowance, but $230.99 with $20.01,
-  since the coat then takes it all. And of three $100 items in a 2-for-$120 offer, the first two
-  scanned are the bundle, so they cost $190 if an excluded one is first and $220 if it's last. The
-  alternative is a search, whose answers would be harder to explain at the register.
+- **Should the order of scanning matter?** It does. Of three $100 items in a 2-for-$120 offer, the
+  first two scanned are the bundle, so they cost $190 if an excluded one is first and $220 if it's last.
 - **May an exchange spend later shifts on what was bought before?** Yes. Swapping $5 socks can refund
   $300 on a television from the same receipt, out of allowance that was earned since. The alternative
   is to let only the new items use that.
-- **Can a refund be more than the returned line cost?** Yes, if the allowance that it frees moves to
-  a line that was kept. "Never exceed what was paid" is read as being about the whole receipt.
-- **Who says what's on offer, and what's workwear?** The register, with each basket. Its word is
-  trusted, in an exchange too. The rates and the excluded brands come from the manager's policy.
-- **What if a brand is excluded after it was sold?** The lines that are kept keep their staff rate,
-  even when a return reprices them. Anything new gets none, including another size in an exchange.
-- **Do punctuation and accents make a different brand?** Yes, so a manager has to list "Levis" as
-  well as "Levi's", and "Lux®", "Hermes", "Ray Ban" or "IPEK" (for "İpek") if a register sends them.
-  Ignoring those would be safer for the store, but would also make "A+" the same brand as "A".
-- **Is there a shortest or an oldest shift?** No. One second in 1926 earns as much as a day this week.
-- **Does allowance expire with the season?** No. A manager disables a worker who has left.
 
 ## Rules that must always hold
 1. I never pay more for a basket than an ordinary customer would, nor for what I keep of it.
@@ -44,22 +28,31 @@ SPEC.md is a brief, so these were decided without the owner.
 
 ## Other rules
 Pricing
+- The allowance counts money taken off, and not money spent. The staff discount comes off the regular
+  price, instead of a sale or an offer, and all of it counts against the allowance.
+- A register is trusted on prices, offers and what's workwear, in an exchange too. The rates and the
+  excluded brands come from the manager's policy.
 - A group is one whole bundle of an offer, or else one item. An offer bundles its dearest items
   first, works on sale prices, and is ignored if it would cost more.
 - A bundle gets either its offer, or each item's better of sale price and staff discount. A tie goes
   to the public price, which uses no allowance.
 - The last of an allowance gives part of a discount, if that still beats the public price.
 - Allowance goes first where the public saving is the smallest share of the price, then to the
-  dearest, then by line. It isn't a search for the cheapest possible basket.
+  dearest, then by line.
+- A sale isn't a search for the cheapest basket. A $200 coat on sale at $180 and a $60 jumper at $51
+  cost $222 with $20.00 of allowance, but $230.99 with $20.01, since the coat then takes it all.
 - Workwear draws only on the workwear allowance, even when that's empty.
 - Percentages are rounded for each item, with half a cent going to the customer. An offer's saving,
   or a waived amount, is shared among lines in proportion to their cost, by largest remainder.
 - Brands match whatever their case, spacing, invisible characters, or style of letter, dash or
-  apostrophe.
+  apostrophe. Punctuation and accents do make a different brand.
 - A price is at most $100,000. A receipt has at most 500 lines, counting those that were returned.
 
 Returns and exchanges
-- There's no deadline. Kept lines keep the prices, offers and rates that they were sold with.
+- There's no deadline. Kept lines keep the prices, offers and rates that they were sold with, even
+  if their brand is excluded later. A new item of that brand gets no discount, even another size.
+- A refund may be more than its line cost, if the allowance that it frees moves to a line that was
+  kept. It's never more than what was paid for the receipt.
 - What's kept is priced as a new basket. If it's cheaper to leave its staff discounts where they
   are, and price the other lines alone, that's done instead. So an item that's in no offer is
   refunded at least what it cost, unless a broken multi-buy is set against it.
@@ -75,6 +68,8 @@ Returns and exchanges
 Shifts and accounts
 - Nothing is earned or sold until a manager sets a policy. A shift earns the policy's flat amounts
   when it's recorded, whatever its length.
+- A manager is trusted on a shift's date and length, so there's no shortest or oldest shift.
+- Allowance doesn't expire. A manager disables a worker who has left.
 - A shift has to be over, last at most 24 hours, and overlap no other of that worker's.
 - A shift can't be withdrawn if the worker would then have used more than they'd earned.
 - A manager can add accounts up to their own role, and reset or disable only those below it.

@@ -593,3 +593,34 @@ test "no sequence of requests breaks a rule" (seed: request_search.Seed) {
   set_time_limit(5m)
   request_search.run(with_open_shop, seed, set_up_worker)
 }
+
+// Ann works one shift, which earns her this much general allowance.
+fn earn(manager: TestClient, cents: Int, day: Int = 1) {
+  expect manager.put("/policy", policy_with(30).replace("2000", "{cents}")).status() == 200
+  expect work(manager, "ann", day).status() == 201
+}
+
+fn scan(sku: Str, price: Int, offer: Str? = none, brand: Str = "Acme") -> Text {
+  fields = json.object().put("sku", sku).put("brand", brand).put("price", price)
+  if offer is some(code) { fields.put("offer", code).finish() } else { fields.finish() }
+}
+
+const offers: Text =
+  [`"offers":{"2 for 120":{"type":"fixed_price","quantity":2,"price":12000}}`].join("")
+
+fn ring_up(till: TestClient, scans: [Text]) -> Reply {
+  till.post("/workers/ann/receipts", "\{{offers},\"items\":[{scans.join(",")}]}")
+}
+
+test "an excluded brand joins the bundle, wherever it's scanned" {
+  (at, paid) = each((0, [6000, 6000, 7000]), (1, [6000, 6000, 7000]), (2, [6000, 7000, 6000]))
+  with_server(() => {
+    Shop { manager, till, ann } = open_shop()
+    earn(manager, 3000)
+    var scans = List.filled(2, scan("bag", 10_000, "2 for 120"))
+    scans.insert(at, scan("bag", 10_000, "2 for 120", brand: "Lux"))
+    sale = ring_up(till, scans)
+    expect sale.int_at("transaction.due") == 19_000 and remaining(ann).0 == 0
+    expect column(sale, "paid") == paid
+  })
+}

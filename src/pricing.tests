@@ -1,4 +1,7 @@
-import ./samples { excluded, in_offer, item, numbered, on_sale, three_for, three_for_two, workwear }
+import random
+import ./samples {
+  excluded, in_offer, item, numbered, on_sale, three_for, three_for_two, two_for, workwear,
+}
 
 // Returns what each line costs, and how much of the general allowance they use.
 fn outcome(items: [Item], general: Cents, for_workwear: Cents = 0) -> (List<Int>, Int) {
@@ -71,4 +74,72 @@ test "an offer's saving is shared in proportion to what each line costs" {
 test "a waived amount is shared in proportion to what each line costs" {
   lines = price(numbered([item(0), on_sale(9000, 1000), item(3000)]), Amounts { general: 900 })
   expect waive_above(lines, 2100).map(line => Int(line.waived)) == [0, 323, 677]
+}
+
+// These tie in every way that the order of the allowance can: an item with a bundle, a bundle with
+// another, and two sale prices that are a cent apart.
+table Tag | price: Int | sale_price: Int {
+  small   | 5000       | 5000
+  medium  | 10_000     | 10_000
+  reduced | 10_000     | 8000
+  large   | 20_000     | 20_000
+  cleared | 20_000     | 16_000
+  cut     | 20_000     | 15_999
+}
+
+type Sort = general | workwear | excluded
+type Promotion = no_offer | two_for_120 | two_for_160 | three_for_two
+data Product { tag: Tag, sort: Sort, promotion: Promotion }
+type Products = List<Product> where it.size <= 10
+
+fn Product.item(self) -> Item {
+  Item {
+    ..match @sort {
+      :general => item(@tag.price)
+      :workwear => workwear(@tag.price)
+      :excluded => excluded(@tag.price)
+    },
+    sale_price: @tag.sale_price,
+    offer: match @promotion {
+      :no_offer => none
+      :two_for_120 => two_for(12_000)
+      :two_for_160 => two_for(16_000)
+      :three_for_two => three_for_two()
+    },
+  }
+}
+
+fn expect_same_in_both_orders(items: [Item], reordered: [Item]) {
+  for general in 0..=15_000 by 1500 {
+    for for_workwear in 0..=15_000 by 5000 {
+      budget = Amounts { general, workwear: for_workwear }
+      (one, other) = (price(numbered(items), budget), price(numbered(reordered), budget))
+      expect total(one) == total(other) and allowance_used(one) == allowance_used(other)
+    }
+  }
+}
+
+test "the order of scanning changes neither a sale's total nor the allowance that it uses" (
+  products: Products,
+  seed: u64,
+) {
+  items = products.map(product => product.item())
+  var shuffled = copy items, rng = random.new(seed)
+  rng.shuffle(edit shuffled)
+  expect_same_in_both_orders(items, shuffled)
+  expect_same_in_both_orders(items, items.reversed())
+}
+
+// A drawn basket seldom has two groups that tie, so this tries a drawn pair beside every product.
+test "nor does it matter whether a product is scanned before a bundle or after it" (
+  first: Product,
+  second: Product,
+) {
+  pair: List<Item> = [first.item(), Product { ..second, promotion: first.promotion }.item()]
+  for tag in Tag.all {
+    for sort in Sort.all {
+      other: List<Item> = [Product { tag, sort, promotion: :no_offer }.item()]
+      expect_same_in_both_orders(other + pair, pair + other)
+    }
+  }
 }

@@ -1,9 +1,9 @@
 import server/saved_state
 import ./access { Role }
-import ./basket { FixedPrice, Offer }
+import ./basket { Offer }
 import ./history
 import ./state { Purchase, State }
-import ./samples { excluded, in_offer, item, numbered, on_sale, three_for, three_for_two, workwear }
+import ./samples { excluded, in_offer, item, numbered, on_sale, three_for, three_for_two, two_for, workwear }
 
 // A worker with one receipt.
 data Shopper { receipt: Receipt, allowance: Allowance }
@@ -132,10 +132,6 @@ test "the allowance that a return frees doesn't move where it would make the res
 test "the allowance that an exchange frees doesn't move where it would make the rest dearer" {
   var ann = buy_coat_jumper_and_socks()
   expect ann.swap([3], [excluded(500)]) == -200 and ann.used() == 1800
-}
-
-fn two_for(price: Int) -> Offer {
-  Offer { code: "two", deal: :fixed_price(FixedPrice { quantity: 2, price }) }
 }
 
 test "another size doesn't give back the allowance while the worker keeps its discount" {

@@ -22,6 +22,10 @@ pub fn workwear(price: Price) -> Item {
 
 pub fn excluded(price: Price) -> Item { Item { ..item(price), staff_rate: none } }
 
+pub fn two_for(price: Price) -> Offer {
+  Offer { code: "two", deal: :fixed_price(FixedPrice { quantity: 2, price }) }
+}
+
 pub fn three_for(price: Price) -> Offer {
   Offer { code: "three", deal: :fixed_price(FixedPrice { quantity: 3, price }) }
 }

@@ -10,8 +10,6 @@ SPEC.md is a brief, so these were decided without the owner.
   $90 shirts. Returning the kettle and then a shirt refunds $70. The other way round, or together,
   it refunds $10, and the kettle's allowance goes to the shirts. The alternative is to waive for each
   offer on its own, which would cost the store more.
-- **Should the order of scanning matter?** It does. Of three $100 items in a 2-for-$120 offer, the
-  first two scanned are the bundle, so they cost $190 if an excluded one is first and $220 if it's last.
 - **May an exchange spend later shifts on what was bought before?** Yes. Swapping $5 socks can refund
   $300 on a television from the same receipt, out of allowance that was earned since. The alternative
   is to let only the new items use that.
@@ -25,6 +23,8 @@ SPEC.md is a brief, so these were decided without the owner.
    apart from the general one.
 6. An excluded brand never gets the staff discount.
 7. No other worker can see or spend my allowance, and only a manager can add to it.
+8. Scanning the same items in another order never changes what a sale costs me, or the allowance
+   that it uses.
 
 ## Other rules
 Pricing
@@ -34,11 +34,16 @@ Pricing
   excluded brands come from the manager's policy.
 - A group is one whole bundle of an offer, or else one item. An offer bundles its dearest items
   first, works on sale prices, and is ignored if it would cost more.
+- Of an offer's items with the same sale price and regular price, an excluded brand joins a bundle
+  first, then the lower staff rate, then general before workwear, then the earlier line.
 - A bundle gets either its offer, or each item's better of sale price and staff discount. A tie goes
   to the public price, which uses no allowance.
 - The last of an allowance gives part of a discount, if that still beats the public price.
 - Allowance goes first where the public saving is the smallest share of the price, then to the
-  dearest, then by line.
+  dearest, then to the smaller public saving. Groups that still tie are compared item by item, in the
+  order that they were bundled: the higher sale price goes first, then the higher regular price, then
+  an excluded brand, general and workwear. The earlier line only decides between groups that are
+  alike in all of that. Inside a bundle, the items take their turns by the same rule.
 - A sale isn't a search for the cheapest basket. A $200 coat on sale at $180 and a $60 jumper at $51
   cost $222 with $20.00 of allowance, but $230.99 with $20.01, since the coat then takes it all.
 - Workwear draws only on the workwear allowance, even when that's empty.

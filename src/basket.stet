@@ -147,12 +147,26 @@ fn add_groups(edit found: List<Group>, offer: Offer?, items: [Item]) {
   }
 }
 
-// Each offer bundles its dearest items first, which saves the customer the most.
+// An excluded brand comes first, then general, and then workwear.
+pub fn Item.pot_rank(self) -> Int {
+  match @staff_rate?.pot {
+    none => 0
+    some(:general) => 1
+    some(:workwear) => 2
+  }
+}
+
+// The dearest items are bundled first, which saves the customer the most. Of those that cost the
+// same, the one that has most to gain from the staff discount is left over.
+fn Item.bundling_order(self) -> (Int, Int, Int, Int, Int) {
+  (-@sale_price, -@price, @staff_rate?.percent else 0, @pot_rank(), @line)
+}
+
 pub fn groups(items: [Item]) -> List<Group> {
   claim every item: Item { count_in(result, item) == items.count_of(item) }
   claim result.sum(group => group.customer_price()) == customer_price(items)
 
-  dearest_first = items.sorted_by(item => (-item.sale_price, -item.price, item.line))
+  dearest_first = items.sorted_by(item => item.bundling_order())
   by_offer = dearest_first.group_by(item => item.offer)
   var found = List<Group>()
   entries = by_offer.entry_list()

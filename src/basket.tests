@@ -1,4 +1,4 @@
-import ./samples { in_offer, item, on_sale, three_for, three_for_two }
+import ./samples { in_offer, item, numbered, on_sale, three_for, three_for_two, two_for }
 
 expect percent_of(105, 10) == 11 and percent_of(104, 10) == 10
 expect ordinary_price([]) == 0
@@ -16,6 +16,23 @@ test "an offer never raises the price" {
 test "the dearest items are bundled, and the cheapest of those is free" {
   items = [item(100), item(900), on_sale(2000, 500), item(700)]
   expect ordinary_price(in_offer(three_for_two(), items)) == 1700
+}
+
+test "of items that cost the same, the one with the best staff rate is left out of the bundle" {
+  // Each of these joins a bundle before the next one.
+  rates: List<StaffRate?> = [
+    none,
+    StaffRate { pot: :general, percent: 0 },
+    StaffRate { pot: :workwear, percent: 10 },
+    StaffRate { pot: :general, percent: 30 },
+    StaffRate { pot: :workwear, percent: 30 },
+  ]
+
+  at = each(1..rates.size)
+  scanned =
+    [rates[at], rates[at - 1], rates[at - 1]].map(staff_rate => Item { ..item(100), staff_rate })
+  found = groups(numbered(in_offer(two_for(120), scanned)))
+  expect found.map(group => group.items.map(bundled => bundled.line)) == [[2, 3], [1]]
 }
 
 test "items in different offers aren't bundled" {

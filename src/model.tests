@@ -4,7 +4,7 @@
 import ./allowance { Allowance, Amounts }
 import ./basket { CheapestOff, FixedPrice, Item, Offer }
 import ./history { Figures, LineChange }
-import ./policy { StaffRate }
+import ./policy { Pot, StaffRate }
 import ./receipt { Receipt }
 import ./samples { numbered }
 
@@ -61,9 +61,16 @@ fn percent(price: Int, rate: Int) -> Int {
   price.mul_div(rate, 100, :half_up) else panic("it fits")
 }
 
+fn sort_of(item: Item) -> Int {
+  [none, some(Pot.general), some(Pot.workwear)].find(item.staff_rate?.pot) else panic("it's there")
+}
+
 // Returns each group with its public price.
 fn model_groups(items: [Item]) -> List<(List<Item>, Int)> {
-  var waiting = items.sorted_by(item => (-item.sale_price, -item.price, item.line))
+  var waiting = items.sorted_by(item => {
+    (-item.sale_price, -item.price, item.staff_rate?.percent else -1, sort_of(item), item.line)
+  })
+
   var found = List<(List<Item>, Int)>()
   while waiting.first() is some(first) {
     alike = waiting.filter(item => item.offer == first.offer)
@@ -89,9 +96,10 @@ fn model_groups(items: [Item]) -> List<(List<Item>, Int)> {
 
 fn model_ordinary(items: [Item]) -> Int { model_groups(items).sum(group => group.1) }
 
-fn turn(items: [Item], public_price: Int) -> (Int, Int, Int) {
+fn turn(items: [Item], public_price: Int) -> (Int, Int, Int, List<[Int; 3]>, Int) {
   full = items.sum(item => Int(item.price))
-  (10_000 * (full - public_price) / max(full, 1), -full, items[0].line)
+  terms = items.map(item => [-item.sale_price, -item.price, sort_of(item)])
+  (10_000 * (full - public_price) / max(full, 1), -full, full - public_price, terms, items[0].line)
 }
 
 // Shares an amount in proportion to the weights. The cents that rounding down leaves over go one at

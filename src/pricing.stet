@@ -126,12 +126,17 @@ fn staff_line(item: Item, left: Amounts) -> Line {
   Line { item, sale_discount }
 }
 
+type Priority = (Int, Int, Int, List<(Int, Int, Int)>, Int)
+
 // The allowance goes first where the public saving is the smallest share of the price, since it
-// gains the worker most there. Then it goes to the dearest, and then by line.
-fn priority(items: [Item], public_price: Int) -> (Int, Int, Int) {
+// gains the worker most there, and then to the dearest. The line only decides between groups that
+// are alike, so that the order of scanning can't change the price. A sale has one rate for each
+// allowance, so that needn't be compared.
+fn priority(items: [Item], public_price: Int) -> Priority {
   price = items.sum(item => Int(item.price))
   basis_points = if price == 0 { 0 } else { (price - public_price) * 10_000 / price }
-  (basis_points, -price, items[0].line)
+  terms = items.map(item => (-item.sale_price, -item.price, item.pot_rank()))
+  (basis_points, -price, -public_price, terms, items[0].line)
 }
 
 fn staff_lines(items: [Item], budget: Amounts) -> List<Line> {

@@ -25,6 +25,14 @@ test "the allowance goes first where there's no public saving, in any order of s
   expect outcome([item(1000), on_sale(1000, 750)], 300) == ([700, 750], 300)
 }
 
+test "a tie for the allowance is settled by the items' terms, and by line only if they're alike" {
+  pair = in_offer(two_for(1000), [item(500), item(500)])
+  expect outcome(pair + [item(1000)], 300) == ([500, 500, 700], 300)
+  expect outcome([on_sale(20_000, 15_999), on_sale(20_000, 16_000)], 6000)
+    == ([15_999, 14_000], 6000)
+  expect outcome(in_offer(two_for(1000), [item(900)]) + [item(900)], 270) == ([630, 900], 270)
+}
+
 test "neither allowance makes up for the other" {
   expect outcome([workwear(1000), item(1000)], 5000, for_workwear: 200) == ([800, 700], 300)
   expect outcome([workwear(1000), item(1000)], 0, for_workwear: 5000) == ([500, 1000], 0)

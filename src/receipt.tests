@@ -3,7 +3,9 @@ import ./access { Role }
 import ./basket { Offer }
 import ./history
 import ./state { Purchase, State }
-import ./samples { excluded, in_offer, item, numbered, on_sale, three_for, three_for_two, two_for, workwear }
+import ./samples {
+  excluded, in_offer, item, numbered, on_sale, three_for, three_for_two, two_for, workwear,
+}
 
 // A worker with one receipt.
 data Shopper { receipt: Receipt, allowance: Allowance }

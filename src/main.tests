@@ -624,3 +624,46 @@ test "an excluded brand joins the bundle, wherever it's scanned" {
     expect column(sale, "paid") == paid
   })
 }
+
+fn swap_for(till: TestClient, id: Str, line: Int, new_item: Str) -> Reply {
+  till.post("/workers/ann/receipts/{id}/exchanges", "\{\"lines\":[{line}],\"items\":[{new_item}]}")
+}
+
+fn refund(reply: Reply) -> Int { reply.int_at("transaction.refund") }
+
+test "an exchange spends later shifts only on its new items" {
+  with_server(() => {
+    Shop { manager, till, ann } = open_shop()
+    sale = ring_up(till, [scan("television", 100_000), scan("socks", 500)])
+    expect sale.int_at("transaction.due") == 100_500
+    earn(manager, 30_000)
+
+    swapped = swap_for(till, sale.text_at("id"), 2, scan("socks", 500))
+    expect refund(swapped) == 150 and remaining(ann).0 == 29_850
+    expect column(swapped, "paid") == [100_000, 350]
+
+    returned = give_back(till, sale.text_at("id"), [3])
+    expect refund(returned) == 350 and remaining(ann).0 == 30_000
+    expect column(returned, "paid") == [100_000]
+  })
+}
+
+test "the allowance that a new item gives back doesn't go to older ones, even after a restart" {
+  with_server(() => {
+    Shop { manager, till, ann } = open_shop()
+    earn(manager, 1000)
+    sale = ring_up(till, [scan("television", 100_000), scan("socks", 500)])
+    expect sale.int_at("transaction.due") == 99_500
+    earn(manager, 30_000, day: 2)
+
+    swapped = swap_for(till, sale.text_at("id"), 2, scan("coat", 20_000))
+    expect swapped.int_at("transaction.due") == 13_500 and remaining(ann).0 == 24_000
+    expect column(swapped, "staff_discount") == [1000, 6000]
+
+    power_loss()
+    start([])
+    returned = give_back(till, sale.text_at("id"), [3])
+    expect refund(returned) == 14_000 and remaining(ann).0 == 30_000
+    expect column(returned, "staff_discount") == [1000]
+  })
+}

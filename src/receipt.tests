@@ -163,7 +163,7 @@ test "new items that make a bundle of their own cost no more than that bundle" {
   expect ann.swap([1, 2], coat + coat + coat) == 10_000
 }
 
-// The next two tests judge returns and exchanges by the harm that they mustn't do, and not by the
+// The tests below judge returns and exchanges by the harm that they mustn't do, and not by the
 // rules of repricing. Prices are small, so that a small range of allowances covers every case.
 table Tag | price: Int | sale_price: Int {
   socks   | 10         | 10
@@ -251,6 +251,48 @@ test "until an offer loses an item, all that a worker saves comes out of their a
 
   _ = ann.give_back(ann.loose_lines().map(line => line.item.line))
   ann.expect_allowance_covers_saving(apart_from: open_to_anyone)
+}
+
+// One trip to the register, after a shift. The bits of `lines` choose what's brought back. If
+// nothing is taken, it's a return.
+data Visit { earned: (u8, u8), lines: u16, taken: Products?, has_left: Bool }
+type Visits = List<Visit> where it.size <= 8
+
+fn Shopper.work_before(edit self, visit: Visit) {
+  @allowance = @allowance.with_shift(Amounts { general: visit.earned.0, workwear: visit.earned.1 })
+}
+
+fn Shopper.make(edit self, visit: Visit, offer: Offer) {
+  numbers = @receipt.kept
+    .map(line => line.item.line)
+    .filter(line => ((visit.lines >> (line % 16)) & 1) == 1)
+  _ = match visit.taken {
+    some(products) => @swap(numbers, to_items(products, offer))
+    none => @give_back(numbers, visit.has_left)
+  }
+}
+
+test "what was bought at one time never uses more allowance than the worker had then" (
+  products: Products,
+  earned: u8,
+  visits: Visits,
+) {
+  offer = each(two_for(100), three_for(100), three_for_two())
+  var ann = buy_with_both(to_items(products, offer), earned)
+
+  // For each line, which visit it was bought on. This is her only receipt, so on each visit she has
+  // all that she's earned.
+  var bought_on = List.filled(products.size, 0), had: List<Amounts> = [ann.allowance.earned]
+  for visit in visits {
+    ann.work_before(visit)
+    ann.make(visit, offer)
+    bought_on.grow_to(ann.receipt.line_count(), had.size)
+    had.push(ann.allowance.earned)
+    for then, amounts in had {
+      together = ann.receipt.kept.filter(line => bought_on[line.item.line - 1] == then)
+      expect amounts.covers(pricing.allowance_used(together))
+    }
+  }
 }
 
 // This tests one of `State.rules`. It's here because no other module can make such a receipt.

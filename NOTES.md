@@ -10,9 +10,6 @@ SPEC.md is a brief, so these were decided without the owner.
   $90 shirts. Returning the kettle and then a shirt refunds $70. The other way round, or together,
   it refunds $10, and the kettle's allowance goes to the shirts. The alternative is to waive for each
   offer on its own, which would cost the store more.
-- **May an exchange spend later shifts on what was bought before?** Yes. Swapping $5 socks can refund
-  $300 on a television from the same receipt, out of allowance that was earned since. The alternative
-  is to let only the new items use that.
 
 ## Rules that must always hold
 1. I never pay more for a basket than an ordinary customer would, nor for what I keep of it.
@@ -25,6 +22,7 @@ SPEC.md is a brief, so these were decided without the owner.
 7. No other worker can see or spend my allowance, and only a manager can add to it.
 8. Scanning the same items in another order never changes what a sale costs me, or the allowance
    that it uses.
+9. What I bought at one time never uses more allowance than I had then.
 
 ## Other rules
 Pricing
@@ -63,12 +61,20 @@ Returns and exchanges
   refunded at least what it cost, unless a broken multi-buy is set against it.
 - A return may draw more allowance for what's kept, as when a bundle breaks. It can't use more than
   the worker had at the sale or the latest exchange, and draws no more if it refunds nothing.
-- An exchange stays on its receipt, and may use all of the allowance that the worker has that day.
-  New items get that day's policy, and join kept ones whose offer has the same code and deal.
+- An exchange stays on its receipt. New items, including another size, get that day's policy and may
+  use all of the allowance that the worker has that day. They join kept ones whose offer has the same
+  code and deal.
+- The kept lines of a sale never together use more of either allowance than the worker had at that
+  sale. The same goes for the lines that each exchange added, and what the worker had at that
+  exchange, counting what the receipt then used.
 - An exchange costs at most the ordinary price of its new items, and anything over that is waived.
 - Swapping for an item with the same prices, offer and staff rate costs nothing, and adds nothing to
   what's waived. The new item counts as having the old one's staff discount.
 - A disabled worker can't buy or exchange. They can return, but that draws no more allowance.
+
+Receipts that were saved by an earlier version
+- One stays as it is until it's next changed. Its lines count as bought together, with what the worker
+  had at its sale or latest exchange.
 
 Shifts and accounts
 - Nothing is earned or sold until a manager sets a policy. A shift earns the policy's flat amounts

@@ -305,10 +305,17 @@ test "a return doesn't spend shifts that were worked after the sale or the lates
     id = till.post("/workers/ann/receipts", kettles).text_at("id")
     _ = work(manager, "ann", 1)
     expect column(give_back(till, id, [1]), "staff_discount") == [0, 0, 0, 0]
-    expect column(swap_for_kettle(till, id, 2), "staff_discount") == [1200, 800, 0, 0]
+    expect column(swap_for_kettle(till, id, 2), "staff_discount") == [0, 0, 0, 1200]
     _ = work(manager, "ann", 2)
-    expect column(give_back(till, id, [3]), "staff_discount") == [1200, 800, 0]
-    expect remaining(ann) == (2000, 2000)
+    expect column(give_back(till, id, [3]), "staff_discount") == [0, 0, 1200]
+    expect remaining(ann) == (2800, 2000)
+
+    // These would use more than the $40 that she has now, if they could.
+    coats = scan("coat", 20_000) + "," + scan("coat", 20_000)
+    expect column(swap_for(till, id, 4, coats), "staff_discount") == [0, 0, 4000, 0]
+    _ = work(manager, "ann", 3)
+    expect column(give_back(till, id, [5]), "staff_discount") == [0, 4000, 0]
+    expect remaining(ann) == (2000, 3000)
   })
 }
 

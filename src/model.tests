@@ -143,12 +143,22 @@ fn used_by(lines: [ModelLine]) -> Pots {
   used
 }
 
-fn model_price(items: [Item], budget: Pots) -> List<ModelLine> {
+// `had` is what the worker had on each visit that added lines, and `visits` says which of those
+// each line is from. `spent` is the lines that have been priced already.
+data ModelBudget { total: Pots, had: List<Pots>, visits: List<Int>, spent: List<ModelLine> = [] }
+
+fn ModelBudget.left_for(self, item: Item, lines: [ModelLine]) -> Int {
+  (pot, visit, spent) = (pot_of(item), @visits[item.line - 1], @spent + lines)
+  together = spent.filter(line => @visits[line.item.line - 1] == visit)
+  min(@total[pot] - used_by(spent)[pot], @had[visit][pot] - used_by(together)[pot])
+}
+
+fn model_price(items: [Item], budget: ModelBudget) -> List<ModelLine> {
   var lines = List<ModelLine>()
   for (group, public_price) in model_groups(items).sorted_by(group => turn(group.0, group.1)) {
     var as_staff = List<ModelLine>()
     for item in group.sorted_by(item => turn([item], item.sale_price)) {
-      left = budget[pot_of(item)] - used_by(lines + as_staff)[pot_of(item)]
+      left = budget.left_for(item, lines + as_staff)
       staff = min(percent(item.price, item.staff_rate?.percent else 0), left)
       sale = item.price - item.sale_price
       as_staff.push(if staff > sale { ModelLine { item, staff } } else { ModelLine { item, sale } })
@@ -169,9 +179,9 @@ fn model_price(items: [Item], budget: Pots) -> List<ModelLine> {
 }
 
 // The cheaper of a new basket, and one in which the `discounted` lines stay as they are.
-fn model_reprice(items: [Item], discounted: [ModelLine], budget: Pots) -> List<ModelLine> {
+fn model_reprice(items: [Item], discounted: [ModelLine], budget: ModelBudget) -> List<ModelLine> {
   others = items.filter(item => discounted.all(line => line.item != item))
-  left: Pots = [budget[0] - used_by(discounted)[0], budget[1] - used_by(discounted)[1]]
+  left = ModelBudget { ..budget, spent: budget.spent + discounted }
   as_before = (discounted + model_price(others, left)).sorted_by(line => line.item.line)
   afresh = model_price(items, budget)
   if total(as_before) < total(afresh) { as_before } else { afresh }
@@ -182,7 +192,8 @@ data ModelReceipt {
   returned: List<Item> = [],
   charged: Int = 0,
   refunded: Int = 0,
-  limit: Pots = [0, 0],
+  had: List<Pots> = [],
+  visits: List<Int> = [],
 }
 
 fn ModelReceipt.items(self) -> List<Item> { @lines.map(line => line.item) }
@@ -195,7 +206,14 @@ fn ModelReceipt.figures_of(self, number: Int) -> Figures? {
 fn ModelReceipt.change(edit self, numbers: [Int], added: [Item], edit left: Pots, has_left: Bool) {
   (paid, held) = (total(@lines), used_by(@lines))
   free: Pots = [left[0] + held[0], left[1] + held[1]]
-  if not added.is_empty() { @limit = free }
+  @visits.grow_by(added.size, @had.size)
+  if not added.is_empty() { @had.push(free) }
+  latest = @had[@had.size - 1]
+  budget = ModelBudget {
+    total: [min(free[0], latest[0]), min(free[1], latest[1])],
+    had: @had,
+    visits: @visits,
+  }
 
   // A line stays if it's kept, or if a new item on the same terms takes its place.
   var extras = copy added, staying = @lines.filter(line => not numbers.has(line.item.line))
@@ -209,8 +227,11 @@ fn ModelReceipt.change(edit self, numbers: [Int], added: [Item], edit left: Pots
   most = paid + min(model_ordinary(added), model_ordinary(extras))
   items = @items().filter(item => not numbers.has(item.line)) + added
   discounted = staying.filter(line => line.staff > 0).map(line => ModelLine { ..line, waived: 0 })
-  @lines = model_reprice(items, discounted, [min(free[0], @limit[0]), min(free[1], @limit[1])])
-  if has_left or total(@lines) >= most { @lines = model_reprice(items, discounted, held) }
+  @lines = model_reprice(items, discounted, budget)
+  if has_left or total(@lines) >= most {
+    @lines = model_reprice(items, discounted, ModelBudget { ..budget, total: held })
+  }
+
   for at, waived in model_shares(max(total(@lines) - most, 0), @lines.map(line => line.paid())) {
     @lines[at].waived = waived
   }

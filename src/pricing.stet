@@ -5,6 +5,7 @@ part staff_price
 import server/store
 import ./allowance { Amounts, Cents }
 import ./basket { Group, Item }
+import ./budget { Budget, Limit }
 import ./policy { Pot, Price }
 
 // An item and its discounts. The staff discount comes off the regular price. `waived` is what the
@@ -139,49 +140,50 @@ fn priority(items: [Item], public_price: Int) -> Priority {
   (basis_points, -price, -public_price, terms, items[0].line)
 }
 
-fn staff_lines(items: [Item], budget: Amounts) -> List<Line> {
+fn staff_lines(items: [Item], budget: Budget) -> List<Line> {
   claim is_permutation(items_of(result), items)
-  claim stays_within(result, budget)
+  claim budget.allows(result)
   claim result.sum(line => line.paid()) >= items.sum(item => best_alone(item))
   claim if is_enough(budget, items) {
     result.sum(line => line.paid()) == items.sum(item => best_alone(item))
   }
 
-  claim if items.size == 1 { result[0] == staff_line(items[0], budget) }
+  claim if items.size == 1 {
+    result[0] == staff_line(items[0], budget.available(items[0]))
+  }
 
   var lines = List<Line>(), left = budget
   in_turn = items.sorted_by(item => priority([item], item.sale_price))
   for at, item in in_turn {
     invariant items_of(lines) == in_turn[..at]
-    invariant lines.sum(line => line.drawn(:general)) + left.general == budget.general
-    invariant lines.sum(line => line.drawn(:workwear)) + left.workwear == budget.workwear
+    invariant left.is_left_of(budget, lines)
     invariant lines.sum(line => line.paid()) >= in_turn[..at].sum(done => best_alone(done))
     invariant if is_enough(budget, in_turn) {
       is_enough(left, in_turn[at..])
         and lines.sum(line => line.paid()) == in_turn[..at].sum(done => best_alone(done))
     }
 
-    invariant if at == 0 { left == budget } else { lines[0] == staff_line(in_turn[0], budget) }
+    invariant if at == 0 {
+      left == budget
+    } else {
+      lines[0] == staff_line(in_turn[0], budget.available(in_turn[0]))
+    }
 
     prove every pot: Pot {
       needs(in_turn[at..], pot) == need(item, pot) + needs(in_turn[at + 1..], pot)
     }
 
     prove if is_enough(left, in_turn[at..]) {
-      need(item, :general) <= left.general and need(item, :workwear) <= left.workwear
+      need(item, :general) <= left.available(item).general
+        and need(item, :workwear) <= left.available(item).workwear
     }
 
-    line = staff_line(item, left)
-    left = left.minus(Amounts { general: line.drawn(:general), workwear: line.drawn(:workwear) })
+    line = staff_line(item, left.available(item))
+    left = left.minus([line])
     lines.push(line)
   }
 
   lines
-}
-
-pub spec fn stays_within(lines: [Line], budget: Amounts) -> Bool {
-  lines.sum(line => line.drawn(:general)) <= budget.general
-    and lines.sum(line => line.drawn(:workwear)) <= budget.workwear
 }
 
 // This leaves out items that have an offer, since a bundle gets its discount as a whole or not at
@@ -203,14 +205,14 @@ proof fn draws_at_most_its_need(lines: [Line], items: [Item], pot: Pot) {
   permutation_sum(items_of(lines), items, item => need(item, pot))
 }
 
-fn price_group(group: Group, budget: Amounts) -> List<Line> {
+fn price_group(group: Group, budget: Budget) -> List<Line> {
   claim result.sum(line => line.paid()) <= group.customer_price()
   claim is_permutation(items_of(result), group.items)
-  claim stays_within(result, budget)
+  claim budget.allows(result)
 
   claim result.sum(line => line.paid()) >= best_for(group)
   claim if is_enough(budget, group.items) { result.sum(line => line.paid()) == best_for(group) }
-  claim loose_items_have_their_due(result, budget)
+  claim if budget.limits.is_empty() { loose_items_have_their_due(result, budget.total) }
 
   // Allowance is only used where it makes the group cheaper.
   claim result.sum(line => line.paid()) < group.customer_price()
@@ -221,9 +223,9 @@ fn price_group(group: Group, budget: Amounts) -> List<Line> {
 }
 
 // Prices a basket for a worker who may use up to `budget` of their allowance.
-pub fn price(items: [Item], budget: Amounts) -> List<Line> {
+pub fn price(items: [Item], budget: Budget) -> List<Line> {
   claim result.sum(line => line.paid()) <= basket.customer_price(items)
-  claim stays_within(result, budget)
+  claim budget.allows(result)
 
   // Each group gets the better of its two prices if there's allowance for all of them, and a
   // basket never costs less than that.
@@ -233,7 +235,7 @@ pub fn price(items: [Item], budget: Amounts) -> List<Line> {
   }
 
   // With any budget, the discount only stops where the allowance runs out.
-  claim loose_items_have_their_due(result, budget)
+  claim if budget.limits.is_empty() { loose_items_have_their_due(result, budget.total) }
 
   // Each item comes back once, just as it was given.
   claim is_permutation(items_of(result), items)
@@ -247,12 +249,13 @@ pub fn price(items: [Item], budget: Amounts) -> List<Line> {
     invariant lines.sum(line => line.paid()) >= groups[..at].sum(done => best_for(done))
     invariant if is_enough(budget, items) {
       lines.sum(line => line.paid()) == groups[..at].sum(done => best_for(done))
-        and groups[at..].sum(next => needs(next.items, :general)) <= left.general
-        and groups[at..].sum(next => needs(next.items, :workwear)) <= left.workwear
+        and is_enough(left, groups[at..].flat_map(next => next.items))
     }
 
     invariant every line in lines {
-      if line.item.offer is none { has_its_due(line, left.general, left.workwear) }
+      if line.item.offer is none and budget.limits.is_empty() {
+        has_its_due(line, left.total.general, left.total.workwear)
+      }
     }
 
     invariant lines.sum(line => line.paid()) <= groups[..at].sum(done => done.customer_price())
@@ -260,8 +263,7 @@ pub fn price(items: [Item], budget: Amounts) -> List<Line> {
       items_of(lines).count_of(item) == basket.count_in(groups[..at], item)
     }
 
-    invariant lines.sum(line => line.drawn(:general)) + left.general == budget.general
-    invariant lines.sum(line => line.drawn(:workwear)) + left.workwear == budget.workwear
+    invariant left.is_left_of(budget, lines)
 
     prove needs(group.items, :general) <= groups[at..].sum(next => needs(next.items, :general))
     prove needs(group.items, :workwear) <= groups[at..].sum(next => needs(next.items, :workwear))
@@ -275,7 +277,7 @@ pub fn price(items: [Item], budget: Amounts) -> List<Line> {
     proof draws_at_most_its_need(priced, group.items, :general)
     proof draws_at_most_its_need(priced, group.items, :workwear)
     prove items_of(lines + priced) == items_of(lines) + items_of(priced)
-    left = left.minus(allowance_used(priced))
+    left = left.minus(priced)
     lines.append(priced)
   }
 
@@ -299,9 +301,9 @@ pub fn price(items: [Item], budget: Amounts) -> List<Line> {
 pub type Discounts = Map<Int, Price>
 
 // Gives each item the staff discount that it already has, and no more.
-fn unchanged_lines(items: [Item], discounts: Discounts, budget: Amounts) -> List<Line> {
+fn unchanged_lines(items: [Item], discounts: Discounts, budget: Budget) -> List<Line> {
   claim items_of(result) == items
-  claim stays_within(result, budget)
+  claim budget.allows(result)
   claim result.sum(line => line.paid()) >= items.sum(item => unchanged_price(item, discounts))
   claim if is_enough(budget, items) {
     result.sum(line => line.paid()) == items.sum(item => unchanged_price(item, discounts))
@@ -310,8 +312,7 @@ fn unchanged_lines(items: [Item], discounts: Discounts, budget: Amounts) -> List
   var lines = List<Line>(), left = budget
   for at, item in items {
     invariant items_of(lines) == items[..at]
-    invariant lines.sum(line => line.drawn(:general)) + left.general == budget.general
-    invariant lines.sum(line => line.drawn(:workwear)) + left.workwear == budget.workwear
+    invariant left.is_left_of(budget, lines)
     invariant lines.sum(line => line.paid())
       >= items[..at].sum(done => unchanged_price(done, discounts))
     invariant if is_enough(budget, items) {
@@ -325,8 +326,8 @@ fn unchanged_lines(items: [Item], discounts: Discounts, budget: Amounts) -> List
     }
 
     had = discounts.get(item.line) else 0
-    line = staff_line(item, left.at_most(Amounts { general: had, workwear: had }))
-    left = left.minus(Amounts { general: line.drawn(:general), workwear: line.drawn(:workwear) })
+    line = staff_line(item, left.available(item).at_most(Amounts { general: had, workwear: had }))
+    left = left.minus([line])
     lines.push(line)
   }
 
@@ -334,11 +335,11 @@ fn unchanged_lines(items: [Item], discounts: Discounts, budget: Amounts) -> List
 }
 
 // Leaves the `discounts` where they are, and prices the other items as a basket of their own.
-pub fn price_around(items: [Item], discounts: Discounts, budget: Amounts) -> List<Line> {
+pub fn price_around(items: [Item], discounts: Discounts, budget: Budget) -> List<Line> {
   spec best = discounted_price(items, discounts)
     + best_price(basket.groups(items.filter(item => not discounts.has(item.line))))
 
-  claim stays_within(result, budget)
+  claim budget.allows(result)
   claim result.sum(line => line.paid()) >= best
   claim if is_enough(budget, items) { result.sum(line => line.paid()) == best }
   claim if basket.in_line_order(items) { items_of(result) == items }
@@ -362,7 +363,7 @@ pub fn price_around(items: [Item], discounts: Discounts, budget: Amounts) -> Lis
   unchanged = unchanged_lines(discounted, discounts, budget)
   proof draws_at_most_its_need(unchanged, discounted, :general)
   proof draws_at_most_its_need(unchanged, discounted, :workwear)
-  left = budget.minus(allowance_used(unchanged))
+  left = budget.minus(unchanged)
   prove if is_enough(budget, items) { is_enough(budget, discounted) and is_enough(left, others) }
 
   repriced = price(others, left)

@@ -5,7 +5,7 @@ import ./samples {
 
 // Returns what each line costs, and how much of the general allowance they use.
 fn outcome(items: [Item], general: Cents, for_workwear: Cents = 0) -> (List<Int>, Int) {
-  lines = price(numbered(items), Amounts { general, workwear: for_workwear })
+  lines = price(numbered(items), Budget { total: Amounts { general, workwear: for_workwear } })
   (lines.map(line => line.paid()), allowance_used(lines).general)
 }
 
@@ -68,19 +68,22 @@ test "free items and an empty basket cost nothing" {
   expect outcome([], 5000) == ([], 0)
 }
 
-test "every item comes back on its own line" (items: List<Item>, budget: Amounts) {
+test "every item comes back on its own line" (items: List<Item>, budget: Budget) {
   expect price(numbered(items), budget).map(line => line.item) == numbered(items)
 }
 
 test "an offer's saving is shared in proportion to what each line costs" {
   // The exact shares of 1001 are 500.5, 333.67 and 166.83, so the last two get the spare cents.
   items = [excluded(3000), Item { ..excluded(9000), sale_price: 2000 }, excluded(1000)]
-  lines = price(numbered(in_offer(three_for(4999), items)), Amounts {})
+  lines = price(numbered(in_offer(three_for(4999), items)), Budget {})
   expect lines.map(line => Int(line.offer_discount)) == [500, 334, 167]
 }
 
 test "a waived amount is shared in proportion to what each line costs" {
-  lines = price(numbered([item(0), on_sale(9000, 1000), item(3000)]), Amounts { general: 900 })
+  lines = price(numbered([item(0), on_sale(9000, 1000), item(3000)]), Budget {
+    total: Amounts { general: 900 },
+  })
+
   expect waive_above(lines, 2100).map(line => Int(line.waived)) == [0, 323, 677]
 }
 
@@ -120,7 +123,7 @@ fn Product.item(self) -> Item {
 fn expect_same_in_both_orders(items: [Item], reordered: [Item]) {
   for general in 0..=15_000 by 1500 {
     for for_workwear in 0..=15_000 by 5000 {
-      budget = Amounts { general, workwear: for_workwear }
+      budget = Budget { total: Amounts { general, workwear: for_workwear } }
       (one, other) = (price(numbered(items), budget), price(numbered(reordered), budget))
       expect total(one) == total(other) and allowance_used(one) == allowance_used(other)
     }

@@ -2,10 +2,13 @@
 import server/store
 import ./allowance { Allowance, Amounts, Cents }
 import ./basket { Item }
+import ./budget { Budget, Limit }
 import ./pricing { Discounts, items_of, Line }
 
 // `budget` is the allowance that the worker had at the sale, or at the latest exchange. A return
 // can't use more than that, so bringing back one item doesn't spend later shifts on an old receipt.
+// An exchange replaces it, and adds the old one to `limits`, for the lines that were bought with
+// it.
 pub type Receipt {
   pub readonly kept: List<Line>,
   pub readonly returned: List<Item> = [],
@@ -13,6 +16,7 @@ pub type Receipt {
   pub readonly refunded: Cents = 0,
   pub readonly used: Amounts,
   pub readonly budget: Amounts,
+  pub readonly limits: List<Limit> = [],
 }
   claim @refunded <= @charged
   // The lines account for every cent that was paid, and for all the allowance that's used.
@@ -20,6 +24,8 @@ pub type Receipt {
   claim @used.general == @kept.sum(line => line.drawn(:general))
   claim @used.workwear == @kept.sum(line => line.drawn(:workwear))
   claim @used.general <= @budget.general and @used.workwear <= @budget.workwear
+  // allow(slow-guard): a receipt has at most 500 lines, and no more limits than that
+  claim every limit in @limits { limit.allows(@kept) }
   // No number is on two of the lines that are kept, and the next to be given out is on none.
   claim every at in 1..@kept.size { @kept[at - 1].item.line < @kept[at].item.line }
   claim every line in @kept { 1 <= line.item.line <= @kept.size + @returned.size }
@@ -46,6 +52,12 @@ fn Receipt.items_on(self, numbers: [Int]) -> List<Item> {
 // Lines keep their numbers once they're returned.
 pub fn Receipt.line_count(self) -> Int { @kept.size + @returned.size }
 
+// This is for the lines of the sale, or of the latest exchange. On a receipt that was saved before
+// there were limits, that's all of them.
+pub fn Receipt.latest_limit(self) -> Limit {
+  Limit { first: (@limits.last()?.last else 0) + 1, last: @line_count(), amounts: @budget }
+}
+
 // These items' numbers follow on from a receipt that has `lines_before` lines.
 pub spec fn are_next(items: [Item], lines_before: Int) -> Bool {
   every at, item in items { item.line == lines_before + at + 1 }
@@ -57,17 +69,17 @@ pub fn sell(items: [Item], edit allowance: Allowance) -> Receipt {
   claim result.charged <= basket.customer_price(items) and result.refunded == 0
   claim allowance.earned == old allowance.earned
   claim allowance.used == (old allowance).used.plus(result.used)
-  claim result.budget == (old allowance).remaining()
+  claim result.budget == (old allowance).remaining() and result.limits.is_empty()
 
   // The worker gets the staff discount, until their allowance runs out.
-  claim if pricing.is_enough((old allowance).remaining(), items) {
+  claim if pricing.is_enough(Budget { total: (old allowance).remaining() }, items) {
     result.charged == pricing.best_price(basket.groups(items))
   }
 
   claim pricing.loose_items_have_their_due(result.kept, (old allowance).remaining())
 
   budget = allowance.remaining()
-  kept = pricing.price(items, budget)
+  kept = pricing.price(items, Budget { total: budget })
   used = pricing.allowance_used(kept)
   allowance = allowance.spend(used)
   Receipt { charged: pricing.total(kept), kept, used, budget }
@@ -91,7 +103,7 @@ pub fn Receipt.staff_discounts(self) -> Discounts {
 
 // Pricing isn't a search for the cheapest basket, so starting afresh can move the allowance to
 // where it saves less. The worker then keeps the discounts that they have.
-fn cheaper_lines(items: [Item], discounts: Discounts, budget: Amounts) -> List<Line> {
+fn cheaper_lines(items: [Item], discounts: Discounts, budget: Budget) -> List<Line> {
   afresh = pricing.price(items, budget)
   as_before = pricing.price_around(items, discounts, budget)
   if pricing.total(as_before) < pricing.total(afresh) { as_before } else { afresh }
@@ -102,8 +114,8 @@ fn cheaper_lines(items: [Item], discounts: Discounts, budget: Amounts) -> List<L
 fn reprice(
   items: [Item],
   discounts: Discounts,
-  budget: Amounts,
-  held: Amounts,
+  budget: Budget,
+  held: Budget,
   ceiling: Cents,
 ) -> List<Line> {
   claim result.sum(line => line.paid()) <= min(basket.customer_price(items), ceiling)
@@ -116,8 +128,7 @@ fn reprice(
     result.sum(line => line.paid()) == min(min(afresh, as_before), ceiling)
   }
 
-  claim pricing.stays_within(result, held)
-    or (pricing.stays_within(result, budget) and result.sum(line => line.paid()) < ceiling)
+  claim held.allows(result) or (budget.allows(result) and result.sum(line => line.paid()) < ceiling)
 
   lines = cheaper_lines(items, discounts, budget)
   if pricing.total(lines) < ceiling { return lines }
@@ -171,8 +182,8 @@ pub fn Receipt.take_back(edit self, numbers: [Int], edit allowance: Allowance, h
     spec afresh = pricing.best_price(basket.groups(rest))
     spec as_before =
       pricing.discounted_price(rest, discounts) + pricing.best_price(basket.groups(others))
-    if pricing.is_enough(old @budget, rest)
-        and pricing.is_enough((old allowance).remaining().plus(old @used), rest) {
+    spec total = (old allowance).remaining().plus(old @used).at_most(old @budget)
+    if pricing.is_enough(Budget { total, limits: old @limits }, rest) {
       @paid() == min(min(afresh, as_before), old @paid())
     }
   }
@@ -182,7 +193,7 @@ pub fn Receipt.take_back(edit self, numbers: [Int], edit allowance: Allowance, h
   claim if @refunded == old @refunded or has_left { (old @used).covers(@used) }
 
   // It uses no more allowance than the worker had at the sale or the latest exchange.
-  claim @budget == old @budget and (old @budget).covers(@used)
+  claim @budget == old @budget and (old @budget).covers(@used) and @limits == old @limits
 
   // The allowance moves by just as much as the receipt's use of it.
   claim allowance.earned == old allowance.earned
@@ -196,8 +207,9 @@ pub fn Receipt.take_back(edit self, numbers: [Int], edit allowance: Allowance, h
 
   @check_kept(numbers)
   proof stays_in_order(self, numbers, [])
-  budget = if has_left { @used } else { allowance.remaining().plus(@used).at_most(@budget) }
-  kept = reprice(@items_after(numbers), @staff_discounts(), budget, held: @used, ceiling: @paid())
+  total = if has_left { @used } else { allowance.remaining().plus(@used).at_most(@budget) }
+  (budget, held) = (Budget { total, limits: @limits }, Budget { total: @used, limits: @limits })
+  kept = reprice(@items_after(numbers), @staff_discounts(), budget, held, ceiling: @paid())
   used = pricing.allowance_used(kept)
   allowance = allowance.release(@used).spend(used)
   self = Receipt {
@@ -245,7 +257,11 @@ pub fn Receipt.exchange(edit self, numbers: [Int], added: [Item], edit allowance
   }
 
   // What the worker then has gets the staff discount.
-  claim if succeeds and pricing.is_enough(@budget, (old self).items_after(numbers, added)) {
+  claim if succeeds
+      and pricing.is_enough(
+        Budget { total: @budget, limits: @limits },
+        (old self).items_after(numbers, added),
+      ) {
     @paid() <= pricing.best_price(basket.groups((old self).items_after(numbers, added)))
   }
 
@@ -255,6 +271,9 @@ pub fn Receipt.exchange(edit self, numbers: [Int], added: [Item], edit allowance
 
   // Later returns are limited to what the worker has today, counting what this receipt uses.
   claim if succeeds { @budget == (old allowance).remaining().plus(old @used) }
+
+  // The lines that were there already stay within what the worker had when they were bought.
+  claim if succeeds { @limits == old @limits + [(old self).latest_limit()] }
 
   // The allowance moves by just as much as the receipt's use of it.
   claim allowance.earned == old allowance.earned
@@ -267,9 +286,10 @@ pub fn Receipt.exchange(edit self, numbers: [Int], added: [Item], edit allowance
   var discounts = @staff_discounts()
   extras = pass_on(edit discounts, returned, added)
   most_due = min(basket.ordinary_price(added), basket.ordinary_price(extras))
-  budget = allowance.remaining().plus(@used)
+  budget = Budget { total: allowance.remaining().plus(@used), limits: @limits + [@latest_limit()] }
+  held = Budget { ..budget, total: @used }
   ceiling = @paid() + most_due
-  kept = reprice(@items_after(numbers, added), discounts, budget, held: @used, ceiling)
+  kept = reprice(@items_after(numbers, added), discounts, budget, held, ceiling)
 
   // Repricing changes the discounts, and not the items.
   prove items_of(kept) == items_of(@kept).filter(item => not numbers.has(item.line)) + added
@@ -286,6 +306,7 @@ pub fn Receipt.exchange(edit self, numbers: [Int], added: [Item], edit allowance
     charged: @charged + max(difference, 0),
     refunded: @refunded + max(-difference, 0),
     used,
-    budget,
+    budget: budget.total,
+    limits: budget.limits,
   }
 }

@@ -105,6 +105,13 @@ test "an exchange reuses the allowance that it frees, and settles the difference
   expect ann.give_back([5]) == 500 and ann.receipt.refunded == ann.receipt.charged
 }
 
+test "a kept line can still use what the worker had when it was bought" {
+  var ann = buy([item(1000), item(1000), item(1000)], earned: 400)
+  ann.earn(5000)
+  expect ann.swap([1], [item(1000)]) == -300
+  expect ann.receipt.kept.map(line => Int(line.staff_discount)) == [300, 100, 300]
+}
+
 test "an exchange gives each allowance its own share" {
   var ann = buy([item(1000)], earned: 300)
   ann.allowance = ann.allowance.with_shift(Amounts { workwear: 400 })
@@ -295,12 +302,33 @@ test "what was bought at one time never uses more allowance than the worker had 
   }
 }
 
-// This tests one of `State.rules`. It's here because no other module can make such a receipt.
+// These test some of `State.rules`. They're here because no other module can make such receipts.
+fn refusal(earlier: Receipt, later: Receipt) -> Text? {
+  var before = State {}, tx = saved_state.fake_tx("till", Moment.epoch(), Role.register.rank)
+  before.purchases.put("p", Purchase { worker: "ann", at: Moment.epoch(), receipt: earlier })
+  var after = copy before
+  made = history.transaction(:exchange, Moment.epoch(), "till", earlier, later)
+  after.purchases.put("p", Purchase { worker: "ann", at: Moment.epoch(), receipt: later })
+  after.transactions.put(("p", "t"), made)
+  saved_state.run_rules(before, after, edit tx)
+  tx.broken_rule.map(broken => "{broken.text()}")
+}
+
+test "a receipt that drops a limit can't be saved" {
+  var ann = buy([item(100), item(100), item(100)], earned: 0)
+  _ = ann.swap([1], [item(100)])
+  earlier = copy ann.receipt
+  _ = if each(true, false) { ann.swap([2], [item(100)]) } else { ann.give_back([2]) }
+  expect refusal(earlier, ann.receipt) is none
+  expect refusal(earlier, Receipt { ..ann.receipt, limits: ann.receipt.limits[1..] })
+    == "a line keeps the limit that it was bought with"
+}
+
 test "a receipt that leaves out an offer can't be saved" {
   has_offer = each(true, false)
   items = numbered(in_offer(three_for_two(), List.filled(3, item(100))))
-  one_by_one = items.flat_map(alone => pricing.price([alone], Amounts {}))
-  kept = if has_offer { pricing.price(items, Amounts {}) } else { one_by_one }
+  one_by_one = items.flat_map(alone => pricing.price([alone], Budget {}))
+  kept = if has_offer { pricing.price(items, Budget {}) } else { one_by_one }
   receipt = Receipt { ..Receipt.empty(), charged: pricing.total(kept), kept }
 
   var after = State {}, tx = saved_state.fake_tx("till", Moment.epoch(), Role.register.rank)

@@ -21,8 +21,20 @@ pub spec fn needs(items: [Item], pot: Pot) -> Int {
   items.sum(item => need(item, pot))
 }
 
-pub spec fn is_enough(budget: Amounts, items: [Item]) -> Bool {
-  needs(items, :general) <= budget.general and needs(items, :workwear) <= budget.workwear
+spec fn needs_under(limit: Limit, items: [Item], pot: Pot) -> Int {
+  claim result >= 0
+
+  items.sum(item => if limit.applies_to(item) { need(item, pot) } else { 0 })
+}
+
+// The budget would let every item have all of its staff discount.
+pub spec fn is_enough(budget: Budget, items: [Item]) -> Bool {
+  needs(items, :general) <= budget.total.general
+    and needs(items, :workwear) <= budget.total.workwear
+    and every limit in budget.limits {
+      needs_under(limit, items, :general) <= limit.amounts.general
+        and needs_under(limit, items, :workwear) <= limit.amounts.workwear
+    }
 }
 
 spec fn best_alone(item: Item) -> Int { min(item.sale_price, item.price - full_discount(item)) }

@@ -175,6 +175,15 @@ pub State is saved_state.Stored {
       tx.keeps_rule("a return costs nothing, and can't use later shifts", returns_are_limited)
     proved require kept_returns_are_limited
 
+    limits_stay = purchases.all_changes(before.purchases, (_, was, now) => {
+      (earlier, later) = (was?.receipt else return true, now?.receipt else return true)
+      if later.line_count() == earlier.line_count() { return later.limits == earlier.limits }
+      later.limits == earlier.limits + [earlier.latest_limit()]
+    })
+
+    kept_limits_stay = tx.keeps_rule("a line keeps the limit that it was bought with", limits_stay)
+    proved require kept_limits_stay
+
     leavers_draw_nothing = purchases.all_changes(before.purchases, (_, was, now) => {
       purchase = now else return true
       tx.members.get(purchase.worker)?.disabled != true

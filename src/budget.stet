@@ -1,0 +1,80 @@
+// How much allowance the lines of a receipt may use.
+import ./allowance { Amounts }
+import ./basket { Item }
+import ./policy { Pot }
+import ./pricing { Line }
+
+// The lines from `first` to `last` were bought at one time, when the worker had these amounts.
+pub data Limit { first: Int, last: Int, amounts: Amounts }
+
+pub fn Limit.applies_to(self, item: Item) -> Bool { @first <= item.line <= @last }
+
+// How much of one allowance is used by those of the lines that this applies to.
+pub spec fn Limit.drawn(self, lines: [Line], pot: Pot) -> Int {
+  claim 0 <= result <= lines.sum(line => line.drawn(pot))
+
+  lines.sum(line => if @applies_to(line.item) { line.drawn(pot) } else { 0 })
+}
+
+pub spec fn Limit.allows(self, lines: [Line]) -> Bool {
+  @drawn(lines, :general) <= @amounts.general and @drawn(lines, :workwear) <= @amounts.workwear
+}
+
+fn Limit.used_by(self, lines: [Line]) -> Amounts {
+  claim result.general == @drawn(lines, :general) and result.workwear == @drawn(lines, :workwear)
+
+  Amounts {
+    general: lines.sum(line => if @applies_to(line.item) { Int(line.drawn(:general)) } else { 0 }),
+    workwear: lines.sum(line => if @applies_to(line.item) {
+      Int(line.drawn(:workwear))
+    } else {
+      0
+    }),
+  }
+}
+
+// `total` is for all of the lines together, and some of them may have a limit of their own too.
+pub data Budget { total: Amounts = Amounts {}, limits: List<Limit> = [] }
+
+pub spec fn Budget.allows(self, lines: [Line]) -> Bool {
+  lines.sum(line => line.drawn(:general)) <= @total.general
+    and lines.sum(line => line.drawn(:workwear)) <= @total.workwear
+    and every limit in @limits { limit.allows(lines) }
+}
+
+// The most that this item may use.
+pub fn Budget.available(self, item: Item) -> Amounts {
+  var least = @total
+  for limit in @limits {
+    if limit.applies_to(item) { least = least.at_most(limit.amounts) }
+  }
+
+  least
+}
+
+// This is what remains of `budget` once the lines have taken their staff discounts.
+pub spec fn Budget.is_left_of(self, budget: Budget, lines: [Line]) -> Bool {
+  @total.general + lines.sum(line => line.drawn(:general)) == budget.total.general
+    and @total.workwear + lines.sum(line => line.drawn(:workwear)) == budget.total.workwear
+    and @limits.size == budget.limits.size
+    and every at in 0..@limits.size {
+      (left, limit) = (@limits[at], budget.limits[at])
+      left.first == limit.first
+        and left.last == limit.last
+        and left.amounts.general + limit.drawn(lines, :general) == limit.amounts.general
+        and left.amounts.workwear + limit.drawn(lines, :workwear) == limit.amounts.workwear
+    }
+}
+
+pub fn Budget.minus(self, lines: [Line]) -> Budget {
+  proved require @allows(lines)
+  claim result.is_left_of(self, lines)
+
+  Budget {
+    total: @total.minus(pricing.allowance_used(lines)),
+    limits: @limits.map(limit => Limit {
+      ..limit,
+      amounts: limit.amounts.minus(limit.used_by(lines)),
+    }),
+  }
+}

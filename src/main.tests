@@ -612,8 +612,12 @@ fn scan(sku: Str, price: Int, offer: Str? = none, brand: Str = "Acme") -> Text {
   if offer is some(code) { fields.put("offer", code).finish() } else { fields.finish() }
 }
 
-const offers: Text =
-  [`"offers":{"2 for 120":{"type":"fixed_price","quantity":2,"price":12000}}`].join("")
+const offers: Text = [
+  `"offers":{"2 for 120":{"type":"fixed_price","quantity":2,"price":12000},`,
+  `"3 for 90":{"type":"fixed_price","quantity":3,"price":9000},`,
+  `"2 for 10":{"type":"fixed_price","quantity":2,"price":1000},`,
+  `"one free":{"type":"cheapest_off","quantity":2,"percent":100}}`,
+].join("")
 
 fn ring_up(till: TestClient, scans: [Text]) -> Reply {
   till.post("/workers/ann/receipts", "\{{offers},\"items\":[{scans.join(",")}]}")
@@ -672,5 +676,79 @@ test "the allowance that a new item gives back doesn't go to older ones, even af
     returned = give_back(till, sale.text_at("id"), [3])
     expect refund(returned) == 14_000 and remaining(ann).0 == 30_000
     expect column(returned, "staff_discount") == [1000]
+  })
+}
+
+fn three_shirts() -> List<Text> { List.filled(3, scan("shirt", 9000, "3 for 90")) }
+
+// Returns the receipt's id. The kettle is line 1, and it uses all of Ann's $30.
+fn sell_kettle_and_shirts(manager: TestClient, till: TestClient) -> Text {
+  earn(manager, 3000)
+  sale = ring_up(till, [scan("kettle", 10_000)] + three_shirts())
+  expect sale.int_at("transaction.due") == 16_000 and remaining(till).0 == 0
+  sale.text_at("id")
+}
+
+test "a broken multi-buy isn't set against an item that's returned later" {
+  with_server(() => {
+    Shop { manager, till, ann } = open_shop()
+    id = sell_kettle_and_shirts(manager, till)
+    first = give_back(till, id, [2])
+    expect refund(first) == 0
+    expect column(first, "paid") == [7000, 4500, 4500]
+      and column(first, "waived") == [0, 4500, 4500]
+
+    second = give_back(till, id, [1])
+    expect refund(second) == 7000 and remaining(ann).0 == 3000
+    expect second.int_at("transaction.changes.size") == 1
+  })
+}
+
+test "a broken multi-buy isn't set against an item that's returned with it" {
+  with_server(() => {
+    Shop { manager, till, ann } = open_shop()
+    made = give_back(till, sell_kettle_and_shirts(manager, till), [1, 2])
+    expect refund(made) == 7000 and remaining(ann).0 == 3000
+    expect column(made, "paid") == [4500, 4500] and column(made, "waived") == [4500, 4500]
+  })
+}
+
+test "a broken multi-buy isn't set against an exchange of something else" {
+  with_server(() => {
+    Shop { manager, till, ann } = open_shop()
+    id = sell_kettle_and_shirts(manager, till)
+    _ = give_back(till, id, [2])
+    made = swap_for(till, id, 1, scan("toaster", 5000))
+    expect refund(made) == 3500 and remaining(ann).0 == 1500
+    expect column(made, "paid") == [4500, 4500, 3500]
+    expect made.int_at("transaction.changes.size") == 2
+  })
+}
+
+test "a broken multi-buy is set against its own items, and not against another offer's" {
+  with_server(() => {
+    till = open_shop().till
+    sale = ring_up(till, three_shirts() + List.filled(2, scan("mug", 800, "2 for 10")))
+    expect sale.int_at("transaction.due") == 10_000
+
+    id = sale.text_at("id")
+    first = give_back(till, id, [1])
+    expect refund(first) == 0 and column(first, "paid") == [4500, 4500, 500, 500]
+    expect refund(give_back(till, id, [4, 5])) == 1000
+    expect refund(give_back(till, id, [2])) == 0
+    expect refund(give_back(till, id, [3])) == 9000
+  })
+}
+
+test "what's left of a broken multi-buy draws on the allowance if that earns a refund" {
+  with_server(() => {
+    Shop { manager, till, ann } = open_shop()
+    earn(manager, 3000)
+    sale = ring_up(till, List.filled(2, scan("bag", 10_000, "one free")))
+    expect sale.int_at("transaction.due") == 10_000 and remaining(ann).0 == 3000
+
+    made = give_back(till, sale.text_at("id"), [2])
+    expect refund(made) == 3000 and column(made, "staff_discount") == [3000]
+    expect remaining(ann).0 == 0
   })
 }

@@ -302,6 +302,70 @@ test "what was bought at one time never uses more allowance than the worker had 
   }
 }
 
+fn lines_in(receipt: Receipt, offer: Offer?) -> List<Line> {
+  receipt.kept.filter(line => line.item.offer == offer)
+}
+
+fn waived_on(lines: [Line]) -> Int { lines.sum(line => Int(line.waived)) }
+
+fn expect_offers_kept_apart(before: Receipt, after: Receipt) {
+  returned = after.returned[before.returned.size..]
+  added = after.kept_items().filter(item => item.line > before.line_count())
+
+  // These leave nothing of an offer behind, so they owe nothing to what's kept.
+  whole = before.kept.filter(line => {
+    offer = line.item.offer else return returned.has(line.item)
+    lines_in(before, offer).all(other => returned.has(other.item))
+  })
+
+  credit = before.paid() + basket.ordinary_price(added) - after.paid()
+  expect credit >= pricing.total(whole)
+
+  // Their allowance goes back too, unless the worker gets something for it.
+  if added.is_empty() and credit == pricing.total(whole) {
+    expect before.used.minus(pricing.allowance_used(whole)).covers(after.used)
+  }
+
+  for line in after.kept {
+    offer = line.item.offer
+    expect line.waived == 0
+      or (offer is not none and after.returned.any(item => item.offer == offer))
+
+    // An offer that this visit didn't touch neither pays off what was waived nor adds to it.
+    if returned.any(item => item.offer == offer) or added.any(item => item.offer == offer) {
+      continue
+    }
+
+    (was, now) = (lines_in(before, offer), lines_in(after, offer))
+    expect waived_on(now) <= waived_on(was)
+    expect waived_on(was) == 0 or pricing.total(now) <= pricing.total(was)
+  }
+}
+
+test "what's waived for an offer is never set against anything outside it" (
+  first: Products,
+  second: Products,
+  earned: u8,
+  visits: Visits,
+) {
+  offers = [each(two_for(30), three_for(100)), each(two_for(100), three_for_two())]
+  var ann = buy_with_both(to_items(first, offers[0]) + to_items(second, offers[1]), earned)
+  for at, visit in visits {
+    before = copy ann.receipt
+    ann.work_before(visit)
+    ann.make(visit, offers[at % 2])
+    expect_offers_kept_apart(before, ann.receipt)
+
+    // Whatever has happened so far, any one line could come back next, or all of an offer's.
+    one_by_one = ann.receipt.kept.map(line => List.filled(1, line))
+    for lines in one_by_one + offers.map(offer => lines_in(ann.receipt, offer)) {
+      var next = copy ann
+      _ = next.give_back(lines.map(line => line.item.line))
+      expect_offers_kept_apart(ann.receipt, next.receipt)
+    }
+  }
+}
+
 // These test some of `State.rules`. They're here because no other module can make such receipts.
 fn refusal(earlier: Receipt, later: Receipt) -> Text? {
   var before = State {}, tx = saved_state.fake_tx("till", Moment.epoch(), Role.register.rank)

@@ -1,15 +1,9 @@
 # Notes
 
 ## Open questions
-SPEC.md is a brief, so these were decided without the owner.
-
-- **What if a return breaks a multi-buy, and the rest then costs more than was paid?** The refund is
-  zero, and the difference is shown as `waived`. Nobody is charged for bringing something back, but
-  a later return or exchange on that receipt reprices it again, so its refund is set against that.
-- **Should the order of returns matter?** It does. Someone pays $70 for a kettle and $90 for three
-  $90 shirts. Returning the kettle and then a shirt refunds $70. The other way round, or together,
-  it refunds $10, and the kettle's allowance goes to the shirts. The alternative is to waive for each
-  offer on its own, which would cost the store more.
+- **Should an old receipt keep what it waived on an item in no offer?** It does, until that item comes
+  back, and another size takes it over. That's an exception to the second half of rule 10. Without
+  it, the item would cost more than it shows, and swapping its size wouldn't be free.
 
 ## Rules that must always hold
 1. I never pay more for a basket than an ordinary customer would, nor for what I keep of it.
@@ -23,6 +17,8 @@ SPEC.md is a brief, so these were decided without the owner.
 8. Scanning the same items in another order never changes what a sale costs me, or the allowance
    that it uses.
 9. What I bought at one time never uses more allowance than I had then.
+10. An item in no offer always refunds me at least what it cost. Only an offer that has lost an item
+    has anything waived.
 
 ## Other rules
 Pricing
@@ -57,8 +53,18 @@ Returns and exchanges
 - A refund may be more than its line cost, if the allowance that it frees moves to a line that was
   kept. It's never more than what was paid for the receipt.
 - What's kept is priced as a new basket. If it's cheaper to leave its staff discounts where they
-  are, and price the other lines alone, that's done instead. So an item that's in no offer is
-  refunded at least what it cost, unless a broken multi-buy is set against it.
+  are, and price the other lines alone, that's done instead. It's done on a tie too, if a new basket
+  would use more allowance.
+- If an offer (the same code and deal) loses an item, and the rest of it would cost more than was paid
+  for that offer, the difference is `waived`. That's worked out with just the allowance that the
+  offer's lines held, and it stays on those lines. It's set against a later return from the same
+  offer, and never against an item outside it.
+- An item in no offer is refunded at least what it cost, and so are all of an offer's remaining items
+  when they come back together. In an exchange, that much counts toward the new items. The allowance
+  that they used goes back to the worker, unless using it on what's kept leaves them paying less.
+- Spare allowance goes first to the lines outside any offer with a waiver. Each such offer, in the
+  order of their last lines, then gets it only if that makes it cheaper with nothing waived. But it's
+  all priced as one basket if that's no dearer, in total or for any of those offers.
 - A return may draw more allowance for what's kept, as when a bundle breaks. It can't use more than
   the worker had at the sale or the latest exchange, and draws no more if it refunds nothing.
 - An exchange stays on its receipt. New items, including another size, get that day's policy and may
@@ -67,14 +73,15 @@ Returns and exchanges
 - The kept lines of a sale never together use more of either allowance than the worker had at that
   sale. The same goes for the lines that each exchange added, and what the worker had at that
   exchange, counting what the receipt then used.
-- An exchange costs at most the ordinary price of its new items, and anything over that is waived.
+- An exchange costs at most the ordinary price of its new items. If an offer that has lost an item
+  would make it cost more, that's waived on the offer's lines.
 - Swapping for an item with the same prices, offer and staff rate costs nothing, and adds nothing to
   what's waived. The new item counts as having the old one's staff discount.
 - A disabled worker can't buy or exchange. They can return, but that draws no more allowance.
 
 Receipts that were saved by an earlier version
-- One stays as it is until it's next changed. Its lines count as bought together, with what the worker
-  had at its sale or latest exchange.
+- One stays as it is until it's next changed. A line cost what it shows, and all its lines count as
+  bought together, with what the worker had at its sale or latest exchange.
 
 Shifts and accounts
 - Nothing is earned or sold until a manager sets a policy. A shift earns the policy's flat amounts

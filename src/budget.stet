@@ -78,3 +78,11 @@ pub fn Budget.minus(self, lines: [Line]) -> Budget {
     }),
   }
 }
+
+// Lets other lines use just what these ones do, in total and under each limit.
+pub fn Budget.held_by(self, lines: [Line]) -> Budget {
+  Budget {
+    total: pricing.allowance_used(lines),
+    limits: @limits.map(limit => Limit { ..limit, amounts: limit.used_by(lines) }),
+  }
+}

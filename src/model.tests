@@ -178,13 +178,52 @@ fn model_price(items: [Item], budget: ModelBudget) -> List<ModelLine> {
   lines.sorted_by(line => line.item.line)
 }
 
+// The cheaper of the two. On a tie it's the second, unless that uses more of either allowance.
+fn model_choice(first: [ModelLine], second: [ModelLine]) -> List<ModelLine> {
+  uses_more = [0, 1].any(pot => used_by(second)[pot] > used_by(first)[pot])
+  stays = total(first) < total(second) or (total(first) == total(second) and uses_more)
+  (if stays { first } else { second }).sorted_by(line => line.item.line)
+}
+
+fn items_in(lines: [ModelLine]) -> List<Item> { lines.map(line => line.item) }
+
+fn with_offer(lines: [ModelLine], offer: Offer?) -> List<ModelLine> {
+  lines.filter(line => line.item.offer == offer)
+}
+
 // The cheaper of a new basket, and one in which the `discounted` lines stay as they are.
 fn model_reprice(items: [Item], discounted: [ModelLine], budget: ModelBudget) -> List<ModelLine> {
-  others = items.filter(item => discounted.all(line => line.item != item))
-  left = ModelBudget { ..budget, spent: budget.spent + discounted }
-  as_before = (discounted + model_price(others, left)).sorted_by(line => line.item.line)
-  afresh = model_price(items, budget)
-  if total(as_before) < total(afresh) { as_before } else { afresh }
+  staying = discounted.filter(line => items.has(line.item))
+  others = items.filter(item => staying.all(line => line.item != item))
+  left = ModelBudget { ..budget, spent: budget.spent + staying }
+  model_choice(staying + model_price(others, left), model_price(items, budget))
+}
+
+// Gives out the allowance, first to the lines outside any offer that has a waiver, and then to each
+// of those offers.
+fn model_improve(
+  settled: [ModelLine],
+  discounted: [ModelLine],
+  budget: ModelBudget,
+) -> List<ModelLine> {
+  var broken = List<Offer?>()
+  for _, line in reverse settled {
+    if line.waived > 0 and not broken.has(line.item.offer) { broken.insert(0, line.item.offer) }
+  }
+
+  var parts: List<List<ModelLine>> = [settled.filter(line => not broken.has(line.item.offer))]
+  parts.append(broken.map(offer => with_offer(settled, offer)))
+  for at in 0..parts.size {
+    spent = (parts[..at] + parts[at + 1..]).flat_map(part => part)
+    repriced = model_reprice(items_in(parts[at]), discounted, ModelBudget { ..budget, spent })
+    parts[at] = model_choice(parts[at], repriced)
+  }
+
+  apart = parts.flat_map(part => part).sorted_by(line => line.item.line)
+  together = model_reprice(items_in(settled), discounted, budget)
+  raises_one =
+    broken.any(offer => total(with_offer(together, offer)) > total(with_offer(settled, offer)))
+  if raises_one { apart } else { model_choice(apart, together) }
 }
 
 data ModelReceipt {
@@ -196,7 +235,7 @@ data ModelReceipt {
   visits: List<Int> = [],
 }
 
-fn ModelReceipt.items(self) -> List<Item> { @lines.map(line => line.item) }
+fn ModelReceipt.items(self) -> List<Item> { items_in(@lines) }
 
 fn ModelReceipt.figures_of(self, number: Int) -> Figures? {
   @lines.first_where(line => line.item.line == number)?.figures()
@@ -210,7 +249,7 @@ fn ModelReceipt.change(edit self, numbers: [Int], added: [Item], edit left: Pots
   if not added.is_empty() { @had.push(free) }
   latest = @had[@had.size - 1]
   budget = ModelBudget {
-    total: [min(free[0], latest[0]), min(free[1], latest[1])],
+    total: if has_left { held } else { [min(free[0], latest[0]), min(free[1], latest[1])] },
     had: @had,
     visits: @visits,
   }
@@ -224,16 +263,44 @@ fn ModelReceipt.change(edit self, numbers: [Int], added: [Item], edit left: Pots
     }
   }
 
-  most = paid + min(model_ordinary(added), model_ordinary(extras))
   items = @items().filter(item => not numbers.has(item.line)) + added
   discounted = staying.filter(line => line.staff > 0).map(line => ModelLine { ..line, waived: 0 })
-  @lines = model_reprice(items, discounted, budget)
-  if has_left or total(@lines) >= most {
-    @lines = model_reprice(items, discounted, ModelBudget { ..budget, total: held })
+
+  // Each offer is settled on its own, with the allowance that its lines held.
+  var settled = List<ModelLine>()
+  for offer in Set.of(items.map(item => item.offer)) {
+    (own, new) = (with_offer(@lines, offer), added.filter(item => item.offer == offer))
+    has_lost = offer is not none and own.any(line => numbers.has(line.item.line))
+    if not has_lost and (new.is_empty() or own.all(line => line.waived == 0)) {
+      settled.append(own.filter(line => not numbers.has(line.item.line)))
+      settled.append(model_price(new, ModelBudget { ..budget, total: [0, 0] }))
+      continue
+    }
+
+    var own_budget = ModelBudget { ..budget, total: used_by(own) }
+    for visit in 0..@had.size - 1 {
+      own_budget.had[visit] = used_by(own.filter(line => @visits[line.item.line - 1] == visit))
+    }
+
+    var lines = model_reprice(items.filter(item => item.offer == offer), discounted, own_budget)
+    most = total(own)
+      + min(model_ordinary(new), model_ordinary(extras.filter(item => item.offer == offer)))
+    for at, waived in model_shares(max(total(lines) - most, 0), lines.map(line => line.paid())) {
+      lines[at].waived = waived
+    }
+
+    settled.append(lines)
   }
 
-  for at, waived in model_shares(max(total(@lines) - most, 0), @lines.map(line => line.paid())) {
-    @lines[at].waived = waived
+  offers_left =
+    @lines.filter(line => not numbers.has(line.item.line)).filter_map(line => line.item.offer)
+  gone_for_good = @lines.filter(
+    line => numbers.has(line.item.line) and offers_left.all(offer => offer != line.item.offer)
+  )
+  @lines = model_reprice(items, discounted, budget)
+  if settled.any(line => line.waived > 0)
+      or total(@lines) >= paid - total(gone_for_good) + model_ordinary(added) {
+    @lines = model_improve(settled.sorted_by(line => line.item.line), discounted, budget)
   }
 
   @charged += max(total(@lines) - paid, 0)

@@ -3,7 +3,8 @@ import server/store
 import ./allowance { Allowance, Amounts, Cents }
 import ./basket { Item }
 import ./budget { Budget, Limit }
-import ./pricing { Discounts, items_of, Line }
+import ./pricing { items_of, Line }
+import ./repricing
 
 // `budget` is the allowance that the worker had at the sale, or at the latest exchange. A return
 // can't use more than that, so bringing back one item doesn't spend later shifts on an old receipt.
@@ -42,7 +43,7 @@ pub fn Receipt.kept_items(self) -> List<Item> { @kept.map(line => line.item) }
 
 // What the worker would have after returning these lines and taking the `added` items.
 pub fn Receipt.items_after(self, numbers: [Int], added: [Item] = []) -> List<Item> {
-  @kept_items().filter(item => not numbers.has(item.line)) + added
+  repricing.items_after(@kept, numbers, added)
 }
 
 fn Receipt.items_on(self, numbers: [Int]) -> List<Item> {
@@ -96,45 +97,6 @@ fn Receipt.check_kept(self, numbers: [Int]) {
   }
 }
 
-pub fn Receipt.staff_discounts(self) -> Discounts {
-  discounted = @kept.filter(line => line.staff_discount > 0)
-  Map.of(discounted, line => (line.item.line, line.staff_discount))
-}
-
-// Pricing isn't a search for the cheapest basket, so starting afresh can move the allowance to
-// where it saves less. The worker then keeps the discounts that they have.
-fn cheaper_lines(items: [Item], discounts: Discounts, budget: Budget) -> List<Line> {
-  afresh = pricing.price(items, budget)
-  as_before = pricing.price_around(items, discounts, budget)
-  if pricing.total(as_before) < pricing.total(afresh) { as_before } else { afresh }
-}
-
-// Prices the items again, but at no more than `ceiling`. If the whole budget can't get them under
-// that, more allowance would gain the worker nothing, so only what's `held` is used.
-fn reprice(
-  items: [Item],
-  discounts: Discounts,
-  budget: Budget,
-  held: Budget,
-  ceiling: Cents,
-) -> List<Line> {
-  claim result.sum(line => line.paid()) <= min(basket.customer_price(items), ceiling)
-  claim if basket.in_line_order(items) { items_of(result) == items }
-  claim if pricing.is_enough(budget, items) {
-    spec others = items.filter(item => not discounts.has(item.line))
-    spec afresh = pricing.best_price(basket.groups(items))
-    spec as_before =
-      pricing.discounted_price(items, discounts) + pricing.best_price(basket.groups(others))
-    result.sum(line => line.paid()) == min(min(afresh, as_before), ceiling)
-  }
-
-  claim held.allows(result) or (budget.allows(result) and result.sum(line => line.paid()) < ceiling)
-
-  lines = cheaper_lines(items, discounts, budget)
-  if pricing.total(lines) < ceiling { return lines }
-  pricing.waive_above(cheaper_lines(items, discounts, held), ceiling)
-}
-
 // This receipt has the items of `before`, with the lines in `numbers` moved to `returned`, and
 // with `added` at the end.
 pub spec fn Receipt.follows(self, before: Receipt, numbers: [Int], added: [Item]) -> Bool {
@@ -173,18 +135,33 @@ pub fn Receipt.take_back(edit self, numbers: [Int], edit allowance: Allowance, h
   claim if succeeds { @follows(old self, numbers, []) }
   claim @line_count() == (old self).line_count()
 
-  // What's kept gets the staff discount, afresh or as it had it, whichever is cheaper. The worker
-  // is refunded whatever they'd paid over that.
+  // An item in no offer refunds at least what it cost, and so does all that's left of an offer.
+  claim if succeeds {
+    @paid() <= old @paid() - repricing.full_refunds(old @kept, numbers)
+  }
+
+  claim repricing.waives_only_for_losses(@kept, old @kept, numbers)
+
+  // Unless an offer needs a waiver, what's kept gets the staff discount, afresh or as it had it,
+  // whichever is cheaper. The worker is refunded whatever they'd paid over that.
   claim if succeeds and not has_left {
     spec rest = (old self).items_after(numbers)
-    spec discounts = (old self).staff_discounts()
+    spec total = (old allowance).remaining().plus(old @used).at_most(old @budget)
+    spec budget = Budget { total, limits: old @limits }
+    spec settled = repricing.settle(old @kept, numbers, [], budget)
+    spec discounts = repricing.staff_discounts(old @kept)
     spec others = rest.filter(item => not discounts.has(item.line))
     spec afresh = pricing.best_price(basket.groups(rest))
     spec as_before =
       pricing.discounted_price(rest, discounts) + pricing.best_price(basket.groups(others))
-    spec total = (old allowance).remaining().plus(old @used).at_most(old @budget)
-    if pricing.is_enough(Budget { total, limits: old @limits }, rest) {
-      @paid() == min(min(afresh, as_before), old @paid())
+    spec cheaper = min(afresh, as_before)
+    if pricing.is_enough(budget, rest) and settled.all(line => line.waived == 0) {
+      @paid()
+        == if cheaper < old @paid() - repricing.full_refunds(old @kept, numbers) {
+          cheaper
+        } else {
+          min(cheaper, settled.sum(line => line.paid()))
+        }
     }
   }
 
@@ -208,8 +185,7 @@ pub fn Receipt.take_back(edit self, numbers: [Int], edit allowance: Allowance, h
   @check_kept(numbers)
   proof stays_in_order(self, numbers, [])
   total = if has_left { @used } else { allowance.remaining().plus(@used).at_most(@budget) }
-  (budget, held) = (Budget { total, limits: @limits }, Budget { total: @used, limits: @limits })
-  kept = reprice(@items_after(numbers), @staff_discounts(), budget, held, ceiling: @paid())
+  kept = repricing.reprice(@kept, numbers, [], Budget { total, limits: @limits })
   used = pricing.allowance_used(kept)
   allowance = allowance.release(@used).spend(used)
   self = Receipt {
@@ -219,23 +195,6 @@ pub fn Receipt.take_back(edit self, numbers: [Int], edit allowance: Allowance, h
     kept,
     used,
   }
-}
-
-// A new item that replaces a returned one on the same terms, as another size does, takes over its
-// staff discount. Returns the new items that replace nothing.
-fn pass_on(edit discounts: Discounts, take returned: List<Item>, added: [Item]) -> List<Item> {
-  var extras = List<Item>()
-  for item in added {
-    match returned.find_where(other => other.has_same_terms(item)) {
-      some(at) => {
-        replaced = returned.remove(at)
-        if discounts.get(replaced.line) is some(discount) { discounts[item.line] = discount }
-      }
-      none => extras.push(item)
-    }
-  }
-
-  extras
 }
 
 // Returns these lines and adds new ones, and prices them together with what's kept, so that a new
@@ -256,17 +215,24 @@ pub fn Receipt.exchange(edit self, numbers: [Int], added: [Item], edit allowance
     line.item.line <= (old self).line_count() or added.has(line.item)
   }
 
-  // What the worker then has gets the staff discount.
-  claim if succeeds
-      and pricing.is_enough(
-        Budget { total: @budget, limits: @limits },
-        (old self).items_after(numbers, added),
-      ) {
-    @paid() <= pricing.best_price(basket.groups((old self).items_after(numbers, added)))
+  // What the worker then has gets the staff discount, unless an offer needs a waiver.
+  claim if succeeds {
+    spec items = (old self).items_after(numbers, added)
+    spec budget = Budget { total: @budget, limits: @limits }
+    spec settled = repricing.settle(old @kept, numbers, added, budget)
+    if pricing.is_enough(budget, items) and settled.all(line => line.waived == 0) {
+      @paid() <= pricing.best_price(basket.groups(items))
+    }
   }
 
-  // It never costs more than an ordinary customer would pay for just the new items.
-  claim if succeeds { @paid() <= old @paid() + basket.customer_price(added) }
+  // It never costs more than an ordinary customer would pay for just the new items. An item in no
+  // offer counts toward that with all that it cost, and so does all that's left of an offer.
+  claim if succeeds {
+    @paid()
+      <= old @paid() + basket.customer_price(added) - repricing.full_refunds(old @kept, numbers)
+  }
+
+  claim repricing.waives_only_for_losses(@kept, old @kept, numbers)
   claim @charged >= old @charged and @refunded >= old @refunded
 
   // Later returns are limited to what the worker has today, counting what this receipt uses.
@@ -283,13 +249,8 @@ pub fn Receipt.exchange(edit self, numbers: [Int], added: [Item], edit allowance
   @check_kept(numbers)
   proof stays_in_order(self, numbers, added)
   returned = @items_on(numbers)
-  var discounts = @staff_discounts()
-  extras = pass_on(edit discounts, returned, added)
-  most_due = min(basket.ordinary_price(added), basket.ordinary_price(extras))
   budget = Budget { total: allowance.remaining().plus(@used), limits: @limits + [@latest_limit()] }
-  held = Budget { ..budget, total: @used }
-  ceiling = @paid() + most_due
-  kept = reprice(@items_after(numbers, added), discounts, budget, held, ceiling)
+  kept = repricing.reprice(@kept, numbers, added, budget)
 
   // Repricing changes the discounts, and not the items.
   prove items_of(kept) == items_of(@kept).filter(item => not numbers.has(item.line)) + added

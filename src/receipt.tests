@@ -29,6 +29,8 @@ fn Shopper.earn(edit self, general: Cents) {
 
 fn Shopper.used(self) -> Int { @allowance.used.general }
 
+fn Shopper.costs(self) -> List<Int> { @receipt.kept.map(line => line.paid()) }
+
 test "the allowance that a return frees moves to what was kept" {
   var ann = buy([item(1000), item(1000)], earned: 300)
   expect ann.give_back([1]) == 1000 and ann.used() == 300
@@ -53,10 +55,37 @@ test "if the rest would cost more than was paid, the difference is waived" {
   expect ann.give_back([3]) == 630 and ann.used() == 0
 }
 
-test "what was waived is set against a later refund from the same receipt" {
+test "what was waived is set against a later refund from the same offer, and no other" {
   var ann = buy(in_offer(three_for(1000), List.filled(3, item(600))) + [item(500)], earned: 0)
   expect ann.give_back([1]) == 0
-  expect ann.give_back([4]) == 300 and ann.receipt.paid() == 1200
+  expect ann.give_back([4]) == 500 and ann.receipt.paid() == 1000
+  expect ann.give_back([2]) == 400 and ann.receipt.paid() == 600
+}
+
+test "the allowance that a return frees goes to a broken offer only if that lowers its price" {
+  (bundle, refund, used) = each((1500, 700, 0), (1501, 701, 300))
+  var ann = buy([item(1000)] + in_offer(three_for(bundle), List.filled(3, item(900))), earned: 300)
+  expect ann.give_back([2]) == 0
+  expect ann.give_back([1]) == refund and ann.used() == used
+}
+
+test "a broken offer doesn't take allowance that another one could gain from" {
+  shirts = in_offer(three_for(900), List.filled(3, item(900)))
+  var ann = buy(shirts + in_offer(two_for(450), [item(500), item(500)]), earned: 150)
+  expect ann.give_back([1, 4]) == 100 and ann.used() == 150
+  expect ann.costs() == [450, 450, 350]
+}
+
+test "a broken offer doesn't take allowance from a line that's kept" {
+  var ann = buy([item(800)] + in_offer(three_for(1600), List.filled(3, item(900))), earned: 240)
+  expect ann.give_back([2]) == 0
+  expect ann.costs() == [560, 800, 800]
+}
+
+test "what's kept is priced as one basket if the allowance leaves nothing to waive" {
+  var ann = buy([item(800)] + in_offer(three_for(1600), List.filled(3, item(900))), earned: 540)
+  expect ann.give_back([2]) == 100
+  expect ann.costs() == [800, 630, 630]
 }
 
 test "a return doesn't spend allowance that was earned after the sale" {
@@ -119,6 +148,15 @@ test "an exchange gives each allowance its own share" {
   expect ann.allowance.used == Amounts { workwear: 400 }
 }
 
+test "a new item that joins a broken offer shares what's waived, and may make it whole" {
+  shirt = in_offer(three_for(600), [item(900)])
+  var ann = buy(shirt + shirt + shirt + [item(100), item(100)], earned: 0)
+  expect ann.give_back([1, 2]) == 0
+  expect ann.swap([4], shirt) == 800
+  expect ann.receipt.kept.map(line => Int(line.waived)) == [150, 0, 150]
+  expect ann.swap([5], shirt) == -1000
+}
+
 test "what was waived stays so for another size, but can't be spent on something else" {
   shirt = in_offer(three_for(1000), [item(900)])
   var ann = buy(shirt + shirt + shirt, earned: 0)
@@ -141,6 +179,12 @@ test "the allowance that a return frees doesn't move where it would make the res
 test "the allowance that an exchange frees doesn't move where it would make the rest dearer" {
   var ann = buy_coat_jumper_and_socks()
   expect ann.swap([3], [excluded(500)]) == -200 and ann.used() == 1800
+}
+
+test "where nothing is waived, an offer that loses an item isn't priced apart from the rest" {
+  offered = in_offer(three_for_two(), [on_sale(6000, 5100), item(4000)])
+  var ann = buy(offered + [on_sale(20_000, 18_000)], earned: 2100)
+  expect ann.give_back([2]) == 2900 and ann.costs() == [5100, 17_900]
 }
 
 test "another size doesn't give back the allowance while the worker keeps its discount" {
@@ -168,6 +212,44 @@ test "new items that make a bundle of their own cost no more than that bundle" {
   coat = in_offer(three_for(10_000), [item(18_000)])
   var ann = buy(coat + coat + coat, earned: 0)
   expect ann.swap([1, 2], coat + coat + coat) == 10_000
+}
+
+test "what's waived on a new bundle isn't set against an item that's swapped with it" {
+  coat = in_offer(three_for(10_000), [item(18_000)])
+  var ann = buy(coat + coat + coat + [item(5000)], earned: 0)
+  expect ann.swap([1, 2, 4], coat + coat + coat + [item(5000)]) == 10_000
+}
+
+// An earlier version shared a waiver among all the lines. This is how it saved two $100 kettles and
+// three $90 shirts at 3 for $90, once a shirt was returned.
+fn with_old_receipt() -> Shopper {
+  shirts = in_offer(three_for(9000), List.filled(3, item(9000)))
+  var ann = buy([item(10_000), item(10_000)] + shirts, earned: 6000)
+  lines = pricing.price(ann.receipt.items_after([3]), Budget { total: ann.receipt.budget })
+  kept = pricing.waive_above(lines, ann.receipt.paid())
+  ann.receipt = Receipt { ..ann.receipt, kept, returned: ann.receipt.items_on([3]) }
+  expect ann.costs() == [5031, 5031, 6469, 6469]
+  ann
+}
+
+test "on an old receipt, a line in no offer is refunded what it shows, and costs no more if kept" {
+  var ann = with_old_receipt()
+  expect ann.give_back([1]) == 5031 and ann.costs() == [5031, 6469, 6469] and ann.used() == 3000
+  ann = with_old_receipt()
+  expect ann.give_back([4, 5]) == 12_938 and ann.costs() == [5031, 5031]
+  expect ann.give_back([1]) == 5031 and ann.costs() == [5031] and ann.used() == 3000
+}
+
+test "on an old receipt, an offer's waiver is what its own lines show" {
+  var ann = with_old_receipt()
+  expect ann.give_back([4]) == 3938 and ann.costs() == [5031, 5031, 9000]
+}
+
+test "on an old receipt, another size is still free, and anything else is credited what it shows" {
+  var ann = with_old_receipt()
+  expect ann.swap([1, 2], [item(10_000), item(10_000)]) == 0 and ann.used() == 6000
+  expect ann.swap([6], [item(9000)]) == 6300 - 5031
+  expect ann.costs() == [6469, 6469, 5031, 6300]
 }
 
 // The tests below judge returns and exchanges by the harm that they mustn't do, and not by the
@@ -234,6 +316,10 @@ fn Shopper.expect_allowance_covers_saving(self, apart_from: Int) {
   expect @receipt.kept.sum(line => Int(line.waived)) <= apart_from
 }
 
+fn price_in_offer(items: [Item]) -> Int {
+  basket.ordinary_price(items.filter(item => item.offer is not none))
+}
+
 test "until an offer loses an item, all that a worker saves comes out of their allowance" (
   products: Products,
   tag: Tag,
@@ -252,7 +338,7 @@ test "until an offer loses an item, all that a worker saves comes out of their a
     expect ann.swap(swapped.map(item => item.line), taken) <= basket.ordinary_price(added)
 
     // Anyone could have returned those lines, and bought what's taken as a bundle of its own.
-    open_to_anyone += max(basket.ordinary_price(added) - basket.ordinary_price(taken), 0)
+    open_to_anyone += max(price_in_offer(added) - price_in_offer(taken), 0)
     ann.expect_allowance_covers_saving(apart_from: open_to_anyone)
   }
 

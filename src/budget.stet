@@ -1,4 +1,6 @@
 // How much allowance the lines of a receipt may use.
+part proofs/budget
+
 import ./allowance { Amounts }
 import ./basket { Item }
 import ./policy { Pot }
@@ -44,6 +46,16 @@ pub spec fn Budget.allows(self, lines: [Line]) -> Bool {
 
 // The most that this item may use.
 pub fn Budget.available(self, item: Item) -> Amounts {
+  claim @total.covers(result)
+  claim every limit in @limits {
+    if limit.applies_to(item) { limit.amounts.covers(result) }
+  }
+
+  claim result.general == @total.general
+    or @limits.any(limit => limit.applies_to(item) and result.general == limit.amounts.general)
+  claim result.workwear == @total.workwear
+    or @limits.any(limit => limit.applies_to(item) and result.workwear == limit.amounts.workwear)
+
   var least = @total
   for limit in @limits {
     if limit.applies_to(item) { least = least.at_most(limit.amounts) }

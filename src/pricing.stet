@@ -1,11 +1,11 @@
 // What a worker pays. Each group of items gets the better of its public price and the staff
 // discount, for as long as the allowance lasts.
-part staff_price
+part staff_price, proofs/pricing
 
 import server/store
 import ./allowance { Amounts, Cents }
 import ./basket { Group, Item }
-import ./budget { Budget, Limit }
+import ./budget as budgets { Budget, Limit }
 import ./policy { Pot, Price }
 
 // An item and its discounts. The staff discount comes off the regular price. `waived` is what the
@@ -154,6 +154,7 @@ fn staff_lines(items: [Item], budget: Budget) -> List<Line> {
 
   var lines = List<Line>(), left = budget
   in_turn = items.sorted_by(item => priority([item], item.sale_price))
+  proof enough_in_any_order(budget, items, in_turn)
   for at, item in in_turn {
     invariant items_of(lines) == in_turn[..at]
     invariant left.is_left_of(budget, lines)
@@ -169,17 +170,13 @@ fn staff_lines(items: [Item], budget: Budget) -> List<Line> {
       lines[0] == staff_line(in_turn[0], budget.available(in_turn[0]))
     }
 
-    prove every pot: Pot {
-      needs(in_turn[at..], pot) == need(item, pot) + needs(in_turn[at + 1..], pot)
-    }
-
-    prove if is_enough(left, in_turn[at..]) {
-      need(item, :general) <= left.available(item).general
-        and need(item, :workwear) <= left.available(item).workwear
-    }
-
+    prove in_turn[at..] == [item] + in_turn[at + 1..]
+    proof enough_for_one(left, item, in_turn[at + 1..])
     line = staff_line(item, left.available(item))
+    spec before = left
     left = left.minus([line])
+    proof budgets.spends_in_turn(budget, before, left, lines, [line])
+    proof enough_for_rest(before, left, [line], [item], in_turn[at + 1..])
     lines.push(line)
   }
 
@@ -194,15 +191,6 @@ pub spec fn loose_items_have_their_due(lines: [Line], budget: Amounts) -> Bool {
   every line in lines {
     if line.item.offer is none { has_its_due(line, general_left, workwear_left) }
   }
-}
-
-// No line takes more of an allowance than its item needs.
-proof fn draws_at_most_its_need(lines: [Line], items: [Item], pot: Pot) {
-  require is_permutation(items_of(lines), items)
-  claim lines.sum(line => line.drawn(pot)) <= needs(items, pot)
-
-  sum_le(lines, line => line.drawn(pot), line => need(line.item, pot))
-  permutation_sum(items_of(lines), items, item => need(item, pot))
 }
 
 fn price_group(group: Group, budget: Budget) -> List<Line> {
@@ -220,6 +208,26 @@ fn price_group(group: Group, budget: Budget) -> List<Line> {
 
   staff = staff_lines(group.items, budget)
   if total(staff) < group.ordinary_price() { staff } else { public_lines(group) }
+}
+
+// Puts the lines for these items back in order.
+pub fn sort_lines(edit lines: List<Line>, items: ProofOnly<List<Item>>) {
+  proved require is_permutation(items_of(lines), items)
+  claim is_permutation(lines, old lines) and is_permutation(items_of(lines), items)
+  claim if basket.in_line_order(items) { items_of(lines) == items }
+  claim lines.sum(line => line.paid()) == (old lines).sum(line => line.paid())
+  claim every budget: Budget { budget.allows(lines) == budget.allows(old lines) }
+
+  lines.sort_by(line => line.item.line)
+  proof permutation_map(lines, old lines, line => line.item)
+  prove is_permutation(items_of(lines), items)
+  prove if basket.in_line_order(items) { items_of(lines) == items } by {
+    permutation_sorted(items_of(lines), items, (a, b) => a.line < b.line)
+  }
+
+  prove every budget: Budget { budget.allows(lines) == budget.allows(old lines) } by {
+    budgets.allows_any_order(budget, old lines, lines)
+  }
 }
 
 // Prices a basket for a worker who may use up to `budget` of their allowance.
@@ -242,8 +250,12 @@ pub fn price(items: [Item], budget: Budget) -> List<Line> {
   claim if basket.in_line_order(items) { items_of(result) == items }
 
   groups = basket.groups(items).sorted_by(group => priority(group.items, group.ordinary_price()))
-  proof basket.sum_over_groups(basket.groups(items), items, item => need(item, :general))
-  proof basket.sum_over_groups(basket.groups(items), items, item => need(item, :workwear))
+  prove every item: Item { basket.count_in(groups, item) == items.count_of(item) } by {
+    permutation_sum(groups, basket.groups(items), group => group.items.count_of(item))
+  }
+
+  proof basket.groups_joined(groups, items)
+  proof enough_in_any_order(budget, items, groups.flat_map(group => group.items))
   var lines = List<Line>(), left = budget
   for at, group in groups {
     invariant lines.sum(line => line.paid()) >= groups[..at].sum(done => best_for(done))
@@ -265,8 +277,10 @@ pub fn price(items: [Item], budget: Budget) -> List<Line> {
 
     invariant left.is_left_of(budget, lines)
 
-    prove needs(group.items, :general) <= groups[at..].sum(next => needs(next.items, :general))
-    prove needs(group.items, :workwear) <= groups[at..].sum(next => needs(next.items, :workwear))
+    spec later = groups[at + 1..].flat_map(next => next.items)
+    prove groups[at..] == [group] + groups[at + 1..]
+    prove groups[at..].flat_map(next => next.items) == group.items + later
+    proof enough_for_first(left, group.items, later)
     priced = price_group(group, left)
     prove every item: Item {
       items_of(priced).count_of(item) == group.items.count_of(item)
@@ -274,26 +288,18 @@ pub fn price(items: [Item], budget: Budget) -> List<Line> {
       permutation_count_of(items_of(priced), group.items, item)
     }
 
-    proof draws_at_most_its_need(priced, group.items, :general)
-    proof draws_at_most_its_need(priced, group.items, :workwear)
     prove items_of(lines + priced) == items_of(lines) + items_of(priced)
+    spec before = left
     left = left.minus(priced)
+    proof budgets.spends_in_turn(budget, before, left, lines, priced)
+    proof enough_for_rest(before, left, priced, group.items, later)
     lines.append(priced)
   }
 
-  prove every item: Item { items_of(lines).count_of(item) == items.count_of(item) } by {
-    permutation_sum(groups, basket.groups(items), group => group.items.count_of(item))
-  }
-
+  prove every item: Item { items_of(lines).count_of(item) == items.count_of(item) }
   prove is_permutation(items_of(lines), items)
-  spec unsorted = lines
-  lines.sort_by(line => line.item.line)
-  proof permutation_map(lines, unsorted, line => line.item)
-  prove is_permutation(items_of(lines), items)
-  prove if basket.in_line_order(items) { items_of(lines) == items } by {
-    permutation_sorted(items_of(lines), items, (a, b) => a.line < b.line)
-  }
-
+  prove budget.allows(lines)
+  sort_lines(edit lines, proof_only(items))
   lines
 }
 
@@ -321,13 +327,14 @@ fn unchanged_lines(items: [Item], discounts: Discounts, budget: Budget) -> List<
           == items[..at].sum(done => unchanged_price(done, discounts))
     }
 
-    prove every pot: Pot {
-      needs(items[at..], pot) == need(item, pot) + needs(items[at + 1..], pot)
-    }
-
+    prove items[at..] == [item] + items[at + 1..]
+    proof enough_for_one(left, item, items[at + 1..])
     had = discounts.get(item.line) else 0
     line = staff_line(item, left.available(item).at_most(Amounts { general: had, workwear: had }))
+    spec before = left
     left = left.minus([line])
+    proof budgets.spends_in_turn(budget, before, left, lines, [line])
+    proof enough_for_rest(before, left, [line], [item], items[at + 1..])
     lines.push(line)
   }
 
@@ -346,6 +353,7 @@ pub fn price_around(items: [Item], discounts: Discounts, budget: Budget) -> List
 
   discounted = items.filter(item => discounts.has(item.line))
   others = items.filter(item => not discounts.has(item.line))
+  prove best == discounted_price(items, discounts) + best_price(basket.groups(others))
 
   // The two parts need just as much allowance as the whole does.
   proof permutation_partition(
@@ -354,40 +362,37 @@ pub fn price_around(items: [Item], discounts: Discounts, budget: Budget) -> List
     item => not discounts.has(item.line),
   )
 
-  prove every pot: Pot {
-    needs(items, pot) == needs(discounted, pot) + needs(others, pot)
-  } by {
-    permutation_sum(discounted + others, items, item => need(item, pot))
-  }
+  proof enough_in_any_order(budget, items, discounted + others)
+  proof enough_for_first(budget, discounted, others)
 
+  prove discounted_price(items, discounts)
+    == discounted.sum(item => unchanged_price(item, discounts))
   unchanged = unchanged_lines(discounted, discounts, budget)
-  proof draws_at_most_its_need(unchanged, discounted, :general)
-  proof draws_at_most_its_need(unchanged, discounted, :workwear)
   left = budget.minus(unchanged)
+  proof enough_for_rest(budget, left, unchanged, discounted, others)
   prove if is_enough(budget, items) { is_enough(budget, discounted) and is_enough(left, others) }
 
   repriced = price(others, left)
 
   // Each part costs at least its share of `best`, and exactly that if there's enough allowance.
   spec priced = unchanged.sum(line => line.paid()) + repriced.sum(line => line.paid())
-  prove unchanged.sum(line => line.paid()) >= discounted_price(items, discounts)
-  prove best == discounted_price(items, discounts) + best_price(basket.groups(others))
   prove priced >= best
+  prove if is_enough(budget, items) {
+    unchanged.sum(line => line.paid()) == discounted_price(items, discounts)
+  }
+
+  prove if is_enough(budget, items) {
+    repriced.sum(line => line.paid()) == best_price(basket.groups(others))
+  }
+
   prove if is_enough(budget, items) { priced == best }
 
   // Between them they have each item once, so sorting puts the items back as they were given.
   prove items_of(unchanged + repriced) == discounted + items_of(repriced)
+  proof budgets.allows_in_turn(budget, left, unchanged, repriced)
   var lines = unchanged + repriced
   prove is_permutation(items_of(lines), items)
-  spec unsorted = lines
-  lines.sort_by(line => line.item.line)
-  prove lines.sum(line => line.paid()) == priced
-  proof permutation_map(lines, unsorted, line => line.item)
-  prove is_permutation(items_of(lines), items)
-  prove if basket.in_line_order(items) { items_of(lines) == items } by {
-    permutation_sorted(items_of(lines), items, (a, b) => a.line < b.line)
-  }
-
+  sort_lines(edit lines, proof_only(items))
   lines
 }
 

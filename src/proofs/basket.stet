@@ -64,24 +64,17 @@ pub proof fn in_order_by_neighbors(items: [Item]) {
   claim in_line_order(items)
 }
 
-// If each item is in one of the groups, their sums add up to the basket's.
-pub proof fn sum_over_groups(found: [Group], items: [Item], f: fn(Item) -> Int) {
+// If each item is in one of the groups, then joined together they're the basket.
+pub proof fn groups_joined(found: [Group], items: [Item]) {
   require every item: Item { count_in(found, item) == items.count_of(item) }
-  claim found.sum(group => group.items.sum(f)) == items.sum(f)
+  claim is_permutation(found.flat_map(group => group.items), items)
 
   joined = found.flat_map(group => group.items)
   prove every item in joined + items { joined.count_of(item) == items.count_of(item) } by {
     count_joined(found, item)
   }
-
-  sum_joined(found, f)
-  permutation_sum(joined, items, f)
 }
 
 proof fn count_joined(found: [Group], item: Item) {
   claim found.flat_map(group => group.items).count_of(item) == count_in(found, item)
-}
-
-proof fn sum_joined(found: [Group], f: fn(Item) -> Int) {
-  claim found.flat_map(group => group.items).sum(f) == found.sum(group => group.items.sum(f))
 }

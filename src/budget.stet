@@ -91,8 +91,23 @@ pub fn Budget.minus(self, lines: [Line]) -> Budget {
   }
 }
 
+pub spec fn Budget.is_held_by(self, budget: Budget, lines: [Line]) -> Bool {
+  @total.general == lines.sum(line => line.drawn(:general))
+    and @total.workwear == lines.sum(line => line.drawn(:workwear))
+    and @limits.size == budget.limits.size
+    and every at in 0..@limits.size {
+      (held, limit) = (@limits[at], budget.limits[at])
+      held.first == limit.first
+        and held.last == limit.last
+        and held.amounts.general == limit.drawn(lines, :general)
+        and held.amounts.workwear == limit.drawn(lines, :workwear)
+    }
+}
+
 // Lets other lines use just what these ones do, in total and under each limit.
 pub fn Budget.held_by(self, lines: [Line]) -> Budget {
+  claim result.is_held_by(self, lines)
+
   Budget {
     total: pricing.allowance_used(lines),
     limits: @limits.map(limit => Limit { ..limit, amounts: limit.used_by(lines) }),

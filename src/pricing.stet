@@ -37,6 +37,8 @@ pub fn Line.drawn(self, pot: Pot) -> Price {
 
 pub spec fn items_of(lines: [Line]) -> [Item] { lines.map(line => line.item) }
 
+pub spec fn waives_nothing(lines: [Line]) -> Bool { lines.all(line => line.waived == 0) }
+
 pub fn total(lines: [Line]) -> Int { lines.sum(line => line.paid()) }
 
 pub fn allowance_used(lines: [Line]) -> Amounts {
@@ -75,7 +77,7 @@ fn public_lines(group: Group) -> List<Line> {
   claim result.sum(line => line.offer_discount) == group.offer_saving
   claim result.sum(line => line.paid()) == group.customer_price()
   claim items_of(result) == group.items
-  claim every line in result { line.staff_discount == 0 }
+  claim every line in result { line.staff_discount == 0 and line.waived == 0 }
   claim every line in result {
     line.sale_discount == line.item.price - line.item.sale_price
       and is_fair(
@@ -101,7 +103,7 @@ fn public_lines(group: Group) -> List<Line> {
 
 // One item outside any offer. A tie goes to its sale price, which uses no allowance.
 fn staff_line(item: Item, left: Amounts) -> Line {
-  claim result.item == item and result.paid() <= item.sale_price
+  claim result.item == item and result.waived == 0 and result.paid() <= item.sale_price
   claim result.drawn(:general) <= left.general and result.drawn(:workwear) <= left.workwear
   claim result.staff_discount <= full_discount(item) and result.paid() >= best_alone(item)
   claim has_its_due(
@@ -142,7 +144,7 @@ fn priority(items: [Item], public_price: Int) -> Priority {
 
 fn staff_lines(items: [Item], budget: Budget) -> List<Line> {
   claim is_permutation(items_of(result), items)
-  claim budget.allows(result)
+  claim budget.allows(result) and waives_nothing(result)
   claim result.sum(line => line.paid()) >= items.sum(item => best_alone(item))
   claim if is_enough(budget, items) {
     result.sum(line => line.paid()) == items.sum(item => best_alone(item))
@@ -157,7 +159,7 @@ fn staff_lines(items: [Item], budget: Budget) -> List<Line> {
   proof enough_in_any_order(budget, items, in_turn)
   for at, item in in_turn {
     invariant items_of(lines) == in_turn[..at]
-    invariant left.is_left_of(budget, lines)
+    invariant left.is_left_of(budget, lines) and waives_nothing(lines)
     invariant lines.sum(line => line.paid()) >= in_turn[..at].sum(done => best_alone(done))
     invariant if is_enough(budget, in_turn) {
       is_enough(left, in_turn[at..])
@@ -196,7 +198,7 @@ pub spec fn loose_items_have_their_due(lines: [Line], budget: Amounts) -> Bool {
 fn price_group(group: Group, budget: Budget) -> List<Line> {
   claim result.sum(line => line.paid()) <= group.customer_price()
   claim is_permutation(items_of(result), group.items)
-  claim budget.allows(result)
+  claim budget.allows(result) and waives_nothing(result)
 
   claim result.sum(line => line.paid()) >= best_for(group)
   claim if is_enough(budget, group.items) { result.sum(line => line.paid()) == best_for(group) }
@@ -233,7 +235,7 @@ pub fn sort_lines(edit lines: List<Line>, items: ProofOnly<List<Item>>) {
 // Prices a basket for a worker who may use up to `budget` of their allowance.
 pub fn price(items: [Item], budget: Budget) -> List<Line> {
   claim result.sum(line => line.paid()) <= basket.customer_price(items)
-  claim budget.allows(result)
+  claim budget.allows(result) and waives_nothing(result)
 
   // Each group gets the better of its two prices if there's allowance for all of them, and a
   // basket never costs less than that.
@@ -275,7 +277,7 @@ pub fn price(items: [Item], budget: Budget) -> List<Line> {
       items_of(lines).count_of(item) == basket.count_in(groups[..at], item)
     }
 
-    invariant left.is_left_of(budget, lines)
+    invariant left.is_left_of(budget, lines) and waives_nothing(lines)
 
     spec later = groups[at + 1..].flat_map(next => next.items)
     prove groups[at..] == [group] + groups[at + 1..]
@@ -309,7 +311,7 @@ pub type Discounts = Map<Int, Price>
 // Gives each item the staff discount that it already has, and no more.
 fn unchanged_lines(items: [Item], discounts: Discounts, budget: Budget) -> List<Line> {
   claim items_of(result) == items
-  claim budget.allows(result)
+  claim budget.allows(result) and waives_nothing(result)
   claim result.sum(line => line.paid()) >= items.sum(item => unchanged_price(item, discounts))
   claim if is_enough(budget, items) {
     result.sum(line => line.paid()) == items.sum(item => unchanged_price(item, discounts))
@@ -318,7 +320,7 @@ fn unchanged_lines(items: [Item], discounts: Discounts, budget: Budget) -> List<
   var lines = List<Line>(), left = budget
   for at, item in items {
     invariant items_of(lines) == items[..at]
-    invariant left.is_left_of(budget, lines)
+    invariant left.is_left_of(budget, lines) and waives_nothing(lines)
     invariant lines.sum(line => line.paid())
       >= items[..at].sum(done => unchanged_price(done, discounts))
     invariant if is_enough(budget, items) {
@@ -346,7 +348,8 @@ pub fn price_around(items: [Item], discounts: Discounts, budget: Budget) -> List
   spec best = discounted_price(items, discounts)
     + best_price(basket.groups(items.filter(item => not discounts.has(item.line))))
 
-  claim budget.allows(result)
+  claim budget.allows(result) and waives_nothing(result)
+  claim is_permutation(items_of(result), items)
   claim result.sum(line => line.paid()) >= best
   claim if is_enough(budget, items) { result.sum(line => line.paid()) == best }
   claim if basket.in_line_order(items) { items_of(result) == items }

@@ -41,11 +41,6 @@ pub fn Receipt.paid(self) -> Cents { @charged - @refunded }
 
 pub fn Receipt.kept_items(self) -> List<Item> { @kept.map(line => line.item) }
 
-// What the worker would have after returning these lines and taking the `added` items.
-pub fn Receipt.items_after(self, numbers: [Int], added: [Item] = []) -> List<Item> {
-  repricing.items_after(@kept, numbers, added)
-}
-
 fn Receipt.items_on(self, numbers: [Int]) -> List<Item> {
   @kept_items().filter(item => numbers.has(item.line))
 }
@@ -56,6 +51,11 @@ pub fn Receipt.line_count(self) -> Int { @kept.size + @returned.size }
 // This is for the lines of the sale, or of the latest exchange. On a receipt that was saved before
 // there were limits, that's all of them.
 pub fn Receipt.latest_limit(self) -> Limit {
+  claim result.amounts == @budget
+  claim every line in @kept {
+    result.applies_to(line.item) or @limits.any(limit => line.item.line <= limit.last)
+  }
+
   Limit { first: (@limits.last()?.last else 0) + 1, last: @line_count(), amounts: @budget }
 }
 
@@ -67,6 +67,7 @@ pub spec fn are_next(items: [Item], lines_before: Int) -> Bool {
 pub fn sell(items: [Item], edit allowance: Allowance) -> Receipt {
   proved require are_next(items, 0)
   claim items_of(result.kept) == items and result.returned.is_empty()
+  claim pricing.waives_nothing(result.kept)
   claim result.charged <= basket.customer_price(items) and result.refunded == 0
   claim allowance.earned == old allowance.earned
   claim allowance.used == (old allowance).used.plus(result.used)
@@ -128,7 +129,7 @@ pub fn Receipt.take_back(edit self, numbers: [Int], edit allowance: Allowance, h
   claim succeeds == numbers.all(number => (old @kept).any(line => line.item.line == number))
   claim if fails { identical(self, old self) and allowance == old allowance }
   claim if succeeds {
-    @paid() <= basket.customer_price((old self).items_after(numbers))
+    @paid() <= basket.customer_price(repricing.after(old @kept, numbers, []))
   }
 
   // Just those lines are returned, and the rest stay on the terms that they were sold with.
@@ -145,17 +146,12 @@ pub fn Receipt.take_back(edit self, numbers: [Int], edit allowance: Allowance, h
   // Unless an offer needs a waiver, what's kept gets the staff discount, afresh or as it had it,
   // whichever is cheaper. The worker is refunded whatever they'd paid over that.
   claim if succeeds and not has_left {
-    spec rest = (old self).items_after(numbers)
+    spec rest = repricing.after(old @kept, numbers, [])
     spec total = (old allowance).remaining().plus(old @used).at_most(old @budget)
     spec budget = Budget { total, limits: old @limits }
     spec settled = repricing.settle(old @kept, numbers, [], budget)
-    spec discounts = repricing.staff_discounts(old @kept)
-    spec others = rest.filter(item => not discounts.has(item.line))
-    spec afresh = pricing.best_price(basket.groups(rest))
-    spec as_before =
-      pricing.discounted_price(rest, discounts) + pricing.best_price(basket.groups(others))
-    spec cheaper = min(afresh, as_before)
-    if pricing.is_enough(budget, rest) and settled.all(line => line.waived == 0) {
+    spec cheaper = repricing.cheaper_price(rest, repricing.staff_discounts(old @kept))
+    if pricing.is_enough(budget, rest) and pricing.waives_nothing(settled) {
       @paid()
         == if cheaper < old @paid() - repricing.full_refunds(old @kept, numbers) {
           cheaper
@@ -205,7 +201,7 @@ pub fn Receipt.exchange(edit self, numbers: [Int], added: [Item], edit allowance
   claim succeeds == numbers.all(number => (old @kept).any(line => line.item.line == number))
   claim if fails { identical(self, old self) and allowance == old allowance }
   claim if succeeds {
-    @paid() <= basket.customer_price((old self).items_after(numbers, added))
+    @paid() <= basket.customer_price(repricing.after(old @kept, numbers, added))
   }
 
   // Just those lines are returned, and the rest stay on the terms that they were sold with.
@@ -217,10 +213,10 @@ pub fn Receipt.exchange(edit self, numbers: [Int], added: [Item], edit allowance
 
   // What the worker then has gets the staff discount, unless an offer needs a waiver.
   claim if succeeds {
-    spec items = (old self).items_after(numbers, added)
+    spec items = repricing.after(old @kept, numbers, added)
     spec budget = Budget { total: @budget, limits: @limits }
     spec settled = repricing.settle(old @kept, numbers, added, budget)
-    if pricing.is_enough(budget, items) and settled.all(line => line.waived == 0) {
+    if pricing.is_enough(budget, items) and pricing.waives_nothing(settled) {
       @paid() <= pricing.best_price(basket.groups(items))
     }
   }

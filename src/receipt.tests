@@ -225,7 +225,8 @@ test "what's waived on a new bundle isn't set against an item that's swapped wit
 fn with_old_receipt() -> Shopper {
   shirts = in_offer(three_for(9000), List.filled(3, item(9000)))
   var ann = buy([item(10_000), item(10_000)] + shirts, earned: 6000)
-  lines = pricing.price(ann.receipt.items_after([3]), Budget { total: ann.receipt.budget })
+  rest = repricing.items_after(ann.receipt.kept, [3], [])
+  lines = pricing.price(rest, Budget { total: ann.receipt.budget })
   kept = pricing.waive_above(lines, ann.receipt.paid())
   ann.receipt = Receipt { ..ann.receipt, kept, returned: ann.receipt.items_on([3]) }
   expect ann.costs() == [5031, 5031, 6469, 6469]

@@ -1,10 +1,19 @@
 // What the lines of a receipt cost after a return or an exchange. Throughout, `had` is the lines
 // that it had, `numbers` are those that are returned, and `added` is the new items.
+part proofs/repricing
+
 import ./basket { Item, Offer }
-import ./budget { Budget }
+import ./budget as budgets { Budget, Limit }
+import ./policy { Pot }
 import ./pricing { Discounts, items_of, Line, total }
 
+pub spec fn after(had: [Line], numbers: [Int], added: [Item]) -> [Item] {
+  items_of(had).filter(item => not numbers.has(item.line)) + added
+}
+
 pub fn items_after(had: [Line], numbers: [Int], added: [Item]) -> List<Item> {
+  claim result == after(had, numbers, added)
+
   had.map(line => line.item).filter(item => not numbers.has(item.line)) + added
 }
 
@@ -16,12 +25,16 @@ spec fn is_refunded_in_full(line: Line, had: [Line], numbers: [Int]) -> Bool {
     })
 }
 
+spec fn full_refund(line: Line, had: [Line], numbers: [Int]) -> Int {
+  if is_refunded_in_full(line, had, numbers) { line.paid() } else { 0 }
+}
+
 // What was paid for the returned items that are in no offer, and for each offer that's all
 // returned.
 pub spec fn full_refunds(had: [Line], numbers: [Int]) -> Int {
-  claim result >= 0
+  claim 0 <= result <= cost(had)
 
-  had.sum(line => if is_refunded_in_full(line, had, numbers) { line.paid() } else { 0 })
+  had.sum(line => full_refund(line, had, numbers))
 }
 
 // Something is only waived for an offer that's losing an item, or where something was already.
@@ -34,6 +47,13 @@ pub spec fn waives_only_for_losses(lines: [Line], had: [Line], numbers: [Int]) -
   }
 }
 
+// No new item has the number of a line that's there already.
+pub spec fn are_new(added: [Item], had: [Line]) -> Bool {
+  every item in added {
+    every line in had { item.line != line.item.line }
+  }
+}
+
 pub fn staff_discounts(lines: [Line]) -> Discounts {
   discounted = lines.filter(line => line.staff_discount > 0)
   Map.of(discounted, line => (line.item.line, line.staff_discount))
@@ -42,6 +62,8 @@ pub fn staff_discounts(lines: [Line]) -> Discounts {
 // A new item that replaces a returned one on the same terms, as another size does, takes over its
 // staff discount. Returns the discounts, and the new items that replace nothing.
 fn pass_on(had: [Line], numbers: [Int], added: [Item]) -> (Discounts, List<Item>) {
+  claim if added.is_empty() { identical(result.0, staff_discounts(had)) }
+
   var discounts = staff_discounts(had), extras = List<Item>()
   var returned = had.filter(line => numbers.has(line.item.line))
   for item in added {
@@ -59,14 +81,33 @@ fn pass_on(had: [Line], numbers: [Int], added: [Item]) -> (Discounts, List<Item>
 
 // A tie goes to `offered`, unless it would use more allowance for nothing.
 fn better_of(take standing: List<Line>, take offered: List<Line>) -> List<Line> {
+  claim result == old standing or result == old offered
+  claim cost(result) == min(cost(old standing), cost(old offered))
+  claim are_no_worse(result, old standing)
+
   uses_no_more = pricing.allowance_used(standing).covers(pricing.allowance_used(offered))
   saving = total(standing) - total(offered)
   if saving > 0 or (saving == 0 and uses_no_more) { offered } else { standing }
 }
 
+// What the items cost with enough allowance, afresh or with their discounts left in place.
+pub spec fn cheaper_price(items: [Item], discounts: Discounts) -> Int {
+  others = items.filter(item => not discounts.has(item.line))
+  min(
+    pricing.best_price(basket.groups(items)),
+    pricing.discounted_price(items, discounts) + pricing.best_price(basket.groups(others)),
+  )
+}
+
 // Pricing isn't a search for the cheapest basket, so starting afresh can move the allowance to
 // where it saves less. The worker then keeps the discounts that they have.
 fn cheaper_lines(items: [Item], discounts: Discounts, budget: Budget) -> List<Line> {
+  claim cost(result) <= basket.customer_price(items)
+  claim budget.allows(result) and pricing.waives_nothing(result)
+  claim is_permutation(items_of(result), items)
+  claim if basket.in_line_order(items) { items_of(result) == items }
+  claim if pricing.is_enough(budget, items) { cost(result) == cheaper_price(items, discounts) }
+
   better_of(pricing.price_around(items, discounts, budget), pricing.price(items, budget))
 }
 
@@ -88,6 +129,9 @@ fn pool_of(item: Item) -> Pool {
 
 // Finds lines that may need something waived, or need what's waived shared out again.
 fn unsettled_pool(had: [Line], numbers: [Int], added: [Item]) -> Pool? {
+  proved require are_new(added, had)
+  claim if result is some(pool) { is_unsettled(pool, had, numbers) }
+
   for line in had {
     is_returned = numbers.has(line.item.line)
     if line.item.offer is some(offer) {
@@ -108,37 +152,103 @@ fn unsettled_pool(had: [Line], numbers: [Int], added: [Item]) -> Pool? {
 // in for allowance that has gone elsewhere. It's waived down to what was paid for those lines, plus
 // the ordinary price of what's new.
 fn settle_pool(had: [Line], numbers: [Int], added: [Item], budget: Budget) -> List<Line> {
+  claim is_permutation(items_of(result), after(had, numbers, added))
+  claim draw_no_more(result, had, budget)
+  claim cost(result) <= cost(had) + basket.customer_price(added)
+  claim cost(result) <= basket.customer_price(after(had, numbers, added))
+
   (discounts, extras) = pass_on(had, numbers, added)
   most_due = min(basket.ordinary_price(added), basket.ordinary_price(extras))
-  lines = cheaper_lines(items_after(had, numbers, added), discounts, budget.held_by(had))
-  pricing.waive_above(lines, total(had) + most_due)
+  held = budget.held_by(had)
+  lines = cheaper_lines(items_after(had, numbers, added), discounts, held)
+  waived = pricing.waive_above(lines, total(had) + most_due)
+  proof within_what_is_held(budget, held, had, lines)
+  proof waiving_draws_nothing(lines, waived, had, budget)
+  waived
 }
 
 // The most that the worker can be asked to pay. Each offer that has lost an item is settled on its
 // own, the other lines stay as they are, and the other new items cost their ordinary price.
 pub fn settle(had: [Line], numbers: [Int], added: [Item], budget: Budget) -> List<Line> {
-  pool = unsettled_pool(had, numbers, added)
-    else return had.filter(line => not numbers.has(line.item.line))
-      + pricing.price(added, Budget {})
+  proved require are_new(added, had)
+  claim is_permutation(items_of(result), after(had, numbers, added))
+  claim draw_no_more(result, had, budget)
+  claim cost(result) <= cost(had) - full_refunds(had, numbers) + basket.customer_price(added)
+  claim waives_only_for_losses(result, had, numbers)
 
+  pool = unsettled_pool(had, numbers, added)
+    else return left_alone(had, numbers, added, proof_only(budget))
   (own, others) =
     (had.filter(line => pool.has(line.item)), had.filter(line => not pool.has(line.item)))
   (joining, rest) = (added.filter(item => pool.has(item)), added.filter(item => not pool.has(item)))
-  settle_pool(own, numbers, joining, budget) + settle(others, numbers, rest, budget)
+  first = settle_pool(own, numbers, joining, budget)
+
+  // allow(may-not-terminate): each call has one pool fewer, out of at most 500 lines
+  second = settle(others, numbers, rest, budget)
+  proof items_add_up(pool, had, numbers, added, first, second)
+  proof splits_draws(pool, had, first, second, budget)
+  proof costs_add_up(pool, had, numbers, added, cost(first), cost(second))
+  proof waivers_add_up(pool, had, numbers, added, first, second)
+  first + second
+}
+
+fn left_alone(had: [Line], numbers: [Int], added: [Item], budget: ProofOnly<Budget>) -> List<Line> {
+  claim is_permutation(items_of(result), after(had, numbers, added))
+  claim draw_no_more(result, had, budget)
+  claim cost(result) <= cost(had) - full_refunds(had, numbers) + basket.customer_price(added)
+  claim waives_only_for_losses(result, had, numbers)
+
+  kept = had.filter(line => not numbers.has(line.item.line))
+  new = pricing.price(added, Budget {})
+  prove items_of(kept) == items_of(had).filter(item => not numbers.has(item.line))
+  prove items_of(kept + new) == items_of(kept) + items_of(new)
+  prove cost(kept) <= cost(had) - full_refunds(had, numbers)
+  proof adding_draws_nothing(kept, new, had, budget)
+  kept + new
 }
 
 // Spends the rest of the budget wherever that lowers the price. The lines with nothing waived are
 // priced first, as one basket. Then each pool with a waiver takes its turn, and keeps that waiver
 // unless what's left of the budget makes it cheaper without.
 fn improve(lines: [Line], discounts: Discounts, budget: Budget) -> List<Line> {
+  proved require budget.allows(lines) and basket.in_line_order(items_of(lines))
+  claim items_of(result) == items_of(lines) and budget.allows(result)
+  claim cost(result) <= basket.customer_price(items_of(lines))
+  claim are_no_worse(result, lines) and waive_nothing_new(result, lines)
+
+  items = lines.map(line => line.item)
   last = lines.last_where(line => line.waived > 0)
-    else return better_of(lines, cheaper_lines(lines.map(line => line.item), discounts, budget))
+    else return better_of(lines, cheaper_lines(items, discounts, budget))
 
   pool = pool_of(last.item)
-  own = lines.filter(line => pool.has(line.item))
-  others = improve(lines.filter(line => not pool.has(line.item)), discounts, budget.minus(own))
-  unwaived = cheaper_lines(own.map(line => line.item), discounts, budget.minus(others))
-  (others + better_of(own, unwaived)).sorted_by(line => line.item.line)
+  (own, others) =
+    (lines.filter(line => pool.has(line.item)), lines.filter(line => not pool.has(line.item)))
+  proof splits_lines(pool, lines)
+  proof splits_items(pool, items)
+  proof budgets.allows_any_order(budget, lines, own + others)
+  proof budgets.allows_either(budget, own, others)
+  for_others = budget.minus(own)
+  proof budgets.allows_in_turn(budget, for_others, own, others)
+
+  // allow(may-not-terminate): each call has one pool fewer, out of at most 500 lines
+  first = improve(others, discounts, for_others)
+  proof budgets.allows_in_turn(budget, for_others, own, first)
+  proof budgets.allows_either(budget, own, first)
+  left = budget.minus(first)
+  proof budgets.allows_in_turn(budget, left, first, own)
+  second = better_of(own, cheaper_lines(own.map(line => line.item), discounts, left))
+  proof budgets.allows_in_turn(budget, left, first, second)
+  prove is_permutation(items_of(second), items_of(inside(pool, lines)))
+  prove items_of(first + second) == items_of(others) + items_of(second)
+  prove is_permutation(items_of(first + second), items)
+  prove waive_nothing_new(first + second, lines)
+  prove are_no_worse(first + second, lines)
+  prove cost(first + second) <= basket.customer_price(items)
+  var improved = first + second
+  spec unsorted = improved
+  pricing.sort_lines(edit improved, proof_only(items))
+  proof same_in_any_order(unsorted, improved)
+  improved
 }
 
 fn Pool.cost(self, lines: [Line]) -> Int {
@@ -150,16 +260,56 @@ fn credit(had: [Line], numbers: [Int]) -> Int {
   claim result == full_refunds(had, numbers)
 
   offers_left = Set.of(items_after(had, numbers, []).map(item => item.offer))
-  returned = had.filter(line => numbers.has(line.item.line))
-  total(returned.filter(line => line.item.offer is none or not offers_left.has(line.item.offer)))
+  in_full = had.filter(
+    line => numbers.has(line.item.line)
+      and (line.item.offer is none or not offers_left.has(line.item.offer))
+  )
+  prove every line in had {
+    offers_left.has(line.item.offer) == any other in had {
+      other.item.offer == line.item.offer and not numbers.has(other.item.line)
+    }
+  }
+
+  prove in_full == had.filter(line => is_refunded_in_full(line, had, numbers))
+  total(in_full)
 }
 
 // It's all priced as one basket, unless that would cost the worker their credit or a waiver.
 pub fn reprice(had: [Line], numbers: [Int], added: [Item], budget: Budget) -> List<Line> {
+  spec most = cost(had) - full_refunds(had, numbers) + basket.customer_price(added)
+  proved require budget.allows(had) and are_new(added, had)
+  proved require basket.in_line_order(after(had, numbers, added))
+  claim items_of(result) == after(had, numbers, added) and budget.allows(result)
+  claim cost(result) <= basket.customer_price(after(had, numbers, added))
+  claim cost(result) <= most
+  claim if cost(result) == most {
+    drawn(result, :general) <= drawn(had, :general)
+      and drawn(result, :workwear) <= drawn(had, :workwear)
+  }
+
+  claim waives_only_for_losses(result, had, numbers)
+  claim if pricing.is_enough(budget, after(had, numbers, added))
+      and pricing.waives_nothing(settle(had, numbers, added, budget)) {
+    spec cheaper = cheaper_price(after(had, numbers, added), pass_on(had, numbers, added).0)
+    cost(result)
+      == if cheaper < most {
+        cheaper
+      } else {
+        min(cheaper, cost(settle(had, numbers, added, budget)))
+      }
+  }
+
   (discounts, _) = pass_on(had, numbers, added)
-  together = cheaper_lines(items_after(had, numbers, added), discounts, budget)
-  settled = settle(had, numbers, added, budget).sorted_by(line => line.item.line)
+  items = items_after(had, numbers, added)
+  together = cheaper_lines(items, discounts, budget)
+  var settled = settle(had, numbers, added, budget)
+  spec unsorted = settled
+  prove budget.allows(settled)
+  pricing.sort_lines(edit settled, proof_only(items))
+  prove waives_only_for_losses(settled, had, numbers)
+  proof same_in_any_order(unsorted, settled)
   pools = Set.of(settled.filter(line => line.waived > 0).map(line => pool_of(line.item)))
+  prove if pricing.waives_nothing(unsorted) { pools.is_empty() }
   if pools.is_empty() {
     ceiling = total(had) - credit(had, numbers) + basket.ordinary_price(added)
     return if total(together) < ceiling { together } else { better_of(settled, together) }

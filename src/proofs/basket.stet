@@ -78,3 +78,88 @@ pub proof fn groups_joined(found: [Group], items: [Item]) {
 proof fn count_joined(found: [Group], item: Item) {
   claim found.flat_map(group => group.items).count_of(item) == count_in(found, item)
 }
+
+pub proof fn filters_commute(items: [Item], f: fn(Item) -> Bool, g: fn(Item) -> Bool) {
+  claim identical(items.filter(f).filter(g), items.filter(g).filter(f))
+}
+
+// Any one offer can be priced first.
+proof fn offer_first(items: [Item], offer: Offer?) {
+  claim customer_price(items)
+    == offer_price(offer, prices_in(offer, items))
+      + customer_price(items.filter(item => item.offer != offer))
+  decreases items.size
+
+  if items.first() is some(first) and first.offer != offer {
+    rest = items.filter(item => item.offer != first.offer)
+    others = items.filter(item => item.offer != offer)
+    offer_first(rest, offer)
+    other_offers_stay(items, first.offer, offer)
+    other_offers_stay(items, offer, first.offer)
+    prove others.first() == first
+    filters_commute(items, item => item.offer != offer, item => item.offer != first.offer)
+  }
+}
+
+// A basket costs a customer the same in two parts, if no offer has items in both.
+pub proof fn priced_apart(items: [Item], f: fn(Item) -> Bool, g: fn(Item) -> Bool) {
+  require every item in items { f(item) != g(item) }
+  require every one in items {
+    every other in items {
+      one.offer is none or one.offer != other.offer or f(one) == f(other)
+    }
+  }
+
+  claim customer_price(items) == customer_price(items.filter(f)) + customer_price(items.filter(g))
+  decreases items.size
+
+  if items.first() is some(first) {
+    offer = first.offer
+    rest = items.filter(item => item.offer != offer)
+    priced_apart(rest, f, g)
+    offer_first(items.filter(f), offer)
+    offer_first(items.filter(g), offer)
+    filters_commute(items, f, item => item.offer != offer)
+    filters_commute(items, g, item => item.offer != offer)
+    one_offer_apart(items, offer, f, g)
+  }
+}
+
+proof fn one_offer_apart(items: [Item], offer: Offer?, f: fn(Item) -> Bool, g: fn(Item) -> Bool) {
+  require every item in items { f(item) != g(item) }
+  require offer is none
+    or (every item in items { item.offer != offer or f(item) })
+    or every item in items { item.offer != offer or g(item) }
+
+  claim offer_price(offer, prices_in(offer, items))
+    == offer_price(offer, prices_in(offer, items.filter(f)))
+      + offer_price(offer, prices_in(offer, items.filter(g)))
+
+  alike = items.filter(item => item.offer == offer)
+  filters_commute(items, f, item => item.offer == offer)
+  filters_commute(items, g, item => item.offer == offer)
+  if offer is none {
+    no_offer_price(items)
+    no_offer_price(items.filter(f))
+    no_offer_price(items.filter(g))
+    permutation_partition(alike, f, g)
+    permutation_sum(alike.filter(f) + alike.filter(g), alike, item => Int(item.sale_price))
+  } else if alike.all(f) {
+    filter_all(alike, f)
+    filter_none(alike, g)
+  } else {
+    filter_all(alike, g)
+    filter_none(alike, f)
+  }
+}
+
+proof fn no_offer_price(items: [Item]) {
+  claim offer_price(none, prices_in(none, items))
+    == items.filter(item => item.offer == none).sum(item => item.sale_price)
+
+  loose = items.filter(item => item.offer == none)
+  prove offer_price(none, prices_in(none, items)) == prices_in(none, items).sum()
+  permutation_sum(prices_in(none, items), sale_prices(loose), price => price)
+  prove prices_in(none, items).sum() == sale_prices(loose).sum()
+  prove sale_prices(loose).sum() == loose.sum(item => item.sale_price)
+}

@@ -49,3 +49,8 @@ pub proof fn allows_any_order(budget: Budget, lines: [Line], reordered: [Line]) 
     })
   }
 }
+
+pub proof fn allows_either(budget: Budget, first: [Line], second: [Line]) {
+  require budget.allows(first + second)
+  claim budget.allows(first) and budget.allows(second) and budget.allows(second + first)
+}

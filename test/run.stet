@@ -61,12 +61,45 @@ fn set_up(api: web.Client) {
   )
 }
 
+// Has as many offers as there's room for beside 51 exchanges, and breaks them all at once. The
+// item that was exchanged has to be refunded in full.
+fn break_many_offers(api: web.Client) {
+  (count, deal) = (224, Deal { kind: "fixed_price", quantity: 2, price: 100 })
+  offers = Map.of_pairs(List.filled_by(count + 1, at => (longest_label(at), deal)))
+  scans = List.filled_by(2 * count + 1, at => Scan {
+    sku: longest_label(at),
+    brand: "Acme",
+    price: 1000,
+    workwear: at % 4 == 0,
+    offer: longest_label(at / 2),
+  })
+
+  var now =
+    api.post_json<Purchase>("/workers/ann/receipts", json.encode(Sale { items: scans, offers }))
+  id = copy now.id
+  for line in scans.size..max_lines {
+    swap = Exchange { lines: [line], items: scans[2 * count..], offers }
+    now = api.post_json<Purchase>("/workers/ann/receipts/{id}/exchanges", json.encode(swap))
+  }
+
+  one_of_each = Return { lines: List.filled_by(count, at => 2 * at + 1) }
+  broken = api.post_json<Purchase>("/workers/ann/receipts/{id}/returns", json.encode(one_of_each))
+  if broken.receipt.paid != now.receipt.paid { panic("a broken offer changed the price") }
+
+  last = api.post_json<Purchase>("/workers/ann/receipts/{id}/returns", json.encode(Return {
+    lines: [max_lines],
+  }))
+
+  if last.receipt.paid != count * deal.price { panic("a waiver was set against another item") }
+}
+
 fn main() {
   url = settings.url("URL") else panic("URL isn't set")
   var api = web.Client { site: web.site(url) }, server = start()
   token = api.post_json<Session>("/login", json.encode(Login { name: "boss", password })).token
   api.auth = web.bearer_from_secret(copy token, url)
   set_up(api)
+  break_many_offers(api)
 
   offer = longest_label(0)
   offers =

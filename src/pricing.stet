@@ -221,8 +221,6 @@ pub fn sort_lines(edit lines: List<Line>, items: ProofOnly<List<Item>>) {
   claim every budget: Budget { budget.allows(lines) == budget.allows(old lines) }
 
   lines.sort_by(line => line.item.line)
-  proof permutation_map(lines, old lines, line => line.item)
-  prove is_permutation(items_of(lines), items)
   prove if basket.in_line_order(items) { items_of(lines) == items } by {
     permutation_sorted(items_of(lines), items, (a, b) => a.line < b.line)
   }

@@ -8,8 +8,7 @@ import ./repricing
 
 // `budget` is the allowance that the worker had at the sale, or at the latest exchange. A return
 // can't use more than that, so bringing back one item doesn't spend later shifts on an old receipt.
-// An exchange replaces it, and adds the old one to `limits`, for the lines that were bought with
-// it.
+// An exchange replaces it, and the old one goes in `limits`, for the lines that it was set for.
 pub type Receipt {
   pub readonly kept: List<Line>,
   pub readonly returned: List<Item> = [],

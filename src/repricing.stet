@@ -1,57 +1,16 @@
 // What the lines of a receipt cost after a return or an exchange. Throughout, `had` is the lines
 // that it had, `numbers` are those that are returned, and `added` is the new items.
-part proofs/repricing
+part refund_rules, proofs/repricing
 
 import ./basket { Item, Offer }
 import ./budget as budgets { Budget, Limit }
 import ./policy { Pot }
 import ./pricing { Discounts, items_of, Line, total }
 
-pub spec fn after(had: [Line], numbers: [Int], added: [Item]) -> [Item] {
-  items_of(had).filter(item => not numbers.has(item.line)) + added
-}
-
 pub fn items_after(had: [Line], numbers: [Int], added: [Item]) -> List<Item> {
   claim result == after(had, numbers, added)
 
   had.map(line => line.item).filter(item => not numbers.has(item.line)) + added
-}
-
-// The line is returned, and leaves nothing of its offer behind.
-spec fn is_refunded_in_full(line: Line, had: [Line], numbers: [Int]) -> Bool {
-  numbers.has(line.item.line)
-    and (line.item.offer is none or every other in had {
-      other.item.offer != line.item.offer or numbers.has(other.item.line)
-    })
-}
-
-spec fn full_refund(line: Line, had: [Line], numbers: [Int]) -> Int {
-  if is_refunded_in_full(line, had, numbers) { line.paid() } else { 0 }
-}
-
-// What was paid for the returned items that are in no offer, and for each offer that's all
-// returned.
-pub spec fn full_refunds(had: [Line], numbers: [Int]) -> Int {
-  claim 0 <= result <= cost(had)
-
-  had.sum(line => full_refund(line, had, numbers))
-}
-
-// Something is only waived for an offer that's losing an item, or where something was already.
-pub spec fn waives_only_for_losses(lines: [Line], had: [Line], numbers: [Int]) -> Bool {
-  every line in lines {
-    line.waived == 0 or any earlier in had {
-      earlier.item.offer == line.item.offer
-        and (earlier.waived > 0 or (line.item.offer is not none and numbers.has(earlier.item.line)))
-    }
-  }
-}
-
-// No new item has the number of a line that's there already.
-pub spec fn are_new(added: [Item], had: [Line]) -> Bool {
-  every item in added {
-    every line in had { item.line != line.item.line }
-  }
 }
 
 pub fn staff_discounts(lines: [Line]) -> Discounts {
@@ -88,15 +47,6 @@ fn better_of(take standing: List<Line>, take offered: List<Line>) -> List<Line> 
   uses_no_more = pricing.allowance_used(standing).covers(pricing.allowance_used(offered))
   saving = total(standing) - total(offered)
   if saving > 0 or (saving == 0 and uses_no_more) { offered } else { standing }
-}
-
-// What the items cost with enough allowance, afresh or with their discounts left in place.
-pub spec fn cheaper_price(items: [Item], discounts: Discounts) -> Int {
-  others = items.filter(item => not discounts.has(item.line))
-  min(
-    pricing.best_price(basket.groups(items)),
-    pricing.discounted_price(items, discounts) + pricing.best_price(basket.groups(others)),
-  )
 }
 
 // Pricing isn't a search for the cheapest basket, so starting afresh can move the allowance to
@@ -185,6 +135,8 @@ pub fn settle(had: [Line], numbers: [Int], added: [Item], budget: Budget) -> Lis
 
   // allow(may-not-terminate): each call has one pool fewer, out of at most 500 lines
   second = settle(others, numbers, rest, budget)
+
+  // What holds of the pool and of the other lines holds of them together.
   proof items_add_up(pool, had, numbers, added, first, second)
   proof splits_draws(pool, had, first, second, budget)
   proof costs_add_up(pool, had, numbers, added, cost(first), cost(second))
@@ -192,6 +144,7 @@ pub fn settle(had: [Line], numbers: [Int], added: [Item], budget: Budget) -> Lis
   first + second
 }
 
+// The kept lines as they stand, and the new items at their ordinary price.
 fn left_alone(had: [Line], numbers: [Int], added: [Item], budget: ProofOnly<Budget>) -> List<Line> {
   claim is_permutation(items_of(result), after(had, numbers, added))
   claim draw_no_more(result, had, budget)
@@ -223,6 +176,8 @@ fn improve(lines: [Line], discounts: Discounts, budget: Budget) -> List<Line> {
   pool = pool_of(last.item)
   (own, others) =
     (lines.filter(line => pool.has(line.item)), lines.filter(line => not pool.has(line.item)))
+
+  // The pool's allowance is set aside, and the other lines still fit in what's left.
   proof splits_lines(pool, lines)
   proof splits_items(pool, items)
   proof budgets.allows_any_order(budget, lines, own + others)
@@ -232,11 +187,15 @@ fn improve(lines: [Line], discounts: Discounts, budget: Budget) -> List<Line> {
 
   // allow(may-not-terminate): each call has one pool fewer, out of at most 500 lines
   first = improve(others, discounts, for_others)
+
+  // So the pool still fits in what they leave.
   proof budgets.allows_in_turn(budget, for_others, own, first)
   proof budgets.allows_either(budget, own, first)
   left = budget.minus(first)
   proof budgets.allows_in_turn(budget, left, first, own)
   second = better_of(own, cheaper_lines(own.map(line => line.item), discounts, left))
+
+  // What holds of each part holds of them together.
   proof budgets.allows_in_turn(budget, left, first, second)
   prove is_permutation(items_of(second), items_of(inside(pool, lines)))
   prove items_of(first + second) == items_of(others) + items_of(second)
@@ -264,6 +223,7 @@ fn credit(had: [Line], numbers: [Int]) -> Int {
     line => numbers.has(line.item.line)
       and (line.item.offer is none or not offers_left.has(line.item.offer))
   )
+
   prove every line in had {
     offers_left.has(line.item.offer) == any other in had {
       other.item.offer == line.item.offer and not numbers.has(other.item.line)
@@ -308,6 +268,7 @@ pub fn reprice(had: [Line], numbers: [Int], added: [Item], budget: Budget) -> Li
   pricing.sort_lines(edit settled, proof_only(items))
   prove waives_only_for_losses(settled, had, numbers)
   proof same_in_any_order(unsorted, settled)
+
   pools = Set.of(settled.filter(line => line.waived > 0).map(line => pool_of(line.item)))
   prove if pricing.waives_nothing(unsorted) { pools.is_empty() }
   if pools.is_empty() {
@@ -315,6 +276,7 @@ pub fn reprice(had: [Line], numbers: [Int], added: [Item], budget: Budget) -> Li
     return if total(together) < ceiling { together } else { better_of(settled, together) }
   }
 
+  // The allowance may do the work of every waiver, if no pool then costs more than it did with one.
   apart = improve(settled, discounts, budget)
   needs_no_waiver = pools.all(pool => pool.cost(together) <= pool.cost(settled))
   if needs_no_waiver { better_of(apart, together) } else { apart }

@@ -77,8 +77,9 @@ fn break_many_offers(api: web.Client) {
   var now =
     api.post_json<Purchase>("/workers/ann/receipts", json.encode(Sale { items: scans, offers }))
   id = copy now.id
+  var swap = Exchange { lines: [], items: scans[2 * count..], offers }
   for line in scans.size..max_lines {
-    swap = Exchange { lines: [line], items: scans[2 * count..], offers }
+    swap.lines = [line]
     now = api.post_json<Purchase>("/workers/ann/receipts/{id}/exchanges", json.encode(swap))
   }
 

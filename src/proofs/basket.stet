@@ -79,7 +79,7 @@ proof fn count_joined(found: [Group], item: Item) {
   claim found.flat_map(group => group.items).count_of(item) == count_in(found, item)
 }
 
-pub proof fn filters_commute(items: [Item], f: fn(Item) -> Bool, g: fn(Item) -> Bool) {
+proof fn filters_commute(items: [Item], f: fn(Item) -> Bool, g: fn(Item) -> Bool) {
   claim identical(items.filter(f).filter(g), items.filter(g).filter(f))
 }
 
@@ -94,7 +94,6 @@ proof fn offer_first(items: [Item], offer: Offer?) {
     rest = items.filter(item => item.offer != first.offer)
     others = items.filter(item => item.offer != offer)
     offer_first(rest, offer)
-    other_offers_stay(items, first.offer, offer)
     other_offers_stay(items, offer, first.offer)
     prove others.first() == first
     filters_commute(items, item => item.offer != offer, item => item.offer != first.offer)
@@ -158,8 +157,5 @@ proof fn no_offer_price(items: [Item]) {
     == items.filter(item => item.offer == none).sum(item => item.sale_price)
 
   loose = items.filter(item => item.offer == none)
-  prove offer_price(none, prices_in(none, items)) == prices_in(none, items).sum()
   permutation_sum(prices_in(none, items), sale_prices(loose), price => price)
-  prove prices_in(none, items).sum() == sale_prices(loose).sum()
-  prove sale_prices(loose).sum() == loose.sum(item => item.sale_price)
 }

@@ -25,29 +25,12 @@ pub proof fn allows_in_turn(budget: Budget, left: Budget, first: [Line], second:
 
   prove every at in 0..budget.limits.size {
     left.limits[at].allows(second) == budget.limits[at].allows(first + second)
-  } by {
-    prove left.limits[at].drawn(second, :general) == budget.limits[at].drawn(second, :general)
-    prove left.limits[at].drawn(second, :workwear) == budget.limits[at].drawn(second, :workwear)
   }
 }
 
 pub proof fn allows_any_order(budget: Budget, lines: [Line], reordered: [Line]) {
   require is_permutation(reordered, lines)
   claim budget.allows(lines) == budget.allows(reordered)
-
-  prove every limit in budget.limits { limit.allows(lines) == limit.allows(reordered) } by {
-    permutation_sum(reordered, lines, line => if limit.applies_to(line.item) {
-      line.drawn(:general)
-    } else {
-      0
-    })
-
-    permutation_sum(reordered, lines, line => if limit.applies_to(line.item) {
-      line.drawn(:workwear)
-    } else {
-      0
-    })
-  }
 }
 
 pub proof fn allows_either(budget: Budget, first: [Line], second: [Line]) {

@@ -30,27 +30,6 @@ proof fn draws_at_most_its_need_under(limit: Limit, lines: [Line], items: [Item]
 proof fn enough_in_any_order(budget: Budget, items: [Item], reordered: [Item]) {
   require is_permutation(reordered, items)
   claim is_enough(budget, items) == is_enough(budget, reordered)
-
-  prove every pot: Pot { needs(items, pot) == needs(reordered, pot) } by {
-    permutation_sum(reordered, items, item => need(item, pot))
-  }
-
-  prove every limit in budget.limits {
-    needs_under(limit, items, :general) == needs_under(limit, reordered, :general)
-      and needs_under(limit, items, :workwear) == needs_under(limit, reordered, :workwear)
-  } by {
-    permutation_sum(reordered, items, item => if limit.applies_to(item) {
-      need(item, :general)
-    } else {
-      0
-    })
-
-    permutation_sum(reordered, items, item => if limit.applies_to(item) {
-      need(item, :workwear)
-    } else {
-      0
-    })
-  }
 }
 
 proof fn enough_for_first(budget: Budget, first: [Item], rest: [Item]) {
@@ -80,10 +59,6 @@ proof fn enough_for_rest(budget: Budget, left: Budget, lines: [Line], first: [It
     } by {
       draws_at_most_its_need_under(budget.limits[at], lines, first, :general)
       draws_at_most_its_need_under(budget.limits[at], lines, first, :workwear)
-      prove needs_under(left.limits[at], rest, :general)
-        == needs_under(budget.limits[at], rest, :general)
-      prove needs_under(left.limits[at], rest, :workwear)
-        == needs_under(budget.limits[at], rest, :workwear)
     }
   }
 }

@@ -1,36 +1,10 @@
-// Terms and lemmas for the claims in repricing.stet.
+// Lemmas for the claims in repricing.stet.
 part of repricing
-
-spec fn cost(lines: [Line]) -> Int { lines.sum(line => line.paid()) }
-
-spec fn drawn(lines: [Line], pot: Pot) -> Int { lines.sum(line => line.drawn(pot)) }
 
 spec fn inside(pool: Pool, lines: [Line]) -> [Line] { lines.filter(line => pool.has(line.item)) }
 
 spec fn outside(pool: Pool, lines: [Line]) -> [Line] {
   lines.filter(line => not pool.has(line.item))
-}
-
-// The lines use no more allowance than `had` did, in total or under any of the limits.
-spec fn draw_no_more(lines: [Line], had: [Line], budget: Budget) -> Bool {
-  drawn(lines, :general) <= drawn(had, :general)
-    and drawn(lines, :workwear) <= drawn(had, :workwear)
-    and every limit in budget.limits {
-      limit.drawn(lines, :general) <= limit.drawn(had, :general)
-        and limit.drawn(lines, :workwear) <= limit.drawn(had, :workwear)
-    }
-}
-
-// The lines are cheaper than `other`, or else cost the same and use no more allowance.
-spec fn are_no_worse(lines: [Line], other: [Line]) -> Bool {
-  cost(lines) < cost(other)
-    or (cost(lines) == cost(other)
-      and drawn(lines, :general) <= drawn(other, :general)
-      and drawn(lines, :workwear) <= drawn(other, :workwear))
-}
-
-spec fn waive_nothing_new(lines: [Line], before: [Line]) -> Bool {
-  every line in lines { line.waived == 0 or before.has(line) }
 }
 
 // The pool is an offer that has lost an item or had a waiver, or else a returned line that had one.
@@ -75,19 +49,7 @@ proof fn splits_change(pool: Pool, had: [Line], numbers: [Int], added: [Item]) {
     after(had, numbers, added),
   )
 
-  all = after(had, numbers, added)
   splits_lines(pool, had)
-  basket.filters_commute(items_of(had), item => pool.has(item), item => not numbers.has(item.line))
-  basket.filters_commute(
-    items_of(had),
-    item => not pool.has(item),
-    item => not numbers.has(item.line),
-  )
-  prove after(inside(pool, had), numbers, added.filter(item => pool.has(item)))
-    == all.filter(item => pool.has(item))
-  prove after(outside(pool, had), numbers, added.filter(item => not pool.has(item)))
-    == all.filter(item => not pool.has(item))
-  permutation_partition(all, item => pool.has(item), item => not pool.has(item))
 }
 
 proof fn splits_refunds(pool: Pool, had: [Line], numbers: [Int]) {
@@ -95,13 +57,6 @@ proof fn splits_refunds(pool: Pool, had: [Line], numbers: [Int]) {
     == full_refunds(inside(pool, had), numbers) + full_refunds(outside(pool, had), numbers)
 
   (own, others) = (inside(pool, had), outside(pool, had))
-  prove every line in own {
-    is_refunded_in_full(line, own, numbers) == is_refunded_in_full(line, had, numbers)
-  }
-
-  prove every line in others {
-    is_refunded_in_full(line, others, numbers) == is_refunded_in_full(line, had, numbers)
-  }
 
   sum_same(own, line => full_refund(line, own, numbers), line => full_refund(line, had, numbers))
   sum_same(
@@ -142,9 +97,7 @@ proof fn refunds_all_or_none(pool: Pool, had: [Line], numbers: [Int], added: [It
   spec own = inside(pool, had)
   claim full_refunds(own, numbers) == 0 or after(own, numbers, added) == added
 
-  if own.all(line => numbers.has(line.item.line)) {
-    filter_none(items_of(own), item => not numbers.has(item.line))
-  } else {
+  if own.any(line => not numbers.has(line.item.line)) {
     prove every line in own { not is_refunded_in_full(line, own, numbers) }
   }
 }
@@ -165,8 +118,6 @@ proof fn items_add_up(
   claim is_permutation(items_of(first + second), after(had, numbers, added))
 
   splits_change(pool, had, numbers, added)
-  prove items_of(first + second) == items_of(first) + items_of(second)
-  prove is_permutation(items_of(first) + items_of(second), own + others)
 }
 
 proof fn costs_add_up(
@@ -210,25 +161,12 @@ proof fn waivers_add_up(
 
   claim waives_only_for_losses(first + second, had, numbers)
 
-  prove every item in own { pool.has(item) }
   prove every item in items_of(first) { pool.has(item) }
-  prove every line in first { pool.has(line.item) }
-  prove waives_only_for_losses(first, had, numbers)
-  prove waives_only_for_losses(second, had, numbers)
 }
 
 proof fn within_what_is_held(budget: Budget, held: Budget, had: [Line], lines: [Line]) {
   require held.is_held_by(budget, had), held.allows(lines)
   claim draw_no_more(lines, had, budget)
-
-  prove every at in 0..budget.limits.size {
-    budget.limits[at].drawn(lines, :general) <= budget.limits[at].drawn(had, :general)
-      and budget.limits[at].drawn(lines, :workwear) <= budget.limits[at].drawn(had, :workwear)
-  } by {
-    prove held.limits[at].allows(lines)
-    prove held.limits[at].drawn(lines, :general) == budget.limits[at].drawn(lines, :general)
-    prove held.limits[at].drawn(lines, :workwear) == budget.limits[at].drawn(lines, :workwear)
-  }
 }
 
 // Waiving changes neither the items nor their staff discounts.
@@ -239,23 +177,6 @@ proof fn waiving_draws_nothing(lines: [Line], waived: [Line], had: [Line], budge
   }
 
   claim draw_no_more(waived, had, budget)
-
-  prove every limit in budget.limits {
-    limit.drawn(waived, :general) == limit.drawn(lines, :general)
-      and limit.drawn(waived, :workwear) == limit.drawn(lines, :workwear)
-  } by {
-    same_draws(limit, lines, waived, :general)
-    same_draws(limit, lines, waived, :workwear)
-  }
-}
-
-proof fn same_draws(limit: Limit, lines: [Line], others: [Line], pot: Pot) {
-  require others.size == lines.size
-  require every at, line in lines {
-    others[at].item == line.item and others[at].staff_discount == line.staff_discount
-  }
-
-  claim limit.drawn(others, pot) == limit.drawn(lines, pot)
 }
 
 proof fn adding_draws_nothing(kept: [Line], new: [Line], had: [Line], budget: Budget) {

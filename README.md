@@ -92,6 +92,8 @@ a valid request, which is tested.
   returned, on the terms that it was sold with.
 - A return never costs money, and uses no more allowance than the worker had at the sale or the
   latest exchange. A worker who has left draws no more allowance at all.
+- An exchange keeps that amount as a limit on the lines that it was set for, and no limit is ever
+  changed or dropped.
 - A brand that the policy excludes when an item is sold, or taken in exchange, gets no staff
   discount on that line, then or later. Matching the brand's spelling, and finding the latest
   policy, are only tested.
@@ -103,25 +105,36 @@ a valid request, which is tested.
 - Its refunds never exceed its charges.
 - The discounts on its lines add up to its discount, and what they cost adds up to what was paid, to
   the cent. No two of the lines that are kept have the same number.
+- The lines that were bought at one time stay within their limit, for each of the two allowances.
 - No line gets more than its staff rate, to the nearest cent, or gets it on top of a public discount.
 
 **Of pricing, returns and exchanges.** That the routes give these functions the right values, and
 reply with their results, is only tested.
 
+- An item in no offer is refunded at least what it cost, and so are all of an offer's remaining items
+  when they come back together. An exchange costs at most the ordinary price of its new items, less
+  that much.
+- A sale waives nothing. After that, something is only waived on an offer that has lost an item, or
+  where an earlier version had waived something.
+- The limit that a sale or an exchange sets is what the worker has then, counting what the receipt
+  uses.
 - If the allowance that it may use covers the full staff discount of every item, a sale costs exactly
   the better of the public price and the staff price of each group. After an exchange, a receipt
-  costs at most that.
-- With that much allowance, what's kept after a return by a worker who hasn't left costs exactly the
-  least of three amounts: its price as a new sale, its price with its staff discounts left in place,
-  and what they'd paid. Reading those discounts from the receipt is only tested.
+  costs at most that, unless an offer needs a waiver.
+- With that much allowance and no need for a waiver, what's kept after a return by a worker who hasn't
+  left costs the lesser of its price as a new sale and its price with its staff discounts left in
+  place. It costs less only if that would refund no more than the least that's promised above.
+  Reading those discounts from the receipt is only tested. So are whether an offer needs a waiver, how
+  much that is, and the exact price of a receipt that has one.
 - With any allowance, an item that's sold without an offer gets at least its staff discount off, or
   as much of it as the allowance has left. When the allowance is short, it's only tested which items
   get it first, whether a bundle gets it, and what a return or an exchange gives.
 - Pricing stays within each of the two allowances, and gives back each item once, unchanged. A
   return or an exchange moves just the lines that it names.
 - Returning everything refunds all that was paid, and gives back exactly the allowance that was used.
-- An exchange costs at most the ordinary price of its new items. That it charges enough is only
-  tested, and so is that waiving never takes the place of the allowance in an even swap.
+- A return that refunds nothing draws no more allowance. That a returned item's allowance goes back
+  unless it lowers the price of the rest is only tested. So are that an exchange charges enough, and
+  that waiving never takes the place of the allowance in an even swap.
 - The functions that share out a bundle's saving or a waived amount do so in proportion to each
   line's cost, to within a cent. That a receipt has those shares, and which lines get the spare
   cents, is only tested.
@@ -142,7 +155,8 @@ say who the caller is, and each route to ask src/access.stet. They say nothing o
 change the policy or shifts, and workers can't change receipts.
 
 **Also only tested:** every line and history entry of a series of sales, returns and exchanges
-(against a slow model); which of two items with the same sale price joins a bundle; that no other
-bundling would cost a customer less; that an item in no offer is refunded at least what it cost, if
-no multi-buy was broken; that an even swap is free; what a shift earns, and that shifts don't
-overlap; what each role may do; finding an account by its name; and races, crashes and retries.
+(against a slow model); that the order of scanning changes neither a sale's total nor the allowance
+that it uses; which of two items with the same sale price joins a bundle; that no other bundling
+would cost a customer less; that an offer with a waiver costs no more when something else is returned
+or exchanged; that an even swap is free; what a shift earns, and that shifts don't overlap; what each
+role may do; finding an account by its name; and races, crashes and retries.

@@ -1,14 +1,15 @@
 # Notes
 
 ## Open questions
-- **Should an old receipt keep what it waived on an item in no offer?** It does, until that item comes
-  back, and another size takes it over. That's an exception to the second half of rule 10. Without
-  it, the item would cost more than it shows, and swapping its size wouldn't be free.
+- **Should an exchange for something quite different reuse a closed season's allowance?** It does,
+  since an exchange may reuse what its receipt already uses. So a worker can buy anything just before
+  a close, and exchange it later for what they want. Only a return lets that allowance expire.
 
 ## Rules that must always hold
 1. I never pay more for a basket than an ordinary customer would, nor for what I keep of it.
 2. I'm never refunded more than I paid, and a return never costs me money.
-3. If I return everything, I get back all my money and exactly the allowance that I used.
+3. If I return everything on a receipt, however many closes later, I get back all my money, and my
+   rows are as if it had never used any allowance.
 4. The discounts on my lines add up to the basket's discount, to the cent.
 5. I never get more staff discount than my shifts have earned, and the workwear allowance is kept
    apart from the general one.
@@ -18,7 +19,10 @@
    that it uses.
 9. What I bought at one time never uses more allowance than I had then.
 10. An item in no offer always refunds me at least what it cost. Only an offer that has lost an item
-    has anything waived.
+    has anything waived, apart from what an old receipt had already waived.
+11. What has expired is never spent.
+12. In every row, `carried_in` plus `earned` equals `used` plus `expired` plus `left`, and nothing is
+    negative.
 
 ## Other rules
 Pricing
@@ -82,14 +86,34 @@ Returns and exchanges
 Receipts that were saved by an earlier version
 - One stays as it is until it's next changed. A line cost what it shows, and all its lines count as
   bought together, with what the worker had at its sale or latest exchange.
+- It keeps what it waived on an item in no offer until that item comes back, and another size takes
+  that over.
+
+Seasons (each rule is for each of the two allowances)
+- Seasons are numbered from 1, and one is always open. What was saved before there were seasons
+  belongs to season 1.
+- A close is for all workers at once, and for good. Each carries on what they have left, up to the
+  carry-over, and the rest expires.
+- A worker who is disabled at a close carries nothing from that season, even if they're enabled later.
+- Receipts are priced without what has expired. A return or an exchange may still reuse what its
+  receipt already uses, and that stays in the season that it was drawn from.
+- A rise in a receipt's use counts in the open season. A fall goes back to the seasons that the receipt
+  drew on, latest first. Only the net change of a return or an exchange counts.
+- What goes back to a closed season is carried on as far as the worker's carry-over had room, through
+  each later close too. The rest expires, and is the transaction's `allowance_expired`.
+- Rows, totals and `has_left` show how things stand now, so a closed season's can still change. A
+  worker has a row of zeros for each season before they joined.
+- A preview of a close shows the time of the preview as `closed_at`.
 
 Shifts and accounts
 - Nothing is earned or sold until a manager sets a policy. A shift earns the policy's flat amounts
   when it's recorded, whatever its length.
 - A manager is trusted on a shift's date and length, so there's no shortest or oldest shift.
-- Allowance doesn't expire. A manager disables a worker who has left.
+- A shift counts in the season that's open when it's recorded, whatever its date.
+- A manager disables a worker who has left.
 - A shift has to be over, last at most 24 hours, and overlap no other of that worker's.
-- A shift can't be withdrawn if the worker would then have used more than they'd earned.
+- Withdrawing a shift takes it from its season, and what expired and was carried is worked out again.
+  That's refused if any season would then have used more than it carried in and earned.
 - A manager can add accounts up to their own role, and reset or disable only those below it.
   Accounts are never removed, and their roles don't change.
 - An account's name may be an email address. No mail is sent to it.

@@ -1,5 +1,10 @@
-// A worker's allowance: how much staff discount they have earned, and how much of it they've used.
+// A worker's allowance: how much staff discount they have earned, how much of it they've used, and
+// how much expired as each season closed.
+part season_rules
+
 import json { Json }
+import server/store
+import ./policy { Pot }
 
 // An amount of money, in cents.
 pub type Cents = Int where 0 <= it
@@ -25,34 +30,146 @@ pub fn Amounts.covers(self, other: Amounts) -> Bool {
   other.general <= @general and other.workwear <= @workwear
 }
 
-pub data Allowance { earned: Amounts = Amounts {}, used: Amounts = Amounts {} }
-  where used.general <= earned.general and used.workwear <= earned.workwear
+pub type Season = Int where 1 <= it
 
-pub fn Allowance.remaining(self) -> Amounts { @earned.minus(@used) }
-
-pub fn Allowance.spend(self, amounts: Amounts) -> Allowance {
-  Allowance { earned: @earned, used: @used.plus(amounts) }
+// These add up every season from the first to some later one. So a season in which nothing happened
+// has the same `earned` and `used` as the one before it.
+pub data Totals {
+  earned: Amounts = Amounts {},
+  used: Amounts = Amounts {},
+  expired: Amounts = Amounts {},
 }
 
-pub fn Allowance.release(self, amounts: Amounts) -> Allowance {
-  Allowance { earned: @earned, used: @used.minus(amounts) }
+// `carry_over` is the most that this worker could carry on from the season.
+pub data Close { totals: Totals, carry_over: Amounts }
+
+fn totals_after(closes: [Close], count: Int) -> Totals {
+  if count == 0 { Totals {} } else { closes[count - 1].totals }
 }
 
-pub fn Allowance.with_shift(self, earned: Amounts) -> Allowance {
-  Allowance { earned: @earned.plus(earned), used: @used }
+// `earned` and `used` cover all seasons. The season after the last of `closes` is open.
+pub type Allowance {
+  pub readonly earned: Amounts = Amounts {},
+  pub readonly used: Amounts = Amounts {},
+  pub readonly closes: List<Close> = [],
+}
+  // allow(slow-guard): it's a few comparisons for each season
+  claim every at in 0..@closes.size { @closes[at].follows(totals_after(@closes, at)) }
+  claim totals_after(@closes, @closes.size).can_reach(@earned, @used)
+
+pub Allowance is store.Row
+
+pub fn Allowance.empty() -> Allowance { Allowance {} }
+
+pub fn Allowance.open_season(self) -> Season { @closes.size + 1 }
+
+pub fn Allowance.expired(self) -> Amounts { totals_after(@closes, @closes.size).expired }
+
+pub fn Allowance.remaining(self) -> Amounts { @earned.minus(@used).minus(@expired()) }
+
+// The totals up to the end of this season, or up to now if it hasn't closed.
+pub fn Allowance.through(self, season: Season) -> Totals {
+  if season <= @closes.size { return @closes[season - 1].totals }
+  Totals { earned: @earned, used: @used, expired: @expired() }
 }
 
-// Returns none if the worker has used more than their other shifts earned.
-pub fn Allowance.without_shift(self, earned: Amounts) -> Allowance? {
-  if not @remaining().covers(earned) { return none }
-  Allowance { earned: @earned.minus(earned), used: @used }
+pub fn Allowance.spend(take self, amounts: Amounts) -> Allowance {
+  proved require @remaining().covers(amounts)
+
+  Allowance { ..self, used: @used.plus(amounts) }
 }
 
-test "each allowance has its own remainder" {
-  allowance = Allowance {
-    earned: Amounts { general: 500, workwear: 300 },
-    used: Amounts { general: 500, workwear: 100 },
+pub fn Allowance.release(take self, amounts: Amounts) -> Allowance {
+  require @row(@open_season()).used.covers(amounts)
+
+  Allowance { ..self, used: @used.minus(amounts) }
+}
+
+pub fn Allowance.with_shift(take self, earned: Amounts) -> Allowance {
+  Allowance { ..self, earned: @earned.plus(earned) }
+}
+
+// Closes the open season. What remains is carried on, up to `carry_over`, and the rest expires.
+pub fn Allowance.close(edit self, carry_over: Amounts) {
+  claim @earned == old @earned and @used == old @used
+  claim @closes == old @closes + [Close { totals: @through(old @open_season()), carry_over }]
+  claim @remaining() == (old self).remaining().at_most(carry_over)
+
+  expired = @earned.minus(@used).minus(@remaining().at_most(carry_over))
+  @closes.push(Close { totals: Totals { earned: @earned, used: @used, expired }, carry_over })
+}
+
+// Moves on to these totals in the open season, or returns false if that would overdraw it.
+fn Allowance.advance(edit self, earned: Amounts, used: Amounts) -> Bool {
+  require earned.covers(@earned) and used.covers(@used)
+
+  if not earned.covers(used.plus(@expired())) { return false }
+  @earned = earned
+  @used = used
+  true
+}
+
+// Works out again what expired at each of these closes. Returns none if some season would have used
+// more than it carried in and earned.
+fn reworked(closes: [Close], earned: Amounts, used: Amounts) -> Allowance? {
+  claim if result is some(made) {
+    made.earned == earned
+      and made.used == used
+      and made.closes.size == closes.size
+      and every at in 0..closes.size { made.closes[at].is_rework_of(closes[at]) }
   }
 
-  expect allowance.remaining() == Amounts { general: 0, workwear: 200 }
+  var allowance = Allowance {}
+  for close in closes {
+    if not allowance.advance(close.totals.earned, close.totals.used) { return none }
+    allowance.close(close.carry_over)
+  }
+
+  if allowance.advance(earned, used) { allowance } else { none }
+}
+
+// Takes back what a shift earned in this season. Returns none if it's already used.
+pub fn Allowance.without_shift(self, season: Season, earned: Amounts) -> Allowance? {
+  require season <= @open_season()
+  claim if result is some(made) { made.is_without_shift(self, season, earned) }
+
+  closes = List.filled_by(@closes.size, at => {
+    var close = @closes[at]
+    if at + 1 >= season { close.totals.earned = close.totals.earned.minus(earned) }
+    close
+  })
+
+  reworked(closes, @earned.minus(earned), @used)
+}
+
+// One season of an allowance. `left` is what's carried on, or what remains if the season is open.
+pub data Row is Json {
+  carried_in: Amounts = Amounts {},
+  earned: Amounts = Amounts {},
+  used: Amounts = Amounts {},
+  expired: Amounts = Amounts {},
+  left: Amounts = Amounts {},
+}
+
+fn Totals.left(self) -> Amounts { @earned.minus(@used).minus(@expired) }
+
+pub fn Allowance.row(self, season: Season) -> Row {
+  require season <= @open_season()
+  claim result.balances(:general) and result.balances(:workwear)
+
+  // A closed season carries on all that it can, and nothing expires while a season is open.
+  claim if season < @open_season() {
+    result.left == result.left.plus(result.expired).at_most(@closes[season - 1].carry_over)
+  } else {
+    result.expired == Amounts {} and result.left == @remaining()
+  }
+
+  (before, after) = (totals_after(@closes, season - 1), @through(season))
+  Row {
+    carried_in: before.left(),
+    earned: after.earned.minus(before.earned),
+    used: after.used.minus(before.used),
+    expired: after.expired.minus(before.expired),
+    left: after.left(),
+  }
 }

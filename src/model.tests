@@ -335,7 +335,7 @@ type Step =
 type Steps = List<Step> where it.size <= 20
 
 data World {
-  allowance: Allowance = Allowance {},
+  allowance: Allowance = Allowance.empty(),
   receipts: List<Receipt> = [],
   left: Pots = [0, 0],
   models: List<ModelReceipt> = [],

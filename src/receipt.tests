@@ -11,7 +11,7 @@ import ./samples {
 data Shopper { receipt: Receipt, allowance: Allowance }
 
 fn buy(items: [Item], earned: Cents) -> Shopper {
-  var allowance = Allowance { earned: Amounts { general: earned } }
+  var allowance = Allowance.empty().with_shift(Amounts { general: earned })
   receipt = sell(numbered(items), edit allowance)
   Shopper { receipt, allowance }
 }
@@ -281,7 +281,7 @@ fn to_items(products: [Product], offer: Offer) -> List<Item> {
 }
 
 fn buy_with_both(items: [Item], earned: Cents) -> Shopper {
-  var allowance = Allowance { earned: Amounts { general: earned, workwear: earned } }
+  var allowance = Allowance.empty().with_shift(Amounts { general: earned, workwear: earned })
   Shopper { receipt: sell(numbered(items), edit allowance), allowance }
 }
 

@@ -50,10 +50,12 @@ fn record(caller: Manager, request: Request, name: Str, new: NewShift) -> Respon
 
     policy = state.policy()
     earned = Amounts { general: policy.general.per_shift, workwear: policy.workwear.per_shift }
-    shift = Shift { worker: worker.id, start: new.start, end: new.end, earned }
+    allowance = state.allowance(worker.id)
+    season = allowance.open_season()
+    shift = Shift { worker: worker.id, start: new.start, end: new.end, earned, season }
     id = tx.new_id()
     state.shifts.insert(id, shift)
-    state.allowances.put(worker.id, state.allowance(worker.id).with_shift(earned))
+    state.allowances.put(worker.id, allowance.with_shift(earned))
     Created(view(id, shift)).respond()
   })
 }
@@ -64,7 +66,7 @@ fn withdraw(caller: Manager, request: Request, name: Str, id: Str) -> Response {
   database.write(request, caller, (state, _) => {
     shift = error.found(state.shifts.get(id))
     if shift.worker != worker.id { fail error.not_found() }
-    allowance = state.allowance(worker.id).without_shift(shift.earned)
+    allowance = state.allowance(worker.id).without_shift(shift.season, shift.earned)
       else fail error.conflict("What that shift earned is already used.", code: "already_used")
 
     state.shifts.remove(id)

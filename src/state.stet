@@ -3,14 +3,15 @@ import error
 import server/saved_state { Tx }
 import server/store
 import ./access { Role }
-import ./allowance { Allowance, Amounts }
+import ./allowance { Allowance, Amounts, Season }
 import ./basket
 import ./history { Transaction }
 import ./policy { Policy, Rates }
 import ./receipt { Receipt }
 
-// `earned` is what the policy gave for a shift when this one was recorded.
-pub data Shift { worker: Text, start: Moment, end: Moment, earned: Amounts }
+// `earned` is what the policy gave for a shift when this one was recorded, and `season` is the one
+// that was open then.
+pub data Shift { worker: Text, start: Moment, end: Moment, earned: Amounts, season: Season = 1 }
 
 pub data ShiftIndexes { start: store.Index<(Text, Moment)> }
 
@@ -51,7 +52,9 @@ pub fn State.policy(self) -> Policy {
 }
 
 // A worker has no row until their first shift.
-pub fn State.allowance(self, worker: Str) -> Allowance { @allowances.get(worker) else Allowance {} }
+pub fn State.allowance(self, worker: Str) -> Allowance {
+  @allowances.get(worker) else Allowance.empty()
+}
 
 inline fn earned_matches(before: State, after: State, part: pure fn(Amounts) -> Int) -> Bool {
   after.shifts.totals_match(

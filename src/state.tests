@@ -16,10 +16,12 @@ fn refusal(role: Role, make_edit: fn(edit State), before: State = State {}) -> T
 
 const some_amounts = [Amounts { general: 5 }, Amounts { workwear: 5 }]
 
+fn earning(earned: Amounts) -> Allowance { Allowance.empty().with_shift(earned) }
+
 fn add_shift(edit state: State, earned: Amounts) {
   start = Moment.epoch()
   state.shifts.put("s", Shift { worker: "ann", start, end: start + 8h, earned })
-  state.allowances.put("ann", Allowance { earned })
+  state.allowances.put("ann", earning(earned))
 }
 
 test "only a manager sets the policy" {
@@ -35,13 +37,13 @@ test "allowance comes only from shifts that a manager records" {
   expect refusal(:manager, state => add_shift(edit state, earned)) is none
   expect refusal(:register, state => add_shift(edit state, earned))
     == "only a manager records shifts"
-  expect refusal(:manager, state => state.allowances.put("ann", Allowance { earned }))
+  expect refusal(:manager, state => state.allowances.put("ann", earning(earned)))
     == "a worker has earned just what their shifts add up to"
 }
 
 // Returns the allowance that's left, without saving it.
 fn add_purchase(edit state: State, earned: Amounts, worker: Str = "ann") -> Allowance {
-  var allowance = Allowance { earned }
+  var allowance = earning(earned)
   sold = receipt.sell(numbered([item(100), workwear(100)]), edit allowance)
   state.purchases.put("p", Purchase { worker, at: Moment.epoch(), receipt: sold })
   state.transactions.put(
@@ -120,7 +122,7 @@ test "a worker who has left draws no more allowance" {
   }
 
   var before = State {}
-  before.allowances.put(worker, Allowance { earned })
+  before.allowances.put(worker, earning(earned))
   var after = copy before
   after.allowances.put(worker, add_purchase(edit after, earned, worker))
   saved_state.run_rules(before, after, edit tx)

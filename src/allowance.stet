@@ -79,12 +79,6 @@ pub fn Allowance.spend(take self, amounts: Amounts) -> Allowance {
   Allowance { ..self, used: @used.plus(amounts) }
 }
 
-pub fn Allowance.release(take self, amounts: Amounts) -> Allowance {
-  require @row(@open_season()).used.covers(amounts)
-
-  Allowance { ..self, used: @used.minus(amounts) }
-}
-
 pub fn Allowance.with_shift(take self, earned: Amounts) -> Allowance {
   Allowance { ..self, earned: @earned.plus(earned) }
 }
@@ -140,6 +134,33 @@ pub fn Allowance.without_shift(self, season: Season, earned: Amounts) -> Allowan
   })
 
   reworked(closes, @earned.minus(earned), @used)
+}
+
+// Changes one receipt's use from `before` to `after`. `by_close` is how much of `before` counts in
+// the seasons up to each close. A fall comes off the latest of them first, so none keeps more than
+// `after`, and a rise counts in the open season.
+pub fn Allowance.redraw(self, before: Amounts, by_close: [Amounts], after: Amounts) -> Allowance {
+  require by_close.size == @closes.size
+  claim result.earned == @earned and result.has_same_closes(self)
+  claim result.used.plus(before) == @used.plus(after)
+  claim every at in 0..@closes.size {
+    (was, now) = (@closes[at].totals, result.closes[at].totals)
+    now.earned == was.earned and every pot: Pot {
+      now.used.of(pot) == was.used.of(pot) - max(by_close[at].of(pot) - after.of(pot), 0)
+    }
+  }
+
+  // Nothing that had expired comes back.
+  claim result.expired().covers(@expired())
+
+  closes = List.filled_by(@closes.size, at => {
+    var close = @closes[at]
+    close.totals.used = close.totals.used.minus(by_close[at]).plus(by_close[at].at_most(after))
+    close
+  })
+
+  reworked(closes, @earned, @used.minus(before).plus(after))
+    else panic("a receipt rises by no more than what remains")
 }
 
 // One season of an allowance. `left` is what's carried on, or what remains if the season is open.

@@ -1,6 +1,7 @@
 // Compares sales, returns and exchanges with a slow model of the rules in README.md and NOTES.md.
 // The model calls none of the pricing code, and works out every line and every entry of the
 // history.
+import arrays
 import ./allowance { Allowance, Amounts }
 import ./basket { CheapestOff, FixedPrice, Item, Offer }
 import ./history { Figures, LineChange }
@@ -413,4 +414,144 @@ test "receipts agree with the model, and returning everything undoes them" (
   for at in 0..world.receipts.size { world.revise(at, 0xffff, none) }
   expect world.allowance.used == Amounts {}
   expect world.receipts.all(real => real.refunded == real.charged)
+}
+
+// The rest of this file adds seasons. It keeps each season's own figures, as the rules are worded,
+// where the program keeps running totals.
+data ModelSeason { earned: Pots = [0, 0], carry_over: Pots? = none }
+data ModelShift { season: Int, earned: Amounts }
+
+// `draws` has, for each receipt, what it has drawn on each season.
+data Books {
+  seasons: List<ModelSeason> = [ModelSeason {}],
+  shifts: List<ModelShift> = [],
+  draws: List<List<Pots>> = [],
+}
+
+// Each season's carried in, earned, used, expired and left. One that's overdrawn has a negative
+// `left`.
+fn Books.rows(self, pot: Int) -> List<[Int; 5]> {
+  var rows = List<[Int; 5]>(), carried_in = 0
+  for at, season in @seasons {
+    used = @draws.sum(drawn => if at < drawn.size { drawn[at][pot] } else { 0 })
+    unused = carried_in + season.earned[pot] - used
+    left = if season.carry_over is some(most) { min(unused, most[pot]) } else { unused }
+    rows.push([carried_in, season.earned[pot], used, unused - left, left])
+    carried_in = left
+  }
+
+  rows
+}
+
+fn Books.left(self) -> Pots {
+  [@rows(0)[@seasons.size - 1][4], @rows(1)[@seasons.size - 1][4]]
+}
+
+fn Books.earn(edit self, shift: ModelShift, sign: Int) {
+  for pot in 0..2 {
+    @seasons[shift.season].earned[pot] += sign * pots(shift.earned)[pot]
+  }
+}
+
+// A rise counts in the open season, and a fall goes back to the latest seasons first.
+fn Books.set_use(edit self, receipt: Int, used: Pots) {
+  @draws.grow_to(receipt + 1, [])
+  open = @seasons.size - 1
+  edit drawn = @draws[receipt]
+  drawn.grow_to(open + 1, [0, 0])
+  for pot in 0..2 {
+    var change = used[pot] - drawn.sum(amounts => amounts[pot])
+    for at in reverse 0..=open {
+      moved = max(change, -drawn[at][pot])
+      drawn[at][pot] += moved
+      change -= moved
+    }
+  }
+}
+
+fn rows_of(allowance: Allowance, pot: Int) -> List<[Int; 5]> {
+  List.filled_by(allowance.open_season(), at => {
+    row = allowance.row(at + 1)
+    arrays.map([row.carried_in, row.earned, row.used, row.expired, row.left], it => pots(it)[pot])
+  })
+}
+
+// A worker who has left at a close is back for the next step.
+type Event =
+  | step(Step)
+  | shift_and_step(general: Earnings, workwear: Earnings, step: Step)
+  | close(general: Earnings, workwear: Earnings)
+  | leave_and_close
+  | withdraw(shift: u8)
+
+type Events = List<Event> where it.size <= 24
+
+fn World.take_step_with(edit self, step: Step, edit books: Books) {
+  @take_step(step)
+  if step is :shift(general, workwear) {
+    shift = ModelShift { season: books.seasons.size - 1, earned: Amounts { general, workwear } }
+    books.earn(shift, 1)
+    books.shifts.push(shift)
+  }
+
+  for at, model in @models { books.set_use(at, used_by(model.lines)) }
+}
+
+fn World.close(edit self, carry_over: Amounts, edit books: Books) {
+  @allowance.close(carry_over)
+  books.seasons[books.seasons.size - 1].carry_over = pots(carry_over)
+  books.seasons.push(ModelSeason {})
+}
+
+fn World.withdraw(edit self, which: u8, edit books: Books) {
+  if books.shifts.is_empty() { return }
+  var without = copy books
+  shift = without.shifts.remove(which % books.shifts.size)
+  without.earn(shift, -1)
+  made = @allowance.without_shift(shift.season + 1, shift.earned)
+  expect (made is none) == [0, 1].any(pot => without.rows(pot).any(row => row[4] < 0))
+  @allowance = made else return
+  books = without
+}
+
+fn World.meet(edit self, event: Event, edit books: Books) {
+  match event {
+    :step(step) => @take_step_with(step, edit books)
+    :shift_and_step(general, workwear, step) => {
+      @take_step_with(:shift(general, workwear), edit books)
+      @take_step_with(step, edit books)
+    }
+    :close(general, workwear) => @close(Amounts { general, workwear }, edit books)
+    :leave_and_close => @close(Amounts {}, edit books)
+    :withdraw(which) => @withdraw(which, edit books)
+  }
+
+  @left = books.left()
+  expect pots(@allowance.remaining()) == @left
+  for pot in 0..2 {
+    expect rows_of(@allowance, pot) == books.rows(pot)
+    expect books.rows(pot).all(row => row.all(amount => amount >= 0))
+  }
+
+  for at, real in @receipts {
+    expect real.kept.map(history.figures) == @models[at].lines.map(line => line.figures())
+  }
+}
+
+test "seasons agree with the model, and returning a receipt leaves no trace in them" (
+  first: Products,
+  earned: (Earnings, Earnings),
+  events: Events,
+) {
+  var world = World {}, books = Books {}
+  opening: List<Event> = [:shift_and_step(earned.0, earned.1, :buy(first))]
+  for event in opening + events { world.meet(event, edit books) }
+
+  for at in 0..world.receipts.size {
+    var untouched = copy books
+    untouched.draws[at] = []
+    world.meet(:step(:give_back(u8(at), 0xffff)), edit books)
+    expect world.receipts[at].refunded == world.receipts[at].charged
+    for pot in 0..2 { expect rows_of(world.allowance, pot) == untouched.rows(pot) }
+  }
 }

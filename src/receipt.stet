@@ -1,6 +1,8 @@
 // A receipt: what a worker has bought, what they've paid for it and how much allowance it uses.
+part draws
+
 import server/store
-import ./allowance { Allowance, Amounts, Cents }
+import ./allowance { Allowance, Amounts, Cents, Season }
 import ./basket { Item }
 import ./budget { Budget, Limit }
 import ./pricing { items_of, Line }
@@ -9,6 +11,7 @@ import ./repricing
 // `budget` is the allowance that the worker had at the sale, or at the latest exchange. A return
 // can't use more than that, so bringing back one item doesn't spend later shifts on an old receipt.
 // An exchange replaces it, and the old one goes in `limits`, for the lines that it was set for.
+// `season` is that of the sale, and draws.stet says how `used_by_close` follows later ones.
 pub type Receipt {
   pub readonly kept: List<Line>,
   pub readonly returned: List<Item> = [],
@@ -17,6 +20,8 @@ pub type Receipt {
   pub readonly used: Amounts,
   pub readonly budget: Amounts,
   pub readonly limits: List<Limit> = [],
+  pub readonly season: Season = 1,
+  pub readonly used_by_close: List<Amounts> = [],
 }
   claim @refunded <= @charged
   // The lines account for every cent that was paid, and for all the allowance that's used.
@@ -29,6 +34,9 @@ pub type Receipt {
   // No number is on two of the lines that are kept, and the next to be given out is on none.
   claim every at in 1..@kept.size { @kept[at - 1].item.line < @kept[at].item.line }
   claim every line in @kept { 1 <= line.item.line <= @kept.size + @returned.size }
+  // It has drawn no less than nothing on each season.
+  claim every at in 1..@used_by_close.size { @used_by_close[at].covers(@used_by_close[at - 1]) }
+  claim every amounts in @used_by_close { @used.covers(amounts) }
 
 pub Receipt is store.Row
 
@@ -72,6 +80,10 @@ pub fn sell(items: [Item], edit allowance: Allowance) -> Receipt {
   claim allowance.used == (old allowance).used.plus(result.used)
   claim result.budget == (old allowance).remaining() and result.limits.is_empty()
 
+  // All that it uses counts in the open season.
+  claim allowance.closes == old allowance.closes
+  claim result.season == allowance.open_season() and result.used_by_close.is_empty()
+
   // The worker gets the staff discount, until their allowance runs out.
   claim if pricing.is_enough(Budget { total: (old allowance).remaining() }, items) {
     result.charged == pricing.best_price(basket.groups(items))
@@ -83,7 +95,7 @@ pub fn sell(items: [Item], edit allowance: Allowance) -> Receipt {
   kept = pricing.price(items, Budget { total: budget })
   used = pricing.allowance_used(kept)
   allowance = allowance.spend(used)
-  Receipt { charged: pricing.total(kept), kept, used, budget }
+  Receipt { charged: pricing.total(kept), kept, used, budget, season: allowance.open_season() }
 }
 
 // A line that isn't on the receipt, or has been returned already.
@@ -171,6 +183,8 @@ pub fn Receipt.take_back(edit self, numbers: [Int], edit allowance: Allowance, h
   claim allowance.earned == old allowance.earned
   claim allowance.used.general - @used.general == old (allowance.used.general - @used.general)
   claim allowance.used.workwear - @used.workwear == old (allowance.used.workwear - @used.workwear)
+  claim if succeeds { is_redrawn(old self, self, old allowance, allowance) }
+  claim allowance.expired().covers((old allowance).expired())
 
   // Returning everything gives back all of the money and all of the allowance.
   claim if succeeds and (old @kept).all(line => numbers.has(line.item.line)) {
@@ -182,13 +196,14 @@ pub fn Receipt.take_back(edit self, numbers: [Int], edit allowance: Allowance, h
   total = if has_left { @used } else { allowance.remaining().plus(@used).at_most(@budget) }
   kept = repricing.reprice(@kept, numbers, [], Budget { total, limits: @limits })
   used = pricing.allowance_used(kept)
-  allowance = allowance.release(@used).spend(used)
+  used_by_close = @redraw(used, edit allowance)
   self = Receipt {
     ..self,
     returned: @returned + @items_on(numbers),
     refunded: @charged - pricing.total(kept),
     kept,
     used,
+    used_by_close,
   }
 }
 
@@ -240,6 +255,8 @@ pub fn Receipt.exchange(edit self, numbers: [Int], added: [Item], edit allowance
   claim allowance.earned == old allowance.earned
   claim allowance.used.general - @used.general == old (allowance.used.general - @used.general)
   claim allowance.used.workwear - @used.workwear == old (allowance.used.workwear - @used.workwear)
+  claim if succeeds { is_redrawn(old self, self, old allowance, allowance) }
+  claim allowance.expired().covers((old allowance).expired())
 
   @check_kept(numbers)
   proof stays_in_order(self, numbers, added)
@@ -255,7 +272,7 @@ pub fn Receipt.exchange(edit self, numbers: [Int], added: [Item], edit allowance
 
   difference = pricing.total(kept) - @paid()
   used = pricing.allowance_used(kept)
-  allowance = allowance.release(@used).spend(used)
+  used_by_close = @redraw(used, edit allowance)
   self = Receipt {
     kept,
     returned: @returned + returned,
@@ -264,5 +281,7 @@ pub fn Receipt.exchange(edit self, numbers: [Int], added: [Item], edit allowance
     used,
     budget: budget.total,
     limits: budget.limits,
+    season: @season,
+    used_by_close,
   }
 }

@@ -453,6 +453,46 @@ test "what's waived for an offer is never set against anything outside it" (
   }
 }
 
+// This doesn't look at seasons at all. Whatever she does with her receipt, she can't get more off
+// than she had used at the close, could carry on from it, and has earned since.
+test "what has expired is never spent" (
+  products: Products,
+  earned: u8,
+  carry_over: u8,
+  visits: Visits,
+) {
+  offer = each(two_for(100), three_for_two())
+  var ann = buy_with_both(to_items(products, offer), earned)
+  most = Amounts { general: carry_over, workwear: carry_over }
+  (lasting, earned_before) = (ann.receipt.used.plus(most), ann.allowance.earned)
+  ann.allowance.close(most)
+  for visit in visits {
+    expired = ann.allowance.expired()
+    ann.work_before(visit)
+    ann.make(visit, offer)
+    since = ann.allowance.earned.minus(earned_before)
+    expect lasting.plus(since).covers(ann.receipt.used.plus(ann.allowance.remaining()))
+    expect ann.allowance.expired().covers(expired)
+  }
+}
+
+test "an exchange can give one allowance back to a closed season while it draws on the other" {
+  var ann = buy([item(1000)], earned: 300)
+  ann.allowance.close(Amounts { general: 100 })
+  ann.allowance = ann.allowance.with_shift(Amounts { workwear: 400 })
+  expect ann.swap([1], [workwear(1000)]) == -100
+  expect ann.allowance.row(1).expired == Amounts { general: 200 }
+  expect ann.allowance.row(2).used == Amounts { workwear: 400 }
+  expect ann.allowance.remaining() == Amounts { general: 100 }
+}
+
+test "what a return has let expire can't be drawn again by that receipt" {
+  var ann = buy([item(1000)] + in_offer(three_for_two(), List.filled(3, item(1000))), earned: 300)
+  ann.allowance.close(Amounts {})
+  expect ann.give_back([1]) == 700 and ann.allowance.expired() == Amounts { general: 300 }
+  expect ann.give_back([2]) == 0 and ann.used() == 0
+}
+
 // These test some of `State.rules`. They're here because no other module can make such receipts.
 fn refusal(earlier: Receipt, later: Receipt) -> Text? {
   var before = State {}, tx = saved_state.fake_tx("till", Moment.epoch(), Role.register.rank)

@@ -35,9 +35,11 @@ pub fn account_named(accounts: Members, name: Str) -> Member {
 // A worker whose records the caller may see.
 pub check Worker { pub id: Text, pub name: Text, pub has_left: Bool }
 
+fn is_worker(member: Member) -> Bool { role_of(member) is :worker }
+
 fn find_worker(name: Str) -> Worker {
   member = account_named(database.members(), name)
-  if role_of(member) is not :worker { fail error.not_found() }
+  if not is_worker(member) { fail error.not_found() }
   Worker { id: member.id, name: member.name, has_left: member.disabled }
 }
 
@@ -68,6 +70,12 @@ pub fn caller_name(tx: Tx) -> Text { account(tx, tx.user_id).name }
 
 // Asks again inside a change, since the worker may have been disabled after they were looked up.
 pub fn has_left(tx: Tx, worker: Worker) -> Bool { account(tx, worker.id).disabled }
+
+// The ids of all the workers who are disabled.
+pub fn leavers(tx: Tx) -> Set<Text> {
+  disabled = tx.members.list().items.filter(member => member.disabled and is_worker(member))
+  Set.of(disabled.map(member => member.id))
+}
 
 // Someone else's receipt gets 404, as if it didn't exist.
 pub fn purchase(state: State, worker: Worker, id: Str) -> Purchase {

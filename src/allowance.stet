@@ -172,6 +172,16 @@ pub data Row is Json {
   left: Amounts = Amounts {},
 }
 
+pub fn Row.plus(self, other: Row) -> Row {
+  Row {
+    carried_in: @carried_in.plus(other.carried_in),
+    earned: @earned.plus(other.earned),
+    used: @used.plus(other.used),
+    expired: @expired.plus(other.expired),
+    left: @left.plus(other.left),
+  }
+}
+
 fn Totals.left(self) -> Amounts { @earned.minus(@used).minus(@expired) }
 
 pub fn Allowance.row(self, season: Season) -> Row {

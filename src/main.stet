@@ -15,6 +15,7 @@ import ./checkout
 import ./policy_routes
 import ./privacy
 import ./purchases
+import ./seasons
 import ./shifts
 import ./state { database }
 import ./workers
@@ -26,6 +27,7 @@ fn add_routes(edit router: http.Router<Text>) {
   shifts.add_routes(edit router)
   checkout.add_routes(edit router)
   purchases.add_routes(edit router)
+  seasons.add_routes(edit router)
   router.health("/healthz", () => true)
 }
 

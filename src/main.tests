@@ -585,8 +585,18 @@ fn set_up_worker(customer: Str) -> Customer {
   Customer {
     people: [worker],
     staff: [owner, manager, till],
-    staff_only: ["/accounts/*", "PUT /policy", "POST DELETE /workers/:name/*"],
-    refused: [(till, "/accounts/*"), (till, "PUT /policy"), (till, "/workers/:name/shifts/*")],
+    staff_only: [
+      "/accounts/*",
+      "PUT /policy",
+      "POST DELETE /workers/:name/*",
+      "/seasons/:number/*",
+    ],
+    refused: [
+      (till, "/accounts/*"),
+      (till, "PUT /policy"),
+      (till, "/workers/:name/shifts/*"),
+      (till, "/seasons/:number/*"),
+    ],
     leavers: [(spare, spare.new_request("POST", "/logout", ""))],
   }
 }
@@ -750,5 +760,120 @@ test "what's left of a broken multi-buy draws on the allowance if that earns a r
     made = give_back(till, sale.text_at("id"), [2])
     expect refund(made) == 3000 and column(made, "staff_discount") == [3000]
     expect remaining(ann).0 == 0
+  })
+}
+
+// The carry-over is in dollars.
+fn closing(general: Int, workwear: Int = 0, preview: Bool = false) -> Text {
+  carry_over = json.object().put("general", 100 * general).put("workwear", 100 * workwear)
+  json.object().object("carry_over", carry_over).put("preview", preview).finish()
+}
+
+fn close_season(manager: TestClient, number: Int, general: Int) {
+  expect manager.post("/seasons/{number}/close", closing(general)).status() == 200
+}
+
+// Returns the shifts' ids.
+fn work_days(manager: TestClient, name: Str, count: Int, first: Int = 1) -> List<Text> {
+  List.filled_by(count, at => work(manager, name, first + at).text_at("id"))
+}
+
+// Carried in, earned, used, expired and left, in dollars.
+fn row_at(reply: Reply, path: Str, pot: Str = "general") -> List<Int> {
+  ["carried_in", "earned", "used", "expired", "left"].map(field => {
+    cents = reply.int_at("{path}.{field}.{pot}")
+    expect cents % 100 == 0
+    cents / 100
+  })
+}
+
+// Ann has five shifts and a $100 kettle. Bob has one shift. Cy has two, and is disabled.
+fn staff_of_three() -> Shop {
+  shop = open_shop()
+  for name in ["bob", "cy"] { _ = hire(shop.manager, name, "worker") }
+  for (name, count) in [("ann", 5), ("bob", 1), ("cy", 2)] {
+    _ = work_days(shop.manager, name, count)
+  }
+
+  expect ring_up(shop.till, [scan("kettle", 10_000)]).int_at("transaction.due") == 7000
+  expect shop.manager.post("/accounts/cy/disable", "").status() == 204
+  shop
+}
+
+test "a close carries on what each worker has left, up to the carry-over, and for good" {
+  with_server(() => {
+    Shop { manager, till, ann } = staff_of_three()
+    keyed = manager.with_header("idempotency-key", "close")
+    preview = keyed.post("/seasons/1/close", closing(50, 10, preview: true))
+    expect preview.status() == 200 and row_at(preview, "totals") == [0, 160, 30, 60, 70]
+    expect remaining(ann) == (7000, 5000)
+    open = manager.get("/seasons/1")
+    expect open.json_at("closed_at") == "null" and open.json_at("carry_over") == "null"
+    expect row_at(open, "totals") == [0, 160, 30, 0, 130]
+
+    closed = keyed.post("/seasons/1/close", closing(50, 10))
+    expect closed.status() == 200 and closed.json_at("totals") == preview.json_at("totals")
+    expect row_at(closed, "totals", "workwear") == [0, 80, 0, 60, 20]
+    expect closed.int_at("number") == 1 and closed.text_at("closed_at").starts_with("2027-03-01")
+    expect closed.json_at("carry_over") == `{"general":5000,"workwear":1000}`
+    expect keyed.post("/seasons/1/close", closing(50, 10)).body == closed.body
+
+    expect manager.post("/accounts/cy/enable", "").status() == 204
+    power_loss()
+    start([])
+    expect manager.get("/seasons/1").body == closed.body
+    expect row_at(manager.get("/seasons/2"), "totals") == [70, 0, 0, 0, 70]
+    expect remaining(ann) == (5000, 1000) and remaining(till, "cy") == (0, 0)
+    expect ann.get("/workers/ann").json_at("expired") == `{"general":2000,"workwear":4000}`
+
+    for is_preview in [true, false] {
+      again = manager.post("/seasons/1/close", closing(50, 10, is_preview))
+      expect again.status() == 409 and again.text_at("error") == "already_closed"
+    }
+
+    for unknown in ["3", "0", "-1", "next"] {
+      expect manager.post("/seasons/{unknown}/close", closing(50)).status() == 404
+      expect manager.get("/seasons/{unknown}").status() == 404
+    }
+  })
+}
+
+test "only a manager or the owner closes a season, and only with both parts of the carry-over" {
+  with_server(() => {
+    Shop { manager, till, ann } = open_shop()
+    for client in [ann, till] {
+      expect client.post("/seasons/1/close", closing(50)).status() == 403
+      expect client.get("/seasons/1").status() == 403
+    }
+
+    for body in [
+      closing(-1),
+      closing(0, -1),
+      `{"carry_over":{"general":10000001,"workwear":0}}`,
+      `{"carry_over":{"general":5000}}`,
+      `{"carry_over":{"workwear":5000}}`,
+      `{}`,
+    ] {
+      expect manager.post("/seasons/1/close", body).status() == 400
+    }
+
+    expect manager.get("/seasons/2").status() == 404
+    expect log_in("boss").post("/seasons/1/close", closing(100_000, 100_000)).status() == 200
+  })
+}
+
+test "a worker who is disabled loses only the seasons that close meanwhile" {
+  with_server(() => {
+    Shop { manager, till, .. } = open_shop()
+    _ = work(manager, "ann", 1)
+    close_season(manager, 1, 50)
+    _ = manager.post("/accounts/ann/disable", "")
+    expect remaining(till).0 == 2000
+    close_season(manager, 2, 50)
+    _ = manager.post("/accounts/ann/enable", "")
+    _ = work(manager, "ann", 2)
+    close_season(manager, 3, 50)
+    expect remaining(till).0 == 2000
+    expect row_at(manager.get("/seasons/2"), "totals") == [20, 0, 0, 20, 0]
   })
 }

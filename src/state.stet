@@ -27,6 +27,13 @@ pub PurchaseIndexes is store.Indexes<Text, Purchase> {
   fn add_keys(edit self, _id: Text, purchase: Purchase) { @worker.add(purchase.worker) }
 }
 
+// `leavers` are the ids of the workers who were disabled at the close.
+pub data ClosedSeason { closed_at: Moment, carry_over: Amounts, leavers: Set<Text> }
+
+fn ClosedSeason.carry_over_for(self, worker: Str) -> Amounts {
+  if @leavers.has(worker) { Amounts {} } else { @carry_over }
+}
+
 pub type State {
   pub policies: store.Table<Text, Policy> = store.Table(),       // in the order that they were set
   pub allowances: store.Table<Text, Allowance> = store.Table(),  // by the worker's id
@@ -35,6 +42,9 @@ pub type State {
 
   // By the purchase's id, and then in the order that they happened.
   pub transactions: store.Table<(Text, Text), Transaction> = store.Table(),
+
+  // By number. The open season has no row.
+  pub seasons: store.Table<Int, ClosedSeason> = store.Table(),
 }
 
 pub State is store.Tables
@@ -51,9 +61,20 @@ pub fn State.policy(self) -> Policy {
     else fail error.conflict("A manager has to set the policy first.", code: "no_policy")
 }
 
-// A worker has no row until their first shift.
+pub fn State.open_season(self) -> Season { @seasons.size() + 1 }
+
+// A worker has no row until their first shift. A close rewrites nobody's row, so this applies the
+// ones that have come since it was saved.
 pub fn State.allowance(self, worker: Str) -> Allowance {
-  @allowances.get(worker) else Allowance.empty()
+  var allowance = @allowances.get(worker) else Allowance.empty()
+  if allowance.open_season() > @open_season() { panic("a closed season is never removed") }
+  for season in allowance.open_season()..@open_season() {
+    carry_over = @seasons.read(season, closed => closed.carry_over_for(worker))
+      else panic("seasons are closed in order")
+    allowance.close(carry_over)
+  }
+
+  allowance
 }
 
 inline fn earned_matches(before: State, after: State, part: pure fn(Amounts) -> Int) -> Bool {
@@ -113,7 +134,7 @@ pub State is saved_state.Stored {
 
   fn rules(before: State, after: State, edit tx: Tx) {
     // A new table won't compile until it's listed here.
-    State { policies, allowances: _, shifts, purchases, transactions } = after
+    State { policies, allowances: _, shifts, purchases, transactions, seasons } = after
     is_manager = tx.role >= Role.manager.rank
 
     policy_by_manager = policies.all_changes(before.policies, (_, _, _) => is_manager)
@@ -121,6 +142,17 @@ pub State is saved_state.Stored {
 
     shifts_by_manager = shifts.all_changes(before.shifts, (_, _, _) => is_manager)
     tx.guard_rule("only a manager records shifts", shifts_by_manager)
+
+    closed_by_manager = seasons.all_changes(before.seasons, (_, _, _) => is_manager)
+    tx.guard_rule("only a manager closes a season", closed_by_manager)
+
+    closes_are_final = seasons.all_changes(before.seasons, (number, was, _) => {
+      was is none and number == before.open_season()
+    })
+
+    kept_closes_are_final =
+      tx.keeps_rule("only the open season is closed, and that's for good", closes_are_final)
+    proved require kept_closes_are_final
 
     earned_adds_up = earned_matches(before, after, amounts => amounts.general)
       and earned_matches(before, after, amounts => amounts.workwear)

@@ -41,6 +41,23 @@ test "allowance comes only from shifts that a manager records" {
     == "a worker has earned just what their shifts add up to"
 }
 
+fn closed(carry_over: Amounts = Amounts {}) -> ClosedSeason {
+  ClosedSeason { closed_at: Moment.epoch(), carry_over, leavers: Set() }
+}
+
+test "only a manager closes a season, and only the open one" {
+  var before = State {}
+  before.seasons.put(1, closed())
+  expect refusal(:manager, state => state.seasons.put(2, closed()), before) is none
+  expect refusal(:register, state => state.seasons.put(2, closed()), before)
+    == "only a manager closes a season"
+
+  broken = "only the open season is closed, and that's for good"
+  other_terms = closed(Amounts { general: 5 })
+  expect refusal(:owner, state => state.seasons.put(each(0, 1, 3), other_terms), before) == broken
+  expect refusal(:owner, state => state.seasons.remove(1), before) == broken
+}
+
 // Returns the allowance that's left, without saving it.
 fn add_purchase(edit state: State, earned: Amounts, worker: Str = "ann") -> Allowance {
   var allowance = earning(earned)

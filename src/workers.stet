@@ -13,6 +13,7 @@ pub data WorkerView is Json {
   has_left: Bool,
   earned: Amounts,
   used: Amounts,
+  expired: Amounts,
   remaining: Amounts,
 }
 
@@ -28,6 +29,7 @@ pub fn view(state: State, worker: Worker) -> WorkerView {
     has_left: worker.has_left,
     earned: allowance.earned,
     used: allowance.used,
+    expired: allowance.expired(),
     remaining: allowance.remaining(),
   }
 }

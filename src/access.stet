@@ -5,6 +5,7 @@ import server/http { SignedIn }
 import server/members { Member, Members }
 import server/saved_state { Tx }
 import server/verbs
+import ./paging { Page, Wanted }
 import ./state { database, Purchase, State }
 
 // A role may do all that the lower ones may, but only a worker has an allowance. Ranks are stored
@@ -37,10 +38,14 @@ pub check Worker { pub id: Text, pub name: Text, pub has_left: Bool }
 
 fn is_worker(member: Member) -> Bool { role_of(member) is :worker }
 
+fn as_worker(member: Member) -> Worker {
+  Worker { id: member.id, name: member.name, has_left: member.disabled }
+}
+
 fn find_worker(name: Str) -> Worker {
   member = account_named(database.members(), name)
   if not is_worker(member) { fail error.not_found() }
-  Worker { id: member.id, name: member.name, has_left: member.disabled }
+  as_worker(member)
 }
 
 // Workers see only themselves. Another worker's name gets 404, as if nobody had it.
@@ -61,6 +66,22 @@ pub fn worker_for_shifts(caller: SignedIn<Text>, name: Str) -> Worker {
 }
 
 pub fn managed_worker(_: Manager, name: Str) -> Worker { find_worker(name) }
+
+// The workers, in the order of the accounts. This goes one account at a time, since other roles are
+// in between, and each page has to end at the cursor just before the next worker.
+pub fn managed_workers(_: Manager, wanted: Wanted) -> Page<Worker> {
+  accounts = database.members()
+  var found = List<Worker>(), cursor = wanted.from
+  loop {
+    page = accounts.list(cursor, 1)
+    if page.items.first() is some(member) and is_worker(member) {
+      if found.size == wanted.limit { return Page { items: found, next: cursor } }
+      found.push(as_worker(member))
+    }
+
+    cursor = page.next else return Page { items: found, next: none }
+  }
+}
 
 fn account(tx: Tx, id: Str) -> Member {
   tx.members.get(id) else panic("accounts are never removed")

@@ -544,8 +544,9 @@ test "nothing that a worker is sent depends on another's shifts, receipts or all
       () => work_and_shop(manager, till, "ann", 3),
     )
 
+    close_season(manager, 1, 5)
     _ = work_and_shop(manager, till, "bo", 5)
-    for list in ["shifts", "receipts"] {
+    for list in ["shifts", "receipts", "seasons"] {
       next = bo.get("/workers/bo/{list}?limit=1").text_at("next")
       expect bo.get("/workers/bo/{list}?from={next}").int_at("items.size") == 1
     }
@@ -568,6 +569,11 @@ fn with_open_shop(scene: fn()) {
 fn set_up_worker(customer: Str) -> Customer {
   (owner, manager, till) = (log_in("boss"), log_in("mia"), log_in("till"))
   expect add_account(owner, "{customer}-owner", "owner").status() == 201
+  expect add_account(manager, "{customer}-leaver", "worker").status() == 201
+  for action in ["disable", "enable"] {
+    _ = manager.post("/accounts/{customer}-leaver/{action}", "")
+  }
+
   name = "{customer}-Worker"
   same = json.object().put("password", "{name} password").put("new_password", "{name} password")
   _ = hire(manager, name, "worker").put("/password", same.finish())
@@ -834,6 +840,7 @@ test "a close carries on what each worker has left, up to the carry-over, and fo
     for unknown in ["3", "0", "-1", "next"] {
       expect manager.post("/seasons/{unknown}/close", closing(50)).status() == 404
       expect manager.get("/seasons/{unknown}").status() == 404
+      expect manager.get("/seasons/{unknown}/workers").status() == 404
     }
   })
 }
@@ -844,6 +851,7 @@ test "only a manager or the owner closes a season, and only with both parts of t
     for client in [ann, till] {
       expect client.post("/seasons/1/close", closing(50)).status() == 403
       expect client.get("/seasons/1").status() == 403
+      expect client.get("/seasons/1/workers").status() == 403
     }
 
     for body in [
@@ -875,5 +883,126 @@ test "a worker who is disabled loses only the seasons that close meanwhile" {
     close_season(manager, 3, 50)
     expect remaining(till).0 == 2000
     expect row_at(manager.get("/seasons/2"), "totals") == [20, 0, 0, 20, 0]
+  })
+}
+
+// The worker's row for each season, newest first.
+fn rows(client: TestClient, name: Str = "ann") -> List<List<Int>> {
+  reply = client.get("/workers/{name}/seasons")
+  count = reply.int_at("items.size")
+  List.filled_by(count, at => {
+    expect reply.int_at("items.{at}.season") == count - at
+    row_at(reply, "items.{at}")
+  })
+}
+
+test "a season lists every worker's row, and a worker's statement lists every season" {
+  with_server(() => {
+    Shop { manager, till, ann } = staff_of_three()
+    expect manager.post("/seasons/1/close", closing(50, 10)).status() == 200
+    dee = hire(manager, "dee", "worker")
+
+    listed = manager.get("/seasons/1/workers")
+    expect listed.int_at("items.size") == 4
+    expected: List<(Text, Bool, List<Int>)> = [
+      ("ann", false, [0, 100, 30, 20, 50]),
+      ("bob", false, [0, 20, 0, 0, 20]),
+      ("cy", true, [0, 40, 0, 40, 0]),
+      ("dee", false, [0, 0, 0, 0, 0]),
+    ]
+
+    for at, (name, has_left, row) in expected {
+      expect listed.text_at("items.{at}.name") == name and row_at(listed, "items.{at}") == row
+      expect listed.json_at("items.{at}.has_left") == "{has_left}"
+    }
+
+    for client in [ann, till, manager] {
+      expect rows(client) == [[50, 0, 0, 0, 50], [0, 100, 30, 20, 50]]
+      seasons = client.get("/seasons")
+      expect seasons.json_at("items.0") == `{"number":2,"closed_at":null,"carry_over":null}`
+      expect seasons.int_at("items.1.carry_over.workwear") == 1000
+      expect not seasons.contains("totals")
+    }
+
+    expect rows(dee, "dee") == [[0, 0, 0, 0, 0], [0, 0, 0, 0, 0]]
+    expect dee.get("/workers/ann/seasons").status() == 404
+    expect manager.get("/workers/mia/seasons").status() == 404
+    expect anonymous().get("/seasons").status() == 401
+  })
+}
+
+// Follows `next` to the end of a list, and returns one field of the items on each page.
+fn pages(client: TestClient, path: Str, limit: Int, field: Str) -> List<List<Text>> {
+  var found = List<List<Text>>(), from = ""
+  loop {
+    page = client.get("{path}?limit={limit}&from={from}")
+    found.push(List.filled_by(page.int_at("items.size"), at => page.json_at("items.{at}.{field}")))
+    if not page.body.contains(`"next"`) { return found }
+    from = page.text_at("next")
+  }
+}
+
+fn in_pages(items: [Text], limit: Int) -> List<List<Text>> {
+  items.chunks(limit).map(page => copy page)
+}
+
+test "seasons and workers are paged, with no page cut short by other accounts" {
+  with_server(() => {
+    Shop { manager, ann, .. } = open_shop()
+    for name in ["zoe", "bob", "cy"] {
+      expect add_account(manager, name, "worker").status() == 201
+      expect add_account(manager, "{name}-till", "register").status() == 201
+    }
+
+    for number in 1..=3 { close_season(manager, number, 50) }
+    for limit in 1..=5 {
+      newest_first = in_pages(["4", "3", "2", "1"], limit)
+      expect pages(ann, "/seasons", limit, "number") == newest_first
+      expect pages(ann, "/workers/ann/seasons", limit, "season") == newest_first
+      expect pages(manager, "/seasons/2/workers", limit, "name")
+        == in_pages([`"ann"`, `"zoe"`, `"bob"`, `"cy"`], limit)
+    }
+
+    // A close between two pages repeats nothing.
+    next = ann.get("/seasons?limit=2").text_at("next")
+    close_season(manager, 4, 50)
+    expect ann.get("/seasons?from={next}").int_at("items.0.number") == 2
+    for odd in ["0", "-1", "6", "x"] {
+      expect ann.get("/seasons?from={odd}").int_at("items.size") == 5
+    }
+  })
+}
+
+fn withdraw(manager: TestClient, name: Str, shift: Str) -> Reply {
+  manager.delete("/workers/{name}/shifts/{shift}")
+}
+
+test "a shift is withdrawn from its own season, unless that would overdraw any season" {
+  with_server(() => {
+    Shop { manager, till, ann } = open_shop()
+    shifts = work_days(manager, "ann", 3)
+    _ = hire(manager, "bo", "worker")
+    first = work(manager, "bo", 1).text_at("id")
+    toaster = till.post("/workers/bo/receipts", "\{\"items\":[{scan("toaster", 5000)}]}")
+    expect toaster.int_at("transaction.due") == 3500
+    close_season(manager, 1, 30)
+
+    expect ring_up(till, [scan("kettle", 10_000)]).int_at("transaction.due") == 7000
+    expect withdraw(manager, "ann", shifts[0]).status() == 204
+    expect rows(ann)[1] == [0, 40, 0, 10, 30]
+    refused = withdraw(manager, "ann", shifts[1])
+    expect refused.status() == 409 and refused.text_at("error") == "already_used"
+
+    // This is dated before the close.
+    late = work(manager, "ann", 4).text_at("id")
+    expect withdraw(manager, "ann", shifts[1]).status() == 204
+    expect rows(ann) == [[20, 20, 30, 0, 10], [0, 20, 0, 0, 20]]
+    expect withdraw(manager, "ann", late).text_at("error") == "already_used"
+
+    later = work_days(manager, "bo", 2, first: 2)
+    expect withdraw(manager, "bo", first).text_at("error") == "already_used"
+    expect remaining(till, "bo").0 == 4500
+    expect withdraw(manager, "bo", later[0]).status() == 204
+    expect rows(till, "bo") == [[5, 20, 0, 0, 25], [0, 20, 15, 0, 5]]
   })
 }

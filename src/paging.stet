@@ -14,3 +14,14 @@ pub Page<T: Json> is Json
 pub fn reply<T: Owned>(take page: store.Page<T>) -> Page<T> {
   Page { items: take page.items, next: page.next }
 }
+
+// Pages through the numbers from `highest` down to 1. As in the store's lists, a `from` that isn't
+// one of theirs gets the first page.
+pub fn count_down<T: Owned>(highest: Int, wanted: Wanted, to_item: fn(Int) -> T) -> Page<T> {
+  first = if wanted.from.to_int() is some(from) and 1 <= from <= highest { from } else { highest }
+  count = min(wanted.limit, first)
+  Page {
+    items: List.filled_by(count, at => to_item(first - at)),
+    next: if count < first { some("{first - count}") } else { none },
+  }
+}

@@ -1,12 +1,17 @@
 // The routes that show workers and their allowances.
+import format { Flat }
 import json { Json }
 import server/http { Request, SignedIn }
 import server/verbs { Verbs }
 import ./access { Worker }
-import ./allowance { Amounts }
+import ./allowance { Amounts, Row, Season }
+import ./paging { Page, Wanted }
 import ./state { database, State }
 
-pub fn add_routes(edit router: http.Router<Text>) { router.read("GET /workers/:name", show) }
+pub fn add_routes(edit router: http.Router<Text>) {
+  router.read("GET /workers/:name", show)
+  router.read("GET /workers/:name/seasons", list_seasons)
+}
 
 pub data WorkerView is Json {
   name: Text,
@@ -32,4 +37,23 @@ pub fn view(state: State, worker: Worker) -> WorkerView {
     expired: allowance.expired(),
     remaining: allowance.remaining(),
   }
+}
+
+pub data SeasonRow is Json { season: Season, row: Flat<Row> }
+
+fn list_seasons(
+  caller: SignedIn<Text>,
+  request: Request,
+  name: Str,
+  wanted: Wanted,
+) -> Page<SeasonRow> {
+  worker = access.worker(caller, name)
+  database.read(request, state => statement(state, worker, wanted))
+}
+
+pub fn statement(state: State, worker: Worker, wanted: Wanted) -> Page<SeasonRow> {
+  allowance = state.allowance(worker.id)
+  paging.count_down(allowance.open_season(), wanted, season => {
+    SeasonRow { season, row: Flat(allowance.row(season)) }
+  })
 }

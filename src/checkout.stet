@@ -36,7 +36,9 @@ fn save(
   is_preview: Bool,
 ) -> Response {
   before = state.purchases.get(id)?.receipt else Receipt.empty()
-  transaction = history.transaction(kind, tx.now, access.caller_name(tx), before, purchase.receipt)
+  expired = allowance.expired().minus(state.allowance(purchase.worker).expired())
+  transaction =
+    history.transaction(kind, tx.now, access.caller_name(tx), before, purchase.receipt, expired)
   view = views.receipt_view(purchase.receipt)
   if is_preview {
     tx.rollback()  // This leaves the request's idempotency key free for the real one.

@@ -35,7 +35,8 @@ pub type Kind = sale | returned | exchange
 pub Kind is Json { returned as "return" }
 
 // `due` is what the register collects, and `refund` is what it pays out. `by` is its account's
-// name. All of this is for the worker to see, so it's sent as it's stored.
+// name. `allowance_expired` is what it gave back to closed seasons and couldn't be carried on. All
+// of this is for the worker to see, so it's sent as it's stored.
 pub data Transaction is Json {
   kind: Kind,
   at: Moment,
@@ -44,6 +45,7 @@ pub data Transaction is Json {
   refund: Cents,
   allowance_used_before: Amounts,
   allowance_used_after: Amounts,
+  allowance_expired: Amounts = Amounts {},
   changes: List<LineChange>,
 }
 
@@ -151,10 +153,12 @@ pub fn transaction(
   by: Str,
   before: Receipt,
   after: Receipt,
+  allowance_expired: Amounts,
 ) -> Transaction {
   claim result.due - result.refund == after.paid() - before.paid()
   claim result.refund <= before.paid() and (result.due == 0 or result.refund == 0)
   claim result.allowance_used_before == before.used and result.allowance_used_after == after.used
+  claim result.allowance_expired == allowance_expired
   claim are_accurate(result.changes, before.kept, after.kept)
   claim are_complete(result.changes, before.kept, after.kept)
 
@@ -166,6 +170,7 @@ pub fn transaction(
     refund: max(before.paid() - after.paid(), 0),
     allowance_used_before: before.used,
     allowance_used_after: after.used,
+    allowance_expired,
     changes: line_changes(before.kept, after.kept),
   }
 }

@@ -1006,3 +1006,132 @@ test "a shift is withdrawn from its own season, unless that would overdraw any s
     expect rows(till, "bo") == [[5, 20, 0, 0, 25], [0, 20, 15, 0, 5]]
   })
 }
+
+// The refund and the general allowance that expired, in cents.
+fn refund_and_expired(reply: Reply) -> (Int, Int) {
+  (refund(reply), reply.int_at("transaction.allowance_expired.general"))
+}
+
+// Returns the receipt's id.
+fn buy_for(till: TestClient, scans: [Text], due: Int) -> Text {
+  sale = ring_up(till, scans)
+  expect sale.int_at("transaction.due") == due
+  expect sale.json_at("transaction.allowance_expired") == `{"general":0,"workwear":0}`
+  sale.text_at("id")
+}
+
+test "what goes back to a closed season is carried on as far as there was room" {
+  with_server(() => {
+    Shop { manager, till, ann } = open_shop()
+    _ = work_days(manager, "ann", 3)
+    id = buy_for(till, List.filled(2, scan("kettle", 10_000)), 14_000)
+    close_season(manager, 1, 50)
+    expect refund_and_expired(give_back(till, id, [1])) == (7000, 0) and remaining(ann).0 == 3000
+
+    preview = till.post("/workers/ann/receipts/{id}/returns", `{"lines":[2],"preview":true}`)
+    expect refund_and_expired(preview) == (7000, 1000) and remaining(ann).0 == 3000
+    made = give_back(till, id, [2])
+    expect refund_and_expired(made) == (7000, 1000) and remaining(ann).0 == 5000
+    expect rows(ann)[1] == [0, 60, 0, 10, 50]
+    expect ann.get("/workers/ann/receipts/{id}/history").json_at("items.2")
+      == made.json_at("transaction")
+  })
+}
+
+test "a size swap stays free after a close, but a return rescues nothing" {
+  with_server(() => {
+    Shop { manager, till, ann } = open_shop()
+    _ = work_days(manager, "ann", 5)
+    id = buy_for(till, [scan("jumper", 10_000)], 7000)
+    close_season(manager, 1, 0)
+    _ = buy_for(till, [scan("kettle", 10_000)], 10_000)
+
+    swapped = swap_for(till, id, 1, scan("large jumper", 10_000))
+    expect swapped.int_at("transaction.due") == 0 and refund_and_expired(swapped) == (0, 0)
+    expect rows(ann)[1] == [0, 100, 30, 70, 0]
+    expect refund_and_expired(give_back(till, id, [2])) == (7000, 3000) and remaining(ann).0 == 0
+  })
+}
+
+test "a rise counts in the open season, and a fall goes back latest first" {
+  with_server(() => {
+    Shop { manager, till, ann } = open_shop()
+    _ = work_days(manager, "ann", 2)
+    id = buy_for(till, [scan("kettle", 10_000)], 7000)
+    close_season(manager, 1, 0)
+    _ = work_days(manager, "ann", 2, first: 3)
+    expect swap_for(till, id, 1, scan("coat", 20_000)).int_at("transaction.due") == 7000
+    expect rows(ann) == [[0, 40, 30, 0, 10], [0, 40, 30, 10, 0]]
+
+    power_loss()
+    start([])
+    expect refund_and_expired(swap_for(till, id, 2, scan("jacket", 15_000))) == (3500, 0)
+    expect rows(ann)[1] == [0, 40, 30, 10, 0] and remaining(ann).0 == 2500
+    expect refund_and_expired(give_back(till, id, [3])) == (10_500, 3000)
+    expect rows(ann) == [[0, 40, 0, 0, 40], [0, 40, 0, 40, 0]]
+  })
+}
+
+test "a bundle that breaks after a close draws only on what was carried on" {
+  with_server(() => {
+    Shop { manager, till, ann } = open_shop()
+    _ = work_days(manager, "ann", 2)
+    id = buy_for(till, List.filled(2, scan("bag", 10_000, "one free")), 10_000)
+    close_season(manager, 1, 10)
+    expect refund(give_back(till, id, [2])) == 1000
+    expect rows(ann) == [[10, 0, 10, 0, 0], [0, 40, 0, 30, 10]]
+    expect refund(give_back(till, id, [1])) == 9000 and remaining(ann).0 == 1000
+  })
+}
+
+test "what goes back has to pass each later close" {
+  with_server(() => {
+    Shop { manager, till, ann } = open_shop()
+    _ = work_days(manager, "ann", 5)
+    id = buy_for(till, [scan("coat", 20_000)], 14_000)
+    close_season(manager, 1, 80)
+    close_season(manager, 2, 50)
+    expect remaining(ann).0 == 4000
+    expect refund_and_expired(give_back(till, id, [1])) == (14_000, 5000)
+    expect rows(ann) == [[50, 0, 0, 0, 50], [80, 0, 0, 30, 50], [0, 100, 0, 20, 80]]
+
+    worker = ann.get("/workers/ann")
+    expect ["earned", "used", "expired", "remaining"].map(it => worker.int_at("{it}.general"))
+      == [10_000, 0, 5000, 5000]
+  })
+}
+
+test "what goes back to a season all expires if the worker was disabled at its close" {
+  is_back = each(false, true)
+  with_server(() => {
+    Shop { manager, till, .. } = open_shop()
+    _ = work_days(manager, "ann", 2)
+    id = buy_for(till, [scan("kettle", 10_000)], 7000)
+    _ = manager.post("/accounts/ann/disable", "")
+    close_season(manager, 1, 50)
+    if is_back { _ = manager.post("/accounts/ann/enable", "") }
+    expect refund_and_expired(give_back(till, id, [1])) == (7000, 3000)
+    expect rows(till) == [[0, 0, 0, 0, 0], [0, 40, 0, 40, 0]]
+  })
+}
+
+test "of two closes that race with a sale, one wins, and the sale is before it or after it" {
+  with_server(() => {
+    Shop { manager, till, ann } = open_shop()
+    _ = work_days(manager, "ann", 2)
+    replies = simulate(only: [], () => tasks.map_index(3, i => {
+      if i == 2 { return ring_up(till, [scan("kettle", 10_000)]) }
+      manager.post("/seasons/1/close", closing(5))
+    }))
+
+    expect replies[..2].map(reply => reply.status()).sorted() == [200, 409]
+    due = replies[2].int_at("transaction.due")
+    expect due is 7000 | 9500
+    expect rows(ann)
+      == if due == 7000 {
+        [[5, 0, 0, 0, 5], [0, 40, 30, 5, 5]]
+      } else {
+        [[5, 0, 5, 0, 0], [0, 40, 0, 35, 5]]
+      }
+  })
+}

@@ -378,7 +378,7 @@ fn World.revise(edit self, at: Int, bits: u16, products: Products?, has_left: Bo
 }
 
 fn check_history(before: Receipt, after: Receipt, model_before: ModelReceipt, model: ModelReceipt) {
-  made = history.transaction(:exchange, Moment.epoch(), "till", before, after)
+  made = history.transaction(:exchange, Moment.epoch(), "till", before, after, Amounts {})
   expect made.changes == model.changes_from(model_before)
   expect made.due == model.charged - model_before.charged
   expect made.refund == model.refunded - model_before.refunded

@@ -498,7 +498,7 @@ fn refusal(earlier: Receipt, later: Receipt) -> Text? {
   var before = State {}, tx = saved_state.fake_tx("till", Moment.epoch(), Role.register.rank)
   before.purchases.put("p", Purchase { worker: "ann", at: Moment.epoch(), receipt: earlier })
   var after = copy before
-  made = history.transaction(:exchange, Moment.epoch(), "till", earlier, later)
+  made = history.transaction(:exchange, Moment.epoch(), "till", earlier, later, Amounts {})
   after.purchases.put("p", Purchase { worker: "ann", at: Moment.epoch(), receipt: later })
   after.transactions.put(("p", "t"), made)
   saved_state.run_rules(before, after, edit tx)
@@ -523,7 +523,7 @@ test "a receipt that leaves out an offer can't be saved" {
   receipt = Receipt { ..Receipt.empty(), charged: pricing.total(kept), kept }
 
   var after = State {}, tx = saved_state.fake_tx("till", Moment.epoch(), Role.register.rank)
-  made = history.transaction(:sale, Moment.epoch(), "till", Receipt.empty(), receipt)
+  made = history.transaction(:sale, Moment.epoch(), "till", Receipt.empty(), receipt, Amounts {})
   after.purchases.put("p", Purchase { worker: "ann", at: Moment.epoch(), receipt })
   after.transactions.put(("p", "t"), made)
   saved_state.run_rules(State {}, after, edit tx)

@@ -65,7 +65,7 @@ fn add_purchase(edit state: State, earned: Amounts, worker: Str = "ann") -> Allo
   state.purchases.put("p", Purchase { worker, at: Moment.epoch(), receipt: sold })
   state.transactions.put(
     ("p", "t"),
-    history.transaction(:sale, Moment.epoch(), "till", Receipt.empty(), sold),
+    history.transaction(:sale, Moment.epoch(), "till", Receipt.empty(), sold, Amounts {}),
   )
   allowance
 }
@@ -102,7 +102,14 @@ fn revise(edit state: State, change: fn(edit Purchase, edit Allowance) fails rec
   before = state.purchases.get("p") else panic("she has a receipt")
   var purchase = copy before, allowance = state.allowance("ann")
   change(edit purchase, edit allowance) catch _ { panic("she has that line") }
-  made = history.transaction(:exchange, Moment.epoch(), "till", before.receipt, purchase.receipt)
+  made = history.transaction(
+    :exchange,
+    Moment.epoch(),
+    "till",
+    before.receipt,
+    purchase.receipt,
+    Amounts {},
+  )
   state.purchases.put("p", purchase)
   state.allowances.put("ann", allowance)
   state.transactions.put(("p", "u"), made)

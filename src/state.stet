@@ -30,10 +30,6 @@ pub PurchaseIndexes is store.Indexes<Text, Purchase> {
 // `leavers` are the ids of the workers who were disabled at the close.
 pub data ClosedSeason { closed_at: Moment, carry_over: Amounts, leavers: Set<Text> }
 
-fn ClosedSeason.carry_over_for(self, worker: Str) -> Amounts {
-  if @leavers.has(worker) { Amounts {} } else { @carry_over }
-}
-
 pub type State {
   pub policies: store.Table<Text, Policy> = store.Table(),       // in the order that they were set
   pub allowances: store.Table<Text, Allowance> = store.Table(),  // by the worker's id
@@ -63,15 +59,22 @@ pub fn State.policy(self) -> Policy {
 
 pub fn State.open_season(self) -> Season { @seasons.size() + 1 }
 
+// The most that this worker could carry on from a season that has closed.
+fn State.carry_over(self, worker: Str, season: Season) -> Amounts {
+  @seasons.read(season, closed => if closed.leavers.has(worker) {
+    Amounts {}
+  } else {
+    closed.carry_over
+  }) else panic("seasons are closed in order")
+}
+
 // A worker has no row until their first shift. A close rewrites nobody's row, so this applies the
 // ones that have come since it was saved.
 pub fn State.allowance(self, worker: Str) -> Allowance {
   var allowance = @allowances.get(worker) else Allowance.empty()
   if allowance.open_season() > @open_season() { panic("a closed season is never removed") }
   for season in allowance.open_season()..@open_season() {
-    carry_over = @seasons.read(season, closed => closed.carry_over_for(worker))
-      else panic("seasons are closed in order")
-    allowance.close(carry_over)
+    allowance.close(@carry_over(worker, season))
   }
 
   allowance
@@ -97,6 +100,38 @@ inline fn used_matches(before: State, after: State, part: pure fn(Amounts) -> In
     totals_before: before.allowances,
     total: allowance => part(allowance.used),
   )
+}
+
+// The same two, for just the seasons up to this one.
+inline fn season_matches(
+  before: State,
+  after: State,
+  season: Season,
+  part: pure fn(Amounts) -> Int,
+) -> Bool {
+  after.shifts.totals_match(
+    before.shifts,
+    key: shift => shift.worker,
+    amount: shift => if shift.season <= season { part(shift.earned) } else { 0 },
+    totals: after.allowances,
+    totals_before: before.allowances,
+    total: allowance => part(allowance.through(season).earned),
+  )
+    and after.purchases.totals_match(
+      before.purchases,
+      key: purchase => purchase.worker,
+      amount: purchase => part(purchase.receipt.used_through(season)),
+      totals: after.allowances,
+      totals_before: before.allowances,
+      total: allowance => part(allowance.through(season).used),
+    )
+}
+
+// An allowance has to know of every close, or it could spend what expired at the ones it missed.
+fn State.has_every_close(self, worker: Str, earlier: Allowance?, later: Allowance) -> Bool {
+  later.open_season() == @open_season() and every at, close in later.closes {
+    close.carry_over == (earlier?.closes.get(at)?.carry_over else @carry_over(worker, at + 1))
+  }
 }
 
 // Each item is still on the receipt, on the same terms, and the list of returns only grows.
@@ -134,7 +169,7 @@ pub State is saved_state.Stored {
 
   fn rules(before: State, after: State, edit tx: Tx) {
     // A new table won't compile until it's listed here.
-    State { policies, allowances: _, shifts, purchases, transactions, seasons } = after
+    State { policies, allowances, shifts, purchases, transactions, seasons } = after
     is_manager = tx.role >= Role.manager.rank
 
     policy_by_manager = policies.all_changes(before.policies, (_, _, _) => is_manager)
@@ -169,6 +204,39 @@ pub State is saved_state.Stored {
     kept_used_adds_up =
       tx.keeps_rule("a worker has used just what their receipts add up to", used_adds_up)
     proved require kept_used_adds_up
+
+    open_season = before.open_season()
+    seasons_add_up = every season in 1..open_season {
+      season_matches(before, after, season, amounts => amounts.general)
+        and season_matches(before, after, season, amounts => amounts.workwear)
+    }
+
+    kept_seasons_add_up =
+      tx.keeps_rule("each season has just its own shifts and use", seasons_add_up)
+    proved require kept_seasons_add_up
+
+    closed_gain_nothing = shifts.all_new_values(
+      before.shifts,
+      shift => shift.season,
+      season => season == open_season,
+    )
+      and purchases.all_changes(before.purchases, (_, was, now) => {
+        later = now?.receipt else return true
+        every season in 1..open_season {
+          (was?.receipt.used_through(season) else Amounts {}).covers(later.used_through(season))
+        }
+      })
+
+    kept_closed_gain_nothing =
+      tx.keeps_rule("a new shift or new use counts in the open season", closed_gain_nothing)
+    proved require kept_closed_gain_nothing
+
+    closes_apply = allowances.all_changes(before.allowances, (worker, was, now) => {
+      now is some(later) and before.has_every_close(worker, was, later)
+    })
+
+    kept_closes_apply = tx.keeps_rule("what has expired is never spent", closes_apply)
+    proved require kept_closes_apply
 
     is_recorded = purchases.all_changes(before.purchases, (id, _, _) => {
       transactions.count_under(id) > before.transactions.count_under(id)

@@ -176,6 +176,64 @@ test "an excluded brand gets no staff discount" {
   }
 }
 
+// Ann earned some allowance, and season 1 has closed with this carry-over.
+fn after_a_close(earned: Amounts, carry_over: Amounts) -> State {
+  var state = State {}
+  add_shift(edit state, earned)
+  state.seasons.put(1, closed(carry_over))
+  state
+}
+
+test "a new shift counts in the open season" {
+  (earned, season) = (each(some_amounts), each(1, 2, 3))
+  broken = refusal(:manager, state => {
+    start = Moment.epoch()
+    state.shifts.put("t", Shift { worker: "ann", start, end: start + 8h, earned, season })
+    state.allowances.put("ann", state.allowance("ann").with_shift(earned))
+  }, after_a_close(earned, earned))
+
+  expect broken == match season {
+    1 => some("each season has just its own shifts and use")
+    2 => none
+    else => some("a new shift or new use counts in the open season")
+  }
+}
+
+test "a sale can't be counted in a closed season" {
+  (earned, is_backdated) = (each(some_amounts), each(true, false))
+  broken = refusal(:register, state => {
+    // The receipt is sold as if season 1 were still open.
+    var allowance = add_purchase(edit state, earned)
+    allowance.close(earned)
+    if not is_backdated { allowance = state.allowance("ann").spend(earned) }
+    state.allowances.put("ann", allowance)
+  }, after_a_close(earned, earned))
+
+  expect broken
+    == if is_backdated {
+      "a new shift or new use counts in the open season"
+    } else {
+      "each season has just its own shifts and use"
+    }
+}
+
+test "an allowance can't be saved without a close, or with another carry-over" {
+  (earned, carry_over) = (each(some_amounts), Amounts { general: 1, workwear: 1 })
+  terms = each(none, some(carry_over), some(earned))
+  broken = refusal(:manager, state => {
+    var allowance = earning(earned)
+    if terms is some(most) { allowance.close(most) }
+    start = Moment.epoch()
+    state.shifts.put("t", Shift { worker: "ann", start, end: start + 8h, earned, season: 2 })
+    state.allowances.put("ann", allowance.with_shift(earned))
+  }, after_a_close(earned, carry_over))
+
+  expect broken == match terms {
+    none => some("each season has just its own shifts and use")
+    some(most) => if most == carry_over { none } else { some("what has expired is never spent") }
+  }
+}
+
 test "a receipt's history is complete, and is never rewritten" {
   var before = State {}
   _ = add_purchase(edit before, Amounts {})

@@ -1,0 +1,2 @@
+
+3963766984 8097 17 2 4730

@@ -1,0 +1,65 @@
+// Runs the built server on data that was saved before there were seasons. In before_seasons/, Ann
+// has five shifts and a $100 kettle, Bo is another worker, and there's a register.
+import exec
+import io
+import json
+import settings
+import web
+
+const saved = embed "before_seasons/"
+
+fn log_in(name: Str) -> web.Client {
+  url = settings.url("URL") else panic("URL isn't set")
+  var api = web.Client { site: web.site(url) }
+  login = json.object().put("name", name).put("password", "a long password").finish()
+  token = api.post_json<json.Tree>("/login", login).at("token").text()
+  api.auth = web.bearer_from_secret(copy token, url)
+  api
+}
+
+fn start() -> exec.Child {
+  io.make_folders("data")
+  for (name, bytes) in saved { io.save("data/{name}", bytes) }
+  program = settings.program("PROGRAM") else panic("PROGRAM isn't set")
+  options = exec.Start { output: :pipe, error: :inherit, overrides: exec.any_environment() }
+  :started(server) = exec.start(program, options) else panic("the server didn't start")
+  if Exec.stream(server, :output)?.next() is none { panic("the server didn't start") }
+  server
+}
+
+// Ann's general rows in cents, newest first.
+fn rows(api: web.Client) -> List<List<Int>> {
+  var found = List<List<Int>>()
+  statement = api.get_json<json.Tree>("/workers/ann/seasons")
+  for row in statement.at("items").items() {
+    fields = ["carried_in", "earned", "used", "expired", "left"]
+    found.push(fields.map(field => row.at(field).at("general").int()))
+  }
+
+  found
+}
+
+fn main() {
+  server = start()
+  (boss, till, ann) = (log_in("boss"), log_in("till"), log_in("ann"))
+  if rows(ann) != [[0, 10_000, 3000, 0, 7000]] or rows(till) != rows(ann) {
+    panic("the old records aren't all in season 1")
+  }
+
+  id = ann.get_json<json.Tree>("/workers/ann/receipts").at("items").item(0).at("id").text()
+  history = ann.get_json<json.Tree>("/workers/ann/receipts/{id}/history")
+  if history.at("items").item(0).at("allowance_expired").json() != `{"general":0,"workwear":0}` {
+    panic("an old transaction doesn't show that nothing expired")
+  }
+
+  // After a close, an old receipt and an old shift still belong to season 1.
+  _ = boss.post("/seasons/1/close", :json(`{"carry_over":{"general":5000,"workwear":0}}`))
+  _ = till.post("/workers/ann/receipts/{id}/returns", :json(`{"lines":[1]}`))
+  shift = ann.get_json<json.Tree>("/workers/ann/shifts").at("items").item(0).at("id").text()
+  _ = boss.request("/workers/ann/shifts/{shift}", web.Request { method: "DELETE" })
+  if rows(ann) != [[5000, 0, 0, 0, 5000], [0, 8000, 0, 3000, 5000]] {
+    panic("the old records didn't go back to season 1")
+  }
+
+  if exec.stop(server, :term, 10s) is not :exited(0) { panic("the server didn't stop cleanly") }
+}

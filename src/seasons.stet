@@ -43,9 +43,7 @@ data SeasonView is Json { summary: Flat<Summary>, totals: Row }
 // A worker who has no allowance saved has only rows of zeros.
 fn totals(state: State, number: Season) -> Row {
   var sum = Row {}
-  for worker in state.allowances.all().keys() {
-    sum = sum.plus(state.allowance(worker).row(number))
-  }
+  for worker in state.allowances.all().keys() { sum = sum.plus(state.row(worker, number)) }
 
   sum
 }
@@ -75,7 +73,7 @@ fn list_workers(
     items = workers.items.map(worker => WorkerRow {
       name: worker.name,
       has_left: worker.has_left,
-      row: Flat(state.allowance(worker.id).row(number)),
+      row: Flat(state.row(worker.id, number)),
     })
 
     Page { items, next: workers.next }

@@ -3,7 +3,7 @@ import error
 import server/saved_state { Tx }
 import server/store
 import ./access { Role }
-import ./allowance { Allowance, Amounts, Season }
+import ./allowance { Allowance, Amounts, Row, Season }
 import ./basket
 import ./history { Transaction }
 import ./policy { Policy, Rates }
@@ -78,6 +78,18 @@ pub fn State.allowance(self, worker: Str) -> Allowance {
   }
 
   allowance
+}
+
+// The same as `allowance(worker).row(season)`, but it stops once the worker has nothing to carry
+// on. A close adds up everyone who ever worked here, and most of them left many seasons ago.
+pub fn State.row(self, worker: Str, season: Season) -> Row {
+  var allowance = @allowances.get(worker) else return Row {}
+  for missed in allowance.open_season()..min(season + 1, @open_season()) {
+    if missed < season and allowance.remaining() == Amounts {} { return Row {} }
+    allowance.close(@carry_over(worker, missed))
+  }
+
+  allowance.row(season)
 }
 
 inline fn earned_matches(before: State, after: State, part: pure fn(Amounts) -> Int) -> Bool {

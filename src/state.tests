@@ -242,3 +242,27 @@ test "a receipt's history is complete, and is never rewritten" {
   expect refusal(:owner, state => state.transactions.remove(("p", "t")), before)
     == "history is never rewritten"
 }
+
+// What Ann earns and then spends in one season, and how it closes.
+data Spell { earned: (u8, u8)?, spent: u8, carry_over: (u8, u8), has_left: Bool }
+type Spells = List<Spell> where it.size <= 8
+
+test "a season's row is the same as in the worker's own statement" (spells: Spells) {
+  var state = State {}
+  for spell in spells {
+    if spell.earned is some((general, workwear)) {
+      allowance = state.allowance("ann").with_shift(Amounts { general, workwear })
+      spent = allowance.remaining().at_most(Amounts { general: spell.spent, workwear: spell.spent })
+      state.allowances.put("ann", allowance.spend(spent))
+    }
+
+    state.seasons.put(state.open_season(), ClosedSeason {
+      ..closed(Amounts { general: spell.carry_over.0, workwear: spell.carry_over.1 }),
+      leavers: if spell.has_left { Set.of(["ann"]) } else { Set() },
+    })
+  }
+
+  for season in 1..=state.open_season() {
+    expect state.row("ann", season) == state.allowance("ann").row(season)
+  }
+}

@@ -7,7 +7,7 @@ import web
 data Login is Json { name: Text, password: Text }
 data Session is Json { token: Text }
 data Amounts is Json { general: Int, workwear: Int }
-data Worker is Json { used: Amounts }
+data Worker is Json { used: Amounts, remaining: Amounts }
 data Receipt is Json { charged: Int, refunded: Int, paid: Int, ordinary_price: Int }
 data Purchase is Json { id: Text, receipt: Receipt }
 
@@ -22,6 +22,7 @@ data Terms is Json { percent: Int, per_shift: Int }
 data Policy is Json { general: Terms, workwear: Terms, excluded_brands: List<Text> }
 
 const max_lines = 500
+const seasons = 200
 const max_price = 10_000_000
 const password = "a long password"
 
@@ -94,6 +95,16 @@ fn break_many_offers(api: web.Client) {
   if last.receipt.paid != count * deal.price { panic("a waiver was set against another item") }
 }
 
+// Each close carries on all that a worker can have.
+fn close_seasons(api: web.Client) {
+  most = json.object().put("general", max_price).put("workwear", max_price)
+  body = json.object().object("carry_over", most).finish()
+  for number in 1..=seasons { _ = api.post("/seasons/{number}/close", :json(body)) }
+  _ = api.get("/seasons?limit=100")
+  _ = api.get("/seasons/{seasons}/workers?limit=100")
+  _ = api.get("/workers/ann/seasons?limit=100")
+}
+
 fn main() {
   url = settings.url("URL") else panic("URL isn't set")
   var api = web.Client { site: web.site(url) }, server = start()
@@ -136,7 +147,9 @@ fn main() {
     panic("the discount is wrong")
   }
 
-  // The receipts are really on the disk.
+  close_seasons(api)
+
+  // The receipts and the seasons are really on the disk.
   _ = exec.stop(server, :kill, 0s)
   server = start()
   for (id, first_kept) in [(sale.id, 3), (second.id, 1)] {
@@ -147,8 +160,10 @@ fn main() {
     _ = api.get("/workers/ann/receipts/{id}/history")
   }
 
-  if api.get_json<Worker>("/workers/ann").used != Amounts { general: 0, workwear: 0 } {
-    panic("the allowance wasn't restored")
+  ann = api.get_json<Worker>("/workers/ann")
+  if ann.used != Amounts { general: 0, workwear: 0 } { panic("the allowance wasn't restored") }
+  if ann.remaining != Amounts { general: max_price, workwear: max_price } {
+    panic("the allowance wasn't carried through every close")
   }
 
   if exec.stop(server, :term, 10s) is not :exited(0) { panic("the server didn't stop cleanly") }

@@ -43,8 +43,9 @@ pub data Totals {
 // `carry_over` is the most that this worker could carry on from the season.
 pub data Close { totals: Totals, carry_over: Amounts }
 
-fn totals_after(closes: [Close], count: Int) -> Totals {
-  if count == 0 { Totals {} } else { closes[count - 1].totals }
+// The totals after this many closes. Allowance's claims call this, so it mustn't be able to panic.
+fn totals_after(closes: [Close], count: Size) -> Totals {
+  closes.get(count - 1)?.totals else Totals {}
 }
 
 // `earned` and `used` cover all seasons. The season after the last of `closes` is open.
@@ -142,7 +143,10 @@ pub fn Allowance.without_shift(self, season: Season, earned: Amounts) -> Allowan
 pub fn Allowance.redraw(self, before: Amounts, by_close: [Amounts], after: Amounts) -> Allowance {
   require by_close.size == @closes.size
   claim result.earned == @earned and result.has_same_closes(self)
-  claim result.used.plus(before) == @used.plus(after)
+  claim every pot: Pot {
+    result.used.of(pot) == @used.of(pot) - before.of(pot) + after.of(pot)
+  }
+
   claim every at in 0..@closes.size {
     (was, now) = (@closes[at].totals, result.closes[at].totals)
     now.earned == was.earned and every pot: Pot {
@@ -187,6 +191,12 @@ fn Totals.left(self) -> Amounts { @earned.minus(@used).minus(@expired) }
 pub fn Allowance.row(self, season: Season) -> Row {
   require season <= @open_season()
   claim result.balances(:general) and result.balances(:workwear)
+
+  // It starts with what the season before it had left.
+  claim every pot: Pot {
+    result.carried_in.of(pot) == if season == 1 { 0 } else { @left_after(season - 1, pot) }
+      and result.left.of(pot) == @left_after(season, pot)
+  }
 
   // A closed season carries on all that it can, and nothing expires while a season is open.
   claim if season < @open_season() {

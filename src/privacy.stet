@@ -1,10 +1,11 @@
-// Proves that a worker's allowance and receipts are shown the same whatever another worker has
-// done. Nothing calls this code. A proof can't compare two walks of a table that has changed, so
-// main.tests tests the lists, and purchases.stet only claims whose rows its two show.
+// Proves that a worker's allowance, seasons and receipts are shown the same whatever another worker
+// has done. Nothing calls this code. A proof can't compare two walks of a table that has changed,
+// so main.tests tests the other lists, and purchases.stet only claims whose rows its two show.
 import error
 import ./access { Worker }
 import ./allowance { Allowance }
 import ./history { Transaction }
+import ./paging { Wanted }
 import ./purchases { PurchaseView }
 import ./state { Purchase, Shift, State }
 import ./workers { WorkerView }
@@ -62,5 +63,20 @@ pub fn others_change_no_reply(
   before = replies(state, worker, id)
   make(edit state, change)
   after = replies(state, worker, id)
+  proof_only(identical(before, after))
+}
+
+pub fn others_change_no_statement(
+  edit state: State,
+  worker: Worker,
+  wanted: Wanted,
+  change: Change,
+) -> ProofOnly<Bool> fails nothing {
+  claim result
+
+  if is_own(state, worker, change) { return proof_only(true) }
+  before = workers.statement(state, worker, wanted)
+  make(edit state, change)
+  after = workers.statement(state, worker, wanted)
   proof_only(identical(before, after))
 }

@@ -188,7 +188,9 @@ pub fn Receipt.take_back(edit self, numbers: [Int], edit allowance: Allowance, h
 
   // Returning everything gives back all of the money and all of the allowance.
   claim if succeeds and (old @kept).all(line => numbers.has(line.item.line)) {
-    @refunded == @charged and @used == Amounts {}
+    @refunded == @charged
+      and @used == Amounts {}
+      and every season: Season { @used_through(season) == Amounts {} }
   }
 
   @check_kept(numbers)

@@ -42,6 +42,20 @@ pub spec fn Allowance.has_same_closes(self, other: Allowance) -> Bool {
     and every at in 0..@closes.size { @closes[at].carry_over == other.closes[at].carry_over }
 }
 
+// More seasons may have closed since `earlier`, but nothing has been earned or used.
+pub spec fn Allowance.continues(self, earlier: Allowance) -> Bool {
+  @earned == earlier.earned
+    and @used == earlier.used
+    and @closes.size >= earlier.closes.size
+    and every at, close in @closes {
+      if at < earlier.closes.size {
+        close == earlier.closes[at]
+      } else {
+        close.totals.earned == @earned and close.totals.used == @used
+      }
+    }
+}
+
 // The shift's season has earned that much less, and each season has used what it had.
 spec fn Allowance.is_without_shift(self, before: Allowance, from: Season, earned: Amounts) -> Bool {
   @has_same_closes(before) and every season: Season {
@@ -54,4 +68,21 @@ spec fn Allowance.is_without_shift(self, before: Allowance, from: Season, earned
 
 pub spec fn Row.balances(self, pot: Pot) -> Bool {
   @carried_in.of(pot) + @earned.of(pot) == @used.of(pot) + @expired.of(pot) + @left.of(pot)
+}
+
+spec fn Allowance.left_after(self, season: Season, pot: Pot) -> Int {
+  totals = @through(season)
+  totals.earned.of(pot) - totals.used.of(pot) - totals.expired.of(pot)
+}
+
+// An allowance depends only on what each season has earned and used, and on the carry-overs. So a
+// receipt that no longer uses anything has left no trace, whatever it used at the time of a close.
+pub proof fn has_no_memory(one: Allowance, other: Allowance) {
+  require one.earned == other.earned, one.used == other.used, one.closes.size == other.closes.size
+  require every at in 0..one.closes.size { one.closes[at].is_rework_of(other.closes[at]) }
+  claim one == other
+
+  prove every count in 0..=one.closes.size {
+    totals_after(one.closes, count) == totals_after(other.closes, count)
+  }
 }

@@ -59,25 +59,48 @@ pub fn State.policy(self) -> Policy {
 
 pub fn State.open_season(self) -> Season { @seasons.size() + 1 }
 
+type Seasons = store.Table<Int, ClosedSeason>
+
+spec fn is_carry_over(amounts: Amounts, seasons: Seasons, worker: Str, season: Int) -> Bool {
+  seasons.row(season) is some(closed)
+    and amounts == if closed.leavers.has(worker) { Amounts {} } else { closed.carry_over }
+}
+
 // The most that this worker could carry on from a season that has closed.
-fn State.carry_over(self, worker: Str, season: Season) -> Amounts {
-  @seasons.read(season, closed => if closed.leavers.has(worker) {
+fn carry_over(seasons: Seasons, worker: Str, season: Season) -> Amounts {
+  claim is_carry_over(result, seasons, worker, season)
+
+  seasons.read(season, closed => if closed.leavers.has(worker) {
     Amounts {}
   } else {
     closed.carry_over
   }) else panic("seasons are closed in order")
 }
 
-// A worker has no row until their first shift. A close rewrites nobody's row, so this applies the
-// ones that have come since it was saved.
-pub fn State.allowance(self, worker: Str) -> Allowance {
-  var allowance = @allowances.get(worker) else Allowance.empty()
-  if allowance.open_season() > @open_season() { panic("a closed season is never removed") }
-  for season in allowance.open_season()..@open_season() {
-    allowance.close(@carry_over(worker, season))
+// A close rewrites nobody's allowance, so this applies the ones that have come since it was saved.
+fn caught_up(saved: Allowance, seasons: Seasons, worker: Str) -> Allowance {
+  require saved.closes.size <= seasons.size()
+  claim result.closes.size == seasons.size() and result.continues(saved)
+  claim every at in saved.closes.size..result.closes.size {
+    is_carry_over(result.closes[at].carry_over, seasons, worker, at + 1)
+  }
+
+  var allowance = saved
+  for season in saved.open_season()..seasons.size() + 1 {
+    invariant allowance.open_season() == season and allowance.continues(saved)
+    invariant every at in saved.closes.size..allowance.closes.size {
+      is_carry_over(allowance.closes[at].carry_over, seasons, worker, at + 1)
+    }
+
+    allowance.close(carry_over(seasons, worker, season))
   }
 
   allowance
+}
+
+// A worker has no row until their first shift.
+pub fn State.allowance(self, worker: Str) -> Allowance {
+  caught_up(@allowances.get(worker) else Allowance.empty(), @seasons, worker)
 }
 
 // The same as `allowance(worker).row(season)`, but it stops once the worker has nothing to carry
@@ -86,7 +109,7 @@ pub fn State.row(self, worker: Str, season: Season) -> Row {
   var allowance = @allowances.get(worker) else return Row {}
   for missed in allowance.open_season()..min(season + 1, @open_season()) {
     if missed < season and allowance.remaining() == Amounts {} { return Row {} }
-    allowance.close(@carry_over(worker, missed))
+    allowance.close(carry_over(@seasons, worker, missed))
   }
 
   allowance.row(season)
@@ -142,7 +165,8 @@ inline fn season_matches(
 // An allowance has to know of every close, or it could spend what expired at the ones it missed.
 fn State.has_every_close(self, worker: Str, earlier: Allowance?, later: Allowance) -> Bool {
   later.open_season() == @open_season() and every at, close in later.closes {
-    close.carry_over == (earlier?.closes.get(at)?.carry_over else @carry_over(worker, at + 1))
+    close.carry_over
+      == (earlier?.closes.get(at)?.carry_over else carry_over(@seasons, worker, at + 1))
   }
 }
 

@@ -1,9 +1,10 @@
 // What's in a basket, how its items fall into groups, and what an ordinary customer pays for them.
-part customer_price, proofs/basket
+part customer_price, proofs/basket, proofs/best_price
 
 import json { Json }
 import ./allowance { Cents }
 import ./policy { Label, Percent, Price, Rates, StaffRate }
+import ./pricing
 
 pub type BundleSize = Int where 2 <= it <= 1000
 
@@ -112,6 +113,7 @@ fn add_groups(edit found: List<Group>, offer: Offer?, items: [Item]) {
   proved require is_dearest_first(items) and items.all(item => item.offer == offer)
   claim found.sum(group => group.customer_price())
     == (old found).sum(group => group.customer_price()) + offer_price(offer, sale_prices(items))
+  claim pricing.best_price(found) == pricing.best_price(old found) + best_in_offer(offer, items)
   claim every item: Item {
     count_in(found, item) == count_in(old found, item) + items.count_of(item)
   }
@@ -122,6 +124,8 @@ fn add_groups(edit found: List<Group>, offer: Offer?, items: [Item]) {
 
     invariant found.sum(group => group.customer_price()) + offer_price(offer, rest)
       == (old found).sum(group => group.customer_price()) + offer_price(offer, sale_prices(items))
+    invariant pricing.best_price(found) + best_in_offer(offer, items[at..])
+      == pricing.best_price(old found) + best_in_offer(offer, items)
     invariant every item: Item {
       count_in(found, item) == count_in(old found, item) + items[..at].count_of(item)
     }
@@ -133,6 +137,8 @@ fn add_groups(edit found: List<Group>, offer: Offer?, items: [Item]) {
       Group { items: [items[at]], offer_saving: 0 }
     }
 
+    proof best_of_first_group(offer, items[at..], group)
+    prove items[at..][group.items.size..] == items[at + group.items.size..]
     at += group.items.size
 
     // The group is the first bundle of what was left, or its first item.
@@ -165,6 +171,7 @@ fn Item.bundling_order(self) -> (Int, Int, Int, Int, Int) {
 pub fn groups(items: [Item]) -> List<Group> {
   claim every item: Item { count_in(result, item) == items.count_of(item) }
   claim result.sum(group => group.customer_price()) == customer_price(items)
+  claim if have_own_lines(items) { pricing.best_price(result) == best_total(items) }
 
   dearest_first = items.sorted_by(item => item.bundling_order())
   by_offer = dearest_first.group_by(item => item.offer)
@@ -173,6 +180,8 @@ pub fn groups(items: [Item]) -> List<Group> {
   for at, entry in entries {
     invariant found.sum(group => group.customer_price())
       == entries[..at].sum(done => offer_price(done.key, prices_in(done.key, items)))
+    invariant pricing.best_price(found)
+      == entries[..at].sum(done => best_of(done.key, dearest_first))
     invariant every item: Item {
       count_in(found, item) == entries[..at].sum(done => done.value.count_of(item))
     }
@@ -183,6 +192,9 @@ pub fn groups(items: [Item]) -> List<Group> {
   }
 
   proof offer_by_offer(items, entries.map(entry => entry.key))
+  proof best_in_any_order(dearest_first, entries.map(entry => entry.key))
+  prove pricing.best_price(found) == best_by_offer(dearest_first)
+  proof only_one_order(items, dearest_first)
   prove every item: Item { count_in(found, item) == items.count_of(item) } by {
     count_by_offers(dearest_first, by_offer, item)
   }

@@ -242,6 +242,10 @@ pub fn price(items: [Item], budget: Budget) -> List<Line> {
     result.sum(line => line.paid()) == best_price(basket.groups(items))
   }
 
+  claim if is_enough(budget, items) and basket.have_own_lines(items) {
+    result.sum(line => line.paid()) == basket.best_total(items)
+  }
+
   // With any budget, the discount only stops where the allowance runs out.
   claim if budget.limits.is_empty() { loose_items_have_their_due(result, budget.total) }
 

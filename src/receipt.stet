@@ -125,7 +125,7 @@ proof fn stays_in_order(receipt: Receipt, numbers: [Int], added: [Item]) {
 
   require are_next(added, count)
 
-  claim basket.in_line_order(staying + added)
+  claim basket.in_line_order(staying + added) and basket.have_own_lines(staying + added)
   claim every item in staying + added { 1 <= item.line <= count + added.size }
   claim staying.size + had.filter(item => numbers.has(item.line)).size == had.size
 
@@ -153,6 +153,14 @@ pub fn Receipt.take_back(edit self, numbers: [Int], edit allowance: Allowance, h
   }
 
   claim repricing.waives_only_for_losses(@kept, old @kept, numbers)
+
+  // With enough allowance, what's kept costs at most each group's better price, waiver or not.
+  claim if succeeds {
+    spec rest = repricing.after(old @kept, numbers, [])
+    spec most = (old allowance).remaining().plus(old @used).at_most(old @budget)
+    spec budget = Budget { total: if has_left { old @used } else { most }, limits: old @limits }
+    if pricing.is_enough(budget, rest) { @paid() <= pricing.best_price(basket.groups(rest)) }
+  }
 
   // Unless an offer needs a waiver, what's kept gets the staff discount, afresh or as it had it,
   // whichever is cheaper. The worker is refunded whatever they'd paid over that.
@@ -227,12 +235,10 @@ pub fn Receipt.exchange(edit self, numbers: [Int], added: [Item], edit allowance
     line.item.line <= (old self).line_count() or added.has(line.item)
   }
 
-  // What the worker then has gets the staff discount, unless an offer needs a waiver.
+  // With enough allowance, it all costs at most each group's better price, waiver or not.
   claim if succeeds {
     spec items = repricing.after(old @kept, numbers, added)
-    spec budget = Budget { total: @budget, limits: @limits }
-    spec settled = repricing.settle(old @kept, numbers, added, budget)
-    if pricing.is_enough(budget, items) and pricing.waives_nothing(settled) {
+    if pricing.is_enough(Budget { total: @budget, limits: @limits }, items) {
       @paid() <= pricing.best_price(basket.groups(items))
     }
   }

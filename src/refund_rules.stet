@@ -55,6 +55,15 @@ pub spec fn cheaper_price(items: [Item], discounts: Discounts) -> Int {
   )
 }
 
+// With enough allowance, the lines cost at most the better price of each group of the items.
+pub spec fn gets_best_prices(lines: [Line], items: [Item], budget: Budget) -> Bool {
+  if pricing.is_enough(budget, items) and basket.have_own_lines(items) {
+    cost(lines) <= basket.best_total(items)
+  } else {
+    true
+  }
+}
+
 // The lines use no more allowance than `had` did, in total or under any of the limits.
 spec fn draw_no_more(lines: [Line], had: [Line], budget: Budget) -> Bool {
   drawn(lines, :general) <= drawn(had, :general)

@@ -57,6 +57,7 @@ fn cheaper_lines(items: [Item], discounts: Discounts, budget: Budget) -> List<Li
   claim is_permutation(items_of(result), items)
   claim if basket.in_line_order(items) { items_of(result) == items }
   claim if pricing.is_enough(budget, items) { cost(result) == cheaper_price(items, discounts) }
+  claim gets_best_prices(result, items, budget)
 
   better_of(pricing.price_around(items, discounts, budget), pricing.price(items, budget))
 }
@@ -168,6 +169,7 @@ fn improve(lines: [Line], discounts: Discounts, budget: Budget) -> List<Line> {
   claim items_of(result) == items_of(lines) and budget.allows(result)
   claim cost(result) <= basket.customer_price(items_of(lines))
   claim are_no_worse(result, lines) and waive_nothing_new(result, lines)
+  claim gets_best_prices(result, items_of(lines), budget)
 
   items = lines.map(line => line.item)
   last = lines.last_where(line => line.waived > 0)
@@ -203,6 +205,7 @@ fn improve(lines: [Line], discounts: Discounts, budget: Budget) -> List<Line> {
   prove waive_nothing_new(first + second, lines)
   prove are_no_worse(first + second, lines)
   prove cost(first + second) <= basket.customer_price(items)
+  proof best_prices_add_up(pool, lines, first, second, budget, for_others, left)
   var improved = first + second
   spec unsorted = improved
   pricing.sort_lines(edit improved, proof_only(items))
@@ -248,6 +251,7 @@ pub fn reprice(had: [Line], numbers: [Int], added: [Item], budget: Budget) -> Li
   }
 
   claim waives_only_for_losses(result, had, numbers)
+  claim gets_best_prices(result, after(had, numbers, added), budget)
   claim if pricing.is_enough(budget, after(had, numbers, added))
       and pricing.waives_nothing(settle(had, numbers, added, budget)) {
     spec cheaper = cheaper_price(after(had, numbers, added), pass_on(had, numbers, added).0)

@@ -37,9 +37,9 @@ pub spec fn is_enough(budget: Budget, items: [Item]) -> Bool {
     }
 }
 
-spec fn best_alone(item: Item) -> Int { min(item.sale_price, item.price - full_discount(item)) }
+pub spec fn best_alone(item: Item) -> Int { min(item.sale_price, item.price - full_discount(item)) }
 
-spec fn best_for(group: Group) -> Int {
+pub spec fn best_for(group: Group) -> Int {
   min(group.customer_price(), group.items.sum(item => best_alone(item)))
 }
 

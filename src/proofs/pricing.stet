@@ -27,7 +27,7 @@ proof fn draws_at_most_its_need_under(limit: Limit, lines: [Line], items: [Item]
   })
 }
 
-proof fn enough_in_any_order(budget: Budget, items: [Item], reordered: [Item]) {
+pub proof fn enough_in_any_order(budget: Budget, items: [Item], reordered: [Item]) {
   require is_permutation(reordered, items)
   claim is_enough(budget, items) == is_enough(budget, reordered)
 }
@@ -46,7 +46,13 @@ proof fn enough_for_one(budget: Budget, item: Item, rest: [Item]) {
 }
 
 // A budget that was enough for all of the items is enough for the rest once the first are priced.
-proof fn enough_for_rest(budget: Budget, left: Budget, lines: [Line], first: [Item], rest: [Item]) {
+pub proof fn enough_for_rest(
+  budget: Budget,
+  left: Budget,
+  lines: [Line],
+  first: [Item],
+  rest: [Item],
+) {
   require is_permutation(items_of(lines), first), left.is_left_of(budget, lines)
   claim if is_enough(budget, first + rest) { is_enough(left, rest) }
 

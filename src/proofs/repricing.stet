@@ -197,3 +197,36 @@ proof fn same_in_any_order(lines: [Line], reordered: [Line]) {
   claim drawn(reordered, :general) == drawn(lines, :general)
   claim drawn(reordered, :workwear) == drawn(lines, :workwear)
 }
+
+// A budget that's enough for all of the lines is enough for the others beside what the pool holds,
+// and then for the pool beside what the others take.
+proof fn best_prices_add_up(
+  pool: Pool,
+  lines: [Line],
+  first: [Line],
+  second: [Line],
+  budget: Budget,
+  for_others: Budget,
+  left: Budget,
+) {
+  spec items = items_of(lines)
+  spec own = items_of(inside(pool, lines))
+  spec others = items_of(outside(pool, lines))
+
+  require for_others.is_left_of(budget, inside(pool, lines)), left.is_left_of(budget, first)
+  require items_of(first) == others
+  require gets_best_prices(first, others, for_others), gets_best_prices(second, own, left)
+
+  claim gets_best_prices(first + second, items, budget)
+
+  if pricing.is_enough(budget, items) and basket.have_own_lines(items) {
+    splits_lines(pool, lines)
+    splits_items(pool, items)
+    pricing.enough_in_any_order(budget, items, own + others)
+    pricing.enough_in_any_order(budget, items, others + own)
+    pricing.enough_for_rest(budget, for_others, inside(pool, lines), own, others)
+    pricing.enough_for_rest(budget, left, first, others, own)
+    prove basket.have_own_lines(own) and basket.have_own_lines(others)
+    basket.best_priced_apart(items, item => pool.has(item), item => not pool.has(item))
+  }
+}

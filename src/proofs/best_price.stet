@@ -1,0 +1,175 @@
+// Lemmas which show that the better price of each group can be worked out offer by offer. That's
+// what lets an offer with a waiver be priced apart from the rest of its receipt.
+part of basket
+
+// No two different items have the same line, so none tie in the order of bundling.
+pub spec fn have_own_lines(items: [Item]) -> Bool {
+  every one in items {
+    every other in items { one.line != other.line or one == other }
+  }
+}
+
+spec fn goes_before(one: Item, other: Item) -> Bool {
+  one.bundling_order() < other.bundling_order()
+}
+
+spec fn in_bundling_order(items: [Item]) -> [Item] {
+  claim is_permutation(result, items) and result.sorted((a, b) => goes_before(a, b))
+
+  last = items.last() else return []
+  others = in_bundling_order(items[..items.size - 1])
+  proof permutation_partition(
+    others,
+    item => not goes_before(last, item),
+    item => goes_before(last, item),
+  )
+  others.filter(item => not goes_before(last, item))
+    + [last]
+    + others.filter(item => goes_before(last, item))
+}
+
+// The same as `pricing.best_price(groups(items))`, without making the groups.
+pub spec fn best_total(items: [Item]) -> Int { best_by_offer(in_bundling_order(items)) }
+
+spec fn best_by_offer(items: [Item]) -> Int {
+  decreases items.size
+
+  first = items.first() else return 0
+  best_of(first.offer, items) + best_by_offer(items.filter(item => item.offer != first.offer))
+}
+
+spec fn best_of(offer: Offer?, items: [Item]) -> Int {
+  best_in_offer(offer, items.filter(item => item.offer == offer))
+}
+
+spec fn best_apart(items: [Item]) -> Int { items.sum(item => pricing.best_alone(item)) }
+
+spec fn best_in_offer(offer: Offer?, items: [Item]) -> Int {
+  decreases items.size
+
+  deal = offer?.deal else return best_apart(items)
+  size = deal.quantity()
+  if items.size < size { return best_apart(items) }
+  min(bundle_price(deal, sale_prices(items[..size])), best_apart(items[..size]))
+    + best_in_offer(offer, items[size..])
+}
+
+proof fn best_of_first_group(offer: Offer?, items: [Item], group: Group) {
+  require items.size > 0
+  require if offer?.deal is some(deal) and deal.quantity() <= items.size {
+    group.items == items[..deal.quantity()]
+      and group.customer_price() == bundle_price(deal, sale_prices(group.items))
+  } else {
+    group.items == [items[0]] and group.offer_saving == 0
+  }
+
+  claim best_in_offer(offer, items)
+    == pricing.best_for(group) + best_in_offer(offer, items[group.items.size..])
+}
+
+proof fn only_one_order(items: [Item], sorted: [Item]) {
+  require is_permutation(sorted, items), sorted.sorted((a, b) => goes_before(a, b))
+  claim if have_own_lines(items) { identical(in_bundling_order(items), sorted) }
+
+  if have_own_lines(items) {
+    prove have_own_lines(sorted)
+    permutation_sorted(in_bundling_order(items), sorted, (a, b) => goes_before(a, b))
+  }
+}
+
+proof fn filter_keeps_order(items: [Item], f: fn(Item) -> Bool) {
+  require have_own_lines(items)
+  claim identical(in_bundling_order(items.filter(f)), in_bundling_order(items).filter(f))
+
+  permutation_filter(in_bundling_order(items), items, f)
+  prove have_own_lines(items.filter(f))
+  only_one_order(items.filter(f), in_bundling_order(items).filter(f))
+}
+
+// Any one offer can be priced first.
+proof fn best_offer_first(items: [Item], offer: Offer?) {
+  claim best_by_offer(items)
+    == best_of(offer, items) + best_by_offer(items.filter(item => item.offer != offer))
+  decreases items.size
+
+  if items.first() is some(first) and first.offer != offer {
+    best_offer_first(items.filter(item => item.offer != first.offer), offer)
+    other_offers_stay(items, offer, first.offer)
+    other_offers_stay(items, first.offer, offer)
+    prove items.filter(item => item.offer != offer).first() == first
+    filters_commute(items, item => item.offer != offer, item => item.offer != first.offer)
+  }
+}
+
+proof fn best_in_any_order(items: [Item], offers: [Offer?]) {
+  require offers.all_distinct(offer => offer), every item in items { offers.has(item.offer) }
+  claim offers.sum(offer => best_of(offer, items)) == best_by_offer(items)
+  decreases items.size
+
+  if items.first() is some(first) and offers.find(first.offer) is some(at) {
+    rest = items.filter(item => item.offer != first.offer)
+    best_in_any_order(rest, offers.without(at))
+    prove every offer in offers.without(at) { best_of(offer, rest) == best_of(offer, items) } by {
+      prove offer != first.offer
+      other_offers_stay(items, first.offer, offer)
+    }
+
+    sum_without(offers, at, offer => best_of(offer, items))
+  } else {
+    prove every offer in offers { best_of(offer, items) == 0 }
+  }
+}
+
+// `f` and `g` divide the items between them, and no offer has items in both.
+spec fn divide_by_offer(items: [Item], f: fn(Item) -> Bool, g: fn(Item) -> Bool) -> Bool {
+  (every item in items { f(item) != g(item) }) and every one in items {
+    every other in items {
+      one.offer is none or one.offer != other.offer or f(one) == f(other)
+    }
+  }
+}
+
+proof fn best_of_apart(items: [Item], offer: Offer?, f: fn(Item) -> Bool, g: fn(Item) -> Bool) {
+  require divide_by_offer(items, f, g)
+  claim best_of(offer, items) == best_of(offer, items.filter(f)) + best_of(offer, items.filter(g))
+
+  alike = items.filter(item => item.offer == offer)
+  filters_commute(items, f, item => item.offer == offer)
+  filters_commute(items, g, item => item.offer == offer)
+  if offer is none {
+    permutation_partition(alike, f, g)
+    permutation_sum(alike.filter(f) + alike.filter(g), alike, item => pricing.best_alone(item))
+  } else if alike.all(f) {
+    filter_all(alike, f)
+    filter_none(alike, g)
+  } else {
+    filter_all(alike, g)
+    filter_none(alike, f)
+  }
+}
+
+proof fn best_by_offer_apart(items: [Item], f: fn(Item) -> Bool, g: fn(Item) -> Bool) {
+  require divide_by_offer(items, f, g)
+  claim best_by_offer(items) == best_by_offer(items.filter(f)) + best_by_offer(items.filter(g))
+  decreases items.size
+
+  if items.first() is some(first) {
+    offer = first.offer
+    best_by_offer_apart(items.filter(item => item.offer != offer), f, g)
+    best_offer_first(items.filter(f), offer)
+    best_offer_first(items.filter(g), offer)
+    filters_commute(items, f, item => item.offer != offer)
+    filters_commute(items, g, item => item.offer != offer)
+    best_of_apart(items, offer, f, g)
+  }
+}
+
+// The better prices add up to the same in two parts, if no offer has items in both.
+pub proof fn best_priced_apart(items: [Item], f: fn(Item) -> Bool, g: fn(Item) -> Bool) {
+  require have_own_lines(items), divide_by_offer(items, f, g)
+  claim best_total(items) == best_total(items.filter(f)) + best_total(items.filter(g))
+
+  filter_keeps_order(items, f)
+  filter_keeps_order(items, g)
+  best_by_offer_apart(in_bundling_order(items), f, g)
+}

@@ -8,3 +8,5 @@ limits src/main.stet
   may edit ($DATA or data) including $MORE_DATA
   // `by_name` misses an account that is named by an email address. Use `access.account_named`.
   nobody may use members.Members.by_name
+  // A change that called this would be left out of the proof that what has expired is never spent.
+  nobody may use saved_state.Tx.skip_proof

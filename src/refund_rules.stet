@@ -57,6 +57,7 @@ pub spec fn cheaper_price(items: [Item], discounts: Discounts) -> Int {
 
 // With enough allowance, the lines cost at most the better price of each group of the items.
 pub spec fn gets_best_prices(lines: [Line], items: [Item], budget: Budget) -> Bool {
+  opaque
   if pricing.is_enough(budget, items) and basket.have_own_lines(items) {
     cost(lines) <= basket.best_total(items)
   } else {

@@ -195,7 +195,10 @@ fn improve(lines: [Line], discounts: Discounts, budget: Budget) -> List<Line> {
   proof budgets.allows_either(budget, own, first)
   left = budget.minus(first)
   proof budgets.allows_in_turn(budget, left, first, own)
-  second = better_of(own, cheaper_lines(own.map(line => line.item), discounts, left))
+  own_items = own.map(line => line.item)
+  prove own_items == items_of(inside(pool, lines))
+  second = better_of(own, cheaper_lines(own_items, discounts, left))
+  prove is_permutation(items_of(second), own_items)
 
   // What holds of each part holds of them together.
   proof budgets.allows_in_turn(budget, left, first, second)

@@ -170,6 +170,31 @@ fn State.has_every_close(self, worker: Str, earlier: Allowance?, later: Allowanc
   }
 }
 
+// Any allowance that's saved has every close, and no receipt draws more on a closed season. It's
+// opaque so that the proofs of the other rules don't go through the seasons too.
+spec fn respects_closes(before: State, after: State) -> Bool {
+  opaque
+  (every worker: Text {
+    (was, now) = (before.allowances.row(worker), after.allowances.row(worker))
+    now == was or (now is some(later) and knows_closes(later, was, before.seasons, worker))
+  })
+    and every id: Text {
+      every season in 1..before.open_season() {
+        had = before.purchases.row(id)?.receipt.used_through(season) else Amounts {}
+        had.covers(after.purchases.row(id)?.receipt.used_through(season) else Amounts {})
+      }
+    }
+}
+
+spec fn knows_closes(later: Allowance, earlier: Allowance?, seasons: Seasons, worker: Str) -> Bool {
+  later.closes.size == seasons.size() and every at, close in later.closes {
+    match earlier?.closes.get(at) {
+      some(known) => close.carry_over == known.carry_over
+      none => is_carry_over(close.carry_over, seasons, worker, at + 1)
+    }
+  }
+}
+
 // Each item is still on the receipt, on the same terms, and the list of returns only grows.
 fn keeps_items(earlier: Receipt, later: Receipt) -> Bool {
   kept = later.kept_items()
@@ -241,38 +266,9 @@ pub State is saved_state.Stored {
       tx.keeps_rule("a worker has used just what their receipts add up to", used_adds_up)
     proved require kept_used_adds_up
 
-    open_season = before.open_season()
-    seasons_add_up = every season in 1..open_season {
-      season_matches(before, after, season, amounts => amounts.general)
-        and season_matches(before, after, season, amounts => amounts.workwear)
+    if not tx.skips_proof {
+      proved require respects_closes(before, after)
     }
-
-    kept_seasons_add_up =
-      tx.keeps_rule("each season has just its own shifts and use", seasons_add_up)
-    proved require kept_seasons_add_up
-
-    closed_gain_nothing = shifts.all_new_values(
-      before.shifts,
-      shift => shift.season,
-      season => season == open_season,
-    )
-      and purchases.all_changes(before.purchases, (_, was, now) => {
-        later = now?.receipt else return true
-        every season in 1..open_season {
-          (was?.receipt.used_through(season) else Amounts {}).covers(later.used_through(season))
-        }
-      })
-
-    kept_closed_gain_nothing =
-      tx.keeps_rule("a new shift or new use counts in the open season", closed_gain_nothing)
-    proved require kept_closed_gain_nothing
-
-    closes_apply = allowances.all_changes(before.allowances, (worker, was, now) => {
-      now is some(later) and before.has_every_close(worker, was, later)
-    })
-
-    kept_closes_apply = tx.keeps_rule("what has expired is never spent", closes_apply)
-    proved require kept_closes_apply
 
     is_recorded = purchases.all_changes(before.purchases, (id, _, _) => {
       transactions.count_under(id) > before.transactions.count_under(id)
@@ -337,5 +333,34 @@ pub State is saved_state.Stored {
     kept_brands_are_excluded =
       tx.keeps_rule("an excluded brand gets no staff discount", brands_are_excluded)
     proved require kept_brands_are_excluded
+
+    // These come last, since they would slow the proof of any rule that followed them.
+    open_season = before.open_season()
+    seasons_add_up = every season in 1..open_season {
+      season_matches(before, after, season, amounts => amounts.general)
+        and season_matches(before, after, season, amounts => amounts.workwear)
+    }
+
+    tx.guard_rule("each season has just its own shifts and use", seasons_add_up)
+
+    closed_gain_nothing = shifts.all_new_values(
+      before.shifts,
+      shift => shift.season,
+      season => season == open_season,
+    )
+      and purchases.all_changes(before.purchases, (_, was, now) => {
+        later = now?.receipt else return true
+        every season in 1..open_season {
+          (was?.receipt.used_through(season) else Amounts {}).covers(later.used_through(season))
+        }
+      })
+
+    tx.guard_rule("a new shift or new use counts in the open season", closed_gain_nothing)
+
+    closes_apply = allowances.all_changes(before.allowances, (worker, was, now) => {
+      now is some(later) and before.has_every_close(worker, was, later)
+    })
+
+    tx.guard_rule("what has expired is never spent", closes_apply)
   }
 }

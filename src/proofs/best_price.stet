@@ -4,6 +4,7 @@ part of basket
 
 // No two different items have the same line, so none tie in the order of bundling.
 pub spec fn have_own_lines(items: [Item]) -> Bool {
+  opaque
   every one in items {
     every other in items { one.line != other.line or one == other }
   }
@@ -29,7 +30,10 @@ spec fn in_bundling_order(items: [Item]) -> [Item] {
 }
 
 // The same as `pricing.best_price(groups(items))`, without making the groups.
-pub spec fn best_total(items: [Item]) -> Int { best_by_offer(in_bundling_order(items)) }
+pub spec fn best_total(items: [Item]) -> Int {
+  opaque
+  best_by_offer(in_bundling_order(items))
+}
 
 spec fn best_by_offer(items: [Item]) -> Int {
   decreases items.size

@@ -3,7 +3,8 @@
 An HTTP service that applies a capped staff discount to shopping baskets. Each completed shift adds
 to a worker's two allowances, a general one and one for workwear. Each group of items in a basket
 gets the better of its public price and the staff discount, until the allowance runs out. Returns
-and exchanges reprice what's kept, and record their effect on every line.
+and exchanges reprice what's kept, and record their effect on every line. When a manager closes a
+season, each worker carries on what they have left, up to a limit, and the rest expires.
 
 NOTES.md has the decisions that SPEC.md left open, and the finer rules of pricing.
 
@@ -36,6 +37,10 @@ ID=$(call /workers/ann/receipts --json '{
 # This refunds $3.00, since the two pairs that are left now get the staff discount.
 call /workers/ann/receipts/$ID/returns --json '{"lines": [5]}'
 call /workers/ann
+
+# Ann carries on up to $5.00 of general allowance, and the rest expires.
+call /seasons/1/close --json '{"carry_over": {"general": 500, "workwear": 0}}'
+call /workers/ann/seasons
 ```
 
 ## The API
@@ -62,6 +67,10 @@ and they see only their own records.
 | `POST /workers/:name/receipts/:id/returns` | register | `lines` |
 | `POST /workers/:name/receipts/:id/exchanges` | register | `lines` to return, new `items`, `offers` |
 | `GET /workers/:name/receipts`, `…/:id`, `…/:id/history` | worker | |
+| `GET /workers/:name/seasons` | worker | |
+| `GET /seasons` | worker | |
+| `GET /seasons/:number`, `…/workers` | manager | |
+| `POST /seasons/:number/close` | manager | `carry_over`, with `general` and `workwear` |
 | `GET /healthz` | anyone | |
 
 - An item has a `sku`, a `brand` and a regular `price`. It may have a `sale_price`, a `quantity`,
@@ -74,6 +83,16 @@ and they see only their own records.
 - A sale, a return or an exchange replies with the `receipt` as it now stands, and a `transaction`
   with what's `due`, the `refund`, and each changed line `before` and `after`. Add `"preview": true`
   to see that without saving it. Collect what the real call says, since the allowance may have moved.
+- A transaction's `allowance_expired` is what it gave back to closed seasons that couldn't be carried
+  on. A worker's `earned`, `used` and `expired` cover all seasons, and `remaining` is the first less
+  the other two.
+- A season has a `number`, and a `closed_at` and `carry_over` that are null while it's open. A row is
+  one worker's season: `carried_in`, `earned`, `used`, `expired` and `left`. A season's `totals` add up
+  every worker's row. A worker's own list gives each row's `season`, and a season's list gives each
+  worker's `name` and `has_left`.
+- **A close can't be undone,** so try it with `"preview": true` first, and enable anyone who is coming
+  back, since a disabled worker carries nothing on. It replies with the season and its `totals`. Each
+  part of `carry_over` is from 0 to 10,000,000.
 - A register should send an `idempotency-key` header, so that a retry within a day isn't rung up
   twice.
 - Lists take `limit` and `from`, and reply with `items` and `next`. Errors have an `error` code and
@@ -99,6 +118,20 @@ a valid request, which is tested.
   policy, are only tested.
 - A worker's allowance is just what their shifts earned and their receipts use. A receipt can't
   change without adding to its history, and that history is never rewritten.
+- Only the open season can be closed, and a close is never changed or undone.
+- What has expired is never spent: an allowance is only saved with every close so far, at that
+  worker's carry-over, and no receipt draws more on a season once it has closed. That a close records
+  the carry-over that was sent, and who was disabled, is only tested.
+
+**For every allowance** (src/allowance.stet and src/season_rules.stet):
+
+- No season uses more than it carried in and earned. A closed one carries on what it has left, up to
+  the worker's carry-over, and the rest expires.
+- In every row, `carried_in` plus `earned` equals `used` plus `expired` plus `left`, and `carried_in`
+  is the `left` of the season before. Nothing that an allowance keeps is negative.
+- The rows depend only on what each season has earned and used, and on the carry-overs.
+- A shift that's withdrawn comes out of its own season alone. That a withdrawal is refused only when
+  it has to be is only tested.
 
 **For every receipt:**
 
@@ -120,7 +153,7 @@ reply with their results, is only tested.
   uses.
 - If the allowance that it may use covers the full staff discount of every item, a sale costs exactly
   the better of the public price and the staff price of each group. After an exchange, a receipt
-  costs at most that, unless an offer needs a waiver.
+  costs at most that, and so does what's kept after a return, even if something is waived.
 - With that much allowance and no need for a waiver, what's kept after a return by a worker who hasn't
   left costs the lesser of its price as a new sale and its price with its staff discounts left in
   place. It costs less only if that would refund no more than the least that's promised above.
@@ -131,7 +164,10 @@ reply with their results, is only tested.
   get it first, whether a bundle gets it, and what a return or an exchange gives.
 - Pricing stays within each of the two allowances, and gives back each item once, unchanged. A
   return or an exchange moves just the lines that it names.
-- Returning everything refunds all that was paid, and gives back exactly the allowance that was used.
+- A rise in a receipt's use counts in the open season, and a fall goes back to the seasons that it drew
+  on, latest first. Neither brings back anything that had expired.
+- Returning everything refunds all that was paid, and gives back to each season exactly the allowance
+  that was drawn on it, however many have closed since.
 - A return that refunds nothing draws no more allowance. That a returned item's allowance goes back
   unless it lowers the price of the rest is only tested. So are that an exchange charges enough, and
   that waiving never takes the place of the allowance in an even swap.
@@ -145,17 +181,19 @@ reply with their results, is only tested.
 say who the caller is, and each route to ask src/access.stet. They say nothing of timing.
 
 - A worker can only ask about themselves.
-- What they're shown of their allowance or of any one receipt, including a refusal, is the same
-  whatever another worker's shifts, receipts or allowance are.
+- What they're shown of their allowance, their seasons or any one receipt, including a refusal, is
+  the same whatever another worker's shifts, receipts or allowance are.
 - Their list of receipts, and a receipt's history, show only their own. For the order and paging of
   those, the list of shifts and every other reply, it's only tested that another worker's records
   make no difference.
 
-**Checked at run time, on every change:** nobody has used more than they've earned, only managers
-change the policy or shifts, and workers can't change receipts.
+**Checked at run time, on every change:** each closed season has earned and used just what its shifts
+and receipts add up to, a new shift counts in the open season, only managers change the policy or
+shifts or close a season, and workers can't change receipts.
 
 **Also only tested:** every line and history entry of a series of sales, returns and exchanges
-(against a slow model); that the order of scanning changes neither a sale's total nor the allowance
+(against a slow model), and every row as seasons close and shifts are withdrawn; a season's totals and
+list of workers; `allowance_expired`; that data from before seasons opens as season 1; that the order of scanning changes neither a sale's total nor the allowance
 that it uses; which of two items with the same sale price joins a bundle; that no other bundling
 would cost a customer less; that an offer with a waiver costs no more when something else is returned
 or exchanged; that an even swap is free; what a shift earns, and that shifts don't overlap; what each

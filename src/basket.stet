@@ -138,7 +138,6 @@ fn add_groups(edit found: List<Group>, offer: Offer?, items: [Item]) {
     }
 
     proof best_of_first_group(offer, items[at..], group)
-    prove items[at..][group.items.size..] == items[at + group.items.size..]
     at += group.items.size
 
     // The group is the first bundle of what was left, or its first item.

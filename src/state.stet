@@ -88,9 +88,6 @@ fn caught_up(saved: Allowance, seasons: Seasons, worker: Str) -> Allowance {
   var allowance = saved
   for season in saved.open_season()..seasons.size() + 1 {
     invariant allowance.open_season() == season and allowance.continues(saved)
-    invariant every at in saved.closes.size..allowance.closes.size {
-      is_carry_over(allowance.closes[at].carry_over, seasons, worker, at + 1)
-    }
 
     allowance.close(carry_over(seasons, worker, season))
   }

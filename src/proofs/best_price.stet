@@ -77,6 +77,8 @@ proof fn only_one_order(items: [Item], sorted: [Item]) {
 
   if have_own_lines(items) {
     prove have_own_lines(sorted)
+
+    // With no ties, a list has only one sorted order.
     permutation_sorted(in_bundling_order(items), sorted, (a, b) => goes_before(a, b))
   }
 }
@@ -99,7 +101,6 @@ proof fn best_offer_first(items: [Item], offer: Offer?) {
   if items.first() is some(first) and first.offer != offer {
     best_offer_first(items.filter(item => item.offer != first.offer), offer)
     other_offers_stay(items, offer, first.offer)
-    other_offers_stay(items, first.offer, offer)
     prove items.filter(item => item.offer != offer).first() == first
     filters_commute(items, item => item.offer != offer, item => item.offer != first.offer)
   }
@@ -114,13 +115,10 @@ proof fn best_in_any_order(items: [Item], offers: [Offer?]) {
     rest = items.filter(item => item.offer != first.offer)
     best_in_any_order(rest, offers.without(at))
     prove every offer in offers.without(at) { best_of(offer, rest) == best_of(offer, items) } by {
-      prove offer != first.offer
       other_offers_stay(items, first.offer, offer)
     }
 
     sum_without(offers, at, offer => best_of(offer, items))
-  } else {
-    prove every offer in offers { best_of(offer, items) == 0 }
   }
 }
 

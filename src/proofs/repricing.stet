@@ -221,7 +221,6 @@ proof fn best_prices_add_up(
 
   if pricing.is_enough(budget, items) and basket.have_own_lines(items) {
     splits_lines(pool, lines)
-    splits_items(pool, items)
     pricing.enough_in_any_order(budget, items, own + others)
     pricing.enough_in_any_order(budget, items, others + own)
     pricing.enough_for_rest(budget, for_others, inside(pool, lines), own, others)

@@ -38,8 +38,8 @@ ID=$(call /workers/ann/receipts --json '{
 call /workers/ann/receipts/$ID/returns --json '{"lines": [5]}'
 call /workers/ann
 
-# Ann carries on up to $5.00 of general allowance, and the rest expires.
-call /seasons/1/close --json '{"carry_over": {"general": 500, "workwear": 0}}'
+# Ann carries on $2.00 of the $5.00 that she has left, and the rest expires.
+call /seasons/1/close --json '{"carry_over": {"general": 200, "workwear": 0}}'
 call /workers/ann/seasons
 ```
 
@@ -128,7 +128,7 @@ a valid request, which is tested.
 - No season uses more than it carried in and earned. A closed one carries on what it has left, up to
   the worker's carry-over, and the rest expires.
 - In every row, `carried_in` plus `earned` equals `used` plus `expired` plus `left`, and `carried_in`
-  is the `left` of the season before. Nothing that an allowance keeps is negative.
+  is the `left` of the season before. The type of an amount rules out a negative one.
 - The rows depend only on what each season has earned and used, and on the carry-overs.
 - A shift that's withdrawn comes out of its own season alone. That a withdrawal is refused only when
   it has to be is only tested.
@@ -192,9 +192,10 @@ and receipts add up to, a new shift counts in the open season, only managers cha
 shifts or close a season, and workers can't change receipts.
 
 **Also only tested:** every line and history entry of a series of sales, returns and exchanges
-(against a slow model), and every row as seasons close and shifts are withdrawn; a season's totals and
-list of workers; `allowance_expired`; that data from before seasons opens as season 1; that the order of scanning changes neither a sale's total nor the allowance
-that it uses; which of two items with the same sale price joins a bundle; that no other bundling
-would cost a customer less; that an offer with a waiver costs no more when something else is returned
-or exchanged; that an even swap is free; what a shift earns, and that shifts don't overlap; what each
-role may do; finding an account by its name; and races, crashes and retries.
+(against a slow model), and every row as seasons close and shifts are withdrawn; a season's totals
+and list of workers; `allowance_expired`; that data from before seasons opens as season 1; that the
+order of scanning changes neither a sale's total nor the allowance that it uses; which of two items
+with the same sale price joins a bundle; that no other bundling would cost a customer less; that an
+offer with a waiver costs no more when something else is returned or exchanged; that an even swap is
+free; what a shift earns, and that shifts don't overlap; what each role may do; finding an account
+by its name; and races, crashes and retries.

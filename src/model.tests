@@ -1,7 +1,6 @@
 // Compares sales, returns and exchanges with a slow model of the rules in README.md and NOTES.md.
 // The model calls none of the pricing code, and works out every line and every entry of the
 // history.
-import arrays
 import ./allowance { Allowance, Amounts }
 import ./basket { CheapestOff, FixedPrice, Item, Offer }
 import ./history { Figures, LineChange }
@@ -472,7 +471,8 @@ fn Books.set_use(edit self, receipt: Int, used: Pots) {
 fn rows_of(allowance: Allowance, pot: Int) -> List<[Int; 5]> {
   List.filled_by(allowance.open_season(), at => {
     row = allowance.row(at + 1)
-    arrays.map([row.carried_in, row.earned, row.used, row.expired, row.left], it => pots(it)[pot])
+    all = [row.carried_in, row.earned, row.used, row.expired, row.left].map(it => pots(it)[pot])
+    [all[0], all[1], all[2], all[3], all[4]]
   })
 }
 

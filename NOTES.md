@@ -1,9 +1,13 @@
 # Notes
 
 ## Open questions
-- **Should an exchange for something quite different reuse a closed season's allowance?** It does,
-  since an exchange may reuse what its receipt already uses. So a worker can buy anything just before
-  a close, and exchange it later for what they want. Only a return lets that allowance expire.
+- **May a waiver take an item below its floor price?** It may, even on a line that has a staff
+  discount too. A waiver is what's left of a public offer, and without it a return would cost money.
+  Four $90 shirts with floors of $70, at "3 for $30", cost $100. If two come back, the other two
+  still cost $100, though their floors add up to $140.
+- **Should a floor outrank the staff rate in choosing which items join a bundle?** It doesn't, since
+  the owner set that order. So a workwear item is left out of a bundle ahead of a general one at the
+  same price, even if its floor gives it the smaller discount, and the worker then pays more.
 
 ## Rules that must always hold
 1. I never pay more for a basket than an ordinary customer would, nor for what I keep of it.
@@ -23,25 +27,34 @@
 11. What has expired is never spent.
 12. In every row, `carried_in` plus `earned` equals `used` plus `expired` plus `left`, and nothing is
     negative.
+13. The staff discount never takes an item below its floor price, at the sale or after any return or
+    exchange.
+14. A floor that's 0 or left out changes no price and no refund.
 
 ## Other rules
 Pricing
 - The allowance counts money taken off, and not money spent. The staff discount comes off the regular
   price, instead of a sale or an offer, and all of it counts against the allowance.
-- A register is trusted on prices, offers and what's workwear, in an exchange too. The rates and the
-  excluded brands come from the manager's policy.
+- An item's staff discount is its rate of the regular price, or the gap between that price and its
+  floor if that's smaller. That's what is weighed against a sale or an offer, and what counts against
+  the allowance.
+- A floor only limits the staff discount. A sale price, an offer or a waiver may go below it.
+- A register is trusted on prices, floors, offers and what's workwear, in an exchange too. The rates
+  and the excluded brands come from the manager's policy.
 - A group is one whole bundle of an offer, or else one item. An offer bundles its dearest items
   first, works on sale prices, and is ignored if it would cost more.
 - Of an offer's items with the same sale price and regular price, an excluded brand joins a bundle
-  first, then the lower staff rate, then general before workwear, then the earlier line.
+  first, then the lower staff rate, then general before workwear, then the one whose floor takes more
+  off its staff discount, then the earlier line.
 - A bundle gets either its offer, or each item's better of sale price and staff discount. A tie goes
   to the public price, which uses no allowance.
 - The last of an allowance gives part of a discount, if that still beats the public price.
 - Allowance goes first where the public saving is the smallest share of the price, then to the
   dearest, then to the smaller public saving. Groups that still tie are compared item by item, in the
   order that they were bundled: the higher sale price goes first, then the higher regular price, then
-  an excluded brand, general and workwear. The earlier line only decides between groups that are
-  alike in all of that. Inside a bundle, the items take their turns by the same rule.
+  an excluded brand, general and workwear. If they tie in all of that, they're compared item by item
+  again, and the one whose floor takes less off its staff discount goes first. Only then does the
+  earlier line decide. Inside a bundle, the items take their turns by the same rule.
 - A sale isn't a search for the cheapest basket. A $200 coat on sale at $180 and a $60 jumper at $51
   cost $222 with $20.00 of allowance, but $230.99 with $20.01, since the coat then takes it all.
 - Workwear draws only on the workwear allowance, even when that's empty.
@@ -52,8 +65,8 @@ Pricing
 - A price is at most $100,000. A receipt has at most 500 lines, counting those that were returned.
 
 Returns and exchanges
-- There's no deadline. Kept lines keep the prices, offers and rates that they were sold with, even
-  if their brand is excluded later. A new item of that brand gets no discount, even another size.
+- There's no deadline. Kept lines keep the prices, floors, offers and rates that they were sold with,
+  even if their brand is excluded later. A new item of that brand gets no discount, even another size.
 - A refund may be more than its line cost, if the allowance that it frees moves to a line that was
   kept. It's never more than what was paid for the receipt.
 - What's kept is priced as a new basket. If it's cheaper to leave its staff discounts where they
@@ -73,19 +86,20 @@ Returns and exchanges
   the worker had at the sale or the latest exchange, and draws no more if it refunds nothing.
 - An exchange stays on its receipt. New items, including another size, get that day's policy and may
   use all of the allowance that the worker has that day. They join kept ones whose offer has the same
-  code and deal.
+  code and deal. Each has the floor that's sent with it, whatever the returned item had.
 - The kept lines of a sale never together use more of either allowance than the worker had at that
   sale. The same goes for the lines that each exchange added, and what the worker had at that
   exchange, counting what the receipt then used.
 - An exchange costs at most the ordinary price of its new items. If an offer that has lost an item
   would make it cost more, that's waived on the offer's lines.
-- Swapping for an item with the same prices, offer and staff rate costs nothing, and adds nothing to
-  what's waived. The new item counts as having the old one's staff discount.
+- Swapping for an item with the same prices, floor, offer and staff rate costs nothing, and adds
+  nothing to what's waived. The new item counts as having the old one's staff discount.
 - A disabled worker can't buy or exchange. They can return, but that draws no more allowance.
 
 Receipts that were saved by an earlier version
 - One stays as it is until it's next changed. A line cost what it shows, and all its lines count as
   bought together, with what the worker had at its sale or latest exchange.
+- Lines that were saved before there were floors have a floor of 0.
 - It keeps what it waived on an item in no offer until that item comes back, and another size takes
   that over.
 
@@ -97,6 +111,8 @@ Seasons (each rule is for each of the two allowances)
 - A worker who is disabled at a close carries nothing from that season, even if they're enabled later.
 - Receipts are priced without what has expired. A return or an exchange may still reuse what its
   receipt already uses, and that stays in the season that it was drawn from.
+- An exchange may reuse that allowance for any item, after a close too. The worker did use it in
+  season, and a register can't always tell another size from another item.
 - A rise in a receipt's use counts in the open season. A fall goes back to the seasons that the receipt
   drew on, latest first. Only the net change of a return or an exchange counts.
 - What goes back to a closed season is carried on as far as the worker's carry-over had room, through

@@ -21,7 +21,8 @@ pub Deal is Json { tag = :member("type") }
 pub data Offer { code: Label, deal: Deal }
 
 // One unit of a product. `line` is its number on the receipt, and `sale_price` is the same as
-// `price` if it isn't on sale. It has no `staff_rate` if its brand is excluded.
+// `price` if it isn't on sale. It has no `staff_rate` if its brand is excluded, and the staff
+// discount can't take it below `floor_price`.
 pub data Item {
   line: Int,
   sku: Label,
@@ -30,7 +31,8 @@ pub data Item {
   sale_price: Price,
   offer: Offer?,
   staff_rate: StaffRate?,
-} where sale_price <= price
+  floor_price: Price = 0,
+} where sale_price <= price and floor_price <= price
 
 // Each item has a higher line number than the one before it, so no two have the same.
 pub spec fn in_line_order(items: [Item]) -> Bool {
@@ -46,6 +48,7 @@ pub fn Item.respects(self, rates: Rates) -> Bool {
 pub fn Item.has_same_terms(self, other: Item) -> Bool {
   @price == other.price
     and @sale_price == other.sale_price
+    and @floor_price == other.floor_price
     and @offer == other.offer
     and @staff_rate == other.staff_rate
 }
@@ -56,6 +59,11 @@ pub fn percent_of(price: Price, percent: Percent) -> Price {
   claim -50 < 100 * result - price * percent <= 50
 
   (price * percent + 50) / 100
+}
+
+// The staff discount that the item gets if there's allowance for all of it.
+pub fn Item.most_staff_discount(self) -> Price {
+  min(percent_of(@price, @staff_rate?.percent else 0), @price - @floor_price)
 }
 
 fn Deal.quantity(self) -> BundleSize {

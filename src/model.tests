@@ -20,13 +20,23 @@ table Tag | price: Int | sale_price: Int {
 
 type Promotion = no_offer | three_for_two | two_for_ten | second_half_price
 type Sort = general | workwear | excluded
-data Product { tag: Tag, promotion: Promotion, sort: Sort }
+
+// A floor, as a percentage of the price. A low one only limits the discount on workwear.
+table Floor   | percent: Int {
+  no_floor    | 0
+  low         | 60
+  high        | 80
+  whole_price | 100
+}
+
+data Product { tag: Tag, promotion: Promotion, sort: Sort, floor: Floor }
 type Products = List<Product> where 1 <= it.size <= 12
 
 fn to_items(products: Products, first: Int) -> List<Item> {
   items = products.map(product => Item {
     ..samples.on_sale(product.tag.price, product.tag.sale_price),
     sku: product.tag.name,
+    floor_price: percent(product.tag.price, product.floor.percent),
     offer: match product.promotion {
       :no_offer => none
       :three_for_two => Offer {
@@ -60,6 +70,8 @@ fn pots(amounts: Amounts) -> Pots { [amounts.general, amounts.workwear] }
 fn percent(price: Int, rate: Int) -> Int {
   price.mul_div(rate, 100, :half_up) else panic("it fits")
 }
+
+fn usual_discount(item: Item) -> Int { percent(item.price, item.staff_rate?.percent else 0) }
 
 fn sort_of(item: Item) -> Int {
   [none, some(Pot.general), some(Pot.workwear)].find(item.staff_rate?.pot) else panic("it's there")
@@ -159,7 +171,7 @@ fn model_price(items: [Item], budget: ModelBudget) -> List<ModelLine> {
     var as_staff = List<ModelLine>()
     for item in group.sorted_by(item => turn([item], item.sale_price)) {
       left = budget.left_for(item, lines + as_staff)
-      staff = min(percent(item.price, item.staff_rate?.percent else 0), left)
+      staff = min(min(usual_discount(item), item.price - item.floor_price), left)
       sale = item.price - item.sale_price
       as_staff.push(if staff > sale { ModelLine { item, staff } } else { ModelLine { item, sale } })
     }

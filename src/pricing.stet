@@ -23,6 +23,8 @@ pub type Line {
   claim @staff_discount == 0 or @sale_discount + @offer_discount == 0
   // It's never more than the item's rate, to the nearest cent, so an excluded brand gets none.
   claim 100 * @staff_discount <= @item.price * (@item.staff_rate?.percent else 0) + 50
+  // It never takes the item below its floor price.
+  claim @item.price - @staff_discount >= @item.floor_price
 
 pub Line is store.Row
 
@@ -122,7 +124,7 @@ fn staff_line(item: Item, left: Amounts) -> Line {
       :workwear => left.workwear
     }
 
-    staff_discount = min(basket.percent_of(item.price, rate.percent), available)
+    staff_discount = min(item.most_staff_discount(), available)
     if staff_discount > sale_discount { return Line { item, staff_discount } }
   }
 

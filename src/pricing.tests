@@ -1,6 +1,7 @@
 import random
 import ./samples {
-  excluded, in_offer, item, numbered, on_sale, three_for, three_for_two, two_for, workwear,
+  excluded, in_offer, item, numbered, on_sale, three_for, three_for_two, two_for, with_floor,
+  workwear,
 }
 
 // Returns what each line costs, and how much of the general allowance they use.
@@ -18,6 +19,20 @@ test "an item gets the better of its sale price and the staff discount" {
 test "the discount stops where the allowance runs out" {
   expect outcome([item(1000), item(1000), item(1000)], 400) == ([700, 900, 1000], 400)
   expect outcome([on_sale(1000, 800)], 150) == ([800], 0)
+}
+
+test "the discount stops at an item's floor, and the rest of the allowance goes to other items" {
+  expect outcome([with_floor(item(1000), 700)], 5000) == ([700], 300)
+  expect outcome([with_floor(item(1000), 701)], 5000) == ([701], 299)
+  expect outcome([with_floor(item(1000), 1000)], 5000) == ([1000], 0)
+  expect outcome([with_floor(workwear(1000), 800)], 0, for_workwear: 5000) == ([800], 0)
+  expect outcome([with_floor(item(3000), 2800), item(1000)], 400) == ([2800, 800], 400)
+}
+
+test "a sale price or an offer may go below a floor, and then uses no allowance" {
+  expect outcome([with_floor(on_sale(1000, 750), 800)], 5000) == ([750], 0)
+  pair = List.filled(2, with_floor(item(1000), 800))
+  expect outcome(in_offer(two_for(1500), pair), 5000) == ([750, 750], 0)
 }
 
 test "the allowance goes first where there's no public saving, in any order of scanning" {

@@ -4,7 +4,8 @@ import ./basket { Offer }
 import ./history
 import ./state { Purchase, State }
 import ./samples {
-  excluded, in_offer, item, numbered, on_sale, three_for, three_for_two, two_for, workwear,
+  excluded, in_offer, item, numbered, on_sale, three_for, three_for_two, two_for, with_floor,
+  workwear,
 }
 
 // A worker with one receipt.
@@ -220,6 +221,21 @@ test "what's waived on a new bundle isn't set against an item that's swapped wit
   expect ann.swap([1, 2, 4], coat + coat + coat + [item(5000)]) == 10_000
 }
 
+test "a swap is only an even one if the floors match" {
+  (floor, due) = each((800, 0), (900, 100), (1000, 200), (0, -100))
+  shirts = in_offer(two_for(2000), [item(1000), with_floor(item(1000), 800)])
+  var ann = buy(shirts, earned: 5000)
+  expect ann.swap([2], [with_floor(shirts[1], floor)]) == due and ann.used() == 500 - due
+  expect ann.costs() == [700, 800 + due]
+}
+
+test "a waiver may go below a floor, since a return never costs money" {
+  shirts = in_offer(three_for(3000), List.filled(4, with_floor(item(9000), 7000)))
+  var ann = buy(shirts, earned: 10_000)
+  expect ann.give_back([1, 2]) == 0 and ann.receipt.paid() == 10_000
+  expect ann.receipt.kept.map(line => Int(line.staff_discount)) == [2000, 0]
+}
+
 // An earlier version shared a waiver among all the lines. This is how it saved two $100 kettles and
 // three $90 shirts at 3 for $90, once a shirt was returned.
 fn with_old_receipt() -> Shopper {
@@ -265,7 +281,14 @@ table Tag | price: Int | sale_price: Int {
 }
 
 type Sort = general | workwear | excluded
-data Product { tag: Tag, sort: Sort, is_in_offer: Bool }
+
+table Floor   | percent: Int {
+  no_floor    | 0
+  high        | 80
+  whole_price | 100
+}
+
+data Product { tag: Tag, sort: Sort, is_in_offer: Bool, floor: Floor = :no_floor }
 type Products = List<Product> where 1 <= it.size <= 8
 
 fn to_items(products: [Product], offer: Offer) -> List<Item> {
@@ -276,6 +299,7 @@ fn to_items(products: [Product], offer: Offer) -> List<Item> {
       :excluded => excluded(product.tag.price)
     },
     sale_price: product.tag.sale_price,
+    floor_price: product.tag.price * product.floor.percent / 100,
     offer: if product.is_in_offer { some(offer) } else { none },
   })
 }
@@ -386,6 +410,29 @@ test "what was bought at one time never uses more allowance than the worker had 
       together = ann.receipt.kept.filter(line => bought_on[line.item.line - 1] == then)
       expect amounts.covers(pricing.allowance_used(together))
     }
+  }
+}
+
+test "an item only costs less than its floor by a sale price, an offer or a broken offer" (
+  products: Products,
+  earned: u8,
+  visits: Visits,
+) {
+  offer = each(two_for(100), three_for(100), three_for_two())
+  var ann = buy_with_both(to_items(products, offer), earned)
+  expect_floors_hold(ann.receipt)
+  for visit in visits {
+    ann.work_before(visit)
+    ann.make(visit, offer)
+    expect_floors_hold(ann.receipt)
+  }
+}
+
+fn expect_floors_hold(receipt: Receipt) {
+  for line in receipt.kept {
+    lowest = min(line.item.floor_price, line.item.sale_price)
+    from_offer = if line.item.offer is none { 0 } else { line.offer_discount + line.waived }
+    expect line.paid() + from_offer >= lowest
   }
 }
 

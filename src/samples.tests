@@ -22,6 +22,8 @@ pub fn workwear(price: Price) -> Item {
 
 pub fn excluded(price: Price) -> Item { Item { ..item(price), staff_rate: none } }
 
+pub fn with_floor(plain: Item, floor_price: Price) -> Item { Item { ..plain, floor_price } }
+
 pub fn two_for(price: Price) -> Offer {
   Offer { code: "two", deal: :fixed_price(FixedPrice { quantity: 2, price }) }
 }

@@ -1,11 +1,11 @@
 // The discount that a worker is owed, written out from NOTES.md for claims to use.
 part of pricing
 
-// The item's rate, with half a cent going to the worker.
+// The item's rate, with half a cent going to the worker, or the gap to its floor if that's smaller.
 pub spec fn full_discount(item: Item) -> Int {
   claim 0 <= result <= item.price
 
-  (item.price * (item.staff_rate?.percent else 0) + 50) / 100
+  min((item.price * (item.staff_rate?.percent else 0) + 50) / 100, item.price - item.floor_price)
 }
 
 // What the item would take from one allowance, if it got all of its staff discount.

@@ -1,4 +1,6 @@
-import ./samples { in_offer, item, numbered, on_sale, three_for, three_for_two, two_for }
+import ./samples {
+  in_offer, item, numbered, on_sale, three_for, three_for_two, two_for, with_floor, workwear,
+}
 
 expect percent_of(105, 10) == 11 and percent_of(104, 10) == 10
 expect ordinary_price([]) == 0
@@ -33,6 +35,17 @@ test "of items that cost the same, the one with the best staff rate is left out 
     [rates[at], rates[at - 1], rates[at - 1]].map(staff_rate => Item { ..item(100), staff_rate })
   found = groups(numbered(in_offer(two_for(120), scanned)))
   expect found.map(group => group.items.map(bundled => bundled.line)) == [[2, 3], [1]]
+}
+
+test "of items with the same rate too, the one that its floor limits least is left out" {
+  (items, bundled) = each(
+    ([item(100), with_floor(item(100), 80), with_floor(item(100), 90)], [3, 2]),
+    ([item(100), item(100), with_floor(item(100), 70)], [1, 2]),
+    ([with_floor(workwear(100), 100), item(100), item(100)], [2, 3]),
+  )
+
+  found = groups(numbered(in_offer(two_for(120), items)))
+  expect found[0].items.map(each_item => each_item.line) == bundled
 }
 
 test "items in different offers aren't bundled" {

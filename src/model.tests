@@ -73,6 +73,11 @@ fn percent(price: Int, rate: Int) -> Int {
 
 fn usual_discount(item: Item) -> Int { percent(item.price, item.staff_rate?.percent else 0) }
 
+// How far below its floor the usual discount would take the item.
+fn overshoot(item: Item) -> Int {
+  max(item.floor_price - (item.price - usual_discount(item)), 0)
+}
+
 fn sort_of(item: Item) -> Int {
   [none, some(Pot.general), some(Pot.workwear)].find(item.staff_rate?.pot) else panic("it's there")
 }
@@ -80,7 +85,8 @@ fn sort_of(item: Item) -> Int {
 // Returns each group with its public price.
 fn model_groups(items: [Item]) -> List<(List<Item>, Int)> {
   var waiting = items.sorted_by(item => {
-    (-item.sale_price, -item.price, item.staff_rate?.percent else -1, sort_of(item), item.line)
+    rate = item.staff_rate?.percent else -1
+    (-item.sale_price, -item.price, rate, sort_of(item), -overshoot(item), item.line)
   })
 
   var found = List<(List<Item>, Int)>()
@@ -108,10 +114,11 @@ fn model_groups(items: [Item]) -> List<(List<Item>, Int)> {
 
 fn model_ordinary(items: [Item]) -> Int { model_groups(items).sum(group => group.1) }
 
-fn turn(items: [Item], public_price: Int) -> (Int, Int, Int, List<[Int; 3]>, Int) {
+fn turn(items: [Item], public_price: Int) -> (Int, Int, Int, List<[Int; 3]>, List<Int>, Int) {
   full = items.sum(item => Int(item.price))
   terms = items.map(item => [-item.sale_price, -item.price, sort_of(item)])
-  (10_000 * (full - public_price) / max(full, 1), -full, full - public_price, terms, items[0].line)
+  share = 10_000 * (full - public_price) / max(full, 1)
+  (share, -full, full - public_price, terms, items.map(overshoot), items[0].line)
 }
 
 // Shares an amount in proportion to the weights. The cents that rounding down leaves over go one at

@@ -131,7 +131,7 @@ fn staff_line(item: Item, left: Amounts) -> Line {
   Line { item, sale_discount }
 }
 
-type Priority = (Int, Int, Int, List<(Int, Int, Int)>, Int)
+type Priority = (Int, Int, Int, List<(Int, Int, Int)>, List<Price>, Int)
 
 // The allowance goes first where the public saving is the smallest share of the price, since it
 // gains the worker most there, and then to the dearest. The line only decides between groups that
@@ -141,7 +141,8 @@ fn priority(items: [Item], public_price: Int) -> Priority {
   price = items.sum(item => Int(item.price))
   basis_points = if price == 0 { 0 } else { (price - public_price) * 10_000 / price }
   terms = items.map(item => (-item.sale_price, -item.price, item.pot_rank()))
-  (basis_points, -price, -public_price, terms, items[0].line)
+  lost_to_floors = items.map(item => item.lost_to_floor())
+  (basis_points, -price, -public_price, terms, lost_to_floors, items[0].line)
 }
 
 fn staff_lines(items: [Item], budget: Budget) -> List<Line> {

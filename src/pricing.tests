@@ -48,6 +48,19 @@ test "a tie for the allowance is settled by the items' terms, and by line only i
   expect outcome(in_offer(two_for(1000), [item(900)]) + [item(900)], 270) == ([630, 900], 270)
 }
 
+test "of items that are otherwise alike, the one that its floor limits least goes first" {
+  plain = on_sale(1000, 900)
+  expect outcome([with_floor(plain, 850), plain], 300) == ([900, 700], 300)
+  expect outcome([with_floor(plain, 700), plain], 300) == ([700, 900], 300)
+}
+
+// An exchange after a change of policy puts two rates on one receipt.
+test "without floors, the earlier line goes first even if its rate is different" {
+  later = Item { ..item(1000), staff_rate: policy.StaffRate { pot: :general, percent: 10 } }
+  expect outcome([item(1000), later], 300) == ([700, 1000], 300)
+  expect outcome([later, item(1000)], 300) == ([900, 800], 300)
+}
+
 test "neither allowance makes up for the other" {
   expect outcome([workwear(1000), item(1000)], 5000, for_workwear: 200) == ([800, 700], 300)
   expect outcome([workwear(1000), item(1000)], 0, for_workwear: 5000) == ([500, 1000], 0)
@@ -115,7 +128,17 @@ table Tag | price: Int | sale_price: Int {
 
 type Sort = general | workwear | excluded
 type Promotion = no_offer | two_for_120 | two_for_160 | three_for_two
-data Product { tag: Tag, sort: Sort, promotion: Promotion }
+
+// A floor, as a percentage of the price. The lower ones only limit the discount on workwear.
+table Floor   | percent: Int {
+  no_floor    | 0
+  low         | 60
+  middle      | 70
+  high        | 85
+  whole_price | 100
+}
+
+data Product { tag: Tag, sort: Sort, promotion: Promotion, floor: Floor }
 type Products = List<Product> where it.size <= 10
 
 fn Product.item(self) -> Item {
@@ -126,6 +149,7 @@ fn Product.item(self) -> Item {
       :excluded => excluded(@tag.price)
     },
     sale_price: @tag.sale_price,
+    floor_price: @tag.price * @floor.percent / 100,
     offer: match @promotion {
       :no_offer => none
       :two_for_120 => two_for(12_000)
@@ -164,8 +188,22 @@ test "nor does it matter whether a product is scanned before a bundle or after i
   pair: List<Item> = [first.item(), Product { ..second, promotion: first.promotion }.item()]
   for tag in Tag.all {
     for sort in Sort.all {
-      other: List<Item> = [Product { tag, sort, promotion: :no_offer }.item()]
+      other: List<Item> = [Product { tag, sort, promotion: :no_offer, floor: first.floor }.item()]
       expect_same_in_both_orders(other + pair, pair + other)
     }
   }
+}
+
+test "nor does the order of items that differ only in their floors" (
+  product: Product,
+  floors: [Floor; 4],
+) {
+  items = floors.map(floor => Product { ..product, floor }.item())
+  for at in 1..items.size { expect_same_in_both_orders(items, items[at..] + items[..at]) }
+}
+
+test "a floor that the discount doesn't reach changes no line" (products: Products, total: u16) {
+  plain = products.map(product => Item { ..product.item(), floor_price: 0 })
+  floored = List.filled_by(plain.size, at => with_floor(plain[at], plain[at].price / (at + 2)))
+  expect outcome(floored, total, total) == outcome(plain, total, total)
 }

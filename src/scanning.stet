@@ -15,6 +15,7 @@ pub data Scan is Json {
   brand: Label,
   price: Price,
   sale_price: Price? = none,
+  floor_price: Price = 0,
   quantity: Quantity = 1,
   workwear: Bool = false,
   offer: Label? = none,
@@ -27,6 +28,7 @@ spec fn is_unit_of(item: Item, scan: Scan, offers: Map<Text, Deal>) -> Bool {
     and item.brand == scan.brand
     and item.price == scan.price
     and item.sale_price == (scan.sale_price else scan.price)
+    and item.floor_price == scan.floor_price
     and item.offer?.code == scan.offer
     and (if item.offer is some(offer) { offers.get(offer.code) == offer.deal } else { true })
 }
@@ -71,6 +73,10 @@ pub fn items(
       fail error.with_field(error.bad_request("is more than the price"), "items[{at}].sale_price")
     }
 
+    if scan.floor_price > scan.price {
+      fail error.with_field(error.bad_request("is more than the price"), "items[{at}].floor_price")
+    }
+
     offer = if scan.offer is some(code) {
       deal = error.check_field("items[{at}].offer", offers.get(code), "isn't one of the offers")
       some(Offer { code, deal })
@@ -88,6 +94,7 @@ pub fn items(
         sale_price,
         offer,
         staff_rate,
+        floor_price: scan.floor_price,
       })
     }
   }

@@ -13,6 +13,7 @@ data LineView is Json {
   brand: Text,
   offer: Text?,
   staff_rate: StaffRate?,
+  floor_price: Int,
   amounts: Figures,
 }
 
@@ -23,6 +24,7 @@ fn line_view(line: Line) -> LineView {
     brand: line.item.brand,
     offer: line.item.offer?.code,
     staff_rate: line.item.staff_rate,
+    floor_price: line.item.floor_price,
     amounts: figures(line),
   }
 }

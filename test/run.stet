@@ -11,7 +11,15 @@ data Worker is Json { used: Amounts, remaining: Amounts }
 data Receipt is Json { charged: Int, refunded: Int, paid: Int, ordinary_price: Int }
 data Purchase is Json { id: Text, receipt: Receipt }
 
-data Scan is Json { sku: Text, brand: Text, price: Int, workwear: Bool, offer: Text }
+data Scan is Json {
+  sku: Text,
+  brand: Text,
+  price: Int,
+  floor_price: Int,
+  workwear: Bool,
+  offer: Text,
+}
+
 data Deal { kind: Text, quantity: Int, price: Int }
 Deal is Json { kind as "type" }
 data Sale is Json { items: List<Scan>, offers: Map<Text, Deal> }
@@ -71,6 +79,7 @@ fn break_many_offers(api: web.Client) {
     sku: longest_label(at),
     brand: "Acme",
     price: 1000,
+    floor_price: 2 * at,
     workwear: at % 4 == 0,
     offer: longest_label(at / 2),
   })
@@ -120,6 +129,7 @@ fn main() {
     sku: longest_label(at),
     brand: longest_label(at),
     price: max_price - at,
+    floor_price: max_price - 1000 * at,
     workwear: at % 2 == 0,
     offer,
   })

@@ -1,12 +1,13 @@
-// Runs the built server on data that was saved before there were seasons. In before_seasons/, Ann
-// has five shifts and a $100 kettle, Bo is another worker, and there's a register.
+// Runs the built server on data that earlier releases saved. In each folder, Ann has five shifts
+// and a $100 kettle, and there's a register. In before_seasons/, Bo is another worker.
 import exec
 import io
 import json
 import settings
 import web
 
-const saved = embed "before_seasons/"
+const before_seasons = embed "before_seasons/"
+const before_floors = embed "before_floors/"
 
 fn log_in(name: Str) -> web.Client {
   url = settings.url("URL") else panic("URL isn't set")
@@ -17,11 +18,17 @@ fn log_in(name: Str) -> web.Client {
   api
 }
 
-fn start() -> exec.Child {
-  io.make_folders("data")
-  for (name, bytes) in saved { io.save("data/{name}", bytes) }
+fn start(folder: Path, saved: [(Str, [u8])]) -> exec.Child {
+  io.make_folders(folder)
+  for (name, bytes) in saved { io.save("{folder}/{name}", bytes) }
   program = settings.program("PROGRAM") else panic("PROGRAM isn't set")
-  options = exec.Start { output: :pipe, error: :inherit, overrides: exec.any_environment() }
+  options = exec.Start {
+    output: :pipe,
+    error: :inherit,
+    overrides: exec.any_environment(),
+    env: [exec.Variable { name: "DATA", value: "{folder}" }],
+  }
+
   :started(server) = exec.start(program, options) else panic("the server didn't start")
   if Exec.stream(server, :output)?.next() is none { panic("the server didn't start") }
   server
@@ -39,8 +46,12 @@ fn rows(api: web.Client) -> List<List<Int>> {
   found
 }
 
-fn main() {
-  server = start()
+fn stop(server: exec.Child) {
+  if exec.stop(server, :term, 10s) is not :exited(0) { panic("the server didn't stop cleanly") }
+}
+
+fn open_without_seasons() {
+  server = start("seasons", before_seasons)
   (boss, till, ann) = (log_in("boss"), log_in("till"), log_in("ann"))
   if rows(ann) != [[0, 10_000, 3000, 0, 7000]] or rows(till) != rows(ann) {
     panic("the old records aren't all in season 1")
@@ -61,5 +72,24 @@ fn main() {
     panic("the old records didn't go back to season 1")
   }
 
-  if exec.stop(server, :term, 10s) is not :exited(0) { panic("the server didn't stop cleanly") }
+  stop(server)
+}
+
+fn open_without_floors() {
+  server = start("floors", before_floors)
+  till = log_in("till")
+  id = till.get_json<json.Tree>("/workers/ann/receipts").at("items").item(0).at("id").text()
+  shown = till.get_json<json.Tree>("/workers/ann/receipts/{id}")
+  if shown.at("receipt").at("lines").item(0).at("floor_price").int() != 0 {
+    panic("an old line doesn't show a floor of 0")
+  }
+
+  made = till.post_json<json.Tree>("/workers/ann/receipts/{id}/returns", `{"lines":[1]}`)
+  if made.at("transaction").at("refund").int() != 7000 { panic("an old line's refund is wrong") }
+  stop(server)
+}
+
+fn main() {
+  open_without_seasons()
+  open_without_floors()
 }

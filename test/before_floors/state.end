@@ -1,0 +1,2 @@
+
+3133485873 8379 16 2 5190

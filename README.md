@@ -73,8 +73,12 @@ and they see only their own records.
 | `POST /seasons/:number/close` | manager | `carry_over`, with `general` and `workwear` |
 | `GET /healthz` | anyone | |
 
-- An item has a `sku`, a `brand` and a regular `price`. It may have a `sale_price`, a `quantity`,
-  `workwear` and an `offer`. Each unit becomes a numbered line of the receipt.
+- An item has a `sku`, a `brand` and a regular `price`. It may have a `sale_price`, a
+  `floor_price`, a `quantity`, `workwear` and an `offer`. Each unit becomes a numbered line of the
+  receipt.
+- A `floor_price` is the lowest that the staff discount may take each unit, from 0 to its `price`.
+  It's 0 if it's left out, so **send it in an exchange too.** A sale price, an offer or a waiver may
+  still go below it. Each of a receipt's `lines` shows its `floor_price`.
 - In `excluded_brands`, **list each spelling that a register may send.** Case and spacing don't
   matter, but punctuation and accents do, so list "Levis" as well as "Levi's", "Hermes" as well as
   "Hermès", and "Lux®" as well as "Lux".
@@ -108,7 +112,7 @@ a valid request, which is tested.
 - No receipt is saved that costs more than an ordinary customer would pay for what's kept. That
   price is proved to follow the rules for bundles and offers in src/customer_price.stet.
 - A receipt is never removed or given to another worker, and each of its items stays on it, kept or
-  returned, on the terms that it was sold with.
+  returned, on the terms that it was sold with, including its floor.
 - A return never costs money, and uses no more allowance than the worker had at the sale or the
   latest exchange. A worker who has left draws no more allowance at all.
 - An exchange keeps that amount as a limit on the lines that it was set for, and no limit is ever
@@ -140,9 +144,12 @@ a valid request, which is tested.
   the cent. No two of the lines that are kept have the same number.
 - The lines that were bought at one time stay within their limit, for each of the two allowances.
 - No line gets more than its staff rate, to the nearest cent, or gets it on top of a public discount.
+- No line's staff discount is more than the gap between its regular price and its floor. That doesn't
+  limit what's waived on the line.
 
 **Of pricing, returns and exchanges.** That the routes give these functions the right values, and
-reply with their results, is only tested.
+reply with their results, is only tested. An item's full staff discount is its rate, or the gap to
+its floor if that's smaller.
 
 - An item in no offer is refunded at least what it cost, and so are all of an offer's remaining items
   when they come back together. An exchange costs at most the ordinary price of its new items, less
@@ -193,7 +200,8 @@ shifts or close a season, and workers can't change receipts.
 
 **Also only tested:** every line and history entry of a series of sales, returns and exchanges
 (against a slow model), and every row as seasons close and shifts are withdrawn; a season's totals
-and list of workers; `allowance_expired`; that data from before seasons opens as season 1; that the
+and list of workers; `allowance_expired`; that data from before seasons opens as season 1, and
+from before floors with floors of 0; that a floor that isn't reached changes no sale; that the
 order of scanning changes neither a sale's total nor the allowance that it uses; which of two items
 with the same sale price joins a bundle; that no other bundling would cost a customer less; that an
 offer with a waiver costs no more when something else is returned or exchanged; that an even swap is

@@ -107,6 +107,9 @@ and they see only their own records.
 The proofs take the store library's word for how it keeps rows. They don't say that a route accepts
 a valid request, which is tested.
 
+A *waiver* is what the store forgoes when an offer loses an item, and the rest of it would cost more
+than was paid. A *limit* is the allowance that a worker had at a sale or an exchange.
+
 **For every route** (`State.rules` in src/state.stet, which also checks these on every change):
 
 - No receipt is saved that costs more than an ordinary customer would pay for what's kept. That
@@ -115,24 +118,26 @@ a valid request, which is tested.
   returned, on the terms that it was sold with, including its floor.
 - A return never costs money, and uses no more allowance than the worker had at the sale or the
   latest exchange. A worker who has left draws no more allowance at all.
-- An exchange keeps that amount as a limit on the lines that it was set for, and no limit is ever
+- After an exchange, the older lines keep the limit that they were bought with. No limit is ever
   changed or dropped.
 - A brand that the policy excludes when an item is sold, or taken in exchange, gets no staff
   discount on that line, then or later. Matching the brand's spelling, and finding the latest
   policy, are only tested.
-- A worker's allowance is just what their shifts earned and their receipts use. A receipt can't
-  change without adding to its history, and that history is never rewritten.
+- A worker's `earned` is just what their shifts earned, and `used` is just what their receipts use.
+- A receipt can't change without adding to its history, and that history is never rewritten.
 - Only the open season can be closed, and a close is never changed or undone.
-- What has expired is never spent: an allowance is only saved with every close so far, at that
-  worker's carry-over, and no receipt draws more on a season once it has closed. That a close records
-  the carry-over that was sent, and who was disabled, is only tested.
+- What has expired is never spent. It's proved that a saved allowance takes in every close so far, at
+  that worker's carry-over, and that no receipt draws more on a closed season. The rule also needs
+  each closed season to match its shifts and receipts, which is checked on every change. That a close
+  records the carry-over that was sent, and who was disabled, is only tested.
 
 **For every allowance** (src/allowance.stet and src/season_rules.stet):
 
-- No season uses more than it carried in and earned. A closed one carries on what it has left, up to
-  the worker's carry-over, and the rest expires.
+- No season uses more than it carried in and earned. For a return, an exchange or a withdrawn shift,
+  that's checked on every call, and one that would break it saves nothing.
+- A closed season carries on what it has left, up to the worker's carry-over, and the rest expires.
 - In every row, `carried_in` plus `earned` equals `used` plus `expired` plus `left`, and `carried_in`
-  is the `left` of the season before. The type of an amount rules out a negative one.
+  is the `left` of the season before. No amount is negative.
 - The rows depend only on what each season has earned and used, and on the carry-overs.
 - A shift that's withdrawn comes out of its own season alone. That a withdrawal is refused only when
   it has to be is only tested.
@@ -143,29 +148,32 @@ a valid request, which is tested.
 - The discounts on its lines add up to its discount, and what they cost adds up to what was paid, to
   the cent. No two of the lines that are kept have the same number.
 - The lines that were bought at one time stay within their limit, for each of the two allowances.
-- No line gets more than its staff rate, to the nearest cent, or gets it on top of a public discount.
-- No line's staff discount is more than the gap between its regular price and its floor. That doesn't
-  limit what's waived on the line.
+- A line's staff discount is never more than its rate, to the nearest cent, and never comes on top of
+  a sale price or an offer.
+- The staff discount alone never takes a line below its floor. A waiver can come on top of it, and
+  the line may then cost less than its floor.
 
 **Of pricing, returns and exchanges.** That the routes give these functions the right values, and
 reply with their results, is only tested. An item's full staff discount is its rate, or the gap to
-its floor if that's smaller.
+its floor if that's smaller. *Enough allowance* means that every item could have that, within the
+receipt's limits.
 
 - An item in no offer is refunded at least what it cost, and so are all of an offer's remaining items
   when they come back together. An exchange costs at most the ordinary price of its new items, less
-  that much.
+  those refunds. An item that's sent with an `offer` is in that offer, even if no bundle had room
+  for it.
 - A sale waives nothing. After that, something is only waived on an offer that has lost an item, or
   where an earlier version had waived something.
 - The limit that a sale or an exchange sets is what the worker has then, counting what the receipt
   uses.
-- If the allowance that it may use covers the full staff discount of every item, a sale costs exactly
-  the better of the public price and the staff price of each group. After an exchange, a receipt
-  costs at most that, and so does what's kept after a return, even if something is waived.
-- With that much allowance and no need for a waiver, what's kept after a return by a worker who hasn't
-  left costs the lesser of its price as a new sale and its price with its staff discounts left in
-  place. It costs less only if that would refund no more than the least that's promised above.
-  Reading those discounts from the receipt is only tested. So are whether an offer needs a waiver, how
-  much that is, and the exact price of a receipt that has one.
+- With enough allowance, a sale costs exactly the better of the public price and the staff price of
+  each group. After a return or an exchange, the receipt costs at most that, waiver or not.
+- With enough allowance and no need for a waiver, a return tries two prices for what's kept: as a new
+  sale, and with its staff discounts left in place. The worker gets the lower. If that would refund
+  no more than the first rule in this list promises, they may get a lower price still. This leaves
+  out workers who have left, and reading the old discounts from the receipt is only tested.
+- Whether an offer needs a waiver, how much that is, and the exact price of a receipt that has one
+  are only tested.
 - With any allowance, an item that's sold without an offer gets at least its staff discount off, or
   as much of it as the allowance has left. When the allowance is short, it's only tested which items
   get it first, whether a bundle gets it, and what a return or an exchange gives.
@@ -174,7 +182,7 @@ its floor if that's smaller.
 - A rise in a receipt's use counts in the open season, and a fall goes back to the seasons that it drew
   on, latest first. Neither brings back anything that had expired.
 - Returning everything refunds all that was paid, and gives back to each season exactly the allowance
-  that was drawn on it, however many have closed since.
+  that was drawn on it, however many have closed since. What goes back to a closed season may expire.
 - A return that refunds nothing draws no more allowance. That a returned item's allowance goes back
   unless it lowers the price of the rest is only tested. So are that an exchange charges enough, and
   that waiving never takes the place of the allowance in an even swap.
@@ -182,7 +190,7 @@ its floor if that's smaller.
   line's cost, to within a cent. That a receipt has those shares, and which lines get the spare
   cents, is only tested.
 - An entry in the history lists each line that changed, once, as it was before and after, and no
-  other line.
+  other line. That each kind of discount is shown under the right name is only tested.
 
 **Of privacy** (src/privacy.stet, src/access.stet and src/purchases.stet). These trust the login to
 say who the caller is, and each route to ask src/access.stet. They say nothing of timing.
@@ -198,12 +206,19 @@ say who the caller is, and each route to ask src/access.stet. They say nothing o
 and receipts add up to, a new shift counts in the open season, only managers change the policy or
 shifts or close a season, and workers can't change receipts.
 
-**Also only tested:** every line and history entry of a series of sales, returns and exchanges
-(against a slow model), and every row as seasons close and shifts are withdrawn; a season's totals
-and list of workers; `allowance_expired`; that data from before seasons opens as season 1, and
-from before floors with floors of 0; that a floor that isn't reached changes no sale; that the
-order of scanning changes neither a sale's total nor the allowance that it uses; which of two items
-with the same sale price joins a bundle; that no other bundling would cost a customer less; that an
-offer with a waiver costs no more when something else is returned or exchanged; that an even swap is
-free; what a shift earns, and that shifts don't overlap; what each role may do; finding an account
-by its name; and races, crashes and retries.
+**Also only tested:**
+
+- Every line and history entry of a series of sales, returns and exchanges, against a slow model.
+- Every row as seasons close and shifts are withdrawn, a season's totals and list of workers, and
+  `allowance_expired`.
+- That data from before seasons opens as season 1, and from before floors with floors of 0.
+- That a receipt with no floors is priced and refunded as it was before floors, and that a floor that
+  isn't reached changes no sale.
+- That the order of scanning changes neither a sale's total nor the allowance that it uses.
+- Which of two items with the same sale price joins a bundle, and that no other bundling would cost a
+  customer less.
+- That an offer with a waiver costs no more when something else is returned or exchanged, and that an
+  even swap is free.
+- What a shift earns, and that shifts don't overlap.
+- What each role may do, and finding an account by its name.
+- Races, crashes and retries.

@@ -1,5 +1,78 @@
 # Reviews
 
+## 2027-01-07, at 13eb83e (a second look, where the review below didn't)
+
+I found two small bugs, both in which item gets the allowance when it's short. Neither takes a basket
+above the ordinary price. Everything below was seen on the built server. The rates are 30% general and
+50% workwear, and a shift earns $20 general. The bug in the review below is still open.
+
+### Bugs
+
+**1. An offer that should be ignored makes a basket dearer.**
+- Input: a worker with one shift ($20) buys two $70 shirts at "2 for $100", one of which is on
+  clearance at $25, and a $100 kettle that's on sale at $85.
+  ```json
+  {"offers": {"o": {"type": "fixed_price", "quantity": 2, "price": 10000}},
+   "items": [{"sku": "x", "brand": "Acme", "price": 7000, "offer": "o"},
+             {"sku": "x", "brand": "Acme", "price": 7000, "sale_price": 2500, "offer": "o"},
+             {"sku": "x", "brand": "Acme", "price": 10000, "sale_price": 8500}]}
+  ```
+- Right answer: $160, with the $20 off line 1. The shirts cost $95 without the offer, and NOTES.md says
+  that an offer "is ignored if it would cost more". Line 1 then has no public saving, so it gets the
+  allowance first. The program does charge $160 for the same items with no `offer`.
+- The program saved the sale at $175. It used the whole $20 on the kettle, where it saves only $5.
+- If "ignored" was only meant of the offer's price, NOTES.md has to say so instead.
+
+**2. The allowance can go to the item with the larger public saving, if the shares are close.**
+- Input: a worker with one shift ($20) buys a $179.99 coat and a $60 jumper, both at "10% off".
+  ```json
+  {"items": [{"sku": "x", "brand": "Acme", "price": 17999, "sale_price": 16199},
+             {"sku": "x", "brand": "Acme", "price": 6000, "sale_price": 5400}]}
+  ```
+- Right answer: $203.99, using $18 on the jumper. NOTES.md says that allowance "goes first where the
+  public saving is the smallest share of the price", and gives no rounding. The jumper's share is 10%,
+  and the coat's is 10.0006%.
+- The program saved the sale at $213.99, and used all $20 on the coat. With the coat on sale at $161.97
+  it follows the rule, and charges $203.97.
+- An owner might want shares this close to tie, but then NOTES.md has to say how close.
+
+### For the owner to decide
+
+1. **An owner's account can never be shut out.** Disabling one, or resetting its password, gets 403
+   `outranked` from every account, including itself and an owner that's newly added by `OWNER_NAME`.
+   Restarting with another `OWNER_PASSWORD` doesn't change it either. So an owner who leaves, or someone
+   who steals the password and changes it, keeps full access.
+2. **A manager who is disabled can keep a way in.** They may add another manager's account first, which
+   goes on working. `GET /accounts` doesn't show who added an account.
+3. **`?preview=true` in the URL is ignored, and the request is carried out.**
+   `POST /seasons/1/close?preview=true` with no carry-over got 200, as a preview does, and a worker's
+   $100 expired for good. A sale is saved too. A misspelled `preview` in the body does get 400.
+4. **Another size costs extra unless the register sends the old deal, which no reply shows.** With five
+   shifts, buy three $90 shirts at "3 for $30". Swapping one is free with the same code and deal. If the
+   offer has ended, or has improved to "3 for $25", the swap costs $63 and uses $27. The receipt and its
+   history show just the offer's code, so a register can't look the deal up.
+5. **Raising the staff rate can make another size cost the full price.** Return one of those shirts,
+   and raise the general rate to 35%. Swapping another, with the same prices and offer, then costs $90.
+   At 30% it's free. This is case 1 of the review below, but it needs no floor.
+
+### What I tried
+
+- 40,000 random sales at prices such as $19.99, against a model written from NOTES.md with exact
+  fractions. The total or the allowance differed in 12 for bug 1, in 155 for bug 2, and in no other.
+- About 82,000 random receipts with little allowance, and 322,000 returns and exchanges. Between steps,
+  rates and exclusions changed, shifts were added and withdrawn, and workers left and came back. Limits
+  held, leavers drew nothing more, an even swap cost nothing, and an item in no offer refunded at least
+  its cost. The order of an exchange's lines and items changed neither its total nor the allowance.
+- Sessions after a logout, a new password, a reset and a disabling, managers and owners acting on each
+  other, wrong passwords, and names that differ only in case or in how an accent is encoded.
+- One idempotency key with another worker, body, route, register or login, and after a refusal.
+  Unknown, null and repeated fields, and odd season numbers and cursors.
+- 2,000 workers and 300 closes, with 20,000 receipts and 5,000 shifts for one worker. Paging gave every
+  row once. Also 6,500 excluded brands, 500 long brands that Unicode expands, and 250 offers broken by
+  one return. No request that I timed took over 0.1 s.
+- Replacing the data files under a running server, after which sales get 503. If the whole folder is
+  swapped, one more sale is accepted first, and it's saved in the folder that was moved away.
+
 ## 2027-01-07, at 45fa71f (after floor prices)
 
 I found one small bug, in matching brands, and none in floors, money, seasons or access. Everything

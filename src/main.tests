@@ -1249,3 +1249,42 @@ test "a floor that isn't from 0 to the price is refused, and nothing is saved" {
     expect remaining(ann).0 == 7000
   })
 }
+
+test "a close with a query is refused, and only a preview in its body is one" {
+  with_server(() => {
+    Shop { manager, ann, .. } = open_shop()
+    _ = work_days(manager, "ann", 5)
+    nothing_carried = `{"carry_over":{"general":0,"workwear":0}}`
+    for query in ["preview=true", "preview=false", "dry_run=1"] {
+      expect manager.post("/seasons/1/close?{query}", nothing_carried).status() == 400
+    }
+
+    preview = manager.post("/seasons/1/close", closing(0, preview: true))
+    expect preview.status() == 200 and preview.int_at("totals.expired.general") == 10_000
+    expect manager.get("/seasons/1").json_at("closed_at") == "null" and remaining(ann).0 == 10_000
+  })
+}
+
+test "a preview that's asked for in the query, or of a route that has none, is refused" {
+  with_server(() => {
+    Shop { manager, till, .. } = open_shop()
+    shift = "/workers/ann/shifts/{work_days(manager, "ann", 5)[0]}"
+    path = "/workers/ann/receipts/{buy_for(till, [scan("kettle", 10_000)], 7000)}"
+    for reply in [
+      till.post("/workers/ann/receipts?preview=true", kettle),
+      till.post("{path}/returns?preview=true", `{"lines":[1]}`),
+      till.post("{path}/exchanges?preview=true", `{"lines":[1],` + kettle[1..]),
+      manager.put("/policy?preview=true", policy_with(10)),
+      manager.delete("{shift}?preview=true"),
+      manager.call("DELETE", shift, `{"preview":true}`),
+      manager.post("/accounts/ann/disable", `{"preview":true}`),
+    ] {
+      expect reply.status() == 400
+    }
+
+    ann = log_in("ann")
+    expect ann.get("/workers/ann/shifts").int_at("items.size") == 5
+    expect ann.get("/workers/ann/receipts").int_at("items.size") == 1
+    expect ann.get("{path}/history").int_at("items.size") == 1 and remaining(ann).0 == 7000
+  })
+}

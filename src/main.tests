@@ -1288,3 +1288,81 @@ test "a preview that's asked for in the query, or of a route that has none, is r
     expect ann.get("{path}/history").int_at("items.size") == 1 and remaining(ann).0 == 7000
   })
 }
+
+// A path and a body that the owner can send to this route. A new route has to be added here.
+fn working_request(route: Str, shift: Str, receipt: Str) -> (Text, Text) {
+  match route {
+    "POST /login" => ("/login", `{"name":"ann","password":"ann password"}`)
+    "POST /logout" => ("/logout", `{}`)
+    "PUT /password" => ("/password", `{"password":"boss password","new_password":"a fresh start"}`)
+    "POST /accounts" => ("/accounts", `{"name":"bo","password":"bo password","role":"worker"}`)
+    "PUT /accounts/:name/password" => ("/accounts/ann/password", `{"password":"a fresh start"}`)
+    "POST /accounts/:name/disable" => ("/accounts/ann/disable", `{}`)
+    "POST /accounts/:name/enable" => ("/accounts/till/enable", `{}`)
+    "PUT /policy" => ("/policy", policy_with(10))
+    "POST /workers/:name/shifts" =>
+      ("/workers/ann/shifts", `{"start":"2027-01-01T09:00:00Z","end":"2027-01-01T17:00:00Z"}`)
+    "DELETE /workers/:name/shifts/:id" => ("/workers/ann/shifts/{shift}", `{}`)
+    "POST /workers/:name/receipts" => ("/workers/ann/receipts", kettle)
+    "POST /workers/:name/receipts/:id/returns" => ("{receipt}/returns", `{"lines":[1]}`)
+    "POST /workers/:name/receipts/:id/exchanges" =>
+      ("{receipt}/exchanges", `{"lines":[1],` + kettle[1..])
+    "POST /seasons/:number/close" =>
+      ("/seasons/1/close", `{"carry_over":{"general":0,"workwear":0}}`)
+    else => panic("there's no request for {route}")
+  }
+}
+
+// Adds a field to a JSON object.
+fn with_field(body: Str, field: Str) -> Text {
+  if body == `{}` { "\{{field}}" } else { "\{{field},{body[1..]}" }
+}
+
+fn write_routes() -> List<(Text, Text)> {
+  var found = List<(Text, Text)>()
+  with_server(() => found = scenarios.served_routes().filter(route => route.0 != "GET"))
+  found
+}
+
+test "no route changes anything for a request that asks for a preview, however it asks" {
+  (method, pattern) = each(write_routes())
+  with_server(() => {
+    Shop { manager, till, .. } = open_shop()
+    shift = work_days(manager, "ann", 2)[0]
+    receipt = "/workers/ann/receipts/{till.post("/workers/ann/receipts", kettle).text_at("id")}"
+    expect manager.post("/accounts/till/disable", "").status() == 204
+    (path, body) = working_request("{method} {pattern}", shift, receipt)
+    boss = log_in("boss")
+    before = scenarios.stored_rows()
+
+    for query in ["preview=true", "preview", "%70review=1", "dry_run=1", "a=1&preview=false"] {
+      expect boss.call(method, "{path}?{query}", body).status() == 400
+    }
+
+    has_preview = ["/receipts", "/returns", "/exchanges", "/close"].any(end => path.ends_with(end))
+    for field in [`"preview":true`, `"pr\u0065view" : true`] {
+      reply = boss.call(method, path, with_field(body, field))
+      expect reply.status() == if has_preview { 200 } else { 400 }
+    }
+
+    // Quotes get lost in a shell, and some clients encode a body twice.
+    for garbled in [
+      with_field(body, `"preview":null`),
+      with_field(body, `"preview":true,"preview":false`),
+      with_field(body, "preview:true"),
+      json.quote(with_field(body, `"preview":true`)),
+    ] {
+      expect boss.call(method, path, garbled).status() == 400
+    }
+
+    form = "name=ann&password=ann+password&pr%65view=true"
+    expect boss.call(method, path, form, :form).status() == 400
+    parts = "--b\r\ncontent-disposition: form-data; name=\"preview\"\r\n\r\ntrue\r\n--b--\r\n"
+    multipart = boss.with_header("content-type", "multipart/form-data; boundary=b")
+    expect multipart.call(method, path, parts).status() == 400
+    expect scenarios.stored_rows() == before
+
+    // The same request does change something when it doesn't ask.
+    expect boss.call(method, path, body).status() < 300 and scenarios.stored_rows() != before
+  })
+}

@@ -30,6 +30,7 @@
 13. The staff discount never takes an item below its floor price, at the sale or after any return or
     exchange.
 14. A floor that's 0 or left out changes no price and no refund.
+15. A request that asks for a preview never changes anything.
 
 ## Other rules
 Pricing
@@ -120,6 +121,12 @@ Seasons (each rule is for each of the two allowances)
 - Rows, totals and `has_left` show how things stand now, so a closed season's can still change. A
   worker has a row of zeros for each season before they joined.
 - A preview of a close shows the time of the preview as `closed_at`.
+
+Previews
+- A write with a query, or with a `preview` that its route doesn't have, gets 400 whoever sends it.
+  An unknown route still gets 404 or 405, and a `?` with nothing after it is no query.
+- A `preview` field counts whatever its value, in JSON or a form, and so does that word in garbled
+  JSON. A route that takes no body ignores any other, and so does a GET.
 
 Shifts and accounts
 - Nothing is earned or sold until a manager sets a policy. A shift earns the policy's flat amounts

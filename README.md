@@ -97,6 +97,9 @@ and they see only their own records.
 - **A close can't be undone,** so try it with `"preview": true` first, and enable anyone who is coming
   back, since a disabled worker carries nothing on. It replies with the season and its `totals`. Each
   part of `carry_over` is from 0 to 10,000,000.
+- **Ask for a preview in the body.** Only a sale, a return, an exchange and a close have one. Any other
+  POST, PUT or DELETE with `preview` in its body gets 400 and changes nothing. So does any POST, PUT
+  or DELETE with a query parameter, such as `?preview=true`.
 - A register should send an `idempotency-key` header, so that a retry within a day isn't rung up
   twice.
 - Lists take `limit` and `from`, and reply with `items` and `next`. Errors have an `error` code and
@@ -219,6 +222,7 @@ shifts or close a season, and workers can't change receipts.
   customer less.
 - That an offer with a waiver costs no more when something else is returned or exchanged, and that an
   even swap is free.
+- That no route changes anything for a request that asks for a preview.
 - What a shift earns, and that shifts don't overlap.
 - What each role may do, and finding an account by its name.
 - Races, crashes and retries.

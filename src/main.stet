@@ -13,6 +13,7 @@ import ./access { Role }
 import ./accounts
 import ./checkout
 import ./policy_routes
+import ./previews
 import ./privacy
 import ./purchases
 import ./seasons
@@ -39,7 +40,7 @@ fn main() {
   system.private_file_modes()  // so that this machine's other users can't read what it saves
   host = settings.host("HOST") else "127.0.0.1"
   port = settings.port("PORT") else 8080
-  http_config = http.Config { max_body: 65_536, staff_role: Role.manager.rank }
+  http_config = http.Config { max_body: previews.max_body, staff_role: Role.manager.rank }
 
   // Check the settings first, since opening the data may upgrade it, and that can't be undone.
   http_config.validate(host)
@@ -54,6 +55,7 @@ fn main() {
         http.coded_errors,
         add_routes,
         store: database.upkeep(),
+        order: previews.Screen {},
       )
     })
   }

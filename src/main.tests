@@ -1366,3 +1366,27 @@ test "no route changes anything for a request that asks for a preview, however i
     expect boss.call(method, path, body).status() < 300 and scenarios.stored_rows() != before
   })
 }
+
+test "a request that only has the word in a value, or has an empty query, isn't refused" {
+  with_server(() => {
+    boss = log_in("boss")
+    _ = hire(boss, "preview", "worker")
+    form = "name=preview&password=preview+password"
+    expect anonymous().post("/login", form, :form).status() == 200
+    expect boss.post("/accounts/preview/disable", `{"reason":"preview"}`).status() == 204
+    expect boss.post("/accounts/preview/enable?", "").status() == 204
+    expect boss.get("/accounts?preview=true&limit=1").int_at("items.size") == 1
+  })
+}
+
+test "a body that's too large to search for a preview is refused" {
+  with_server(() => {
+    Shop { manager, till, ann } = open_shop()
+    body = json.object().put("preview", true).put("reason", "x".repeat(65_536)).finish()
+    for (client, status) in [(manager, 413), (till, 403), (anonymous(), 401)] {
+      expect client.post("/accounts/ann/disable", body).status() == status
+    }
+
+    expect ann.get("/workers/ann").json_at("has_left") == "false"
+  })
+}

@@ -1390,3 +1390,53 @@ test "a body that's too large to search for a preview is refused" {
     expect ann.get("/workers/ann").json_at("has_left") == "false"
   })
 }
+
+fn restart_with_owner(name: Str) {
+  start(["OWNER_NAME={name}", "OWNER_PASSWORD={name} password"])
+}
+
+fn set_access(by: TestClient, name: Str, action: Str) -> Int {
+  by.post("/accounts/{name}/{action}", "").status()
+}
+
+// Ends the account's sessions, but gives it the password that `log_in` knows.
+fn reset(by: TestClient, name: Str) -> Int {
+  body = json.object().put("password", "{name} password").finish()
+  by.put("/accounts/{name}/password", body).status()
+}
+
+test "an owner from OWNER_NAME can shut out one from POST /accounts, and nobody else can" {
+  with_server(() => {
+    (manager, boss) = (open_shop().manager, log_in("boss"))
+    cal = hire(boss, "cal", "owner")
+    _ = hire(cal, "dee", "owner")
+    for name in ["boss", "dee", "cal"] {
+      expect set_access(cal, name, "disable") == 403 and reset(cal, name) == 403
+    }
+
+    expect set_access(boss, "boss", "disable") == 403
+    expect set_access(manager, "cal", "disable") == 403
+
+    expect set_access(boss, "cal", "disable") == 204
+    expect cal.get("/accounts").status() == 401 and try_login("cal", "cal password").status() == 403
+    expect set_access(boss, "cal", "enable") == 204
+    expect log_in("cal").get("/accounts").status() == 200
+  })
+}
+
+test "a new OWNER_NAME can shut out the last one, whose name then doesn't bring them back" {
+  with_server(() => {
+    boss = log_in("boss")
+    restart_with_owner("eve")
+    eve = log_in("eve")
+    listed = eve.get("/accounts")
+    expect [0, 1].map(at => listed.text_at("items.{at}.role")) == ["owner", "owner"]
+    expect set_access(boss, "eve", "disable") == 403 and reset(boss, "eve") == 403
+    expect reset(eve, "boss") == 204 and set_access(eve, "boss", "disable") == 204
+
+    restart_with_owner("boss")
+    expect try_login("boss", "boss password").status() == 403
+    expect set_access(eve, "boss", "enable") == 204
+    expect set_access(log_in("boss"), "eve", "disable") == 403
+  })
+}

@@ -1,5 +1,6 @@
-// Runs the built server on data that earlier releases saved. In each folder, Ann has five shifts
-// and a $100 kettle, and there's a register. In before_seasons/, Bo is another worker.
+// Runs the built server on data that earlier releases saved. In each folder, Boss is the owner, Ann
+// has five shifts, and there's a register. Ann has a $100 kettle in the first two, and in
+// before_seasons/, Bo is another worker.
 import exec
 import io
 import json
@@ -8,17 +9,19 @@ import web
 
 const before_seasons = embed "before_seasons/"
 const before_floors = embed "before_floors/"
+const before_ranked_owners = embed "before_ranked_owners/"
+const password = "a long password"
 
 fn log_in(name: Str) -> web.Client {
   url = settings.url("URL") else panic("URL isn't set")
   var api = web.Client { site: web.site(url) }
-  login = json.object().put("name", name).put("password", "a long password").finish()
+  login = json.object().put("name", name).put("password", password).finish()
   token = api.post_json<json.Tree>("/login", login).at("token").text()
   api.auth = web.bearer_from_secret(copy token, url)
   api
 }
 
-fn start(folder: Path, saved: [(Str, [u8])]) -> exec.Child {
+fn start(folder: Path, saved: [(Str, [u8])], owner: Str = "boss") -> exec.Child {
   io.make_folders(folder)
   for (name, bytes) in saved { io.save("{folder}/{name}", bytes) }
   program = settings.program("PROGRAM") else panic("PROGRAM isn't set")
@@ -26,7 +29,11 @@ fn start(folder: Path, saved: [(Str, [u8])]) -> exec.Child {
     output: :pipe,
     error: :inherit,
     overrides: exec.any_environment(),
-    env: [exec.Variable { name: "DATA", value: "{folder}" }],
+    env: [
+      exec.Variable { name: "DATA", value: "{folder}" },
+      exec.Variable { name: "OWNER_NAME", value: owner },
+      exec.Variable { name: "OWNER_PASSWORD", value: password },
+    ],
   }
 
   :started(server) = exec.start(program, options) else panic("the server didn't start")
@@ -89,7 +96,39 @@ fn open_without_floors() {
   stop(server)
 }
 
+// Returns the statuses of resetting this account's password, and then of disabling it.
+fn shut_out(api: web.Client, name: Str) -> (u16?, u16?) {
+  body = json.object().put("password", password).finish()
+  reset = api.send("/accounts/{name}/password", web.Request { method: "PUT", body: :json(body) })
+  disable = api.send("/accounts/{name}/disable", web.Request { method: "POST" })
+  (reset.status(), disable.status())
+}
+
+fn replace_old_owner() {
+  var server = start("owners", before_ranked_owners, owner: "eve")
+  (boss, eve) = (log_in("boss"), log_in("eve"))
+  _ = boss.post("/accounts", :json(`{"name":"cal","password":"his own password","role":"owner"}`))
+  if shut_out(boss, "eve") != (403, 403) or shut_out(boss, "cal") != (403, 403) {
+    panic("the old owner has gained access")
+  }
+
+  if shut_out(eve, "boss") != (204, 204) { panic("the old owner can't be shut out") }
+  stop(server)
+
+  server = start("owners", [])
+  accounts = eve.get_json<json.Tree>("/accounts")
+  if accounts.at("items").item(0).json() != `{"name":"boss","role":"owner","disabled":true}`
+      or accounts.at("items").item(3).json() != `{"name":"eve","role":"owner","disabled":false}` {
+    panic("starting with the old owner's name changed an account")
+  }
+
+  _ = eve.post("/accounts/boss/enable", :json(`{}`))
+  _ = log_in("boss")
+  stop(server)
+}
+
 fn main() {
   open_without_seasons()
   open_without_floors()
+  replace_old_owner()
 }

@@ -1,0 +1,2 @@
+
+2593861387 9750 18 2 5245

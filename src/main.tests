@@ -1440,3 +1440,76 @@ test "a new OWNER_NAME can shut out the last one, whose name then doesn't bring 
     expect set_access(log_in("boss"), "eve", "disable") == 403
   })
 }
+
+// A start with the name of an owner who is there already adds nobody.
+type Arrival = by_start | by_post(u8) | start_again(u8)
+type Arrivals = List<Arrival> where it.size <= 4
+
+data Owner { name: Text, is_from_start: Bool }
+
+// Returns the owners in the order that they were added.
+fn add_owners(arrivals: [Arrival]) -> List<Owner> {
+  var owners: List<Owner> = [Owner { name: "boss", is_from_start: true }]
+  for arrival in arrivals {
+    name = "owner-{owners.size}"
+    match arrival {
+      :by_start => {
+        restart_with_owner(name)
+        owners.push(Owner { name, is_from_start: true })
+      }
+      :by_post(by) => {
+        expect add_account(log_in(owners[by % owners.size].name), name, "owner").status() == 201
+        owners.push(Owner { name, is_from_start: false })
+      }
+      :start_again(which) => restart_with_owner(owners[which % owners.size].name)
+    }
+  }
+
+  owners
+}
+
+test "however the owners came, just the right ones can act on each, and a new one can shut out all" (
+  arrivals: Arrivals,
+) {
+  set_time_limit(5m)
+  with_server(() => {
+    owners = add_owners(arrivals)
+    for at, owner in owners {
+      login = try_login(owner.name, "{owner.name} password")
+      client = as_user(owner.name).with_login(login)
+      expect login.int_at("role") == 3
+      expect client.get("/accounts").text_at("items.{at}.role") == "owner"
+      for other_at, other in owners {
+        may = owner.is_from_start and (other_at < at or not other.is_from_start)
+        status = if may { 204 } else { 403 }
+        expect set_access(client, other.name, "disable") == status
+        expect reset(client, other.name) == status
+        expect set_access(client, other.name, "enable") == status
+      }
+    }
+
+    sessions = owners.map(owner => log_in(owner.name))
+    restart_with_owner("rescuer")
+    rescuer = log_in("rescuer")
+    for at, owner in owners {
+      expect set_access(rescuer, owner.name, "disable") == 204
+      expect sessions[at].get("/accounts").status() == 401
+      expect try_login(owner.name, "{owner.name} password").status() == 403
+    }
+  })
+}
+
+test "of two owners who disable each other at once, only the later one from OWNER_NAME is left" {
+  with_server(() => {
+    boss = log_in("boss")
+    restart_with_owner("eve")
+    eve = log_in("eve")
+    statuses = simulate(only: [], () => tasks.map_index(2, i => {
+      if i == 0 { set_access(eve, "boss", "disable") } else { set_access(boss, "eve", "disable") }
+    }))
+
+    // Boss gets 401 if he's shut out before his request arrives.
+    expect statuses[0] == 204 and statuses[1] is 401 | 403
+    expect eve.get("/accounts").status() == 200 and boss.get("/accounts").status() == 401
+  })
+}

@@ -31,6 +31,7 @@
     exchange.
 14. A floor that's 0 or left out changes no price and no refund.
 15. A request that asks for a preview never changes anything.
+16. Whoever runs the service can always shut out any owner, by starting it with a new one.
 
 ## Other rules
 Pricing
@@ -137,6 +138,9 @@ Shifts and accounts
 - A shift has to be over, last at most 24 hours, and overlap no other of that worker's.
 - Withdrawing a shift takes it from its season, and what expired and was carried is worked out again.
   That's refused if any season would then have used more than it carried in and earned.
-- A manager can add accounts up to their own role, and reset or disable only those below it.
-  Accounts are never removed, and their roles don't change.
+- A manager or an owner can add accounts up to their own role, and reset, disable or enable those
+  below it. Accounts are never removed, and their roles don't change.
+- An owner who is added by `OWNER_NAME` can also do that to every owner who was there before, and to
+  every owner from `POST /accounts`. No other owner can act on an owner, and nobody on themselves.
+- An owner whom an earlier version added by `OWNER_NAME` counts as one from `POST /accounts`.
 - An account's name may be an email address. No mail is sent to it.

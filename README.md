@@ -43,6 +43,19 @@ call /seasons/1/close --json '{"carry_over": {"general": 200, "workwear": 0}}'
 call /workers/ann/seasons
 ```
 
+## Shutting out an owner
+
+1. Restart the service with an `OWNER_NAME` that no account has, and an `OWNER_PASSWORD` for it. A
+   name that's already in use adds nobody and changes nothing, so pick another if you can't log in.
+2. Log in as the new owner, and send `POST /accounts/:name/disable` for the old one. Their tokens stop
+   working at once. If their password was stolen, `PUT /accounts/:name/password` resets it.
+3. **Disabling an account doesn't disable the accounts that it added.** Go through `GET /accounts`,
+   and disable or reset any that you don't trust.
+
+An owner who is added by `OWNER_NAME` may disable, enable and reset every owner who was there before,
+and every owner who is added by `POST /accounts`. None of those may do that to them, and nobody may do
+it to themselves. An owner from before this rule can't act on any other owner.
+
 ## The API
 
 Money is in whole cents. The roles are `worker`, `register`, `manager` and `owner`, and each may do
@@ -204,6 +217,9 @@ say who the caller is, and each route to ask src/access.stet. They say nothing o
 - Their list of receipts, and a receipt's history, show only their own. For the order and paging of
   those, the list of shifts and every other reply, it's only tested that another worker's records
   make no difference.
+
+**Of owners:** the rank that's worked out for a new `OWNER_NAME` is above that of every account it's
+given. That it's given them all, and who can then shut out whom, is only tested.
 
 **Checked at run time, on every change:** each closed season has earned and used just what its shifts
 and receipts add up to, a new shift counts in the open season, only managers change the policy or

@@ -9,7 +9,7 @@ import ./paging { Page, Wanted }
 import ./state { database, Purchase, State }
 
 // A role may do all that the lower ones may, but only a worker has an allowance. Ranks are stored
-// with the accounts, so they can't be renumbered.
+// with the accounts, so they can't be renumbered. Every rank above `owner`'s is an owner too.
 pub table Role | rank: Int {
   worker       | 0
   register     | 1
@@ -24,7 +24,15 @@ pub type Register = verbs.HasRole<Text, 1>
 pub type Manager = http.Staff<Text>
 
 pub fn role_of(member: Member) -> Role {
-  Role.all.first_where(role => role.rank == member.role) else panic("every account has a Role")
+  Role.all.last_where(role => role.rank <= member.role) else panic("no rank is negative")
+}
+
+// The rank of an owner who is added by OWNER_NAME. An account can only be disabled, enabled or
+// reset from a higher rank, and `POST /accounts` gives none above `Role.owner`'s.
+pub fn new_owner_rank(accounts: [Member]) -> Int {
+  claim result > Role.owner.rank and every member in accounts { result > member.role }
+
+  max(accounts.map(member => member.role).max() else 0, Role.owner.rank) + 1
 }
 
 // `by_name` leaves out an email address that isn't confirmed, in case a stranger signed up with it.

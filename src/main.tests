@@ -1149,13 +1149,9 @@ fn floors(reply: Reply) -> List<Int> {
   )
 }
 
-// Returns what would be due, and how much of each allowance it would use.
 fn quote(till: TestClient, item: Str) -> (Int, Int, Int) {
-  reply = till.post("/workers/ann/receipts", "\{{offers},\"items\":[{item}],\"preview\":true}")
-  (
-    reply.int_at("transaction.due"),
-    reply.int_at("receipt.allowance_used.general"),
-    reply.int_at("receipt.allowance_used.workwear"),
+  due_and_used(
+    till.post("/workers/ann/receipts", "\{{offers},\"items\":[{item}],\"preview\":true}")
   )
 }
 
@@ -1511,5 +1507,47 @@ test "of two owners who disable each other at once, only the later one from OWNE
     // Boss gets 401 if he's shut out before his request arrives.
     expect statuses[0] == 204 and statuses[1] is 401 | 403
     expect eve.get("/accounts").status() == 200 and boss.get("/accounts").status() == 401
+  })
+}
+
+const two_for_100 = `{"type":"fixed_price","quantity":2,"price":10000}`
+
+// The items' `offer` has to be "deal".
+fn ring_up_with(till: TestClient, deal: Str, scans: [Text], preview: Bool = false) -> Reply {
+  body = "\{\"offers\":\{\"deal\":{deal}},\"items\":[{scans.join(",")}],\"preview\":{preview}}"
+  till.post("/workers/ann/receipts", body)
+}
+
+// What's due, and how much of each allowance the receipt uses.
+fn due_and_used(reply: Reply) -> (Int, Int, Int) {
+  (
+    reply.int_at("transaction.due"),
+    reply.int_at("receipt.allowance_used.general"),
+    reply.int_at("receipt.allowance_used.workwear"),
+  )
+}
+
+fn two_shirts_and_boots(floor_price: Int) -> List<Text> {
+  List.filled(2, scan("shirt", 10_000, "deal"))
+    + [floored("boots", 10_000, floor_price, `,"workwear":true,"offer":"deal"`)]
+}
+
+test "the item with the larger staff discount, after its floor, is left out of a bundle" {
+  with_server(() => {
+    Shop { manager, till, ann } = open_shop()
+    _ = work_days(manager, "ann", 5)
+    sale = ring_up_with(till, two_for_100, two_shirts_and_boots(10_000))
+    expect column(sale, "paid") == [5000, 7000, 5000] and due_and_used(sale) == (17_000, 3000, 0)
+    expect refund(give_back(till, sale.text_at("id"), [2])) == 7000 and remaining(ann).0 == 10_000
+
+    half_price = `{"type":"cheapest_off","quantity":2,"percent":50}`
+    for (deal, floor_price, expected) in [
+      (two_for_100, 8000, (17_000, 3000, 0)),
+      (two_for_100, 7000, (17_000, 0, 3000)),
+      (half_price, 10_000, (22_000, 3000, 0)),
+    ] {
+      preview = ring_up_with(till, deal, two_shirts_and_boots(floor_price), preview: true)
+      expect due_and_used(preview) == expected
+    }
   })
 }

@@ -86,7 +86,8 @@ fn sort_of(item: Item) -> Int {
 fn model_groups(items: [Item]) -> List<(List<Item>, Int)> {
   var waiting = items.sorted_by(item => {
     rate = item.staff_rate?.percent else -1
-    (-item.sale_price, -item.price, rate, sort_of(item), -overshoot(item), item.line)
+    after_floor = usual_discount(item) - overshoot(item)
+    (-item.sale_price, -item.price, after_floor, rate, sort_of(item), -overshoot(item), item.line)
   })
 
   var found = List<(List<Item>, Int)>()

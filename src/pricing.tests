@@ -207,3 +207,27 @@ test "a floor that the discount doesn't reach changes no line" (products: Produc
   floored = List.filled_by(plain.size, at => with_floor(plain[at], plain[at].price / (at + 2)))
   expect outcome(floored, total, total) == outcome(plain, total, total)
 }
+
+data StaffTerms { rate: policy.StaffRate?, floor: policy.Percent }
+type Offered = List<StaffTerms> where it.size <= 7
+
+// This doesn't use the order of bundling, and tries what a worker might ask for instead.
+test "with enough allowance, no other way to bundle items at one price would cost a worker less" (
+  tag: Tag,
+  offered: Offered,
+) {
+  offer = each(two_for(6000), two_for(16_000), three_for(20_000), three_for_two())
+  items = numbered(in_offer(offer, offered.map(terms => Item {
+    ..on_sale(tag.price, tag.sale_price),
+    staff_rate: terms.rate,
+    floor_price: tag.price * terms.floor / 100,
+  })))
+
+  enough = Budget { total: Amounts { general: 1_000_000, workwear: 1_000_000 } }
+  size = if offer.code == "two" { 2 } else { 3 }
+  for at in 0..items.size {
+    turned = items[at..] + items[..at]
+    bundled_otherwise = turned.chunks(size).list().flat_map(part => price(part, enough))
+    expect total(price(items, enough)) <= total(bundled_otherwise)
+  }
+}

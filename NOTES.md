@@ -5,9 +5,6 @@
   discount too. A waiver is what's left of a public offer, and without it a return would cost money.
   Four $90 shirts with floors of $70, at "3 for $30", cost $100. If two come back, the other two
   still cost $100, though their floors add up to $140.
-- **Should a floor outrank the staff rate in choosing which items join a bundle?** It doesn't, since
-  the owner set that order. So a workwear item is left out of a bundle ahead of a general one at the
-  same price, even if its floor gives it the smaller discount, and the worker then pays more.
 
 ## Rules that must always hold
 1. I never pay more for a basket than an ordinary customer would, nor for what I keep of it.
@@ -45,9 +42,10 @@ Pricing
   and the excluded brands come from the manager's policy.
 - A group is one whole bundle of an offer, or else one item. An offer bundles its dearest items
   first, works on sale prices, and is ignored if it would cost more.
-- Of an offer's items with the same sale price and regular price, an excluded brand joins a bundle
-  first, then the lower staff rate, then general before workwear, then the one whose floor takes more
-  off its staff discount, then the earlier line.
+- Of an offer's items with the same sale price and regular price, the one with the smaller staff
+  discount, after its floor, joins a bundle first. That's its full discount, whatever allowance is
+  left. On a tie it's an excluded brand, then the lower staff rate, then general before workwear, then
+  the earlier line.
 - A bundle gets either its offer, or each item's better of sale price and staff discount. A tie goes
   to the public price, which uses no allowance.
 - The last of an allowance gives part of a discount, if that still beats the public price.

@@ -235,7 +235,7 @@ shifts or close a season, and workers can't change receipts.
   isn't reached changes no sale.
 - That the order of scanning changes neither a sale's total nor the allowance that it uses.
 - Which of two items with the same sale price joins a bundle, and that no other bundling would cost a
-  customer less.
+  customer less. Nor would it cost a worker less, with enough allowance and items at one price.
 - That an offer with a waiver costs no more when something else is returned or exchanged, and that an
   even swap is free.
 - That no route changes anything for a request that asks for a preview.

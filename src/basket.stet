@@ -66,8 +66,9 @@ pub fn Item.most_staff_discount(self) -> Price {
   min(percent_of(@price, @staff_rate?.percent else 0), @price - @floor_price)
 }
 
-// How much the floor takes off the item's staff discount. Ties are settled by this, and not by the
-// discount itself, so that they fall as they would without floors wherever no floor is reached.
+// How much the floor takes off the item's staff discount. Ties for the allowance are settled by
+// this, and not by the discount itself, so that they fall as they would without floors wherever no
+// floor is reached.
 pub fn Item.lost_to_floor(self) -> Price {
   claim if @floor_price == 0 { result == 0 }
 
@@ -178,10 +179,9 @@ pub fn Item.pot_rank(self) -> Int {
 }
 
 // The dearest items are bundled first, which saves the customer the most. Of those that cost the
-// same, the one with the best staff rate is left over, and then the one that its floor limits
-// least.
+// same, the one with the largest staff discount is left over, and then the one with the best rate.
 fn Item.bundling_order(self) -> (Int, Int, Int, Int, Int, Int) {
-  (-@sale_price, -@price, @staff_rate?.percent else 0, @pot_rank(), -@lost_to_floor(), @line)
+  (-@sale_price, -@price, @most_staff_discount(), @staff_rate?.percent else 0, @pot_rank(), @line)
 }
 
 pub fn groups(items: [Item]) -> List<Group> {

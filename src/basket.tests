@@ -37,11 +37,12 @@ test "of items that cost the same, the one with the best staff rate is left out 
   expect found.map(group => group.items.map(bundled => bundled.line)) == [[2, 3], [1]]
 }
 
-test "of items with the same rate too, the one that its floor limits least is left out" {
+test "the one with the largest staff discount after its floor is left out, whatever its rate" {
   (items, bundled) = each(
     ([item(100), with_floor(item(100), 80), with_floor(item(100), 90)], [3, 2]),
     ([item(100), item(100), with_floor(item(100), 70)], [1, 2]),
-    ([with_floor(workwear(100), 100), item(100), item(100)], [2, 3]),
+    ([with_floor(workwear(100), 100), item(100), item(100)], [1, 2]),
+    ([with_floor(workwear(100), 70), item(100), item(100)], [2, 3]),
   )
 
   found = groups(numbered(in_offer(two_for(120), items)))

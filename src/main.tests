@@ -1551,3 +1551,29 @@ test "the item with the larger staff discount, after its floor, is left out of a
     }
   })
 }
+
+test "an offer that saves nothing leaves the allowance where it would be without it" {
+  with_server(() => {
+    Shop { manager, till, .. } = open_shop()
+    _ = work(manager, "ann", 1)
+    scans: List<Text> = [
+      `{"sku":"shirt","brand":"Acme","price":7000,"offer":"deal"}`,
+      `{"sku":"shirt","brand":"Acme","price":7000,"sale_price":2500,"offer":"deal"}`,
+      `{"sku":"kettle","brand":"Acme","price":10000,"sale_price":8500}`,
+    ]
+
+    for reply in [
+      ring_up_with(till, two_for_100, scans, preview: true),
+      ring_up_with(till, two_for_100.replace("10000", "9500"), scans, preview: true),
+      ring_up(till, scans.map(offered => offered.replace(`,"offer":"deal"`, ""))),
+    ] {
+      expect column(reply, "paid") == [5000, 2500, 8500]
+        and due_and_used(reply) == (16_000, 2000, 0)
+    }
+
+    _ = work(manager, "ann", 2)
+    saving = ring_up_with(till, two_for_100.replace("10000", "9000"), scans, preview: true)
+    expect due_and_used(saving) == (17_000, 2000, 0)
+    expect column(saving, "staff_discount") == [0, 0, 2000]
+  })
+}

@@ -236,6 +236,24 @@ test "a waiver may go below a floor, since a return never costs money" {
   expect ann.receipt.kept.map(line => Int(line.staff_discount)) == [2000, 0]
 }
 
+test "what's kept is priced one by one if its offer no longer saves anything" {
+  shirts = in_offer(two_for(10_000), [item(7000), on_sale(7000, 2500), item(7000)])
+  var ann = buy(shirts + [on_sale(10_000, 8500)], earned: 2000)
+  expect ann.costs() == [5000, 2500, 5000, 8000]
+  _ = if each(true, false) { ann.give_back([3]) } else { ann.swap([2, 3], [shirts[1]]) }
+  expect ann.costs().sorted() == [2500, 5000, 8500] and ann.used() == 2000
+  expect ann.receipt.kept.all(line => line.waived == 0)
+}
+
+test "items that are priced one by one still belong to their offer" {
+  shirts = in_offer(two_for(3000), List.filled(2, item(7000)) + List.filled(2, item(1000)))
+  var ann = buy(shirts, earned: 0)
+  expect ann.costs() == [1500, 1500, 1000, 1000]
+
+  // On their own, the cheap pair would be refunded $20 here.
+  expect ann.give_back([1, 3, 4]) == 0 and ann.receipt.kept[0].waived == 2000
+}
+
 // An earlier version shared a waiver among all the lines. This is how it saved two $100 kettles and
 // three $90 shirts at 3 for $90, once a shirt was returned.
 fn with_old_receipt() -> Shopper {

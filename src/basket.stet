@@ -102,7 +102,8 @@ fn Deal.saving(self, bundle: [Item]) -> Cents {
 // Items that are priced together: one whole bundle of a multi-buy offer, or else a single item.
 pub type Group { pub readonly items: List<Item>, pub readonly offer_saving: Cents }
   claim @offer_saving <= @items.sum(item => item.sale_price)
-  claim (@items.size == 1 and @offer_saving == 0) or is_bundle(@items)
+  // Only a saving ties items together.
+  claim if @offer_saving == 0 { @items.size == 1 } else { is_bundle(@items) }
 
 pub spec fn is_bundle(items: [Item]) -> Bool {
   items.first()?.offer is some(offer)

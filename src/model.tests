@@ -107,7 +107,11 @@ fn model_groups(items: [Item]) -> List<(List<Item>, Int)> {
     }
 
     waiting.retain(item => not group.0.has(item))
-    found.push(group)
+    if group.1 < group.0.sum(item => Int(item.sale_price)) {
+      found.push(group)
+    } else {
+      for item in group.0 { found.push(([item], Int(item.sale_price))) }
+    }
   }
 
   found

@@ -1,4 +1,5 @@
 import random
+import ./history
 import ./samples {
   excluded, in_offer, item, numbered, on_sale, three_for, three_for_two, two_for, with_floor,
   workwear,
@@ -229,5 +230,28 @@ test "with enough allowance, no other way to bundle items at one price would cos
     turned = items[at..] + items[..at]
     bundled_otherwise = turned.chunks(size).list().flat_map(part => price(part, enough))
     expect total(price(items, enough)) <= total(bundled_otherwise)
+  }
+}
+
+test "an offer that saves an ordinary customer nothing changes no line of a sale" (
+  offered: Products,
+  others: Products,
+) {
+  plain = offered.map(product => Product { ..product, promotion: :no_offer }.item())
+  rest = others.map(product => product.item())
+  quantity = each(2, 3)
+  dearest = plain.map(loose => Int(loose.sale_price)).sorted().last_items(quantity).sum()
+  deal: basket.Deal = each(
+    :fixed_price(basket.FixedPrice { quantity, price: dearest }),
+    :fixed_price(basket.FixedPrice { quantity, price: dearest + 1000 }),
+    :cheapest_off(basket.CheapestOff { quantity, percent: 0 }),
+  )
+
+  with_offer = in_offer(basket.Offer { code: "useless", deal }, plain) + rest
+  expect basket.ordinary_price(with_offer) == basket.ordinary_price(plain + rest)
+  for amount in 0..=15_000 by 1500 {
+    budget = Budget { total: Amounts { general: amount, workwear: amount } }
+    expect price(numbered(with_offer), budget).map(history.figures)
+      == price(numbered(plain + rest), budget).map(history.figures)
   }
 }

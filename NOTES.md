@@ -29,6 +29,8 @@
 14. A floor that's 0 or left out changes no price and no refund.
 15. A request that asks for a preview never changes anything.
 16. Whoever runs the service can always shut out any owner, by starting it with a new one.
+17. An offer that saves an ordinary customer nothing never changes what a sale costs me, or the
+    allowance that it uses.
 
 ## Other rules
 Pricing
@@ -41,7 +43,9 @@ Pricing
 - A register is trusted on prices, floors, offers and what's workwear, in an exchange too. The rates
   and the excluded brands come from the manager's policy.
 - A group is one whole bundle of an offer, or else one item. An offer bundles its dearest items
-  first, works on sale prices, and is ignored if it would cost more.
+  first, and works on sale prices.
+- Where an offer would save nothing on a bundle, those items are priced one by one, as single items
+  are, after a return or an exchange too. They still belong to their offer for refunds and waivers.
 - Of an offer's items with the same sale price and regular price, the one with the smaller staff
   discount, after its floor, joins a bundle first. That's its full discount, whatever allowance is
   left. On a tie it's an excluded brand, then the lower staff rate, then general before workwear, then

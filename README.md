@@ -178,6 +178,7 @@ receipt's limits.
   when they come back together. An exchange costs at most the ordinary price of its new items, less
   those refunds. An item that's sent with an `offer` is in that offer, even if no bundle had room
   for it.
+- Items are only priced as a bundle if their offer saves something on them.
 - A sale waives nothing. After that, something is only waived on an offer that has lost an item, or
   where an earlier version had waived something.
 - The limit that a sale or an exchange sets is what the worker has then, counting what the receipt
@@ -231,8 +232,8 @@ shifts or close a season, and workers can't change receipts.
 - Every row as seasons close and shifts are withdrawn, a season's totals and list of workers, and
   `allowance_expired`.
 - That data from before seasons opens as season 1, and from before floors with floors of 0.
-- That a receipt with no floors is priced and refunded as it was before floors, and that a floor that
-  isn't reached changes no sale.
+- That a floor that isn't reached changes no sale, and nor does an offer that saves an ordinary
+  customer nothing.
 - That the order of scanning changes neither a sale's total nor the allowance that it uses.
 - Which of two items with the same sale price joins a bundle, and that no other bundling would cost a
   customer less. Nor would it cost a worker less, with enough allowance and items at one price.

@@ -126,6 +126,18 @@ pub spec fn count_in(found: [Group], item: Item) -> Int {
   found.sum(group => group.items.count_of(item))
 }
 
+// The items are one group if their offer saves something on them, and are otherwise each single.
+fn as_groups(items: [Item], offer_saving: Cents) -> List<Group> {
+  spec public_price = items.sum(item => item.sale_price) - offer_saving
+  proved require public_price >= 0 and (offer_saving == 0 or is_bundle(items))
+  claim result.sum(group => group.customer_price()) == public_price
+  claim pricing.best_price(result) == min(public_price, best_apart(items))
+  claim every item: Item { count_in(result, item) == items.count_of(item) }
+
+  if offer_saving > 0 { return [Group { items, offer_saving }] }
+  items.map(item => Group { items: [item], offer_saving })
+}
+
 // Divides items that all have this offer into bundles, in order, and leaves the rest single.
 fn add_groups(edit found: List<Group>, offer: Offer?, items: [Item]) {
   proved require is_dearest_first(items) and items.all(item => item.offer == offer)
@@ -148,25 +160,26 @@ fn add_groups(edit found: List<Group>, offer: Offer?, items: [Item]) {
       count_in(found, item) == count_in(old found, item) + items[..at].count_of(item)
     }
 
-    group = if offer is some(multi_buy) and multi_buy.deal.quantity() <= items.size - at {
-      bundle = items[at..at + multi_buy.deal.quantity()]
-      Group { items: bundle, offer_saving: multi_buy.deal.saving(bundle) }
+    (size, saving) = if offer is some(multi_buy) and multi_buy.deal.quantity() <= items.size - at {
+      quantity = multi_buy.deal.quantity()
+      (Int(quantity), multi_buy.deal.saving(items[at..at + quantity]))
     } else {
-      Group { items: [items[at]], offer_saving: 0 }
+      (1, 0)
     }
 
-    proof best_of_first_group(offer, items[at..], group)
-    at += group.items.size
+    next = items[at..at + size]
+    proof best_of_first_items(offer, items[at..], next, saving)
+    at += size
 
-    // The group is the first bundle of what was left, or its first item.
-    prove rest[..group.items.size] == sale_prices(group.items)
-    prove rest[group.items.size..] == sale_prices(items[at..])
+    // Those are the first bundle of what was left, or its first item.
+    prove rest[..size] == sale_prices(next)
+    prove rest[size..] == sale_prices(items[at..])
 
-    // So its price and that of what's left now add up to the same.
+    // So their price and that of what's left now add up to the same.
     prove offer_price(offer, rest)
-      == group.customer_price() + offer_price(offer, sale_prices(items[at..]))
+      == next.sum(item => item.sale_price) - saving + offer_price(offer, sale_prices(items[at..]))
 
-    found.push(group)
+    found.append(as_groups(next, saving))
   }
 }
 

@@ -58,17 +58,18 @@ spec fn best_in_offer(offer: Offer?, items: [Item]) -> Int {
     + best_in_offer(offer, items[size..])
 }
 
-proof fn best_of_first_group(offer: Offer?, items: [Item], group: Group) {
+proof fn best_of_first_items(offer: Offer?, items: [Item], first: [Item], saving: Int) {
+  spec public_price = first.sum(item => item.sale_price) - saving
+
   require items.size > 0
   require if offer?.deal is some(deal) and deal.quantity() <= items.size {
-    group.items == items[..deal.quantity()]
-      and group.customer_price() == bundle_price(deal, sale_prices(group.items))
+    first == items[..deal.quantity()] and public_price == bundle_price(deal, sale_prices(first))
   } else {
-    group.items == [items[0]] and group.offer_saving == 0
+    first == [items[0]] and saving == 0
   }
 
   claim best_in_offer(offer, items)
-    == pricing.best_for(group) + best_in_offer(offer, items[group.items.size..])
+    == min(public_price, best_apart(first)) + best_in_offer(offer, items[first.size..])
 }
 
 proof fn only_one_order(items: [Item], sorted: [Item]) {

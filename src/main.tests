@@ -1577,3 +1577,18 @@ test "an offer that saves nothing leaves the allowance where it would be without
     expect column(saving, "staff_discount") == [0, 0, 2000]
   })
 }
+
+test "an excluded brand with a Turkish i gets no discount in either case" {
+  with_server(() => {
+    Shop { manager, till, .. } = open_shop()
+    _ = work_days(manager, "ann", 5)
+    expect manager.put("/policy", policy_with(30).replace("Lux", `Işık","Mavi`)).status() == 200
+    for brand in ["IŞIK", "işik", "MAVİ", "mavı"] {
+      expect quote(till, scan("jeans", 10_000, brand: brand)) == (10_000, 0, 0)
+    }
+
+    for brand in ["Isik", "Mavì"] {
+      expect quote(till, scan("jeans", 10_000, brand: brand)) == (7000, 3000, 0)
+    }
+  })
+}

@@ -129,3 +129,28 @@ test "any other letter, digit or sign does make a different brand" {
   for extra in '!'..='~' { expect brand_key("Lux{Char(extra)}") != brand_key("Lux") }
   expect brand_key("Hermes") != brand_key("Hermès") and brand_key("無印") != brand_key("良品")
 }
+
+test "no letter makes a different brand in its other case" {
+  for letter in chars_with("Cased") {
+    brand = "a{letter}b"
+    expect brand_key(unicode.upper(brand)) == brand_key(brand)
+    expect brand_key(unicode.lower(brand)) == brand_key(brand)
+  }
+}
+
+test "the four kinds of i are one letter, under any accent and however they're encoded" {
+  letter = each("I", "İ", "ı", "I\u{307}", "i\u{307}", "I\u{200b}\u{307}", "Ｉ", "𝚤")
+  expect brand_key("Mav{letter}") == brand_key("Mavi")
+  for accent in chars_with("Mn").filter(mark => mark != '\u{307}' and not is_unseen(mark)) {
+    brand = "Mav{letter}{accent}"
+    expect brand_key(brand) == brand_key("Mavi{accent}") and brand_key(brand) != brand_key("Mavi")
+    expect brand_key(unicode.nfc(brand)) == brand_key(brand)
+  }
+}
+
+test "a dot on any other letter does make a different brand" {
+  for letter in 'a'..='z' {
+    is_same = brand_key("i{Char(letter)}\u{307}") == brand_key("i{Char(letter)}")
+    expect is_same == (letter == 'i')
+  }
+}

@@ -65,7 +65,8 @@ Pricing
 - Percentages are rounded for each item, with half a cent going to the customer. An offer's saving,
   or a waived amount, is shared among lines in proportion to their cost, by largest remainder.
 - Brands match whatever their case, spacing, invisible characters, or style of letter, dash or
-  apostrophe. Punctuation and accents do make a different brand.
+  apostrophe. I, İ, ı and i are all one letter. Punctuation and other accents do make a different
+  brand.
 - A price is at most $100,000. A receipt has at most 500 lines, counting those that were returned.
 
 Returns and exchanges

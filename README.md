@@ -94,7 +94,7 @@ and they see only their own records.
   still go below it. Each of a receipt's `lines` shows its `floor_price`.
 - In `excluded_brands`, **list each spelling that a register may send.** Case and spacing don't
   matter, but punctuation and accents do, so list "Levis" as well as "Levi's", "Hermes" as well as
-  "Hermès", and "Lux®" as well as "Lux".
+  "Hermès", and "Lux®" as well as "Lux". I, İ, ı and i are all one letter.
 - An offer is `{"type": "fixed_price", "quantity": 3, "price": 1000}` for "3 for $10", or
   `cheapest_off`, which takes a `percent` off the cheapest of each `quantity`.
 - A sale, a return or an exchange replies with the `receipt` as it now stands, and a `transaction`

@@ -102,8 +102,9 @@ Returns and exchanges
 - A disabled worker can't buy or exchange. They can return, but that draws no more allowance.
 
 Receipts that were saved by an earlier version
-- One stays as it is until it's next changed. A line cost what it shows, and all its lines count as
-  bought together, with what the worker had at its sale or latest exchange.
+- One stays as it is until it's next changed, and its lines keep their rates. A line cost what it
+  shows. If it's from before each line had its own limit, all its lines count as bought together,
+  with what the worker had at its sale or latest exchange.
 - Lines that were saved before there were floors have a floor of 0.
 - It keeps what it waived on an item in no offer until that item comes back, and another size takes
   that over.

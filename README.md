@@ -231,7 +231,8 @@ shifts or close a season, and workers can't change receipts.
 - Every line and history entry of a series of sales, returns and exchanges, against a slow model.
 - Every row as seasons close and shifts are withdrawn, a season's totals and list of workers, and
   `allowance_expired`.
-- That data from before seasons opens as season 1, and from before floors with floors of 0.
+- That data from before seasons opens as season 1, and from before floors with floors of 0. Also that
+  a saved receipt keeps its price, and that a saved owner can be shut out.
 - That a floor that isn't reached changes no sale, and nor does an offer that saves an ordinary
   customer nothing.
 - That the order of scanning changes neither a sale's total nor the allowance that it uses.

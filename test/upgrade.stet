@@ -127,8 +127,27 @@ fn replace_old_owner() {
   stop(server)
 }
 
+// Ann paid $70 for a $100 "IŞIK", though "Işık" is excluded. Before that she paid $200 for three
+// items that would now cost $170.
+fn keep_old_prices() {
+  server = start("prices", before_ranked_owners)
+  till = log_in("till")
+  listed = till.get_json<json.Tree>("/workers/ann/receipts")
+  for (at, paid, lines) in [(0, 7000, `{"lines":[1]}`), (1, 20_000, `{"lines":[1,2,3]}`)] {
+    id = listed.at("items").item(at).at("id").text()
+    shown = till.get_json<json.Tree>("/workers/ann/receipts/{id}")
+    if shown.at("receipt").at("paid").int() != paid { panic("an old receipt was repriced") }
+    made = till.post_json<json.Tree>("/workers/ann/receipts/{id}/returns", copy lines)
+    if made.at("transaction").at("refund").int() != paid { panic("an old refund is wrong") }
+  }
+
+  if rows(till) != [[0, 10_000, 0, 0, 10_000]] { panic("the allowance wasn't restored") }
+  stop(server)
+}
+
 fn main() {
   open_without_seasons()
   open_without_floors()
   replace_old_owner()
+  keep_old_prices()
 }

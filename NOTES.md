@@ -1,10 +1,7 @@
 # Notes
 
 ## Open questions
-- **May a waiver take an item below its floor price?** It may, even on a line that has a staff
-  discount too. A waiver is what's left of a public offer, and without it a return would cost money.
-  Four $90 shirts with floors of $70, at "3 for $30", cost $100. If two come back, the other two
-  still cost $100, though their floors add up to $140.
+None.
 
 ## Rules that must always hold
 1. I never pay more for a basket than an ordinary customer would, nor for what I keep of it.
@@ -39,7 +36,10 @@ Pricing
 - An item's staff discount is its rate of the regular price, or the gap between that price and its
   floor if that's smaller. That's what is weighed against a sale or an offer, and what counts against
   the allowance.
-- A floor only limits the staff discount. A sale price, an offer or a waiver may go below it.
+- A floor only limits the staff discount. A sale price or an offer may go below it.
+- A waiver may take a line below its floor, even one that has a staff discount too, since a return
+  must never cost money. Four $90 shirts with floors of $70, at "3 for $30", cost $100. If two come
+  back, the other two still cost $100, though their floors add up to $140.
 - A register is trusted on prices, floors, offers and what's workwear, in an exchange too. The rates
   and the excluded brands come from the manager's policy.
 - A group is one whole bundle of an offer, or else one item. An offer bundles its dearest items
@@ -59,6 +59,8 @@ Pricing
   an excluded brand, general and workwear. If they tie in all of that, they're compared item by item
   again, and the one whose floor takes less off its staff discount goes first. Only then does the
   earlier line decide. Inside a bundle, the items take their turns by the same rule.
+- Public savings are compared as shares in whole hundredths of a percent, rounded down. So $18 off
+  $179.99 ties with $6 off $60, and the dearer item goes first.
 - A sale isn't a search for the cheapest basket. A $200 coat on sale at $180 and a $60 jumper at $51
   cost $222 with $20.00 of allowance, but $230.99 with $20.01, since the coat then takes it all.
 - Workwear draws only on the workwear allowance, even when that's empty.

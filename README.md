@@ -100,6 +100,10 @@ and they see only their own records.
 - A sale, a return or an exchange replies with the `receipt` as it now stands, and a `transaction`
   with what's `due`, the `refund`, and each changed line `before` and `after`. Add `"preview": true`
   to see that without saving it. Collect what the real call says, since the allowance may have moved.
+- Where an offer needs a waiver, **returning its items together may refund less** than returning them
+  one at a time.
+- A swap is only sure to be free with the same prices, floor, staff rate, offer code and deal. **The
+  register has to remember the deal,** since a receipt shows only the code.
 - A transaction's `allowance_expired` is what it gave back to closed seasons that couldn't be carried
   on. A worker's `earned`, `used` and `expired` cover all seasons, and `remaining` is the first less
   the other two.

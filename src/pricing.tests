@@ -49,6 +49,13 @@ test "a tie for the allowance is settled by the items' terms, and by line only i
   expect outcome(in_offer(two_for(1000), [item(900)]) + [item(900)], 270) == ([630, 900], 270)
 }
 
+test "public savings are compared in whole hundredths of a percent, rounded down" {
+  jumper = on_sale(6000, 5400)
+  expect outcome([on_sale(17_999, 16_199), jumper], 2000) == ([15_999, 5400], 2000)
+  expect outcome([on_sale(17_999, 16_198), jumper], 2000) == ([15_999, 5400], 2000)
+  expect outcome([on_sale(17_999, 16_197), jumper], 2000) == ([16_197, 4200], 1800)
+}
+
 test "of items that are otherwise alike, the one that its floor limits least goes first" {
   plain = on_sale(1000, 900)
   expect outcome([with_floor(plain, 850), plain], 300) == ([900, 700], 300)

@@ -156,6 +156,8 @@ fn add_groups(edit found: List<Group>, offer: Offer?, items: [Item]) {
       == (old found).sum(group => group.customer_price()) + offer_price(offer, sale_prices(items))
     invariant pricing.best_price(found) + best_in_offer(offer, items[at..])
       == pricing.best_price(old found) + best_in_offer(offer, items)
+
+    // Each item so far is in just one of the new groups.
     invariant every item: Item {
       count_in(found, item) == count_in(old found, item) + items[..at].count_of(item)
     }

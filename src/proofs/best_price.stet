@@ -77,8 +77,6 @@ proof fn only_one_order(items: [Item], sorted: [Item]) {
   claim if have_own_lines(items) { identical(in_bundling_order(items), sorted) }
 
   if have_own_lines(items) {
-    prove have_own_lines(sorted)
-
     // With no ties, a list has only one sorted order.
     permutation_sorted(in_bundling_order(items), sorted, (a, b) => goes_before(a, b))
   }

@@ -223,8 +223,8 @@ say who the caller is, and each route to ask src/access.stet. They say nothing o
   those, the list of shifts and every other reply, it's only tested that another worker's records
   make no difference.
 
-**Of owners:** the rank that's worked out for a new `OWNER_NAME` is above that of every account it's
-given. That it's given them all, and who can then shut out whom, is only tested.
+**Of owners:** the rank that's worked out for a new `OWNER_NAME` is above every other account's. That
+the service lists all the accounts for this, and who can then shut out whom, is only tested.
 
 **Checked at run time, on every change:** each closed season has earned and used just what its shifts
 and receipts add up to, a new shift counts in the open season, only managers change the policy or
@@ -241,7 +241,7 @@ shifts or close a season, and workers can't change receipts.
   customer nothing.
 - That the order of scanning changes neither a sale's total nor the allowance that it uses.
 - Which of two items with the same sale price joins a bundle, and that no other bundling would cost a
-  customer less. Nor would it cost a worker less, with enough allowance and items at one price.
+  customer less, or a worker with enough allowance whose items are all at one price.
 - That an offer with a waiver costs no more when something else is returned or exchanged, and that an
   even swap is free.
 - That no route changes anything for a request that asks for a preview.

@@ -133,7 +133,7 @@ Previews
 - A write with a query, or with a `preview` that its route doesn't have, gets 400 whoever sends it.
   An unknown route still gets 404 or 405, and a `?` with nothing after it is no query.
 - A `preview` field counts whatever its value, in JSON or a form, and so does that word in garbled
-  JSON. A route that takes no body ignores any other, and so does a GET.
+  JSON. A write that takes no body ignores any other body, and a GET ignores every body.
 
 Shifts and accounts
 - Nothing is earned or sold until a manager sets a policy. A shift earns the policy's flat amounts

@@ -1346,6 +1346,7 @@ test "no route changes anything for a request that asks for a preview, however i
       with_field(body, `"preview":null`),
       with_field(body, `"preview":true,"preview":false`),
       with_field(body, "preview:true"),
+      with_field(body, "note:a=b,preview:true"),
       json.quote(with_field(body, `"preview":true`)),
     ] {
       expect boss.call(method, path, garbled).status() == 400

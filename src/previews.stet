@@ -57,6 +57,7 @@ fn has_preview(request: Request, body: [u8]) -> Bool {
     return doc.root().get("preview") is not none
   }
 
-  // Anything else is read as a form. JSON that's garbled then has the word inside a name.
+  // Garbled JSON has no fields to go by. Anything else is read as a form.
+  if text.cut('=').0.has('{') { return text.contains("preview") }
   url.parse_query(text).any(field => field.name.contains("preview"))
 }

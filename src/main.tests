@@ -8,7 +8,7 @@ import server/two_worlds
 
 with scenarios
 
-fn with_server(scene: fn()) {
+pub fn with_server(scene: fn()) {
   scenarios.run(main, settings: ["OWNER_NAME=boss", "OWNER_PASSWORD=boss password"], scene)
 }
 
@@ -56,56 +56,6 @@ test "a new worker has no allowance, and no other worker can see it" {
     expect hire(manager, "bo", "worker").get("/workers/ann").status() == 404
     expect anonymous().get("/workers/ann").status() == 401
     expect manager.get("/workers/mia").status() == 404
-  })
-}
-
-test "only a manager keeps accounts, and only those below their own" {
-  with_server(() => {
-    Shop { manager, till, ann } = open_shop()
-    expect add_account(ann, "bo", "worker").status() == 403
-    expect add_account(till, "bo", "worker").status() == 403
-    expect add_account(manager, "bo", "owner").status() == 403
-    expect add_account(manager, "ANN", "worker").status() == 409
-    expect manager.post("/accounts/boss/disable", "").status() == 403
-    expect manager.put("/accounts/boss/password", `{"password":"taken over"}`).status() == 403
-    expect manager.get("/accounts").int_at("items.size") == 4
-  })
-}
-
-test "a disabled worker is shut out until they're enabled" {
-  with_server(() => {
-    Shop { manager, till, ann } = open_shop()
-    expect manager.post("/accounts/ann/disable", "").status() == 204
-    expect ann.get("/workers/ann").status() == 401
-    expect till.get("/workers/ann").json_at("has_left") == "true"
-    expect manager.post("/accounts/ann/enable", "").status() == 204
-    expect log_in("ann").get("/workers/ann").json_at("has_left") == "false"
-  })
-}
-
-test "a worker changes their password, and a manager can reset it" {
-  with_server(() => {
-    Shop { manager, ann, .. } = open_shop()
-    change = `{"password":"ann password","new_password":"her own secret"}`
-    expect ann.put("/password", change).status() == 200
-    expect try_login("ann", "her own secret").status() == 200
-    expect manager.put("/accounts/ann/password", `{"password":"a fresh start"}`).status() == 204
-    expect try_login("ann", "her own secret").status() == 401
-    expect try_login("ann", "a fresh start").status() == 200
-  })
-}
-
-test "an account that's named by an email address is kept like any other" {
-  (name, role) = ("bo@shop.test", each("worker", "register", "manager"))
-  with_server(() => {
-    boss = log_in("boss")
-    bo = hire(boss, name, role)
-    expect boss.post("/accounts/{name}/disable", "").status() == 204
-    expect bo.get("/policy").status() == 401
-    expect boss.post("/accounts/{name}/enable", "").status() == 204
-    expect boss.put("/accounts/{name}/password", `{"password":"a fresh start"}`).status() == 204
-    expect try_login(name, "a fresh start").status() == 200
-    expect boss.get("/workers/{name}").status() == if role == "worker" { 200 } else { 404 }
   })
 }
 
@@ -1385,129 +1335,6 @@ test "a body that's too large to search for a preview is refused" {
     }
 
     expect ann.get("/workers/ann").json_at("has_left") == "false"
-  })
-}
-
-fn restart_with_owner(name: Str) {
-  start(["OWNER_NAME={name}", "OWNER_PASSWORD={name} password"])
-}
-
-fn set_access(by: TestClient, name: Str, action: Str) -> Int {
-  by.post("/accounts/{name}/{action}", "").status()
-}
-
-// Ends the account's sessions, but gives it the password that `log_in` knows.
-fn reset(by: TestClient, name: Str) -> Int {
-  body = json.object().put("password", "{name} password").finish()
-  by.put("/accounts/{name}/password", body).status()
-}
-
-test "an owner from OWNER_NAME can shut out one from POST /accounts, and nobody else can" {
-  with_server(() => {
-    (manager, boss) = (open_shop().manager, log_in("boss"))
-    cal = hire(boss, "cal", "owner")
-    _ = hire(cal, "dee", "owner")
-    for name in ["boss", "dee", "cal"] {
-      expect set_access(cal, name, "disable") == 403 and reset(cal, name) == 403
-    }
-
-    expect set_access(boss, "boss", "disable") == 403
-    expect set_access(manager, "cal", "disable") == 403
-
-    expect set_access(boss, "cal", "disable") == 204
-    expect cal.get("/accounts").status() == 401 and try_login("cal", "cal password").status() == 403
-    expect set_access(boss, "cal", "enable") == 204
-    expect log_in("cal").get("/accounts").status() == 200
-  })
-}
-
-test "a new OWNER_NAME can shut out the last one, whose name then doesn't bring them back" {
-  with_server(() => {
-    boss = log_in("boss")
-    restart_with_owner("eve")
-    eve = log_in("eve")
-    listed = eve.get("/accounts")
-    expect [0, 1].map(at => listed.text_at("items.{at}.role")) == ["owner", "owner"]
-    expect set_access(boss, "eve", "disable") == 403 and reset(boss, "eve") == 403
-    expect reset(eve, "boss") == 204 and set_access(eve, "boss", "disable") == 204
-
-    restart_with_owner("boss")
-    expect try_login("boss", "boss password").status() == 403
-    expect set_access(eve, "boss", "enable") == 204
-    expect set_access(log_in("boss"), "eve", "disable") == 403
-  })
-}
-
-// A start with the name of an owner who is there already adds nobody.
-type Arrival = by_start | by_post(u8) | start_again(u8)
-type Arrivals = List<Arrival> where it.size <= 4
-
-data Owner { name: Text, is_from_start: Bool }
-
-// Returns the owners in the order that they were added.
-fn add_owners(arrivals: [Arrival]) -> List<Owner> {
-  var owners: List<Owner> = [Owner { name: "boss", is_from_start: true }]
-  for arrival in arrivals {
-    name = "owner-{owners.size}"
-    match arrival {
-      :by_start => {
-        restart_with_owner(name)
-        owners.push(Owner { name, is_from_start: true })
-      }
-      :by_post(by) => {
-        expect add_account(log_in(owners[by % owners.size].name), name, "owner").status() == 201
-        owners.push(Owner { name, is_from_start: false })
-      }
-      :start_again(which) => restart_with_owner(owners[which % owners.size].name)
-    }
-  }
-
-  owners
-}
-
-test "however the owners came, just the right ones can act on each, and a new one can shut out all" (
-  arrivals: Arrivals,
-) {
-  set_time_limit(5m)
-  with_server(() => {
-    owners = add_owners(arrivals)
-    for at, owner in owners {
-      login = try_login(owner.name, "{owner.name} password")
-      client = as_user(owner.name).with_login(login)
-      expect login.int_at("role") == 3
-      expect client.get("/accounts").text_at("items.{at}.role") == "owner"
-      for other_at, other in owners {
-        may = owner.is_from_start and (other_at < at or not other.is_from_start)
-        status = if may { 204 } else { 403 }
-        expect set_access(client, other.name, "disable") == status
-        expect reset(client, other.name) == status
-        expect set_access(client, other.name, "enable") == status
-      }
-    }
-
-    sessions = owners.map(owner => log_in(owner.name))
-    restart_with_owner("rescuer")
-    rescuer = log_in("rescuer")
-    for at, owner in owners {
-      expect set_access(rescuer, owner.name, "disable") == 204
-      expect sessions[at].get("/accounts").status() == 401
-      expect try_login(owner.name, "{owner.name} password").status() == 403
-    }
-  })
-}
-
-test "of two owners who disable each other at once, only the later one from OWNER_NAME is left" {
-  with_server(() => {
-    boss = log_in("boss")
-    restart_with_owner("eve")
-    eve = log_in("eve")
-    statuses = simulate(only: [], () => tasks.map_index(2, i => {
-      if i == 0 { set_access(eve, "boss", "disable") } else { set_access(boss, "eve", "disable") }
-    }))
-
-    // Boss gets 401 if he's shut out before his request arrives.
-    expect statuses[0] == 204 and statuses[1] is 401 | 403
-    expect eve.get("/accounts").status() == 200 and boss.get("/accounts").status() == 401
   })
 }
 

@@ -1,0 +1,19 @@
+// How the scenes are set up. Each of these steps has to succeed.
+import server/scenarios { TestClient, as_user }
+import ./requests { add_account, set_policy, try_login }
+
+pub fn log_in(name: Str) -> TestClient { as_user(name).with_login(try_login(name)) }
+
+pub fn hire(by: TestClient, name: Str, role: Str) -> TestClient {
+  expect add_account(by, name, role).status() == 201
+  log_in(name)
+}
+
+pub data Shop { manager: TestClient, till: TestClient, ann: TestClient }
+
+// The rates are 30% and 50%, a shift earns $20 and $10, and Ann hasn't worked yet.
+pub fn open_shop() -> Shop {
+  manager = hire(log_in("boss"), "mia", "manager")
+  expect set_policy(manager).status() == 200
+  Shop { manager, till: hire(manager, "till", "register"), ann: hire(manager, "ann", "worker") }
+}

@@ -46,31 +46,6 @@ fn open_shop() -> Shop {
   Shop { manager, till: hire(manager, "till", "register"), ann: hire(manager, "ann", "worker") }
 }
 
-test "a new worker has no allowance, and no other worker can see it" {
-  with_server(() => {
-    Shop { manager, till, ann } = open_shop()
-    for client in [ann, till, manager] {
-      expect client.get("/workers/ann").json_at("remaining") == `{"general":0,"workwear":0}`
-    }
-
-    expect hire(manager, "bo", "worker").get("/workers/ann").status() == 404
-    expect anonymous().get("/workers/ann").status() == 401
-    expect manager.get("/workers/mia").status() == 404
-  })
-}
-
-test "there's no policy until a manager sets one, and then the latest applies" {
-  with_server(() => {
-    expect log_in("boss").get("/policy").text_at("error") == "no_policy"
-    Shop { manager, till, ann } = open_shop()
-    expect ann.put("/policy", policy_with(100)).status() == 403
-    expect till.put("/policy", policy_with(100)).status() == 403
-    expect manager.put("/policy", policy_with(101)).status() == 400
-    expect manager.put("/policy", policy_with(25)).status() == 200
-    expect ann.get("/policy").int_at("general.percent") == 25
-  })
-}
-
 // The tests begin on 2027-03-01, so every day of February is over.
 fn work(manager: TestClient, name: Str, day: Int, from: Int = 9, to: Int = 17) -> Reply {
   (began, ended) = (february(day, from), february(day, to))
@@ -87,50 +62,6 @@ fn february(day: Int, hour: Int) -> Text {
 fn remaining(client: TestClient, name: Str = "ann") -> (Int, Int) {
   reply = client.get("/workers/{name}")
   (reply.int_at("remaining.general"), reply.int_at("remaining.workwear"))
-}
-
-test "each shift grows both allowances, and a mistaken one can be withdrawn" {
-  with_server(() => {
-    Shop { manager, till, ann } = open_shop()
-    first = work(manager, "ann", 1).text_at("id")
-    expect work(manager, "ann", 2).status() == 201
-    expect remaining(ann) == (4000, 2000)
-    expect work(ann, "ann", 3).status() == 403 and work(till, "ann", 3).status() == 403
-
-    page = ann.get("/workers/ann/shifts?limit=1")
-    expect page.text_at("items.0.start") == february(2, 9)
-    expect ann.get("/workers/ann/shifts?from={page.text_at("next")}").text_at("items.0.id") == first
-    expect till.get("/workers/ann/shifts").status() == 403
-
-    _ = hire(manager, "bo", "worker")
-    expect manager.delete("/workers/bo/shifts/{first}").status() == 404
-    expect manager.delete("/workers/ann/shifts/{first}").status() == 204
-    expect manager.delete("/workers/ann/shifts/{first}").status() == 404
-    expect remaining(ann) == (2000, 1000)
-  })
-}
-
-test "a shift counts once, and only when it's over" {
-  with_server(() => {
-    Shop { manager, ann, .. } = open_shop()
-    expect work(manager, "ann", 1).status() == 201
-    for (from, to) in [(9, 17), (8, 10), (16, 18), (10, 11), (8, 18)] {
-      expect work(manager, "ann", 1, from, to).text_at("error") == "overlap"
-    }
-
-    expect work(manager, "ann", 2, 9, 9).status() == 400
-    too_long = `{"start":"2027-02-03T09:00:00Z","end":"2027-02-04T09:00:01Z"}`
-    expect manager.post("/workers/ann/shifts", too_long).status() == 400
-    unfinished = `{"start":"2027-03-01T08:00:00Z","end":"2027-03-01T16:00:00Z"}`
-    expect manager.post("/workers/ann/shifts", unfinished).text_at("error") == "not_completed"
-    expect remaining(ann) == (2000, 1000)
-
-    // Shifts may touch, and another worker's don't get in the way.
-    expect work(manager, "ann", 1, 17, 20).status() == 201
-    expect work(manager, "ann", 1, 6, 9).status() == 201
-    _ = hire(manager, "bo", "worker")
-    expect work(manager, "bo", 1).status() == 201
-  })
 }
 
 const mixed_basket: Text = [
@@ -150,54 +81,6 @@ fn column(reply: Reply, name: Str) -> List<Int> {
     reply.int_at("receipt.lines.size"),
     at => reply.int_at("receipt.lines.{at}.amounts.{name}"),
   )
-}
-
-test "a sale shows the discount on every line, and uses up the allowance" {
-  with_server(() => {
-    Shop { manager, till, ann } = open_shop()
-    shift = work(manager, "ann", 1).text_at("id")
-    sale = till.post("/workers/ann/receipts", mixed_basket)
-    expect column(sale, "sale_discount") == [0, 1000, 0, 0, 0, 0, 0]
-    expect column(sale, "offer_discount") == [0, 0, 167, 167, 166, 0, 0]
-    expect column(sale, "staff_discount") == [1200, 0, 0, 0, 0, 0, 1000]
-    expect column(sale, "paid") == [2800, 1000, 333, 333, 334, 6000, 2000]
-    expect sale.int_at("receipt.discount") == 3700 and sale.int_at("receipt.paid") == 12_800
-    expect sale.int_at("receipt.ordinary_price") == 15_000
-    expect remaining(ann) == (800, 0)
-
-    expect column(till.post("/workers/ann/receipts", kettle), "paid") == [3200]
-    expect column(till.post("/workers/ann/receipts", kettle), "paid") == [4000]
-    expect manager.delete("/workers/ann/shifts/{shift}").text_at("error") == "already_used"
-  })
-}
-
-test "a worker can't ring up their own sale, or get a discount once they've left" {
-  with_server(() => {
-    Shop { manager, till, ann } = open_shop()
-    expect ann.post("/workers/ann/receipts", kettle).status() == 403
-    _ = manager.post("/accounts/ann/disable", "")
-    expect till.post("/workers/ann/receipts", kettle).text_at("error") == "worker_left"
-  })
-}
-
-test "a basket that makes no sense is refused, with the reason" {
-  with_server(() => {
-    till = open_shop().till
-    for (fields, field) in [
-      (`"price":-1`, "items[0].price"),
-      (`"price":5,"sale_price":6`, "items[0].sale_price"),
-      (`"price":5,"quantity":0`, "items[0].quantity"),
-      (`"price":5,"offer":"unknown"`, "items[0].offer"),
-    ] {
-      reply =
-        till.post("/workers/ann/receipts", `{"items":[{"sku":"a","brand":"b",` + fields + `}]}`)
-      expect reply.status() == 400 and reply.text_at("field") == field
-    }
-
-    expect till.post("/workers/ann/receipts", `{"items":[]}`).status() == 400
-    too_many = mixed_basket.replace(`"quantity":3,"offer"`, `"quantity":497,"offer"`)
-    expect till.post("/workers/ann/receipts", too_many).text_at("error") == "too_many_lines"
-  })
 }
 
 fn give_back(till: TestClient, id: Str, lines: List<Int>, name: Str = "ann") -> Reply {

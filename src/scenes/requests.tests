@@ -1,5 +1,5 @@
 // One function for each request that changes something. Money is in cents.
-import json
+import json { Json }
 import server/scenarios { Reply, TestClient, anonymous }
 
 // The password that's sent for an account, unless a scene gives another.
@@ -41,4 +41,100 @@ pub fn set_policy(
   workwear = json.object().put("percent", 50).put("per_shift", workwear_per_shift)
   terms = json.object().object("general", general).object("workwear", workwear)
   by.put("/policy", terms.put("excluded_brands", excluded_brands).finish())
+}
+
+pub fn record_shift(by: TestClient, name: Str, began: Str, ended: Str) -> Reply {
+  by.post("/workers/{name}/shifts", json.object().put("start", began).put("end", ended).finish())
+}
+
+// The scenes begin on 2027-03-01, so every day of February is over.
+pub fn february(day: Int, hour: Int) -> Text {
+  "2027-02-{day.zero_pad(2)}T{hour.zero_pad(2)}:00:00.000Z"
+}
+
+// Records a shift on one day of February.
+pub fn work(by: TestClient, name: Str, day: Int, from: Int = 9, to: Int = 17) -> Reply {
+  record_shift(by, name, february(day, from), february(day, to))
+}
+
+pub fn withdraw(by: TestClient, name: Str, shift: Str) -> Reply {
+  by.delete("/workers/{name}/shifts/{shift}")
+}
+
+// What's sent for an offer is its code, on each item, and its deal, once for the basket.
+pub type Offer { code: Text, deal: Deal }
+
+data Deal { kind: Text, quantity: Int, price: Int? = none, percent: Int? = none }
+Deal is Json { kind as "type" }
+
+pub fn fixed_price(quantity: Int, price: Int, code: Str? = none) -> Offer {
+  Offer {
+    code: code else "{quantity} for {price}",
+    deal: Deal { kind: "fixed_price", quantity, price },
+  }
+}
+
+pub fn cheapest_off(quantity: Int, percent: Int) -> Offer {
+  Offer {
+    code: "{percent}% off one of {quantity}",
+    deal: Deal { kind: "cheapest_off", quantity, percent },
+  }
+}
+
+// An item as a register sends it. A field that's none is left out.
+pub type Scan { fields: ScanFields, offer: Offer? }
+
+data ScanFields is Json {
+  sku: Text,
+  brand: Text,
+  price: Int,
+  sale_price: Int?,
+  floor_price: Int?,
+  quantity: Int?,
+  workwear: Bool?,
+  offer: Text?,
+}
+
+pub fn scan(
+  sku: Str,
+  price: Int,
+  brand: Str = "Acme",
+  sale_price: Int? = none,
+  floor_price: Int? = none,
+  quantity: Int? = none,
+  workwear: Bool? = none,
+  offer: Offer? = none,
+) -> Scan {
+  fields = ScanFields {
+    sku,
+    brand,
+    price,
+    sale_price,
+    floor_price,
+    quantity,
+    workwear,
+    offer: offer?.code,
+  }
+
+  Scan { fields, offer }
+}
+
+// A sale has no `lines`, and a return has no `items`.
+data Checkout is Json {
+  lines: List<Int>? = none,
+  items: List<ScanFields>? = none,
+  offers: Map<Text, Deal>? = none,
+  preview: Bool? = none,
+}
+
+fn checkout_of(scans: [Scan]) -> Checkout {
+  offers = Map.of(scans.filter_map(it => it.offer), offer => (offer.code, offer.deal))
+  Checkout {
+    items: scans.map(it => it.fields),
+    offers: if offers.is_empty() { none } else { some(offers) },
+  }
+}
+
+pub fn sell(by: TestClient, scans: [Scan], name: Str = "ann", preview: Bool? = none) -> Reply {
+  by.post("/workers/{name}/receipts", json.encode(Checkout { ..checkout_of(scans), preview }))
 }

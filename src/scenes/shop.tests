@@ -1,6 +1,6 @@
 // How the scenes are set up. Each of these steps has to succeed.
 import server/scenarios { TestClient, as_user }
-import ./requests { add_account, set_policy, try_login }
+import ./requests { add_account, cheapest_off, Scan, scan, set_policy, try_login }
 
 pub fn log_in(name: Str) -> TestClient { as_user(name).with_login(try_login(name)) }
 
@@ -17,3 +17,14 @@ pub fn open_shop() -> Shop {
   expect set_policy(manager).status() == 200
   Shop { manager, till: hire(manager, "till", "register"), ann: hire(manager, "ann", "worker") }
 }
+
+pub const kettle = scan("kettle", 4000)
+
+// This has one of each kind of item. The socks are lines 3 to 5.
+pub const mixed_basket: List<Scan> = [
+  kettle,
+  scan("lamp", 2000, sale_price: 1000),
+  scan("socks", 500, quantity: 3, offer: cheapest_off(3, 100)),
+  scan("scent", 6000, brand: "LUX"),
+  scan("shirt", 3000, workwear: true),
+]

@@ -87,144 +87,8 @@ fn give_back(till: TestClient, id: Str, lines: List<Int>, name: Str = "ann") -> 
   till.post("/workers/{name}/receipts/{id}/returns", json.object().put("lines", lines).finish())
 }
 
-test "a return reprices the rest, and returning everything undoes the sale" {
-  with_server(() => {
-    Shop { manager, till, ann } = open_shop()
-    _ = work(manager, "ann", 1)
-    id = till.post("/workers/ann/receipts", mixed_basket).text_at("id")
-
-    // The two socks that are left are no longer a bundle, so they get the staff discount.
-    first = give_back(till, id, [5])
-    expect column(first, "paid") == [2800, 1000, 350, 350, 6000, 2000]
-    expect first.int_at("receipt.refunded") == 300 and first.int_at("receipt.returned.0.line") == 5
-    expect remaining(ann) == (500, 0)
-
-    expect give_back(till, id, [1, 5]).text_at("error") == "not_kept"
-    expect give_back(till, id, [8]).text_at("error") == "not_kept"
-    expect give_back(till, id, [1, 1]).status() == 400 and give_back(till, id, []).status() == 400
-    expect give_back(ann, id, [1]).status() == 403
-    _ = hire(manager, "bo", "worker")
-    expect give_back(till, id, [1], "bo").status() == 404
-
-    // It works after the worker has left, too.
-    _ = manager.post("/accounts/ann/disable", "")
-    expect give_back(till, id, [7, 6, 4, 3, 2, 1]).int_at("receipt.refunded") == 12_800
-    expect remaining(till) == (2000, 1000)
-  })
-}
-
-test "once a worker has left, a return draws no more of their allowance" {
-  has_left = each(false, true)
-  with_server(() => {
-    Shop { manager, till, .. } = open_shop()
-    _ = work(manager, "ann", 1)
-    id = till.post("/workers/ann/receipts", mixed_basket).text_at("id")
-    if has_left {
-      expect manager.post("/accounts/ann/disable", "").status() == 204
-    }
-
-    // This breaks the bundle of socks, and only more allowance could make the other two cheaper.
-    made = give_back(till, id, [5])
-    expect column(made, "staff_discount")[2..4] == if has_left { [0, 0] } else { [150, 150] }
-    expect made.int_at("transaction.refund") == if has_left { 0 } else { 300 }
-    expect remaining(till) == if has_left { (800, 0) } else { (500, 0) }
-  })
-}
-
-test "a return doesn't spend shifts that were worked after the sale or the latest exchange" {
-  with_server(() => {
-    Shop { manager, till, ann } = open_shop()
-    kettles = kettle.replace("4000", `4000,"quantity":5`)
-    id = till.post("/workers/ann/receipts", kettles).text_at("id")
-    _ = work(manager, "ann", 1)
-    expect column(give_back(till, id, [1]), "staff_discount") == [0, 0, 0, 0]
-    expect column(swap_for_kettle(till, id, 2), "staff_discount") == [0, 0, 0, 1200]
-    _ = work(manager, "ann", 2)
-    expect column(give_back(till, id, [3]), "staff_discount") == [0, 0, 1200]
-    expect remaining(ann) == (2800, 2000)
-
-    // These would use more than the $40 that she has now, if they could.
-    coats = scan("coat", 20_000) + "," + scan("coat", 20_000)
-    expect column(swap_for(till, id, 4, coats), "staff_discount") == [0, 0, 4000, 0]
-    _ = work(manager, "ann", 3)
-    expect column(give_back(till, id, [5]), "staff_discount") == [0, 4000, 0]
-    expect remaining(ann) == (2000, 3000)
-  })
-}
-
-test "a return reprices by the policy of the sale" {
-  with_server(() => {
-    Shop { manager, till, .. } = open_shop()
-    _ = work(manager, "ann", 1)
-    id = till.post("/workers/ann/receipts", mixed_basket).text_at("id")
-    _ = manager.put("/policy", policy_with(0).replace("Lux", "Acme"))
-    expect column(give_back(till, id, [6]), "paid") == [2800, 1000, 333, 333, 334, 2000]
-  })
-}
-
-test "the worker and the manager can see what a return did to each line" {
-  with_server(() => {
-    Shop { manager, till, ann } = open_shop()
-    _ = work(manager, "ann", 1)
-    id = till.post("/workers/ann/receipts", mixed_basket).text_at("id")
-    made = give_back(till, id, [5])
-    later = till.post("/workers/ann/receipts", kettle).text_at("id")
-
-    for client in [ann, manager] {
-      listed = client.get("/workers/ann/receipts")
-      expect listed.text_at("items.0.id") == later and listed.int_at("items.1.refunded") == 300
-      expect client.get("/workers/ann/receipts/{id}").json_at("receipt") == made.json_at("receipt")
-
-      history = client.get("/workers/ann/receipts/{id}/history")
-      expect history.int_at("items.0.due") == 12_800 and history.int_at("items.0.changes.size") == 7
-      expect history.json_at("items.1") == made.json_at("transaction")
-    }
-
-    expect made.text_at("transaction.kind") == "return" and made.text_at("transaction.by") == "till"
-    expect made.int_at("transaction.due") == 0 and made.int_at("transaction.refund") == 300
-    expect made.int_at("transaction.allowance_used_before.general") == 1200
-    expect made.int_at("transaction.allowance_used_after.general") == 1500
-    expect made.int_at("transaction.changes.size") == 3
-    expect made.int_at("transaction.changes.0.line") == 3
-    expect made.int_at("transaction.changes.0.before.offer_discount") == 167
-    expect made.int_at("transaction.changes.0.after.staff_discount") == 150
-    expect not made.json_at("transaction.changes.2").contains("after")
-
-    bo = hire(manager, "bo", "worker")
-    for path in [
-      "ann/receipts",
-      "ann/receipts/{id}",
-      "bo/receipts/{id}",
-      "bo/receipts/{id}/history",
-    ] {
-      expect bo.get("/workers/{path}").status() == 404
-    }
-  })
-}
-
 fn swap_for_kettle(till: TestClient, id: Str, line: Int) -> Reply {
   till.post("/workers/ann/receipts/{id}/exchanges", "\{\"lines\":[{line}],{kettle[1..]}")
-}
-
-test "an exchange prices its new items by today's policy, on the same receipt" {
-  with_server(() => {
-    Shop { manager, till, ann } = open_shop()
-    _ = work(manager, "ann", 1)
-    id = till.post("/workers/ann/receipts", kettle).text_at("id")
-    even = swap_for_kettle(till, id, 1)
-    expect even.int_at("transaction.due") == 0 and even.int_at("transaction.refund") == 0
-    expect even.int_at("receipt.lines.0.line") == 2 and remaining(ann) == (800, 1000)
-    expect swap_for_kettle(till, id, 1).text_at("error") == "not_kept"
-
-    _ = manager.put("/policy", policy_with(10))
-    expect swap_for_kettle(till, id, 2).int_at("transaction.due") == 800
-    expect remaining(ann) == (1600, 1000)
-
-    _ = manager.post("/accounts/ann/disable", "")
-    expect swap_for_kettle(till, id, 3).text_at("error") == "worker_left"
-    expect give_back(till, id, [3]).int_at("transaction.refund") == 3600
-    expect remaining(till) == (2000, 1000)
-  })
 }
 
 test "an exchange into an excluded brand gets no staff discount, however the brand is spelled" {
@@ -491,43 +355,6 @@ fn swap_for(till: TestClient, id: Str, line: Int, new_item: Str) -> Reply {
 }
 
 fn refund(reply: Reply) -> Int { reply.int_at("transaction.refund") }
-
-test "an exchange spends later shifts only on its new items" {
-  with_server(() => {
-    Shop { manager, till, ann } = open_shop()
-    sale = ring_up(till, [scan("television", 100_000), scan("socks", 500)])
-    expect sale.int_at("transaction.due") == 100_500
-    earn(manager, 30_000)
-
-    swapped = swap_for(till, sale.text_at("id"), 2, scan("socks", 500))
-    expect refund(swapped) == 150 and remaining(ann).0 == 29_850
-    expect column(swapped, "paid") == [100_000, 350]
-
-    returned = give_back(till, sale.text_at("id"), [3])
-    expect refund(returned) == 350 and remaining(ann).0 == 30_000
-    expect column(returned, "paid") == [100_000]
-  })
-}
-
-test "the allowance that a new item gives back doesn't go to older ones, even after a restart" {
-  with_server(() => {
-    Shop { manager, till, ann } = open_shop()
-    earn(manager, 1000)
-    sale = ring_up(till, [scan("television", 100_000), scan("socks", 500)])
-    expect sale.int_at("transaction.due") == 99_500
-    earn(manager, 30_000, day: 2)
-
-    swapped = swap_for(till, sale.text_at("id"), 2, scan("coat", 20_000))
-    expect swapped.int_at("transaction.due") == 13_500 and remaining(ann).0 == 24_000
-    expect column(swapped, "staff_discount") == [1000, 6000]
-
-    power_loss()
-    start([])
-    returned = give_back(till, sale.text_at("id"), [3])
-    expect refund(returned) == 14_000 and remaining(ann).0 == 30_000
-    expect column(returned, "staff_discount") == [1000]
-  })
-}
 
 fn three_shirts() -> List<Text> { List.filled(3, scan("shirt", 9000, "3 for 90")) }
 

@@ -9,6 +9,8 @@ pub fn remaining(client: TestClient, name: Str = "ann") -> (Int, Int) {
 
 pub fn due(reply: Reply) -> Int { reply.int_at("transaction.due") }
 
+pub fn refund(reply: Reply) -> Int { reply.int_at("transaction.refund") }
+
 // What's due, and how much of each allowance the receipt uses.
 pub fn due_and_used(reply: Reply) -> (Int, Int, Int) {
   (

@@ -138,3 +138,25 @@ fn checkout_of(scans: [Scan]) -> Checkout {
 pub fn sell(by: TestClient, scans: [Scan], name: Str = "ann", preview: Bool? = none) -> Reply {
   by.post("/workers/{name}/receipts", json.encode(Checkout { ..checkout_of(scans), preview }))
 }
+
+pub fn give_back(
+  by: TestClient,
+  id: Str,
+  lines: List<Int>,
+  name: Str = "ann",
+  preview: Bool? = none,
+) -> Reply {
+  by.post("/workers/{name}/receipts/{id}/returns", json.encode(Checkout { lines, preview }))
+}
+
+pub fn exchange(
+  by: TestClient,
+  id: Str,
+  lines: List<Int>,
+  scans: [Scan],
+  name: Str = "ann",
+  preview: Bool? = none,
+) -> Reply {
+  body = Checkout { ..checkout_of(scans), lines, preview }
+  by.post("/workers/{name}/receipts/{id}/exchanges", json.encode(body))
+}

@@ -1,6 +1,6 @@
 // How the scenes are set up. Each of these steps has to succeed.
 import server/scenarios { TestClient, as_user }
-import ./requests { add_account, cheapest_off, Scan, scan, set_policy, try_login }
+import ./requests { add_account, cheapest_off, Scan, scan, set_policy, try_login, work }
 
 pub fn log_in(name: Str) -> TestClient { as_user(name).with_login(try_login(name)) }
 
@@ -16,6 +16,12 @@ pub fn open_shop() -> Shop {
   manager = hire(log_in("boss"), "mia", "manager")
   expect set_policy(manager).status() == 200
   Shop { manager, till: hire(manager, "till", "register"), ann: hire(manager, "ann", "worker") }
+}
+
+// Ann works one shift, which earns her this much general allowance.
+pub fn earn(manager: TestClient, cents: Int, day: Int = 1) {
+  expect set_policy(manager, general_per_shift: cents).status() == 200
+  expect work(manager, "ann", day).status() == 201
 }
 
 pub const kettle = scan("kettle", 4000)

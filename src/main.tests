@@ -87,46 +87,6 @@ fn give_back(till: TestClient, id: Str, lines: List<Int>, name: Str = "ann") -> 
   till.post("/workers/{name}/receipts/{id}/returns", json.object().put("lines", lines).finish())
 }
 
-fn swap_for_kettle(till: TestClient, id: Str, line: Int) -> Reply {
-  till.post("/workers/ann/receipts/{id}/exchanges", "\{\"lines\":[{line}],{kettle[1..]}")
-}
-
-test "an exchange into an excluded brand gets no staff discount, however the brand is spelled" {
-  (brand, is_workwear) = (each("Lux", " l\u{a0}UX "), each(false, true))
-  with_server(() => {
-    Shop { manager, till, ann } = open_shop()
-    _ = work(manager, "ann", 1)
-    id = till.post("/workers/ann/receipts", kettle).text_at("id")
-    item = kettle[1..].replace("Acme", brand).replace("4000", "4000,\"workwear\":{is_workwear}")
-    made = till.post("/workers/ann/receipts/{id}/exchanges", `{"lines":[1],` + item)
-    expect column(made, "discount") == [0] and made.int_at("transaction.due") == 1200
-    expect remaining(ann) == (2000, 1000)
-  })
-}
-
-test "an excluded brand gets no staff discount when it only looks the same as in the policy" {
-  (listed, scanned) = each(("Lux\u{200b}", "Lux"), ("Lux", "\u{feff}Lux"), ("Levi’s", "Levi's"))
-  with_server(() => {
-    Shop { manager, till, .. } = open_shop()
-    _ = work(manager, "ann", 1)
-    expect manager.put("/policy", policy_with(30).replace("Lux", listed)).status() == 200
-    sale = till.post("/workers/ann/receipts", kettle.replace("Acme", scanned))
-    expect column(sale, "discount") == [0]
-  })
-}
-
-test "a brand that was excluded after the sale keeps its discount only on the lines that are kept" {
-  with_server(() => {
-    Shop { manager, till, ann } = open_shop()
-    for day in 1..=2 { _ = work(manager, "ann", day) }
-    kettles = kettle.replace("4000", `4000,"quantity":2`)
-    id = till.post("/workers/ann/receipts", kettles).text_at("id")
-    _ = manager.put("/policy", policy_with(30).replace("Lux", "Acme"))
-    expect column(swap_for_kettle(till, id, 1), "discount") == [1200, 0]
-    expect remaining(ann) == (2800, 2000)
-  })
-}
-
 // Sends a request as a preview and then for real, under one idempotency key.
 fn preview_and_send(till: TestClient, path: Str, body: Str, key: Str) -> Reply {
   (keyed, before) = (till.with_header("idempotency-key", key), remaining(till))
@@ -314,12 +274,6 @@ test "no sequence of requests breaks a rule" (seed: request_search.Seed) {
   request_search.run(with_open_shop, seed, set_up_worker)
 }
 
-// Ann works one shift, which earns her this much general allowance.
-fn earn(manager: TestClient, cents: Int, day: Int = 1) {
-  expect manager.put("/policy", policy_with(30).replace("2000", "{cents}")).status() == 200
-  expect work(manager, "ann", day).status() == 201
-}
-
 fn scan(sku: Str, price: Int, offer: Str? = none, brand: Str = "Acme") -> Text {
   fields = json.object().put("sku", sku).put("brand", brand).put("price", price)
   if offer is some(code) { fields.put("offer", code).finish() } else { fields.finish() }
@@ -337,98 +291,11 @@ fn ring_up(till: TestClient, scans: [Text]) -> Reply {
   till.post("/workers/ann/receipts", "\{{offers},\"items\":[{scans.join(",")}]}")
 }
 
-test "an excluded brand joins the bundle, wherever it's scanned" {
-  (at, paid) = each((0, [6000, 6000, 7000]), (1, [6000, 6000, 7000]), (2, [6000, 7000, 6000]))
-  with_server(() => {
-    Shop { manager, till, ann } = open_shop()
-    earn(manager, 3000)
-    var scans = List.filled(2, scan("bag", 10_000, "2 for 120"))
-    scans.insert(at, scan("bag", 10_000, "2 for 120", brand: "Lux"))
-    sale = ring_up(till, scans)
-    expect sale.int_at("transaction.due") == 19_000 and remaining(ann).0 == 0
-    expect column(sale, "paid") == paid
-  })
-}
-
 fn swap_for(till: TestClient, id: Str, line: Int, new_item: Str) -> Reply {
   till.post("/workers/ann/receipts/{id}/exchanges", "\{\"lines\":[{line}],\"items\":[{new_item}]}")
 }
 
 fn refund(reply: Reply) -> Int { reply.int_at("transaction.refund") }
-
-fn three_shirts() -> List<Text> { List.filled(3, scan("shirt", 9000, "3 for 90")) }
-
-// Returns the receipt's id. The kettle is line 1, and it uses all of Ann's $30.
-fn sell_kettle_and_shirts(manager: TestClient, till: TestClient) -> Text {
-  earn(manager, 3000)
-  sale = ring_up(till, [scan("kettle", 10_000)] + three_shirts())
-  expect sale.int_at("transaction.due") == 16_000 and remaining(till).0 == 0
-  sale.text_at("id")
-}
-
-test "a broken multi-buy isn't set against an item that's returned later" {
-  with_server(() => {
-    Shop { manager, till, ann } = open_shop()
-    id = sell_kettle_and_shirts(manager, till)
-    first = give_back(till, id, [2])
-    expect refund(first) == 0
-    expect column(first, "paid") == [7000, 4500, 4500]
-      and column(first, "waived") == [0, 4500, 4500]
-
-    second = give_back(till, id, [1])
-    expect refund(second) == 7000 and remaining(ann).0 == 3000
-    expect second.int_at("transaction.changes.size") == 1
-  })
-}
-
-test "a broken multi-buy isn't set against an item that's returned with it" {
-  with_server(() => {
-    Shop { manager, till, ann } = open_shop()
-    made = give_back(till, sell_kettle_and_shirts(manager, till), [1, 2])
-    expect refund(made) == 7000 and remaining(ann).0 == 3000
-    expect column(made, "paid") == [4500, 4500] and column(made, "waived") == [4500, 4500]
-  })
-}
-
-test "a broken multi-buy isn't set against an exchange of something else" {
-  with_server(() => {
-    Shop { manager, till, ann } = open_shop()
-    id = sell_kettle_and_shirts(manager, till)
-    _ = give_back(till, id, [2])
-    made = swap_for(till, id, 1, scan("toaster", 5000))
-    expect refund(made) == 3500 and remaining(ann).0 == 1500
-    expect column(made, "paid") == [4500, 4500, 3500]
-    expect made.int_at("transaction.changes.size") == 2
-  })
-}
-
-test "a broken multi-buy is set against its own items, and not against another offer's" {
-  with_server(() => {
-    till = open_shop().till
-    sale = ring_up(till, three_shirts() + List.filled(2, scan("mug", 800, "2 for 10")))
-    expect sale.int_at("transaction.due") == 10_000
-
-    id = sale.text_at("id")
-    first = give_back(till, id, [1])
-    expect refund(first) == 0 and column(first, "paid") == [4500, 4500, 500, 500]
-    expect refund(give_back(till, id, [4, 5])) == 1000
-    expect refund(give_back(till, id, [2])) == 0
-    expect refund(give_back(till, id, [3])) == 9000
-  })
-}
-
-test "what's left of a broken multi-buy draws on the allowance if that earns a refund" {
-  with_server(() => {
-    Shop { manager, till, ann } = open_shop()
-    earn(manager, 3000)
-    sale = ring_up(till, List.filled(2, scan("bag", 10_000, "one free")))
-    expect sale.int_at("transaction.due") == 10_000 and remaining(ann).0 == 3000
-
-    made = give_back(till, sale.text_at("id"), [2])
-    expect refund(made) == 3000 and column(made, "staff_discount") == [3000]
-    expect remaining(ann).0 == 0
-  })
-}
 
 // The carry-over is in dollars.
 fn closing(general: Int, workwear: Int = 0, preview: Bool = false) -> Text {
@@ -1048,14 +915,6 @@ test "a body that's too large to search for a preview is refused" {
   })
 }
 
-const two_for_100 = `{"type":"fixed_price","quantity":2,"price":10000}`
-
-// The items' `offer` has to be "deal".
-fn ring_up_with(till: TestClient, deal: Str, scans: [Text], preview: Bool = false) -> Reply {
-  body = "\{\"offers\":\{\"deal\":{deal}},\"items\":[{scans.join(",")}],\"preview\":{preview}}"
-  till.post("/workers/ann/receipts", body)
-}
-
 // What's due, and how much of each allowance the receipt uses.
 fn due_and_used(reply: Reply) -> (Int, Int, Int) {
   (
@@ -1063,70 +922,4 @@ fn due_and_used(reply: Reply) -> (Int, Int, Int) {
     reply.int_at("receipt.allowance_used.general"),
     reply.int_at("receipt.allowance_used.workwear"),
   )
-}
-
-fn two_shirts_and_boots(floor_price: Int) -> List<Text> {
-  List.filled(2, scan("shirt", 10_000, "deal"))
-    + [floored("boots", 10_000, floor_price, `,"workwear":true,"offer":"deal"`)]
-}
-
-test "the item with the larger staff discount, after its floor, is left out of a bundle" {
-  with_server(() => {
-    Shop { manager, till, ann } = open_shop()
-    _ = work_days(manager, "ann", 5)
-    sale = ring_up_with(till, two_for_100, two_shirts_and_boots(10_000))
-    expect column(sale, "paid") == [5000, 7000, 5000] and due_and_used(sale) == (17_000, 3000, 0)
-    expect refund(give_back(till, sale.text_at("id"), [2])) == 7000 and remaining(ann).0 == 10_000
-
-    half_price = `{"type":"cheapest_off","quantity":2,"percent":50}`
-    for (deal, floor_price, expected) in [
-      (two_for_100, 8000, (17_000, 3000, 0)),
-      (two_for_100, 7000, (17_000, 0, 3000)),
-      (half_price, 10_000, (22_000, 3000, 0)),
-    ] {
-      preview = ring_up_with(till, deal, two_shirts_and_boots(floor_price), preview: true)
-      expect due_and_used(preview) == expected
-    }
-  })
-}
-
-test "an offer that saves nothing leaves the allowance where it would be without it" {
-  with_server(() => {
-    Shop { manager, till, .. } = open_shop()
-    _ = work(manager, "ann", 1)
-    scans: List<Text> = [
-      `{"sku":"shirt","brand":"Acme","price":7000,"offer":"deal"}`,
-      `{"sku":"shirt","brand":"Acme","price":7000,"sale_price":2500,"offer":"deal"}`,
-      `{"sku":"kettle","brand":"Acme","price":10000,"sale_price":8500}`,
-    ]
-
-    for reply in [
-      ring_up_with(till, two_for_100, scans, preview: true),
-      ring_up_with(till, two_for_100.replace("10000", "9500"), scans, preview: true),
-      ring_up(till, scans.map(offered => offered.replace(`,"offer":"deal"`, ""))),
-    ] {
-      expect column(reply, "paid") == [5000, 2500, 8500]
-        and due_and_used(reply) == (16_000, 2000, 0)
-    }
-
-    _ = work(manager, "ann", 2)
-    saving = ring_up_with(till, two_for_100.replace("10000", "9000"), scans, preview: true)
-    expect due_and_used(saving) == (17_000, 2000, 0)
-    expect column(saving, "staff_discount") == [0, 0, 2000]
-  })
-}
-
-test "an excluded brand with a Turkish i gets no discount in either case" {
-  with_server(() => {
-    Shop { manager, till, .. } = open_shop()
-    _ = work_days(manager, "ann", 5)
-    expect manager.put("/policy", policy_with(30).replace("Lux", `Işık","Mavi`)).status() == 200
-    for brand in ["IŞIK", "işik", "MAVİ", "mavı"] {
-      expect quote(till, scan("jeans", 10_000, brand: brand)) == (10_000, 0, 0)
-    }
-
-    for brand in ["Isik", "Mavì"] {
-      expect quote(till, scan("jeans", 10_000, brand: brand)) == (7000, 3000, 0)
-    }
-  })
 }

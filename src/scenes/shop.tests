@@ -18,6 +18,11 @@ pub fn open_shop() -> Shop {
   Shop { manager, till: hire(manager, "till", "register"), ann: hire(manager, "ann", "worker") }
 }
 
+// Returns the shifts' ids.
+pub fn work_days(manager: TestClient, name: Str, count: Int, first: Int = 1) -> List<Text> {
+  List.filled_by(count, at => work(manager, name, first + at).text_at("id"))
+}
+
 // Ann works one shift, which earns her this much general allowance.
 pub fn earn(manager: TestClient, cents: Int, day: Int = 1) {
   expect set_policy(manager, general_per_shift: cents).status() == 200

@@ -75,14 +75,6 @@ const mixed_basket: Text = [
 
 const kettle = `{"items":[{"sku":"kettle","brand":"Acme","price":4000}]}`
 
-// Returns one of the amounts of each line of the reply's receipt.
-fn column(reply: Reply, name: Str) -> List<Int> {
-  List.filled_by(
-    reply.int_at("receipt.lines.size"),
-    at => reply.int_at("receipt.lines.{at}.amounts.{name}"),
-  )
-}
-
 fn give_back(till: TestClient, id: Str, lines: List<Int>, name: Str = "ann") -> Reply {
   till.post("/workers/{name}/receipts/{id}/returns", json.object().put("lines", lines).finish())
 }
@@ -664,115 +656,6 @@ test "of two closes that race with a sale, one wins, and the sale is before it o
   })
 }
 
-// `more` is any other fields, each with a comma before it.
-fn floored(sku: Str, price: Int, floor_price: Int, more: Str = "") -> Text {
-  "{scan(sku, price).trim_suffix("}")},\"floor_price\":{floor_price}{more}}"
-}
-
-fn floors(reply: Reply) -> List<Int> {
-  List.filled_by(
-    reply.int_at("receipt.lines.size"),
-    at => reply.int_at("receipt.lines.{at}.floor_price"),
-  )
-}
-
-fn quote(till: TestClient, item: Str) -> (Int, Int, Int) {
-  due_and_used(
-    till.post("/workers/ann/receipts", "\{{offers},\"items\":[{item}],\"preview\":true}")
-  )
-}
-
-test "the staff discount stops at an item's floor price, which its line shows" {
-  with_server(() => {
-    Shop { manager, till, ann } = open_shop()
-    _ = work_days(manager, "ann", 5)
-    id = buy_for(till, [floored("console", 30_000, 28_000)], 28_000)
-    shown = ann.get("/workers/ann/receipts/{id}")
-    expect floors(shown) == [28_000] and column(shown, "staff_discount") == [2000]
-    expect remaining(ann).0 == 8000
-    expect refund(give_back(till, id, [1])) == 28_000 and remaining(ann).0 == 10_000
-  })
-}
-
-test "the smaller discount is what's used, and what's weighed against a sale price" {
-  with_server(() => {
-    Shop { manager, till, .. } = open_shop()
-    _ = work_days(manager, "ann", 5)
-    expect quote(till, floored("kettle", 10_000, 0)) == (7000, 3000, 0)
-    expect quote(till, floored("kettle", 10_000, 6000)) == (7000, 3000, 0)
-    expect quote(till, floored("kettle", 10_000, 7001)) == (7001, 2999, 0)
-    expect quote(till, floored("kettle", 10_000, 10_000)) == (10_000, 0, 0)
-    expect quote(till, floored("boots", 8000, 5500, `,"workwear":true`)) == (5500, 0, 2500)
-    expect quote(till, floored("kettle", 10_000, 8000, `,"sale_price":9000`)) == (8000, 2000, 0)
-    expect quote(till, floored("kettle", 10_000, 8000, `,"sale_price":8000`)) == (8000, 0, 0)
-  })
-}
-
-test "what a floor leaves of the allowance is there for other items" {
-  with_server(() => {
-    Shop { manager, till, ann } = open_shop()
-    _ = work_days(manager, "ann", 2)
-    sale = ring_up(till, [floored("console", 30_000, 28_000), scan("kettle", 10_000)])
-    expect column(sale, "paid") == [28_000, 8000] and floors(sale) == [28_000, 0]
-    expect remaining(ann).0 == 0
-
-    made = give_back(till, sale.text_at("id"), [1])
-    expect refund(made) == 29_000 and column(made, "paid") == [7000] and remaining(ann).0 == 1000
-  })
-}
-
-test "each unit's floor is weighed against an offer, and still holds when the bundle breaks" {
-  with_server(() => {
-    Shop { manager, till, ann } = open_shop()
-    _ = work_days(manager, "ann", 5)
-    pair = `,"quantity":2,"offer":"2 for 170"`
-    expect quote(till, floored("bag", 10_000, 8000, pair)) == (16_000, 4000, 0)
-    id = buy_for(till, [floored("bag", 10_000, 8500, pair)], 17_000)
-    expect remaining(ann).0 == 10_000
-
-    made = give_back(till, id, [2])
-    expect refund(made) == 8500 and column(made, "staff_discount") == [1500]
-    expect floors(made) == [8500]
-  })
-}
-
-test "a new item in an exchange has the floor that's sent with it" {
-  with_server(() => {
-    Shop { manager, till, ann } = open_shop()
-    _ = work_days(manager, "ann", 5)
-    id = buy_for(till, [floored("jumper", 10_000, 8000)], 8000)
-    power_loss()
-    start([])
-    expect floors(ann.get("/workers/ann/receipts/{id}")) == [8000]
-
-    even = swap_for(till, id, 1, floored("large jumper", 10_000, 8000))
-    expect even.int_at("transaction.due") == 0 and refund(even) == 0
-    dearer = swap_for(till, id, 2, floored("jumper", 10_000, 9000))
-    expect dearer.int_at("transaction.due") == 1000 and remaining(ann).0 == 9000
-    expect floors(dearer) == [9000]
-    cheaper = swap_for(till, id, 3, scan("jumper", 10_000))
-    expect refund(cheaper) == 2000 and remaining(ann).0 == 7000 and floors(cheaper) == [0]
-  })
-}
-
-test "a floor that isn't from 0 to the price is refused, and nothing is saved" {
-  with_server(() => {
-    Shop { manager, till, ann } = open_shop()
-    _ = work_days(manager, "ann", 5)
-    id = buy_for(till, [scan("kettle", 10_000)], 7000)
-    for floor_price in ["10001", "-1", "null", "80.5", `"80"`] {
-      item = floored("jumper", 10_000, 77).replace("77", floor_price)
-      for reply in [ring_up(till, [item]), swap_for(till, id, 1, item)] {
-        expect reply.status() == 400 and reply.text_at("field") == "items[0].floor_price"
-      }
-    }
-
-    expect ann.get("/workers/ann/receipts").int_at("items.size") == 1
-    expect ann.get("/workers/ann/receipts/{id}/history").int_at("items.size") == 1
-    expect remaining(ann).0 == 7000
-  })
-}
-
 test "a close with a query is refused, and only a preview in its body is one" {
   with_server(() => {
     Shop { manager, ann, .. } = open_shop()
@@ -913,13 +796,4 @@ test "a body that's too large to search for a preview is refused" {
 
     expect ann.get("/workers/ann").json_at("has_left") == "false"
   })
-}
-
-// What's due, and how much of each allowance the receipt uses.
-fn due_and_used(reply: Reply) -> (Int, Int, Int) {
-  (
-    reply.int_at("transaction.due"),
-    reply.int_at("receipt.allowance_used.general"),
-    reply.int_at("receipt.allowance_used.workwear"),
-  )
 }

@@ -160,3 +160,6 @@ pub fn exchange(
   body = Checkout { ..checkout_of(scans), lines, preview }
   by.post("/workers/{name}/receipts/{id}/exchanges", json.encode(body))
 }
+
+// For a body that the functions above can't make, such as one that isn't valid JSON.
+pub fn object_of(fields: [Text]) -> Text { "\{{fields.join(",")}}" }

@@ -1,6 +1,7 @@
 // How the scenes are set up. Each of these steps has to succeed.
 import server/scenarios { TestClient, as_user }
-import ./requests { add_account, cheapest_off, Scan, scan, set_policy, try_login, work }
+import ./replies { due }
+import ./requests { add_account, cheapest_off, Scan, scan, sell, set_policy, try_login, work }
 
 pub fn log_in(name: Str) -> TestClient { as_user(name).with_login(try_login(name)) }
 
@@ -39,3 +40,11 @@ pub const mixed_basket: List<Scan> = [
   scan("scent", 6000, brand: "LUX"),
   scan("shirt", 3000, workwear: true),
 ]
+
+// Sells these to Ann, who has to pay `price`, and returns the receipt's id.
+pub fn buy_for(till: TestClient, scans: [Scan], price: Int) -> Text {
+  sale = sell(till, scans)
+  expect due(sale) == price
+  expect sale.json_at("transaction.allowance_expired") == `{"general":0,"workwear":0}`
+  sale.text_at("id")
+}

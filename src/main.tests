@@ -313,99 +313,6 @@ fn row_at(reply: Reply, path: Str, pot: Str = "general") -> List<Int> {
   })
 }
 
-// Ann has five shifts and a $100 kettle. Bob has one shift. Cy has two, and is disabled.
-fn staff_of_three() -> Shop {
-  shop = open_shop()
-  for name in ["bob", "cy"] { _ = hire(shop.manager, name, "worker") }
-  for (name, count) in [("ann", 5), ("bob", 1), ("cy", 2)] {
-    _ = work_days(shop.manager, name, count)
-  }
-
-  expect ring_up(shop.till, [scan("kettle", 10_000)]).int_at("transaction.due") == 7000
-  expect shop.manager.post("/accounts/cy/disable", "").status() == 204
-  shop
-}
-
-test "a close carries on what each worker has left, up to the carry-over, and for good" {
-  with_server(() => {
-    Shop { manager, till, ann } = staff_of_three()
-    keyed = manager.with_header("idempotency-key", "close")
-    preview = keyed.post("/seasons/1/close", closing(50, 10, preview: true))
-    expect preview.status() == 200 and row_at(preview, "totals") == [0, 160, 30, 60, 70]
-    expect remaining(ann) == (7000, 5000)
-    open = manager.get("/seasons/1")
-    expect open.json_at("closed_at") == "null" and open.json_at("carry_over") == "null"
-    expect row_at(open, "totals") == [0, 160, 30, 0, 130]
-
-    closed = keyed.post("/seasons/1/close", closing(50, 10))
-    expect closed.status() == 200 and closed.json_at("totals") == preview.json_at("totals")
-    expect row_at(closed, "totals", "workwear") == [0, 80, 0, 60, 20]
-    expect closed.int_at("number") == 1 and closed.text_at("closed_at").starts_with("2027-03-01")
-    expect closed.json_at("carry_over") == `{"general":5000,"workwear":1000}`
-    expect keyed.post("/seasons/1/close", closing(50, 10)).body == closed.body
-
-    expect manager.post("/accounts/cy/enable", "").status() == 204
-    power_loss()
-    start([])
-    expect manager.get("/seasons/1").body == closed.body
-    expect row_at(manager.get("/seasons/2"), "totals") == [70, 0, 0, 0, 70]
-    expect remaining(ann) == (5000, 1000) and remaining(till, "cy") == (0, 0)
-    expect ann.get("/workers/ann").json_at("expired") == `{"general":2000,"workwear":4000}`
-
-    for is_preview in [true, false] {
-      again = manager.post("/seasons/1/close", closing(50, 10, is_preview))
-      expect again.status() == 409 and again.text_at("error") == "already_closed"
-    }
-
-    for unknown in ["3", "0", "-1", "next"] {
-      expect manager.post("/seasons/{unknown}/close", closing(50)).status() == 404
-      expect manager.get("/seasons/{unknown}").status() == 404
-      expect manager.get("/seasons/{unknown}/workers").status() == 404
-    }
-  })
-}
-
-test "only a manager or the owner closes a season, and only with both parts of the carry-over" {
-  with_server(() => {
-    Shop { manager, till, ann } = open_shop()
-    for client in [ann, till] {
-      expect client.post("/seasons/1/close", closing(50)).status() == 403
-      expect client.get("/seasons/1").status() == 403
-      expect client.get("/seasons/1/workers").status() == 403
-    }
-
-    for body in [
-      closing(-1),
-      closing(0, -1),
-      `{"carry_over":{"general":10000001,"workwear":0}}`,
-      `{"carry_over":{"general":5000}}`,
-      `{"carry_over":{"workwear":5000}}`,
-      `{}`,
-    ] {
-      expect manager.post("/seasons/1/close", body).status() == 400
-    }
-
-    expect manager.get("/seasons/2").status() == 404
-    expect log_in("boss").post("/seasons/1/close", closing(100_000, 100_000)).status() == 200
-  })
-}
-
-test "a worker who is disabled loses only the seasons that close meanwhile" {
-  with_server(() => {
-    Shop { manager, till, .. } = open_shop()
-    _ = work(manager, "ann", 1)
-    close_season(manager, 1, 50)
-    _ = manager.post("/accounts/ann/disable", "")
-    expect remaining(till).0 == 2000
-    close_season(manager, 2, 50)
-    _ = manager.post("/accounts/ann/enable", "")
-    _ = work(manager, "ann", 2)
-    close_season(manager, 3, 50)
-    expect remaining(till).0 == 2000
-    expect row_at(manager.get("/seasons/2"), "totals") == [20, 0, 0, 20, 0]
-  })
-}
-
 // The worker's row for each season, newest first.
 fn rows(client: TestClient, name: Str = "ann") -> List<List<Int>> {
   reply = client.get("/workers/{name}/seasons")
@@ -413,117 +320,6 @@ fn rows(client: TestClient, name: Str = "ann") -> List<List<Int>> {
   List.filled_by(count, at => {
     expect reply.int_at("items.{at}.season") == count - at
     row_at(reply, "items.{at}")
-  })
-}
-
-test "a season lists every worker's row, and a worker's statement lists every season" {
-  with_server(() => {
-    Shop { manager, till, ann } = staff_of_three()
-    expect manager.post("/seasons/1/close", closing(50, 10)).status() == 200
-    dee = hire(manager, "dee", "worker")
-
-    listed = manager.get("/seasons/1/workers")
-    expect listed.int_at("items.size") == 4
-    expected: List<(Text, Bool, List<Int>)> = [
-      ("ann", false, [0, 100, 30, 20, 50]),
-      ("bob", false, [0, 20, 0, 0, 20]),
-      ("cy", true, [0, 40, 0, 40, 0]),
-      ("dee", false, [0, 0, 0, 0, 0]),
-    ]
-
-    for at, (name, has_left, row) in expected {
-      expect listed.text_at("items.{at}.name") == name and row_at(listed, "items.{at}") == row
-      expect listed.json_at("items.{at}.has_left") == "{has_left}"
-    }
-
-    for client in [ann, till, manager] {
-      expect rows(client) == [[50, 0, 0, 0, 50], [0, 100, 30, 20, 50]]
-      seasons = client.get("/seasons")
-      expect seasons.json_at("items.0") == `{"number":2,"closed_at":null,"carry_over":null}`
-      expect seasons.int_at("items.1.carry_over.workwear") == 1000
-      expect not seasons.contains("totals")
-    }
-
-    expect rows(dee, "dee") == [[0, 0, 0, 0, 0], [0, 0, 0, 0, 0]]
-    expect dee.get("/workers/ann/seasons").status() == 404
-    expect manager.get("/workers/mia/seasons").status() == 404
-    expect anonymous().get("/seasons").status() == 401
-  })
-}
-
-// Follows `next` to the end of a list, and returns one field of the items on each page.
-fn pages(client: TestClient, path: Str, limit: Int, field: Str) -> List<List<Text>> {
-  var found = List<List<Text>>(), from = ""
-  loop {
-    page = client.get("{path}?limit={limit}&from={from}")
-    found.push(List.filled_by(page.int_at("items.size"), at => page.json_at("items.{at}.{field}")))
-    if not page.body.contains(`"next"`) { return found }
-    from = page.text_at("next")
-  }
-}
-
-fn in_pages(items: [Text], limit: Int) -> List<List<Text>> {
-  items.chunks(limit).map(page => copy page)
-}
-
-test "seasons and workers are paged, with no page cut short by other accounts" {
-  with_server(() => {
-    Shop { manager, ann, .. } = open_shop()
-    for name in ["zoe", "bob", "cy"] {
-      expect add_account(manager, name, "worker").status() == 201
-      expect add_account(manager, "{name}-till", "register").status() == 201
-    }
-
-    for number in 1..=3 { close_season(manager, number, 50) }
-    for limit in 1..=5 {
-      newest_first = in_pages(["4", "3", "2", "1"], limit)
-      expect pages(ann, "/seasons", limit, "number") == newest_first
-      expect pages(ann, "/workers/ann/seasons", limit, "season") == newest_first
-      expect pages(manager, "/seasons/2/workers", limit, "name")
-        == in_pages([`"ann"`, `"zoe"`, `"bob"`, `"cy"`], limit)
-    }
-
-    // A close between two pages repeats nothing.
-    next = ann.get("/seasons?limit=2").text_at("next")
-    close_season(manager, 4, 50)
-    expect ann.get("/seasons?from={next}").int_at("items.0.number") == 2
-    for odd in ["0", "-1", "6", "x"] {
-      expect ann.get("/seasons?from={odd}").int_at("items.size") == 5
-    }
-  })
-}
-
-fn withdraw(manager: TestClient, name: Str, shift: Str) -> Reply {
-  manager.delete("/workers/{name}/shifts/{shift}")
-}
-
-test "a shift is withdrawn from its own season, unless that would overdraw any season" {
-  with_server(() => {
-    Shop { manager, till, ann } = open_shop()
-    shifts = work_days(manager, "ann", 3)
-    _ = hire(manager, "bo", "worker")
-    first = work(manager, "bo", 1).text_at("id")
-    toaster = till.post("/workers/bo/receipts", "\{\"items\":[{scan("toaster", 5000)}]}")
-    expect toaster.int_at("transaction.due") == 3500
-    close_season(manager, 1, 30)
-
-    expect ring_up(till, [scan("kettle", 10_000)]).int_at("transaction.due") == 7000
-    expect withdraw(manager, "ann", shifts[0]).status() == 204
-    expect rows(ann)[1] == [0, 40, 0, 10, 30]
-    refused = withdraw(manager, "ann", shifts[1])
-    expect refused.status() == 409 and refused.text_at("error") == "already_used"
-
-    // This is dated before the close.
-    late = work(manager, "ann", 4).text_at("id")
-    expect withdraw(manager, "ann", shifts[1]).status() == 204
-    expect rows(ann) == [[20, 20, 30, 0, 10], [0, 20, 0, 0, 20]]
-    expect withdraw(manager, "ann", late).text_at("error") == "already_used"
-
-    later = work_days(manager, "bo", 2, first: 2)
-    expect withdraw(manager, "bo", first).text_at("error") == "already_used"
-    expect remaining(till, "bo").0 == 4500
-    expect withdraw(manager, "bo", later[0]).status() == 204
-    expect rows(till, "bo") == [[5, 20, 0, 0, 25], [0, 20, 15, 0, 5]]
   })
 }
 

@@ -25,3 +25,19 @@ pub fn column(reply: Reply, field: Str) -> List<Int> {
   count = reply.int_at("receipt.lines.size")
   List.filled_by(count, at => reply.int_at("receipt.lines.{at}.{field}"))
 }
+
+// Carried in, earned, used, expired and left.
+pub fn row_at(reply: Reply, path: Str, pot: Str = "general") -> List<Int> {
+  fields = ["carried_in", "earned", "used", "expired", "left"]
+  fields.map(field => reply.int_at("{path}.{field}.{pot}"))
+}
+
+// The worker's general row for each season, newest first.
+pub fn rows(client: TestClient, name: Str = "ann") -> List<List<Int>> {
+  reply = client.get("/workers/{name}/seasons")
+  count = reply.int_at("items.size")
+  List.filled_by(count, at => {
+    expect reply.int_at("items.{at}.season") == count - at
+    row_at(reply, "items.{at}")
+  })
+}

@@ -161,5 +161,20 @@ pub fn exchange(
   by.post("/workers/{name}/receipts/{id}/exchanges", json.encode(body))
 }
 
+data CarryOver { general: Int, workwear: Int }
+data Close is Json { carry_over: CarryOver, preview: Bool? }
+
+// `general` and `workwear` are the carry-over.
+pub fn close_season(
+  by: TestClient,
+  number: Int,
+  general: Int,
+  workwear: Int = 0,
+  preview: Bool? = none,
+) -> Reply {
+  body = Close { carry_over: CarryOver { general, workwear }, preview }
+  by.post("/seasons/{number}/close", json.encode(body))
+}
+
 // For a body that the functions above can't make, such as one that isn't valid JSON.
 pub fn object_of(fields: [Text]) -> Text { "\{{fields.join(",")}}" }

@@ -1,7 +1,9 @@
 // How the scenes are set up. Each of these steps has to succeed.
 import server/scenarios { TestClient, as_user }
 import ./replies { due }
-import ./requests { add_account, cheapest_off, Scan, scan, sell, set_policy, try_login, work }
+import ./requests {
+  add_account, cheapest_off, close_season, Scan, scan, sell, set_policy, try_login, work,
+}
 
 pub fn log_in(name: Str) -> TestClient { as_user(name).with_login(try_login(name)) }
 
@@ -47,4 +49,9 @@ pub fn buy_for(till: TestClient, scans: [Scan], price: Int) -> Text {
   expect due(sale) == price
   expect sale.json_at("transaction.allowance_expired") == `{"general":0,"workwear":0}`
   sale.text_at("id")
+}
+
+// Closes the season, which carries on this much general allowance and none for workwear.
+pub fn end_season(manager: TestClient, number: Int, general: Int) {
+  expect close_season(manager, number, general).status() == 200
 }

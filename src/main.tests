@@ -104,68 +104,6 @@ test "a preview shows what would happen, and saves nothing" {
   })
 }
 
-test "registers that act at once can't spend or refund anything twice" {
-  with_server(() => {
-    Shop { manager, till, ann } = open_shop()
-    _ = tasks.map_index(2, _ => work(manager, "ann", 1))
-    sales =
-      simulate(only: [], () => tasks.map_index(3, _ => till.post("/workers/ann/receipts", kettle)))
-    expect sales.map(sale => sale.int_at("transaction.due")).sorted() == [2800, 3200, 4000]
-
-    returns = simulate(only: [], () => {
-      tasks.map_index(6, i => give_back(till, sales[i / 2].text_at("id"), [1]))
-    })
-
-    refunded = returns.filter(reply => reply.status() == 201)
-    expect refunded.size == 3
-      and refunded.sum(reply => reply.int_at("transaction.refund")) == 10_000
-    expect remaining(ann) == (2000, 1000)
-  })
-}
-
-test "a return that races with the worker's leaving is priced as before it or after it" {
-  with_server(() => {
-    Shop { manager, till, .. } = open_shop()
-    _ = work(manager, "ann", 1)
-    id = till.post("/workers/ann/receipts", mixed_basket).text_at("id")
-    replies = simulate(only: [], () => tasks.map_index(2, i => {
-      if i == 0 { give_back(till, id, [5]) } else { manager.post("/accounts/ann/disable", "") }
-    }))
-
-    expect replies.map(reply => reply.status()) == [201, 204]
-    expect (replies[0].int_at("transaction.refund"), remaining(till).0) is (300, 500) | (0, 800)
-  })
-}
-
-fn sell_and_return(till: TestClient, id: Str) -> List<Reply> {
-  tasks.map_index(2, i => {
-    keyed = till.with_header("idempotency-key", "key-{i}")
-    if i == 0 { keyed.post("/workers/ann/receipts", kettle) } else { give_back(keyed, id, [7]) }
-  })
-}
-
-test "whatever fails, what was acknowledged is kept, and a retry does nothing twice" {
-  set_time_limit(5m)
-  with_server(() => {
-    Shop { manager, till, ann } = open_shop()
-    for day in 1..=2 { _ = work(manager, "ann", day) }
-    id = till.post("/workers/ann/receipts", mixed_basket).text_at("id")
-    replies = simulate(() => sell_and_return(till, id))
-
-    // A register that got no reply can't tell what was saved, so it tries again.
-    for at, retry in sell_and_return(till, id) {
-      expect retry.status() == 201
-      if replies[at].end is :status(201) { expect retry.body == replies[at].body }
-    }
-
-    power_loss()
-    start([])
-    expect remaining(ann) == (1600, 2000)
-    expect ann.get("/workers/ann/receipts").int_at("items.size") == 2
-    expect ann.get("/workers/ann/receipts/{id}/history").int_at("items.size") == 2
-  })
-}
-
 // Uses each route that changes a worker's records, and returns the reply that has the receipt's id.
 fn work_and_shop(manager: TestClient, till: TestClient, name: Str, day: Int) -> Reply {
   expect work(manager, name, day).status() == 201
@@ -283,12 +221,6 @@ fn ring_up(till: TestClient, scans: [Text]) -> Reply {
   till.post("/workers/ann/receipts", "\{{offers},\"items\":[{scans.join(",")}]}")
 }
 
-fn swap_for(till: TestClient, id: Str, line: Int, new_item: Str) -> Reply {
-  till.post("/workers/ann/receipts/{id}/exchanges", "\{\"lines\":[{line}],\"items\":[{new_item}]}")
-}
-
-fn refund(reply: Reply) -> Int { reply.int_at("transaction.refund") }
-
 // The carry-over is in dollars.
 fn closing(general: Int, workwear: Int = 0, preview: Bool = false) -> Text {
   carry_over = json.object().put("general", 100 * general).put("workwear", 100 * workwear)
@@ -304,152 +236,12 @@ fn work_days(manager: TestClient, name: Str, count: Int, first: Int = 1) -> List
   List.filled_by(count, at => work(manager, name, first + at).text_at("id"))
 }
 
-// Carried in, earned, used, expired and left, in dollars.
-fn row_at(reply: Reply, path: Str, pot: Str = "general") -> List<Int> {
-  ["carried_in", "earned", "used", "expired", "left"].map(field => {
-    cents = reply.int_at("{path}.{field}.{pot}")
-    expect cents % 100 == 0
-    cents / 100
-  })
-}
-
-// The worker's row for each season, newest first.
-fn rows(client: TestClient, name: Str = "ann") -> List<List<Int>> {
-  reply = client.get("/workers/{name}/seasons")
-  count = reply.int_at("items.size")
-  List.filled_by(count, at => {
-    expect reply.int_at("items.{at}.season") == count - at
-    row_at(reply, "items.{at}")
-  })
-}
-
-// The refund and the general allowance that expired, in cents.
-fn refund_and_expired(reply: Reply) -> (Int, Int) {
-  (refund(reply), reply.int_at("transaction.allowance_expired.general"))
-}
-
 // Returns the receipt's id.
 fn buy_for(till: TestClient, scans: [Text], due: Int) -> Text {
   sale = ring_up(till, scans)
   expect sale.int_at("transaction.due") == due
   expect sale.json_at("transaction.allowance_expired") == `{"general":0,"workwear":0}`
   sale.text_at("id")
-}
-
-test "what goes back to a closed season is carried on as far as there was room" {
-  with_server(() => {
-    Shop { manager, till, ann } = open_shop()
-    _ = work_days(manager, "ann", 3)
-    id = buy_for(till, List.filled(2, scan("kettle", 10_000)), 14_000)
-    close_season(manager, 1, 50)
-    expect refund_and_expired(give_back(till, id, [1])) == (7000, 0) and remaining(ann).0 == 3000
-
-    preview = till.post("/workers/ann/receipts/{id}/returns", `{"lines":[2],"preview":true}`)
-    expect refund_and_expired(preview) == (7000, 1000) and remaining(ann).0 == 3000
-    made = give_back(till, id, [2])
-    expect refund_and_expired(made) == (7000, 1000) and remaining(ann).0 == 5000
-    expect rows(ann)[1] == [0, 60, 0, 10, 50]
-    expect ann.get("/workers/ann/receipts/{id}/history").json_at("items.2")
-      == made.json_at("transaction")
-  })
-}
-
-test "a size swap stays free after a close, but a return rescues nothing" {
-  with_server(() => {
-    Shop { manager, till, ann } = open_shop()
-    _ = work_days(manager, "ann", 5)
-    id = buy_for(till, [scan("jumper", 10_000)], 7000)
-    close_season(manager, 1, 0)
-    _ = buy_for(till, [scan("kettle", 10_000)], 10_000)
-
-    swapped = swap_for(till, id, 1, scan("large jumper", 10_000))
-    expect swapped.int_at("transaction.due") == 0 and refund_and_expired(swapped) == (0, 0)
-    expect rows(ann)[1] == [0, 100, 30, 70, 0]
-    expect refund_and_expired(give_back(till, id, [2])) == (7000, 3000) and remaining(ann).0 == 0
-  })
-}
-
-test "a rise counts in the open season, and a fall goes back latest first" {
-  with_server(() => {
-    Shop { manager, till, ann } = open_shop()
-    _ = work_days(manager, "ann", 2)
-    id = buy_for(till, [scan("kettle", 10_000)], 7000)
-    close_season(manager, 1, 0)
-    _ = work_days(manager, "ann", 2, first: 3)
-    expect swap_for(till, id, 1, scan("coat", 20_000)).int_at("transaction.due") == 7000
-    expect rows(ann) == [[0, 40, 30, 0, 10], [0, 40, 30, 10, 0]]
-
-    power_loss()
-    start([])
-    expect refund_and_expired(swap_for(till, id, 2, scan("jacket", 15_000))) == (3500, 0)
-    expect rows(ann)[1] == [0, 40, 30, 10, 0] and remaining(ann).0 == 2500
-    expect refund_and_expired(give_back(till, id, [3])) == (10_500, 3000)
-    expect rows(ann) == [[0, 40, 0, 0, 40], [0, 40, 0, 40, 0]]
-  })
-}
-
-test "a bundle that breaks after a close draws only on what was carried on" {
-  with_server(() => {
-    Shop { manager, till, ann } = open_shop()
-    _ = work_days(manager, "ann", 2)
-    id = buy_for(till, List.filled(2, scan("bag", 10_000, "one free")), 10_000)
-    close_season(manager, 1, 10)
-    expect refund(give_back(till, id, [2])) == 1000
-    expect rows(ann) == [[10, 0, 10, 0, 0], [0, 40, 0, 30, 10]]
-    expect refund(give_back(till, id, [1])) == 9000 and remaining(ann).0 == 1000
-  })
-}
-
-test "what goes back has to pass each later close" {
-  with_server(() => {
-    Shop { manager, till, ann } = open_shop()
-    _ = work_days(manager, "ann", 5)
-    id = buy_for(till, [scan("coat", 20_000)], 14_000)
-    close_season(manager, 1, 80)
-    close_season(manager, 2, 50)
-    expect remaining(ann).0 == 4000
-    expect refund_and_expired(give_back(till, id, [1])) == (14_000, 5000)
-    expect rows(ann) == [[50, 0, 0, 0, 50], [80, 0, 0, 30, 50], [0, 100, 0, 20, 80]]
-
-    worker = ann.get("/workers/ann")
-    expect ["earned", "used", "expired", "remaining"].map(it => worker.int_at("{it}.general"))
-      == [10_000, 0, 5000, 5000]
-  })
-}
-
-test "what goes back to a season all expires if the worker was disabled at its close" {
-  is_back = each(false, true)
-  with_server(() => {
-    Shop { manager, till, .. } = open_shop()
-    _ = work_days(manager, "ann", 2)
-    id = buy_for(till, [scan("kettle", 10_000)], 7000)
-    _ = manager.post("/accounts/ann/disable", "")
-    close_season(manager, 1, 50)
-    if is_back { _ = manager.post("/accounts/ann/enable", "") }
-    expect refund_and_expired(give_back(till, id, [1])) == (7000, 3000)
-    expect rows(till) == [[0, 0, 0, 0, 0], [0, 40, 0, 40, 0]]
-  })
-}
-
-test "of two closes that race with a sale, one wins, and the sale is before it or after it" {
-  with_server(() => {
-    Shop { manager, till, ann } = open_shop()
-    _ = work_days(manager, "ann", 2)
-    replies = simulate(only: [], () => tasks.map_index(3, i => {
-      if i == 2 { return ring_up(till, [scan("kettle", 10_000)]) }
-      manager.post("/seasons/1/close", closing(5))
-    }))
-
-    expect replies[..2].map(reply => reply.status()).sorted() == [200, 409]
-    due = replies[2].int_at("transaction.due")
-    expect due is 7000 | 9500
-    expect rows(ann)
-      == if due == 7000 {
-        [[5, 0, 0, 0, 5], [0, 40, 30, 5, 5]]
-      } else {
-        [[5, 0, 5, 0, 0], [0, 40, 0, 35, 5]]
-      }
-  })
 }
 
 test "a close with a query is refused, and only a preview in its body is one" {

@@ -1,11 +1,9 @@
 // Runs the largest basket through the built server, on real sockets and files.
 import exec
 import json { Json }
-import settings
 import web
+import ./built_server { log_in, start, stop }
 
-data Login is Json { name: Text, password: Text }
-data Session is Json { token: Text }
 data Amounts is Json { general: Int, workwear: Int }
 data Worker is Json { used: Amounts, remaining: Amounts }
 data Receipt is Json { charged: Int, refunded: Int, paid: Int, ordinary_price: Int }
@@ -32,26 +30,20 @@ data Policy is Json { general: Terms, workwear: Terms, excluded_brands: List<Tex
 const max_lines = 500
 const seasons = 200
 const max_price = 10_000_000
-const password = "a long password"
 
 fn longest_label(number: Int) -> Text { "{number}".pad_start(200, 'x') }
 
-// Starts the server, and waits until it says that it's ready.
-fn start() -> exec.Child {
-  program = settings.program("PROGRAM") else panic("PROGRAM isn't set")
-  options = exec.Start {
-    output: :pipe,
-    error: :inherit,
-    overrides: exec.any_environment(),
-    env: [
-      exec.Variable { name: "OWNER_NAME", value: "boss" },
-      exec.Variable { name: "OWNER_PASSWORD", value: password },
-    ],
-  }
+fn sell(api: web.Client, sale: Sale) -> Purchase {
+  api.post_json<Purchase>("/workers/ann/receipts", json.encode(sale))
+}
 
-  :started(server) = exec.start(program, options) else panic("the server didn't start")
-  if Exec.stream(server, :output)?.next() is none { panic("the server didn't start") }
-  server
+fn exchange(api: web.Client, id: Str, swap: Exchange) -> Receipt {
+  api.post_json<Purchase>("/workers/ann/receipts/{id}/exchanges", json.encode(swap)).receipt
+}
+
+fn give_back(api: web.Client, id: Str, lines: List<Int>) -> Receipt {
+  body = json.encode(Return { lines })
+  api.post_json<Purchase>("/workers/ann/receipts/{id}/returns", body).receipt
 }
 
 fn set_up(api: web.Client) {
@@ -84,24 +76,56 @@ fn break_many_offers(api: web.Client) {
     offer: longest_label(at / 2),
   })
 
-  var now =
-    api.post_json<Purchase>("/workers/ann/receipts", json.encode(Sale { items: scans, offers }))
-  id = copy now.id
-  var swap = Exchange { lines: [], items: scans[2 * count..], offers }
+  sale = sell(api, Sale { items: scans, offers })
+  var paid = sale.receipt.paid
   for line in scans.size..max_lines {
-    swap.lines = [line]
-    now = api.post_json<Purchase>("/workers/ann/receipts/{id}/exchanges", json.encode(swap))
+    paid =
+      exchange(api, sale.id, Exchange { lines: [line], items: scans[2 * count..], offers }).paid
   }
 
-  one_of_each = Return { lines: List.filled_by(count, at => 2 * at + 1) }
-  broken = api.post_json<Purchase>("/workers/ann/receipts/{id}/returns", json.encode(one_of_each))
-  if broken.receipt.paid != now.receipt.paid { panic("a broken offer changed the price") }
+  one_of_each = List.filled_by(count, at => 2 * at + 1)
+  if give_back(api, sale.id, one_of_each).paid != paid { panic("a broken offer changed the price") }
+  if give_back(api, sale.id, [max_lines]).paid != count * deal.price {
+    panic("a waiver was set against another item")
+  }
+}
 
-  last = api.post_json<Purchase>("/workers/ann/receipts/{id}/returns", json.encode(Return {
-    lines: [max_lines],
-  }))
+// The most lines, with the longest labels and the highest prices, all in one offer.
+fn largest_basket(quantity: Int, price: Int) -> Sale {
+  offer = longest_label(0)
+  items = List.filled_by(max_lines, at => Scan {
+    sku: longest_label(at),
+    brand: longest_label(at),
+    price: max_price - at,
+    floor_price: max_price - 1000 * at,
+    workwear: at % 2 == 0,
+    offer,
+  })
 
-  if last.receipt.paid != count * deal.price { panic("a waiver was set against another item") }
+  Sale { items, offers: Map.of_pairs([(offer, Deal { kind: "fixed_price", quantity, price })]) }
+}
+
+// An exchange fills the receipt's last line, and a return then breaks its one huge bundle. Returns
+// the receipt's id, with lines 1 and 2 gone.
+fn break_largest_bundle(api: web.Client) -> Text {
+  Sale { items, offers } = largest_basket(quantity: max_lines - 1, price: max_price)
+  sale = sell(api, Sale { items: items[1..], offers })
+  if sale.receipt.paid != max_price { panic("the bundle's price is wrong") }
+
+  swapped = exchange(api, sale.id, Exchange { lines: [2], items: items[..1], offers })
+  if swapped.paid != max_price { panic("the exchange broke the bundle") }
+  _ = give_back(api, sale.id, [1])
+  sale.id
+}
+
+// This basket is too small for a bundle, so it gets the staff discount. Returns the receipt's id.
+fn use_both_allowances(api: web.Client) -> Text {
+  sale = sell(api, largest_basket(quantity: 1000, price: 0))
+  if sale.receipt.ordinary_price - sale.receipt.paid != 2 * max_price {
+    panic("the discount is wrong")
+  }
+
+  sale.id
 }
 
 // Each close carries on all that a worker can have.
@@ -114,67 +138,35 @@ fn close_seasons(api: web.Client) {
   _ = api.get("/workers/ann/seasons?limit=100")
 }
 
-fn main() {
-  url = settings.url("URL") else panic("URL isn't set")
-  var api = web.Client { site: web.site(url) }, server = start()
-  token = api.post_json<Session>("/login", json.encode(Login { name: "boss", password })).token
-  api.auth = web.bearer_from_secret(copy token, url)
-  set_up(api)
-  break_many_offers(api)
+fn return_the_rest(api: web.Client, id: Str, first_kept: Int) {
+  rest = List.filled_by(max_lines + 1 - first_kept, at => first_kept + at)
+  emptied = give_back(api, id, rest)
+  if emptied.refunded != emptied.charged { panic("the refunds don't add up") }
+  _ = api.get("/workers/ann/receipts/{id}/history")
+}
 
-  offer = longest_label(0)
-  offers =
-    Map.of_pairs([(offer, Deal { kind: "fixed_price", quantity: max_lines - 1, price: max_price })])
-  scans = List.filled_by(max_lines, at => Scan {
-    sku: longest_label(at),
-    brand: longest_label(at),
-    price: max_price - at,
-    floor_price: max_price - 1000 * at,
-    workwear: at % 2 == 0,
-    offer,
-  })
-
-  // The exchange fills the receipt's last line, and the first return breaks its one huge bundle.
-  sale = api.post_json<Purchase>("/workers/ann/receipts", json.encode(Sale {
-    items: scans[1..],
-    offers,
-  }))
-
-  if sale.receipt.paid != max_price { panic("the bundle's price is wrong") }
-  swap = Exchange { lines: [2], items: scans[..1], offers }
-  swapped = api.post_json<Purchase>("/workers/ann/receipts/{sale.id}/exchanges", json.encode(swap))
-  if swapped.receipt.paid != max_price { panic("the exchange broke the bundle") }
-  _ = api.post("/workers/ann/receipts/{sale.id}/returns", :json(json.encode(Return { lines: [1] })))
-
-  // This one has no bundle, so it uses all of both allowances.
-  loose = Sale {
-    items: scans,
-    offers: Map.of_pairs([(offer, Deal { kind: "fixed_price", quantity: 1000, price: 0 })]),
-  }
-
-  second = api.post_json<Purchase>("/workers/ann/receipts", json.encode(loose))
-  if second.receipt.ordinary_price - second.receipt.paid != 2 * max_price {
-    panic("the discount is wrong")
-  }
-
-  close_seasons(api)
-
-  // The receipts and the seasons are really on the disk.
-  _ = exec.stop(server, :kill, 0s)
-  server = start()
-  for (id, first_kept) in [(sale.id, 3), (second.id, 1)] {
-    rest = Return { lines: List.filled_by(max_lines + 1 - first_kept, at => first_kept + at) }
-    emptied =
-      api.post_json<Purchase>("/workers/ann/receipts/{id}/returns", json.encode(rest)).receipt
-    if emptied.refunded != emptied.charged { panic("the refunds don't add up") }
-    _ = api.get("/workers/ann/receipts/{id}/history")
-  }
-
+fn check_allowance_is_whole(api: web.Client) {
   ann = api.get_json<Worker>("/workers/ann")
   if ann.used != Amounts { general: 0, workwear: 0 } { panic("the allowance wasn't restored") }
   if ann.remaining != Amounts { general: max_price, workwear: max_price } {
     panic("the allowance wasn't carried through every close")
   }
+}
 
-  if exec.stop(server, :term, 10s) is not :exited(0) { panic("the server didn't stop cleanly") }
+fn main() {
+  var server = start()
+  api = log_in("boss")
+  set_up(api)
+  break_many_offers(api)
+  bundled = break_largest_bundle(api)
+  discounted = use_both_allowances(api)
+  close_seasons(api)
+
+  // The receipts and the seasons are really on the disk.
+  _ = exec.stop(server, :kill, 0s)
+  server = start()
+  return_the_rest(api, bundled, first_kept: 3)
+  return_the_rest(api, discounted, first_kept: 1)
+  check_allowance_is_whole(api)
+  stop(server)
 }

@@ -4,41 +4,17 @@
 import exec
 import io
 import json
-import settings
 import web
+import ./built_server { log_in, password, start, stop }
 
 const before_seasons = embed "before_seasons/"
 const before_floors = embed "before_floors/"
 const before_ranked_owners = embed "before_ranked_owners/"
-const password = "a long password"
 
-fn log_in(name: Str) -> web.Client {
-  url = settings.url("URL") else panic("URL isn't set")
-  var api = web.Client { site: web.site(url) }
-  login = json.object().put("name", name).put("password", password).finish()
-  token = api.post_json<json.Tree>("/login", login).at("token").text()
-  api.auth = web.bearer_from_secret(copy token, url)
-  api
-}
-
-fn start(folder: Path, saved: [(Str, [u8])], owner: Str = "boss") -> exec.Child {
+fn start_on(saved: [(Str, [u8])], folder: Path, owner: Str = "boss") -> exec.Child {
   io.make_folders(folder)
   for (name, bytes) in saved { io.save("{folder}/{name}", bytes) }
-  program = settings.program("PROGRAM") else panic("PROGRAM isn't set")
-  options = exec.Start {
-    output: :pipe,
-    error: :inherit,
-    overrides: exec.any_environment(),
-    env: [
-      exec.Variable { name: "DATA", value: "{folder}" },
-      exec.Variable { name: "OWNER_NAME", value: owner },
-      exec.Variable { name: "OWNER_PASSWORD", value: password },
-    ],
-  }
-
-  :started(server) = exec.start(program, options) else panic("the server didn't start")
-  if Exec.stream(server, :output)?.next() is none { panic("the server didn't start") }
-  server
+  start(folder, owner)
 }
 
 // Ann's general rows in cents, newest first.
@@ -53,12 +29,8 @@ fn rows(api: web.Client) -> List<List<Int>> {
   found
 }
 
-fn stop(server: exec.Child) {
-  if exec.stop(server, :term, 10s) is not :exited(0) { panic("the server didn't stop cleanly") }
-}
-
 fn open_without_seasons() {
-  server = start("seasons", before_seasons)
+  server = start_on(before_seasons, "seasons")
   (boss, till, ann) = (log_in("boss"), log_in("till"), log_in("ann"))
   if rows(ann) != [[0, 10_000, 3000, 0, 7000]] or rows(till) != rows(ann) {
     panic("the old records aren't all in season 1")
@@ -83,7 +55,7 @@ fn open_without_seasons() {
 }
 
 fn open_without_floors() {
-  server = start("floors", before_floors)
+  server = start_on(before_floors, "floors")
   till = log_in("till")
   id = till.get_json<json.Tree>("/workers/ann/receipts").at("items").item(0).at("id").text()
   shown = till.get_json<json.Tree>("/workers/ann/receipts/{id}")
@@ -105,7 +77,7 @@ fn shut_out(api: web.Client, name: Str) -> (u16?, u16?) {
 }
 
 fn replace_old_owner() {
-  var server = start("owners", before_ranked_owners, owner: "eve")
+  var server = start_on(before_ranked_owners, "owners", owner: "eve")
   (boss, eve) = (log_in("boss"), log_in("eve"))
   _ = boss.post("/accounts", :json(`{"name":"cal","password":"his own password","role":"owner"}`))
   if shut_out(boss, "eve") != (403, 403) or shut_out(boss, "cal") != (403, 403) {
@@ -115,7 +87,7 @@ fn replace_old_owner() {
   if shut_out(eve, "boss") != (204, 204) { panic("the old owner can't be shut out") }
   stop(server)
 
-  server = start("owners", [])
+  server = start("owners")
   accounts = eve.get_json<json.Tree>("/accounts")
   if accounts.at("items").item(0).json() != `{"name":"boss","role":"owner","disabled":true}`
       or accounts.at("items").item(3).json() != `{"name":"eve","role":"owner","disabled":false}` {
@@ -130,7 +102,7 @@ fn replace_old_owner() {
 // Ann paid $70 for a $100 "IŞIK", though "Işık" is excluded. Before that she paid $200 for three
 // items that would now cost $170.
 fn keep_old_prices() {
-  server = start("prices", before_ranked_owners)
+  server = start_on(before_ranked_owners, "prices")
   till = log_in("till")
   listed = till.get_json<json.Tree>("/workers/ann/receipts")
   for (at, paid, lines) in [(0, 7000, `{"lines":[1]}`), (1, 20_000, `{"lines":[1,2,3]}`)] {

@@ -10,11 +10,17 @@ import ./built_server { log_in, password, start, stop }
 const before_seasons = embed "before_seasons/"
 const before_floors = embed "before_floors/"
 const before_ranked_owners = embed "before_ranked_owners/"
+const with_an_exchange = embed "with_an_exchange/"
 
 fn start_on(saved: [(Str, [u8])], folder: Path, owner: Str = "boss") -> exec.Child {
   io.make_folders(folder)
   for (name, bytes) in saved { io.save("{folder}/{name}", bytes) }
   start(folder, owner)
+}
+
+// The id of one of Ann's receipts, counting from her latest.
+fn receipt_id(api: web.Client, at: Int) -> Text {
+  api.get_json<json.Tree>("/workers/ann/receipts").at("items").item(at).at("id").text()
 }
 
 // Ann's general rows in cents, newest first.
@@ -36,7 +42,7 @@ fn open_without_seasons() {
     panic("the old records aren't all in season 1")
   }
 
-  id = ann.get_json<json.Tree>("/workers/ann/receipts").at("items").item(0).at("id").text()
+  id = receipt_id(ann, 0)
   history = ann.get_json<json.Tree>("/workers/ann/receipts/{id}/history")
   if history.at("items").item(0).at("allowance_expired").json() != `{"general":0,"workwear":0}` {
     panic("an old transaction doesn't show that nothing expired")
@@ -57,7 +63,7 @@ fn open_without_seasons() {
 fn open_without_floors() {
   server = start_on(before_floors, "floors")
   till = log_in("till")
-  id = till.get_json<json.Tree>("/workers/ann/receipts").at("items").item(0).at("id").text()
+  id = receipt_id(till, 0)
   shown = till.get_json<json.Tree>("/workers/ann/receipts/{id}")
   if shown.at("receipt").at("lines").item(0).at("floor_price").int() != 0 {
     panic("an old line doesn't show a floor of 0")
@@ -104,9 +110,8 @@ fn replace_old_owner() {
 fn keep_old_prices() {
   server = start_on(before_ranked_owners, "prices")
   till = log_in("till")
-  listed = till.get_json<json.Tree>("/workers/ann/receipts")
   for (at, paid, lines) in [(0, 7000, `{"lines":[1]}`), (1, 20_000, `{"lines":[1,2,3]}`)] {
-    id = listed.at("items").item(at).at("id").text()
+    id = receipt_id(till, at)
     shown = till.get_json<json.Tree>("/workers/ann/receipts/{id}")
     if shown.at("receipt").at("paid").int() != paid { panic("an old receipt was repriced") }
     made = till.post_json<json.Tree>("/workers/ann/receipts/{id}/returns", copy lines)
@@ -117,9 +122,23 @@ fn keep_old_prices() {
   stop(server)
 }
 
+// After her first shift, Ann bought a $100 kettle for $80 and a $100 lamp. After the other four she
+// exchanged the lamp for a $100 rug at $70, which is line 3. So the receipt has two limits.
+fn keep_saved_limits() {
+  server = start_on(with_an_exchange, "limits")
+  till = log_in("till")
+  id = receipt_id(till, 0)
+  made = till.post_json<json.Tree>("/workers/ann/receipts/{id}/returns", `{"lines":[3]}`)
+  if made.at("transaction").at("refund").int() != 7000 { panic("the rug's refund is wrong") }
+  if made.at("receipt").at("paid").int() != 8000 { panic("the kettle has lost its limit") }
+  if rows(till) != [[0, 10_000, 2000, 0, 8000]] { panic("the rug's allowance didn't go back") }
+  stop(server)
+}
+
 fn main() {
   open_without_seasons()
   open_without_floors()
   replace_old_owner()
   keep_old_prices()
+  keep_saved_limits()
 }

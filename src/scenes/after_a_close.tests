@@ -1,7 +1,7 @@
 // Returns and exchanges on a receipt whose season has closed.
 import server/scenarios { Reply, power_loss, start }
 import /src/main { with_server }
-import ./replies { due, refund, remaining, rows }
+import ./replies { column, due, refund, remaining, rows }
 import ./requests { cheapest_off, disable, enable, exchange, give_back, scan }
 import ./shop { buy_for, end_season, open_shop, Shop, work_days }
 
@@ -105,5 +105,19 @@ test "what goes back to a season all expires if the worker was disabled at its c
     if is_back { _ = enable(manager, "ann") }
     expect refund_and_expired(give_back(till, id, [1])) == (7000, 3000)
     expect rows(till) == [[0, 0, 0, 0, 0], [0, 4000, 0, 4000, 0]]
+  })
+}
+
+test "an exchange may reuse its receipt's allowance for other items, and that stays in its season" {
+  with_server(() => {
+    Shop { manager, till, ann } = open_shop()
+    _ = work_days(manager, "ann", 5)
+    id = buy_for(till, [scan("kettle", 10_000)], 7000)
+    end_season(manager, 1, 0)
+
+    made = exchange(till, id, [1], [scan("lamp", 5000), scan("rug", 8000)])
+    expect column(made, "amounts.paid") == [4400, 5600] and due(made) == 3000
+    expect refund_and_expired(made) == (0, 0)
+    expect rows(ann) == [[0, 0, 0, 0, 0], [0, 10_000, 3000, 7000, 0]]
   })
 }

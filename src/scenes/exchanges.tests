@@ -2,8 +2,8 @@
 import server/scenarios { power_loss, start }
 import /src/main { with_server }
 import ./replies { column, due, refund, remaining }
-import ./requests { disable, exchange, give_back, scan, sell, set_policy, work }
-import ./shop { earn, kettle, open_shop, Shop }
+import ./requests { disable, exchange, fixed_price, give_back, scan, sell, set_policy, work }
+import ./shop { buy_for, earn, kettle, open_shop, Shop, work_days }
 
 with scenarios
 
@@ -62,5 +62,35 @@ test "the allowance that a new item gives back doesn't go to older ones, even af
     returned = give_back(till, sale.text_at("id"), [3])
     expect refund(returned) == 14_000 and remaining(ann).0 == 30_000
     expect column(returned, "amounts.staff_discount") == [1000]
+  })
+}
+
+test "a new item doesn't join an offer that has its code and another deal" {
+  with_server(() => {
+    Shop { manager, till, ann } = open_shop()
+    _ = work_days(manager, "ann", 5)
+    (was, now) = (fixed_price(2, 10_000, code: "pair"), fixed_price(2, 9000, code: "pair"))
+    id = buy_for(till, [scan("bag", 10_000, quantity: 2, offer: was)], 10_000)
+
+    made = exchange(till, id, [2], [scan("bag", 10_000, offer: now)])
+    expect column(made, "amounts.paid") == [7000, 7000] and due(made) == 4000
+    expect column(made, "amounts.waived") == [0, 0] and remaining(ann).0 == 4000
+  })
+}
+
+test "an exchange can't take a receipt past 500 lines, counting those that were returned" {
+  with_server(() => {
+    Shop { manager, till, .. } = open_shop()
+    _ = work_days(manager, "ann", 5)
+    id = buy_for(till, [scan("scent", 100, brand: "Lux", quantity: 499)], 49_900)
+    scent = scan("scent", 100, brand: "Lux")
+    for_two = exchange(till, id, [1, 2], [scent, scent])
+    expect for_two.status() == 400 and for_two.text_at("error") == "too_many_lines"
+
+    for_one = exchange(till, id, [1, 2], [scent])
+    expect refund(for_one) == 100 and for_one.int_at("receipt.lines.497.line") == 500
+    once_more = exchange(till, id, [3], [scent])
+    expect once_more.status() == 400 and once_more.text_at("error") == "too_many_lines"
+    expect refund(give_back(till, id, [3])) == 100
   })
 }

@@ -3,7 +3,7 @@ import server/scenarios
 import /src/main { with_server }
 import ./replies { column, due, remaining }
 import ./requests { disable, scan, sell, withdraw, work }
-import ./shop { kettle, mixed_basket, open_shop, Shop }
+import ./shop { earn, kettle, mixed_basket, open_shop, Shop }
 
 with scenarios
 
@@ -64,5 +64,15 @@ test "an offer that no item names changes nothing" {
       "items":[\{"sku":"mug","brand":"Acme","price":800,"quantity":2}]}
       """
     expect due(open_shop().till.post("/workers/ann/receipts", body)) == 1600
+  })
+}
+
+test "a sale isn't a search for the cheapest basket, so one more cent can make it dearer" {
+  (earned, paid) = each((2000, [18_000, 4200]), (2001, [17_999, 5100]))
+  with_server(() => {
+    Shop { manager, till, .. } = open_shop()
+    earn(manager, earned)
+    scans = [scan("coat", 20_000, sale_price: 18_000), scan("jumper", 6000, sale_price: 5100)]
+    expect column(sell(till, scans), "amounts.paid") == paid
   })
 }

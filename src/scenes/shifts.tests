@@ -75,3 +75,15 @@ test "a shift counts once, and only when it's over" {
     expect work(manager, "bo", 1).status() == 201
   })
 }
+
+test "a shift may last 24 hours, and keeps what it earned when the policy changes" {
+  with_server(() => {
+    Shop { manager, ann, .. } = open_shop()
+    first = record_shift(manager, "ann", february(1, 9), february(2, 9))
+    expect first.status() == 201
+    expect set_policy(manager, general_per_shift: 5000, workwear_per_shift: 0).status() == 200
+    expect work(manager, "ann", 3).status() == 201 and remaining(ann) == (7000, 1000)
+    expect withdraw(manager, "ann", first.text_at("id")).status() == 204
+    expect remaining(ann) == (5000, 0)
+  })
+}

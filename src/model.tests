@@ -2,9 +2,10 @@
 // The model calls none of the pricing code, and works out every line and every entry of the
 // history.
 import ./allowance { Allowance, Amounts }
-import ./basket { CheapestOff, FixedPrice, Item, Offer }
+import ./basket { CheapestOff, Item, Offer }
 import ./history { Figures, LineChange }
-import ./policy { Pot, StaffRate }
+import ./policy { Label, Percent, Pot, Price }
+import ./products { FloorLevel, item_of, PriceTag, Product }
 import ./receipt { Receipt }
 import ./samples { numbered }
 
@@ -18,8 +19,19 @@ table Tag | price: Int | sale_price: Int {
   dear    | 2500       | 2500
 }
 
-type Promotion = no_offer | three_for_two | two_for_ten | second_half_price
-type Sort = general | workwear | excluded
+Tag is PriceTag {
+  fn terms(self) -> (Label, Price, Price) { (@name, @price, @sale_price) }
+}
+
+// Two of these have the same code.
+table Promotion     | offer: Offer? {
+  no_offer          | none
+  three_for_two     | samples.three_for_two()
+  two_for_ten       | samples.two_for(1000)
+  second_half_price | Offer { ..samples.three_for_two(), deal: half_price_deal }
+}
+
+const half_price_deal: basket.Deal = :cheapest_off(CheapestOff { quantity: 2, percent: 50 })
 
 // A floor, as a percentage of the price. A low one only limits the discount on workwear.
 table Floor   | percent: Int {
@@ -29,37 +41,14 @@ table Floor   | percent: Int {
   whole_price | 100
 }
 
-data Product { tag: Tag, promotion: Promotion, sort: Sort, floor: Floor }
-type Products = List<Product> where 1 <= it.size <= 12
+Floor is FloorLevel {
+  fn percent_of_price(self) -> Percent { @percent }
+}
+
+type Products = List<Product<Tag, Promotion, Floor>> where 1 <= it.size <= 12
 
 fn to_items(products: Products, first: Int) -> List<Item> {
-  items = products.map(product => Item {
-    ..samples.on_sale(product.tag.price, product.tag.sale_price),
-    sku: product.tag.name,
-    floor_price: percent(product.tag.price, product.floor.percent),
-    offer: match product.promotion {
-      :no_offer => none
-      :three_for_two => Offer {
-        code: "a",
-        deal: :cheapest_off(CheapestOff { quantity: 3, percent: 100 }),
-      }
-      :two_for_ten => Offer {
-        code: "b",
-        deal: :fixed_price(FixedPrice { quantity: 2, price: 1000 }),
-      }
-      :second_half_price => Offer {
-        code: "a",
-        deal: :cheapest_off(CheapestOff { quantity: 2, percent: 50 }),
-      }
-    },
-    staff_rate: match product.sort {
-      :general => StaffRate { pot: :general, percent: 30 }
-      :workwear => StaffRate { pot: :workwear, percent: 50 }
-      :excluded => none
-    },
-  })
-
-  numbered(items, first)
+  numbered(products.map(product => item_of(product, product.promotion.offer)), first)
 }
 
 // The general allowance and the one for workwear.

@@ -1,5 +1,7 @@
 import random
 import ./history
+import ./policy { Label, Percent }
+import ./products { FloorLevel, item_of, PriceTag, Product, Sort }
 import ./samples {
   excluded, in_offer, item, numbered, on_sale, three_for, three_for_two, two_for, with_floor,
   workwear,
@@ -134,8 +136,16 @@ table Tag | price: Int | sale_price: Int {
   cut     | 20_000     | 15_999
 }
 
-type Sort = general | workwear | excluded
-type Promotion = no_offer | two_for_120 | two_for_160 | three_for_two
+Tag is PriceTag {
+  fn terms(self) -> (Label, Price, Price) { (@name, @price, @sale_price) }
+}
+
+table Promotion | offer: basket.Offer? {
+  no_offer      | none
+  two_for_120   | two_for(12_000)
+  two_for_160   | two_for(16_000)
+  three_for_two | three_for_two()
+}
 
 // A floor, as a percentage of the price. The lower ones only limit the discount on workwear.
 table Floor   | percent: Int {
@@ -146,26 +156,14 @@ table Floor   | percent: Int {
   whole_price | 100
 }
 
-data Product { tag: Tag, sort: Sort, promotion: Promotion, floor: Floor }
-type Products = List<Product> where it.size <= 10
-
-fn Product.item(self) -> Item {
-  Item {
-    ..match @sort {
-      :general => item(@tag.price)
-      :workwear => workwear(@tag.price)
-      :excluded => excluded(@tag.price)
-    },
-    sale_price: @tag.sale_price,
-    floor_price: @tag.price * @floor.percent / 100,
-    offer: match @promotion {
-      :no_offer => none
-      :two_for_120 => two_for(12_000)
-      :two_for_160 => two_for(16_000)
-      :three_for_two => three_for_two()
-    },
-  }
+Floor is FloorLevel {
+  fn percent_of_price(self) -> Percent { @percent }
 }
+
+type Drawn = Product<Tag, Promotion, Floor>
+type Products = List<Drawn> where it.size <= 10
+
+fn to_item(product: Drawn) -> Item { item_of(product, product.promotion.offer) }
 
 fn expect_same_in_both_orders(items: [Item], reordered: [Item]) {
   for general in 0..=15_000 by 1500 {
@@ -181,7 +179,7 @@ test "the order of scanning changes neither a sale's total nor the allowance tha
   products: Products,
   seed: u64,
 ) {
-  items = products.map(product => product.item())
+  items = products.map(to_item)
   var shuffled = copy items, rng = random.new(seed)
   rng.shuffle(edit shuffled)
   expect_same_in_both_orders(items, shuffled)
@@ -190,33 +188,33 @@ test "the order of scanning changes neither a sale's total nor the allowance tha
 
 // A drawn basket seldom has two groups that tie, so this tries a drawn pair beside every product.
 test "nor does it matter whether a product is scanned before a bundle or after it" (
-  first: Product,
-  second: Product,
+  first: Drawn,
+  second: Drawn,
 ) {
-  pair: List<Item> = [first.item(), Product { ..second, promotion: first.promotion }.item()]
+  pair: List<Item> = [to_item(first), item_of(second, first.promotion.offer)]
   for tag in Tag.all {
     for sort in Sort.all {
-      other: List<Item> = [Product { tag, sort, promotion: :no_offer, floor: first.floor }.item()]
+      other: List<Item> = [item_of(Product { ..first, tag, sort }, none)]
       expect_same_in_both_orders(other + pair, pair + other)
     }
   }
 }
 
 test "nor does the order of items that differ only in their floors" (
-  product: Product,
+  product: Drawn,
   floors: [Floor; 4],
 ) {
-  items = floors.map(floor => Product { ..product, floor }.item())
+  items = floors.map(floor => to_item(Product { ..product, floor }))
   for at in 1..items.size { expect_same_in_both_orders(items, items[at..] + items[..at]) }
 }
 
 test "a floor that the discount doesn't reach changes no line" (products: Products, total: u16) {
-  plain = products.map(product => Item { ..product.item(), floor_price: 0 })
+  plain = products.map(product => Item { ..to_item(product), floor_price: 0 })
   floored = List.filled_by(plain.size, at => with_floor(plain[at], plain[at].price / (at + 2)))
   expect outcome(floored, total, total) == outcome(plain, total, total)
 }
 
-data StaffTerms { rate: policy.StaffRate?, floor: policy.Percent }
+data StaffTerms { rate: policy.StaffRate?, floor: Percent }
 type Offered = List<StaffTerms> where it.size <= 7
 
 // This doesn't use the order of bundling, and tries what a worker might ask for instead.
@@ -244,8 +242,8 @@ test "an offer that saves an ordinary customer nothing changes no line of a sale
   offered: Products,
   others: Products,
 ) {
-  plain = offered.map(product => Product { ..product, promotion: :no_offer }.item())
-  rest = others.map(product => product.item())
+  plain = offered.map(product => item_of(product, none))
+  rest = others.map(to_item)
   quantity = each(2, 3)
   dearest = plain.map(loose => Int(loose.sale_price)).sorted().last_items(quantity).sum()
   deal: basket.Deal = each(

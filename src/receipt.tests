@@ -2,6 +2,8 @@ import server/saved_state
 import ./access { Role }
 import ./basket { Offer }
 import ./history
+import ./policy { Label, Percent, Price }
+import ./products { FloorLevel, item_of, PriceTag, Product, Sort }
 import ./state { Purchase, State }
 import ./samples {
   excluded, in_offer, item, numbered, on_sale, three_for, three_for_two, two_for, with_floor,
@@ -298,7 +300,9 @@ table Tag | price: Int | sale_price: Int {
   coat    | 200        | 180
 }
 
-type Sort = general | workwear | excluded
+Tag is PriceTag {
+  fn terms(self) -> (Label, Price, Price) { (@name, @price, @sale_price) }
+}
 
 table Floor   | percent: Int {
   no_floor    | 0
@@ -306,20 +310,16 @@ table Floor   | percent: Int {
   whole_price | 100
 }
 
-data Product { tag: Tag, sort: Sort, is_in_offer: Bool, floor: Floor = :no_floor }
-type Products = List<Product> where 1 <= it.size <= 8
+Floor is FloorLevel {
+  fn percent_of_price(self) -> Percent { @percent }
+}
 
-fn to_items(products: [Product], offer: Offer) -> List<Item> {
-  products.map(product => Item {
-    ..match product.sort {
-      :general => item(product.tag.price)
-      :workwear => workwear(product.tag.price)
-      :excluded => excluded(product.tag.price)
-    },
-    sale_price: product.tag.sale_price,
-    floor_price: product.tag.price * product.floor.percent / 100,
-    offer: if product.is_in_offer { some(offer) } else { none },
-  })
+// A product's promotion is whether it's in the test's offer.
+type Drawn = Product<Tag, Bool, Floor>
+type Products = List<Drawn> where 1 <= it.size <= 8
+
+fn to_items(products: [Drawn], offer: Offer) -> List<Item> {
+  products.map(product => item_of(product, if product.promotion { some(offer) } else { none }))
 }
 
 fn buy_with_both(items: [Item], earned: Cents) -> Shopper {
@@ -331,13 +331,14 @@ fn Shopper.loose_lines(self) -> List<Line> { @receipt.kept.filter(line => line.i
 
 test "an item that's in no offer is refunded or credited at least what it cost" (
   products: Products,
-  taken: Product,
+  taken: Drawn,
   has_left: Bool,
 ) {
   offer = each(three_for(100), three_for_two())
 
   // With one of everything, there are always items that compete for the last of the allowance.
-  one_of_each = Tag.all.map(tag => Product { tag, sort: :general, is_in_offer: false })
+  one_of_each =
+    Tag.all.map(tag => Drawn { tag, sort: :general, promotion: false, floor: :no_floor })
   for earned in 0..150 {
     bought = buy_with_both(to_items(products + one_of_each, offer), earned)
     for line in bought.loose_lines() {
@@ -373,7 +374,7 @@ test "until an offer loses an item, all that a worker saves comes out of their a
   offer = each(two_for(100), three_for(100), three_for_two())
 
   // These cost the same, so a swap can change which of them are bundled.
-  alike = Sort.all.map(sort => Product { tag, sort, is_in_offer: true })
+  alike = Sort.all.map(sort => Drawn { tag, sort, promotion: true, floor: :no_floor })
   var ann = buy_with_both(to_items(products + alike, offer), earned), open_to_anyone = 0
   for added in [[], [], to_items(extras, offer)] {
     swapped = ann.receipt.kept_items().filter(item => ((bits >> (item.line % 16)) & 1) == 0)

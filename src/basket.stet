@@ -3,8 +3,9 @@ part customer_price, proofs/basket, proofs/best_price
 
 import json { Json }
 import ./allowance { Cents }
-import ./policy { Label, Percent, Price, Rates, StaffRate }
+import ./policy { Rates, StaffRate }
 import ./pricing
+import ./values { Label, Percent, Price }
 
 pub type BundleSize = Int where 2 <= it <= 1000
 

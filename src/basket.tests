@@ -1,6 +1,7 @@
 import ./samples {
   in_offer, item, numbered, on_sale, three_for, three_for_two, two_for, with_floor, workwear,
 }
+import ./values { Percent }
 
 expect percent_of(105, 10) == 11 and percent_of(104, 10) == 10
 expect ordinary_price([]) == 0

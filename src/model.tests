@@ -4,10 +4,11 @@
 import ./allowance { Allowance, Amounts }
 import ./basket { CheapestOff, Item, Offer }
 import ./history { Figures, LineChange }
-import ./policy { Label, Percent, Pot, Price }
+import ./policy { Pot }
 import ./products { FloorLevel, item_of, PriceTag, Product }
 import ./receipt { Receipt }
 import ./samples { numbered }
+import ./values { Label, Percent, Price }
 
 // There are few kinds of product, so that bundles, ties and swaps for the same terms are common.
 table Tag | price: Int | sale_price: Int {

@@ -6,7 +6,8 @@ import server/store
 import ./allowance { Amounts, Cents }
 import ./basket { Group, Item }
 import ./budget as budgets { Budget, Limit }
-import ./policy { Pot, Price }
+import ./policy { Pot }
+import ./values { Price }
 
 // An item and its discounts. The staff discount comes off the regular price. `waived` is what the
 // store forgoes when a return would otherwise have raised the price of the rest.

@@ -1,11 +1,12 @@
 import random
 import ./history
-import ./policy { Label, Percent }
+import ./policy
 import ./products { FloorLevel, item_of, PriceTag, Product, Sort }
 import ./samples {
   excluded, in_offer, item, numbered, on_sale, three_for, three_for_two, two_for, with_floor,
   workwear,
 }
+import ./values { Label, Percent, Price }
 
 // Returns what each line costs, and how much of the general allowance they use.
 fn outcome(items: [Item], general: Cents, for_workwear: Cents = 0) -> (List<Int>, Int) {

@@ -2,8 +2,8 @@
 // which are chosen to cause the ties that its tests are about. They have to stay variants: drawing
 // a position in a list instead was tried, and it missed bugs in settling ties that these find.
 import ./basket { Item, Offer }
-import ./policy { Label, Percent, Price }
 import ./samples
+import ./values { Label, Percent, Price }
 
 pub trait PriceTag {
   // The SKU, the regular price and the sale price.

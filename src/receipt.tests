@@ -2,13 +2,13 @@ import server/saved_state
 import ./access { Role }
 import ./basket { Offer }
 import ./history
-import ./policy { Label, Percent, Price }
 import ./products { FloorLevel, item_of, PriceTag, Product, Sort }
 import ./state { Purchase, State }
 import ./samples {
   excluded, in_offer, item, numbered, on_sale, three_for, three_for_two, two_for, with_floor,
   workwear,
 }
+import ./values { Label, Percent, Price }
 
 // A worker with one receipt.
 data Shopper { receipt: Receipt, allowance: Allowance }

@@ -1,6 +1,7 @@
 // Items and offers for the tests. The staff discount is 30%, or 50% on workwear.
 import ./basket { CheapestOff, FixedPrice, Item, Offer }
-import ./policy { Price, StaffRate }
+import ./policy { StaffRate }
+import ./values { Price }
 
 pub fn item(price: Price) -> Item {
   Item {

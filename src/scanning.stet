@@ -2,8 +2,9 @@
 import error
 import json { Json }
 import ./basket { Deal, Item, Offer }
-import ./policy { Label, Policy, Price }
+import ./policy { Policy }
 import ./receipt
+import ./values { Label, Price }
 
 const max_lines = 500
 

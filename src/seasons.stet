@@ -7,8 +7,8 @@ import server/verbs { Verbs }
 import ./access { Manager }
 import ./allowance { Amounts, Row, Season }
 import ./paging { Page, Wanted }
-import ./policy { Price }
 import ./state { ClosedSeason, database, State }
+import ./values { Price }
 
 pub fn add_routes(edit router: http.Router<Text>) {
   router.read("GET /seasons", list)

@@ -77,10 +77,10 @@ fn break_many_offers(api: web.Client) {
   })
 
   sale = sell(api, Sale { items: scans, offers })
-  var paid = sale.receipt.paid
+  var swap = Exchange { lines: [], items: scans[2 * count..], offers }, paid = sale.receipt.paid
   for line in scans.size..max_lines {
-    paid =
-      exchange(api, sale.id, Exchange { lines: [line], items: scans[2 * count..], offers }).paid
+    swap.lines = [line]
+    paid = exchange(api, sale.id, swap).paid
   }
 
   one_of_each = List.filled_by(count, at => 2 * at + 1)

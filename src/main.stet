@@ -21,6 +21,9 @@ import ./shifts
 import ./state { database }
 import ./workers
 
+// The largest body that a route takes, unless it sets its own limit.
+const max_body = 65_536
+
 fn add_routes(edit router: http.Router<Text>) {
   accounts.add_routes(edit router)
   policy_routes.add_routes(edit router)
@@ -40,7 +43,7 @@ fn main() {
   system.private_file_modes()  // so that this machine's other users can't read what it saves
   host = settings.host("HOST") else "127.0.0.1"
   port = settings.port("PORT") else 8080
-  http_config = http.Config { max_body: previews.max_body, staff_role: Role.manager.rank }
+  http_config = http.Config { max_body: max_body, staff_role: Role.manager.rank }
 
   // Check the settings first, since opening the data may upgrade it, and that can't be undone.
   http_config.validate(host)
@@ -56,7 +59,7 @@ fn main() {
         http.coded_errors,
         add_routes,
         store: database.upkeep(),
-        order: previews.Screen {},
+        order: previews.Screen { max_body },
       )
     })
   }

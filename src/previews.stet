@@ -14,10 +14,8 @@ const routes_with_previews: List<Text> = [
   "/seasons/:number/close",
 ]
 
-// The largest body that a route takes, unless it sets its own limit.
-pub const max_body = 65_536
-
-pub data Screen {}
+// `max_body` is the largest body that the routes without a preview take.
+pub data Screen { max_body: Size }
 
 pub Screen is http.Order<Text> {
   fn answer(self, edit arrived: http.Arrived<Text>, steps: http.OrderSteps<Text>) -> Response {
@@ -30,7 +28,7 @@ pub Screen is http.Order<Text> {
     }
 
     if not routes_with_previews.has(arrived.pattern(route)) {
-      arrived.read_body(steps, max_body) catch too_large {
+      arrived.read_body(steps, @max_body) catch too_large {
         arrived.require_caller()  // A 401 or a 403 comes first, as on the other routes.
         fail too_large
       }
@@ -58,6 +56,16 @@ fn has_preview(request: Request, body: [u8]) -> Bool {
   }
 
   // Garbled JSON has no fields to go by. Anything else is read as a form.
-  if text.cut('=').0.has('{') { return text.contains("preview") }
+  if looks_like_json(text) { return text.contains("preview") }
   url.parse_query(text).any(field => field.name.contains("preview"))
 }
+
+// JSON opens with a brace, before any equals sign that it has. A form opens with a field's name and
+// an equals sign, so a brace in one of its values, such as a password, only comes after that.
+fn looks_like_json(text: Str) -> Bool {
+  (before_equals_sign, _) = text.cut('=')
+  before_equals_sign.has('{')
+}
+
+expect looks_like_json(`{note:a=b,preview:true}`) and looks_like_json(`"{preview:true}"`)
+expect not looks_like_json(`name=ann&password={preview}`)

@@ -1,4 +1,6 @@
-// How much allowance the lines of a receipt may use.
+// How much allowance the lines of a receipt may use. A limit is what the worker had at a sale or an
+// exchange, and the receipt keeps it. A budget is what one round of pricing may spend, and is never
+// saved.
 part proofs/budget
 
 import ./allowance { Amounts }

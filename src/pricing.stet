@@ -191,9 +191,9 @@ fn staff_lines(items: [Item], budget: Budget) -> List<Line> {
 
 // This leaves out items that have an offer, since a bundle gets its discount as a whole or not at
 // all.
-pub spec fn loose_items_have_their_due(lines: [Line], budget: Amounts) -> Bool {
-  general_left = budget.general - lines.sum(line => line.drawn(:general))
-  workwear_left = budget.workwear - lines.sum(line => line.drawn(:workwear))
+pub spec fn loose_items_have_their_due(lines: [Line], available: Amounts) -> Bool {
+  general_left = available.general - lines.sum(line => line.drawn(:general))
+  workwear_left = available.workwear - lines.sum(line => line.drawn(:workwear))
   every line in lines {
     if line.item.offer is none { has_its_due(line, general_left, workwear_left) }
   }
@@ -234,7 +234,7 @@ pub fn sort_lines(edit lines: List<Line>, items: ProofOnly<List<Item>>) {
   }
 }
 
-// Prices a basket for a worker who may use up to `budget` of their allowance.
+// Prices a basket for a worker who may use as much of their allowance as `budget` allows.
 pub fn price(items: [Item], budget: Budget) -> List<Line> {
   claim result.sum(line => line.paid()) <= basket.customer_price(items)
   claim budget.allows(result) and waives_nothing(result)

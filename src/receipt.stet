@@ -8,18 +8,17 @@ import ./budget { Budget, Limit }
 import ./pricing { items_of, Line }
 import ./repricing
 
-// `budget` is the allowance that the worker had at the sale, or at the latest exchange. A return
-// can't use more than that, so bringing back one item doesn't spend later shifts on an old receipt.
-// An exchange replaces it, and the old one goes in `limits`, for the lines that it was set for.
-// `season` is that of the sale, and draws.stet says how `used_by_close` follows later ones.
+// The sale and each exchange set a limit, for the lines that they add. A return stays within the
+// latest one, so bringing back one item doesn't spend later shifts on an old receipt. `season` is
+// that of the sale, and draws.stet says how `used_by_close` follows later ones.
 pub type Receipt {
   pub readonly kept: List<Line>,
   pub readonly returned: List<Item> = [],
   pub readonly charged: Cents,
   pub readonly refunded: Cents = 0,
   pub readonly used: Amounts,
-  pub readonly budget: Amounts,
-  pub readonly limits: List<Limit> = [],
+  pub readonly latest_limit_amounts: Amounts,
+  pub readonly earlier_limits: List<Limit> = [],
   pub readonly season: Season = 1,
   pub readonly used_by_close: List<Amounts> = [],
 }
@@ -28,9 +27,10 @@ pub type Receipt {
   claim @charged - @refunded == @kept.sum(line => line.paid())
   claim @used.general == @kept.sum(line => line.drawn(:general))
   claim @used.workwear == @kept.sum(line => line.drawn(:workwear))
-  claim @used.general <= @budget.general and @used.workwear <= @budget.workwear
+  claim @used.general <= @latest_limit_amounts.general
+    and @used.workwear <= @latest_limit_amounts.workwear
   // allow(slow-guard): a receipt has at most 500 lines, and no more limits than that
-  claim every limit in @limits { limit.allows(@kept) }
+  claim every limit in @earlier_limits { limit.allows(@kept) }
   // No number is on two of the lines that are kept, and the next to be given out is on none.
   claim every at in 1..@kept.size { @kept[at - 1].item.line < @kept[at].item.line }
   claim every line in @kept { 1 <= line.item.line <= @kept.size + @returned.size }
@@ -38,10 +38,16 @@ pub type Receipt {
   claim every at in 1..@used_by_close.size { @used_by_close[at].covers(@used_by_close[at - 1]) }
   claim every amounts in @used_by_close { @used.covers(amounts) }
 
-pub Receipt is store.Row
+// A receipt first had just one limit, which was saved as "budget" with no range of lines. So that
+// every version's receipts still open, the latest limit keeps that name and shape on the disk, and
+// `latest_limit` adds its range. An exchange then moves it to the list that's saved as "limits".
+pub Receipt is store.Row {
+  latest_limit_amounts as "budget"
+  earlier_limits as "limits"
+}
 
 pub fn Receipt.empty() -> Receipt {
-  Receipt { kept: [], charged: 0, used: Amounts {}, budget: Amounts {} }
+  Receipt { kept: [], charged: 0, used: Amounts {}, latest_limit_amounts: Amounts {} }
 }
 
 pub fn Receipt.paid(self) -> Cents { @charged - @refunded }
@@ -55,15 +61,19 @@ fn Receipt.items_on(self, numbers: [Int]) -> List<Item> {
 // Lines keep their numbers once they're returned.
 pub fn Receipt.line_count(self) -> Int { @kept.size + @returned.size }
 
-// This is for the lines of the sale, or of the latest exchange. On a receipt that was saved before
-// there were limits, that's all of them.
+// This is for the lines of the sale, or of the latest exchange. On a receipt that was saved when
+// there was only one limit, that's all of them.
 pub fn Receipt.latest_limit(self) -> Limit {
-  claim result.amounts == @budget
+  claim result.amounts == @latest_limit_amounts
   claim every line in @kept {
-    result.applies_to(line.item) or @limits.any(limit => line.item.line <= limit.last)
+    result.applies_to(line.item) or @earlier_limits.any(limit => line.item.line <= limit.last)
   }
 
-  Limit { first: (@limits.last()?.last else 0) + 1, last: @line_count(), amounts: @budget }
+  Limit {
+    first: (@earlier_limits.last()?.last else 0) + 1,
+    last: @line_count(),
+    amounts: @latest_limit_amounts,
+  }
 }
 
 // These items' numbers follow on from a receipt that has `lines_before` lines.
@@ -78,7 +88,8 @@ pub fn sell(items: [Item], edit allowance: Allowance) -> Receipt {
   claim result.charged <= basket.customer_price(items) and result.refunded == 0
   claim allowance.earned == old allowance.earned
   claim allowance.used == (old allowance).used.plus(result.used)
-  claim result.budget == (old allowance).remaining() and result.limits.is_empty()
+  claim result.latest_limit_amounts == (old allowance).remaining()
+    and result.earlier_limits.is_empty()
 
   // All that it uses counts in the open season.
   claim allowance.closes == old allowance.closes
@@ -91,11 +102,17 @@ pub fn sell(items: [Item], edit allowance: Allowance) -> Receipt {
 
   claim pricing.loose_items_have_their_due(result.kept, (old allowance).remaining())
 
-  budget = allowance.remaining()
-  kept = pricing.price(items, Budget { total: budget })
+  budget = Budget { total: allowance.remaining() }
+  kept = pricing.price(items, budget)
   used = pricing.allowance_used(kept)
   allowance = allowance.spend(used)
-  Receipt { charged: pricing.total(kept), kept, used, budget, season: allowance.open_season() }
+  Receipt {
+    charged: pricing.total(kept),
+    kept,
+    used,
+    latest_limit_amounts: budget.total,
+    season: allowance.open_season(),
+  }
 }
 
 // A line that isn't on the receipt, or has been returned already.
@@ -157,8 +174,12 @@ pub fn Receipt.take_back(edit self, numbers: [Int], edit allowance: Allowance, h
   // With enough allowance, what's kept costs at most each group's better price, waiver or not.
   claim if succeeds {
     spec rest = repricing.after(old @kept, numbers, [])
-    spec most = (old allowance).remaining().plus(old @used).at_most(old @budget)
-    spec budget = Budget { total: if has_left { old @used } else { most }, limits: old @limits }
+    spec most = (old allowance).remaining().plus(old @used).at_most(old @latest_limit_amounts)
+    spec budget = Budget {
+      total: if has_left { old @used } else { most },
+      limits: old @earlier_limits,
+    }
+
     if pricing.is_enough(budget, rest) { @paid() <= pricing.best_price(basket.groups(rest)) }
   }
 
@@ -166,8 +187,8 @@ pub fn Receipt.take_back(edit self, numbers: [Int], edit allowance: Allowance, h
   // whichever is cheaper. The worker is refunded whatever they'd paid over that.
   claim if succeeds and not has_left {
     spec rest = repricing.after(old @kept, numbers, [])
-    spec total = (old allowance).remaining().plus(old @used).at_most(old @budget)
-    spec budget = Budget { total, limits: old @limits }
+    spec total = (old allowance).remaining().plus(old @used).at_most(old @latest_limit_amounts)
+    spec budget = Budget { total, limits: old @earlier_limits }
     spec settled = repricing.settle(old @kept, numbers, [], budget)
     spec cheaper = repricing.cheaper_price(rest, repricing.staff_discounts(old @kept))
     if pricing.is_enough(budget, rest) and pricing.waives_nothing(settled) {
@@ -185,7 +206,9 @@ pub fn Receipt.take_back(edit self, numbers: [Int], edit allowance: Allowance, h
   claim if @refunded == old @refunded or has_left { (old @used).covers(@used) }
 
   // It uses no more allowance than the worker had at the sale or the latest exchange.
-  claim @budget == old @budget and (old @budget).covers(@used) and @limits == old @limits
+  claim @latest_limit_amounts == old @latest_limit_amounts
+    and (old @latest_limit_amounts).covers(@used)
+    and @earlier_limits == old @earlier_limits
 
   // The allowance moves by just as much as the receipt's use of it.
   claim allowance.earned == old allowance.earned
@@ -203,8 +226,13 @@ pub fn Receipt.take_back(edit self, numbers: [Int], edit allowance: Allowance, h
 
   @check_kept(numbers)
   proof stays_in_order(self, numbers, [])
-  total = if has_left { @used } else { allowance.remaining().plus(@used).at_most(@budget) }
-  kept = repricing.reprice(@kept, numbers, [], Budget { total, limits: @limits })
+  total = if has_left {
+    @used
+  } else {
+    allowance.remaining().plus(@used).at_most(@latest_limit_amounts)
+  }
+
+  kept = repricing.reprice(@kept, numbers, [], Budget { total, limits: @earlier_limits })
   used = pricing.allowance_used(kept)
   used_by_close = @redraw(used, edit allowance)
   self = Receipt {
@@ -238,7 +266,7 @@ pub fn Receipt.exchange(edit self, numbers: [Int], added: [Item], edit allowance
   // With enough allowance, it all costs at most each group's better price, waiver or not.
   claim if succeeds {
     spec items = repricing.after(old @kept, numbers, added)
-    if pricing.is_enough(Budget { total: @budget, limits: @limits }, items) {
+    if pricing.is_enough(Budget { total: @latest_limit_amounts, limits: @earlier_limits }, items) {
       @paid() <= pricing.best_price(basket.groups(items))
     }
   }
@@ -254,10 +282,14 @@ pub fn Receipt.exchange(edit self, numbers: [Int], added: [Item], edit allowance
   claim @charged >= old @charged and @refunded >= old @refunded
 
   // Later returns are limited to what the worker has today, counting what this receipt uses.
-  claim if succeeds { @budget == (old allowance).remaining().plus(old @used) }
+  claim if succeeds {
+    @latest_limit_amounts == (old allowance).remaining().plus(old @used)
+  }
 
   // The lines that were there already stay within what the worker had when they were bought.
-  claim if succeeds { @limits == old @limits + [(old self).latest_limit()] }
+  claim if succeeds {
+    @earlier_limits == old @earlier_limits + [(old self).latest_limit()]
+  }
 
   // The allowance moves by just as much as the receipt's use of it.
   claim allowance.earned == old allowance.earned
@@ -269,7 +301,11 @@ pub fn Receipt.exchange(edit self, numbers: [Int], added: [Item], edit allowance
   @check_kept(numbers)
   proof stays_in_order(self, numbers, added)
   returned = @items_on(numbers)
-  budget = Budget { total: allowance.remaining().plus(@used), limits: @limits + [@latest_limit()] }
+  budget = Budget {
+    total: allowance.remaining().plus(@used),
+    limits: @earlier_limits + [@latest_limit()],
+  }
+
   kept = repricing.reprice(@kept, numbers, added, budget)
 
   // Repricing changes the discounts, and not the items.
@@ -282,14 +318,14 @@ pub fn Receipt.exchange(edit self, numbers: [Int], added: [Item], edit allowance
   used = pricing.allowance_used(kept)
   used_by_close = @redraw(used, edit allowance)
   self = Receipt {
+    ..self,
     kept,
     returned: @returned + returned,
     charged: @charged + max(difference, 0),
     refunded: @refunded + max(-difference, 0),
     used,
-    budget: budget.total,
-    limits: budget.limits,
-    season: @season,
+    latest_limit_amounts: budget.total,
+    earlier_limits: budget.limits,
     used_by_close,
   }
 }

@@ -262,7 +262,7 @@ fn with_old_receipt() -> Shopper {
   shirts = in_offer(three_for(9000), List.filled(3, item(9000)))
   var ann = buy([item(10_000), item(10_000)] + shirts, earned: 6000)
   rest = repricing.items_after(ann.receipt.kept, [3], [])
-  lines = pricing.price(rest, Budget { total: ann.receipt.budget })
+  lines = pricing.price(rest, Budget { total: ann.receipt.latest_limit_amounts })
   kept = pricing.waive_above(lines, ann.receipt.paid())
   ann.receipt = Receipt { ..ann.receipt, kept, returned: ann.receipt.items_on([3]) }
   expect ann.costs() == [5031, 5031, 6469, 6469]
@@ -577,8 +577,10 @@ test "a receipt that drops a limit can't be saved" {
   earlier = copy ann.receipt
   _ = if each(true, false) { ann.swap([2], [item(100)]) } else { ann.give_back([2]) }
   expect refusal(earlier, ann.receipt) is none
-  expect refusal(earlier, Receipt { ..ann.receipt, limits: ann.receipt.limits[1..] })
-    == "a line keeps the limit that it was bought with"
+  expect refusal(earlier, Receipt {
+    ..ann.receipt,
+    earlier_limits: ann.receipt.earlier_limits[1..],
+  }) == "a line keeps the limit that it was bought with"
 }
 
 test "a receipt that leaves out an offer can't be saved" {

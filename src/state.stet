@@ -300,7 +300,8 @@ pub State is saved_state.Stored {
     returns_are_limited = purchases.all_changes(before.purchases, (_, was, now) => {
       (earlier, later) = (was?.receipt else return true, now?.receipt else return true)
       later.line_count() > earlier.line_count()
-        or (later.paid() <= earlier.paid() and later.budget == earlier.budget)
+        or (later.paid() <= earlier.paid()
+          and later.latest_limit_amounts == earlier.latest_limit_amounts)
     })
 
     kept_returns_are_limited =
@@ -309,8 +310,11 @@ pub State is saved_state.Stored {
 
     limits_stay = purchases.all_changes(before.purchases, (_, was, now) => {
       (earlier, later) = (was?.receipt else return true, now?.receipt else return true)
-      if later.line_count() == earlier.line_count() { return later.limits == earlier.limits }
-      later.limits == earlier.limits + [earlier.latest_limit()]
+      if later.line_count() == earlier.line_count() {
+        return later.earlier_limits == earlier.earlier_limits
+      }
+
+      later.earlier_limits == earlier.earlier_limits + [earlier.latest_limit()]
     })
 
     kept_limits_stay = tx.keeps_rule("a line keeps the limit that it was bought with", limits_stay)

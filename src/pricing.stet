@@ -38,6 +38,16 @@ pub fn Line.drawn(self, pot: Pot) -> Price {
   if @item.staff_rate?.pot == pot { @staff_discount } else { 0 }
 }
 
+pub fn Line.waiving(self, amount: Int) -> Line {
+  proved require 0 <= amount <= @paid()
+
+  Line { ..self, waived: @waived + amount }
+}
+
+pub spec fn Line.differs_only_in_waived(self, other: Line) -> Bool {
+  self == Line { ..other, waived: @waived }
+}
+
 pub spec fn items_of(lines: [Line]) -> [Item] { lines.map(line => line.item) }
 
 pub spec fn waives_nothing(lines: [Line]) -> Bool { lines.all(line => line.waived == 0) }
@@ -59,12 +69,12 @@ pub fn allowance_used(lines: [Line]) -> Amounts {
 type WholeCents = Decimal(0)
 
 // The share is less than a cent away from `weight / whole` of the amount.
-spec fn is_fair(share: Int, amount: Int, weight: Int, whole: Int) -> Bool {
+pub spec fn is_fair(share: Int, amount: Int, weight: Int, whole: Int) -> Bool {
   if whole == 0 { share == 0 } else { -whole < share * whole - amount * weight < whole }
 }
 
 // Splits an amount in proportion to the weights, with no cent lost.
-fn split(amount: Cents, weights: [Int]) -> List<Int> {
+pub fn split(amount: Cents, weights: [Int]) -> List<Int> {
   require weights.all(weight => weight >= 0) and amount <= weights.sum()
   claim result.size == weights.size and result.sum() == amount
   claim every at in 0..weights.size { 0 <= result[at] <= weights[at] }
@@ -105,7 +115,7 @@ fn public_lines(group: Group) -> List<Line> {
 }
 
 // One item outside any offer. A tie goes to its sale price, which uses no allowance.
-fn staff_line(item: Item, left: Amounts) -> Line {
+pub fn staff_line(item: Item, left: Amounts) -> Line {
   claim result.item == item and result.waived == 0 and result.paid() <= item.sale_price
   claim result.drawn(:general) <= left.general and result.drawn(:workwear) <= left.workwear
   claim result.staff_discount <= full_discount(item) and result.paid() >= best_alone(item)
@@ -309,122 +319,4 @@ pub fn price(items: [Item], budget: Budget) -> List<Line> {
   prove budget.allows(lines)
   sort_lines(edit lines, proof_only(items))
   lines
-}
-
-// The staff discounts that a receipt has already given, by the number of their line.
-pub type Discounts = Map<Int, Price>
-
-// Gives each item the staff discount that it already has, and no more.
-fn unchanged_lines(items: [Item], discounts: Discounts, budget: Budget) -> List<Line> {
-  claim items_of(result) == items
-  claim budget.allows(result) and waives_nothing(result)
-  claim result.sum(line => line.paid()) >= items.sum(item => unchanged_price(item, discounts))
-  claim if is_enough(budget, items) {
-    result.sum(line => line.paid()) == items.sum(item => unchanged_price(item, discounts))
-  }
-
-  var lines = List<Line>(), left = budget
-  for at, item in items {
-    invariant items_of(lines) == items[..at]
-    invariant left.is_left_of(budget, lines) and waives_nothing(lines)
-    invariant lines.sum(line => line.paid())
-      >= items[..at].sum(done => unchanged_price(done, discounts))
-    invariant if is_enough(budget, items) {
-      is_enough(left, items[at..])
-        and lines.sum(line => line.paid())
-          == items[..at].sum(done => unchanged_price(done, discounts))
-    }
-
-    prove items[at..] == [item] + items[at + 1..]
-    proof enough_for_one(left, item, items[at + 1..])
-    had = discounts.get(item.line) else 0
-    line = staff_line(item, left.available(item).at_most(Amounts { general: had, workwear: had }))
-    spec before = left
-    left = left.minus([line])
-    proof budgets.spends_in_turn(budget, before, left, lines, [line])
-    proof enough_for_rest(before, left, [line], [item], items[at + 1..])
-    lines.push(line)
-  }
-
-  lines
-}
-
-// Leaves the `discounts` where they are, and prices the other items as a basket of their own.
-pub fn price_around(items: [Item], discounts: Discounts, budget: Budget) -> List<Line> {
-  spec best = discounted_price(items, discounts)
-    + best_price(basket.groups(items.filter(item => not discounts.has(item.line))))
-
-  claim budget.allows(result) and waives_nothing(result)
-  claim is_permutation(items_of(result), items)
-  claim result.sum(line => line.paid()) >= best
-  claim if is_enough(budget, items) { result.sum(line => line.paid()) == best }
-  claim if basket.in_line_order(items) { items_of(result) == items }
-
-  discounted = items.filter(item => discounts.has(item.line))
-  others = items.filter(item => not discounts.has(item.line))
-  prove best == discounted_price(items, discounts) + best_price(basket.groups(others))
-
-  // The two parts need just as much allowance as the whole does.
-  proof permutation_partition(
-    items,
-    item => discounts.has(item.line),
-    item => not discounts.has(item.line),
-  )
-
-  proof enough_in_any_order(budget, items, discounted + others)
-  proof enough_for_first(budget, discounted, others)
-
-  prove discounted_price(items, discounts)
-    == discounted.sum(item => unchanged_price(item, discounts))
-  unchanged = unchanged_lines(discounted, discounts, budget)
-  left = budget.minus(unchanged)
-  proof enough_for_rest(budget, left, unchanged, discounted, others)
-  prove if is_enough(budget, items) { is_enough(budget, discounted) and is_enough(left, others) }
-
-  repriced = price(others, left)
-
-  // Each part costs at least its share of `best`, and exactly that if there's enough allowance.
-  spec priced = unchanged.sum(line => line.paid()) + repriced.sum(line => line.paid())
-  prove priced >= best
-  prove if is_enough(budget, items) {
-    unchanged.sum(line => line.paid()) == discounted_price(items, discounts)
-  }
-
-  prove if is_enough(budget, items) {
-    repriced.sum(line => line.paid()) == best_price(basket.groups(others))
-  }
-
-  prove if is_enough(budget, items) { priced == best }
-
-  // Between them they have each item once, so sorting puts the items back as they were given.
-  prove items_of(unchanged + repriced) == discounted + items_of(repriced)
-  proof budgets.allows_in_turn(budget, left, unchanged, repriced)
-  var lines = unchanged + repriced
-  prove is_permutation(items_of(lines), items)
-  sort_lines(edit lines, proof_only(items))
-  lines
-}
-
-// Lowers the lines' total to `ceiling` if it's more than that, in proportion to what each costs.
-pub fn waive_above(lines: [Line], ceiling: Cents) -> List<Line> {
-  claim result.sum(line => line.paid()) == min(lines.sum(line => line.paid()), ceiling)
-  claim items_of(result) == items_of(lines)
-  claim result.sum(line => line.drawn(:general)) == lines.sum(line => line.drawn(:general))
-  claim result.sum(line => line.drawn(:workwear)) == lines.sum(line => line.drawn(:workwear))
-
-  // Only `waived` changes, and each line gets its share of that.
-  claim result.size == lines.size
-  claim every at, line in lines { result[at] == Line { ..line, waived: result[at].waived } }
-  claim every at, line in lines {
-    spec whole = lines.sum(other => other.paid())
-    is_fair(result[at].waived - line.waived, max(whole - ceiling, 0), line.paid(), whole)
-  }
-
-  shares = split(max(total(lines) - ceiling, 0), lines.map(line => line.paid()))
-  var lowered = List<Line>()
-  for at, line in lines {
-    lowered.push(Line { ..line, waived: line.waived + shares[at] })
-  }
-
-  lowered
 }

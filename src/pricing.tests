@@ -118,14 +118,6 @@ test "an offer's saving is shared in proportion to what each line costs" {
   expect lines.map(line => Int(line.offer_discount)) == [500, 334, 167]
 }
 
-test "a waived amount is shared in proportion to what each line costs" {
-  lines = price(numbered([item(0), on_sale(9000, 1000), item(3000)]), Budget {
-    total: Amounts { general: 900 },
-  })
-
-  expect waive_above(lines, 2100).map(line => Int(line.waived)) == [0, 323, 677]
-}
-
 // These tie in every way that the order of the allowance can: an item with a bundle, a bundle with
 // another, and two sale prices that are a cent apart.
 table Tag | price: Int | sale_price: Int {

@@ -263,7 +263,7 @@ fn with_old_receipt() -> Shopper {
   var ann = buy([item(10_000), item(10_000)] + shirts, earned: 6000)
   rest = repricing.items_after(ann.receipt.kept, [3], [])
   lines = pricing.price(rest, Budget { total: ann.receipt.latest_limit_amounts })
-  kept = pricing.waive_above(lines, ann.receipt.paid())
+  kept = repricing.waive_above(lines, ann.receipt.paid())
   ann.receipt = Receipt { ..ann.receipt, kept, returned: ann.receipt.items_on([3]) }
   expect ann.costs() == [5031, 5031, 6469, 6469]
   ann

@@ -46,12 +46,24 @@ pub spec fn are_new(added: [Item], had: [Line]) -> Bool {
   }
 }
 
+spec fn unchanged_price(item: Item, discounts: Discounts) -> Int {
+  min(
+    item.sale_price,
+    item.price - min(pricing.full_discount(item), discounts.get(item.line) else 0),
+  )
+}
+
+// What the items that already have a staff discount cost, if they keep it.
+spec fn discounted_price(items: [Item], discounts: Discounts) -> Int {
+  items.filter(item => discounts.has(item.line)).sum(item => unchanged_price(item, discounts))
+}
+
 // What the items cost with enough allowance, afresh or with their discounts left in place.
 pub spec fn cheaper_price(items: [Item], discounts: Discounts) -> Int {
   others = items.filter(item => not discounts.has(item.line))
   min(
     pricing.best_price(basket.groups(items)),
-    pricing.discounted_price(items, discounts) + pricing.best_price(basket.groups(others)),
+    discounted_price(items, discounts) + pricing.best_price(basket.groups(others)),
   )
 }
 

@@ -1,41 +1,18 @@
 // What the lines of a receipt cost after a return or an exchange. Throughout, `had` is the lines
 // that it had, `numbers` are those that are returned, and `added` is the new items.
-part refund_rules, proofs/repricing
+part kept_discounts, refund_rules, proofs/repricing
 
+import ./allowance { Amounts, Cents }
 import ./basket { Item, Offer }
 import ./budget as budgets { Budget, Limit }
 import ./policy { Pot }
-import ./pricing { Discounts, items_of, Line, total }
+import ./pricing { items_of, Line, total }
+import ./values { Price }
 
 pub fn items_after(had: [Line], numbers: [Int], added: [Item]) -> List<Item> {
   claim result == after(had, numbers, added)
 
   had.map(line => line.item).filter(item => not numbers.has(item.line)) + added
-}
-
-pub fn staff_discounts(lines: [Line]) -> Discounts {
-  discounted = lines.filter(line => line.staff_discount > 0)
-  Map.of(discounted, line => (line.item.line, line.staff_discount))
-}
-
-// A new item that replaces a returned one on the same terms, as another size does, takes over its
-// staff discount. Returns the discounts, and the new items that replace nothing.
-fn pass_on(had: [Line], numbers: [Int], added: [Item]) -> (Discounts, List<Item>) {
-  claim if added.is_empty() { identical(result.0, staff_discounts(had)) }
-
-  var discounts = staff_discounts(had), extras = List<Item>()
-  var returned = had.filter(line => numbers.has(line.item.line))
-  for item in added {
-    match returned.find_where(line => line.item.has_same_terms(item)) {
-      some(at) => {
-        replaced = returned.remove(at)
-        if replaced.staff_discount > 0 { discounts[item.line] = replaced.staff_discount }
-      }
-      none => extras.push(item)
-    }
-  }
-
-  (discounts, extras)
 }
 
 // A tie goes to `offered`, unless it would use more allowance for nothing.
@@ -59,7 +36,7 @@ fn cheaper_lines(items: [Item], discounts: Discounts, budget: Budget) -> List<Li
   claim if pricing.is_enough(budget, items) { cost(result) == cheaper_price(items, discounts) }
   claim gets_best_prices(result, items, budget)
 
-  better_of(pricing.price_around(items, discounts, budget), pricing.price(items, budget))
+  better_of(price_around(items, discounts, budget), pricing.price(items, budget))
 }
 
 // The lines that share what's waived, which are those of one offer. An earlier version also waived
@@ -99,6 +76,28 @@ fn unsettled_pool(had: [Line], numbers: [Int], added: [Item]) -> Pool? {
   none
 }
 
+// Lowers the lines' total to `ceiling` if it's more than that, in proportion to what each costs.
+pub fn waive_above(lines: [Line], ceiling: Cents) -> List<Line> {
+  claim result.sum(line => line.paid()) == min(lines.sum(line => line.paid()), ceiling)
+  claim items_of(result) == items_of(lines)
+  claim result.sum(line => line.drawn(:general)) == lines.sum(line => line.drawn(:general))
+  claim result.sum(line => line.drawn(:workwear)) == lines.sum(line => line.drawn(:workwear))
+
+  // Only `waived` changes, and each line gets its share of that.
+  claim result.size == lines.size
+  claim every at, line in lines { result[at].differs_only_in_waived(line) }
+  claim every at, line in lines {
+    spec whole = lines.sum(other => other.paid())
+    pricing.is_fair(result[at].waived - line.waived, max(whole - ceiling, 0), line.paid(), whole)
+  }
+
+  shares = pricing.split(max(total(lines) - ceiling, 0), lines.map(line => line.paid()))
+  var lowered = List<Line>()
+  for at, line in lines { lowered.push(line.waiving(shares[at])) }
+
+  lowered
+}
+
 // Prices one pool with only the allowance that its own lines held, so that a waiver never stands
 // in for allowance that has gone elsewhere. It's waived down to what was paid for those lines, plus
 // the ordinary price of what's new.
@@ -112,7 +111,7 @@ fn settle_pool(had: [Line], numbers: [Int], added: [Item], budget: Budget) -> Li
   most_due = min(basket.ordinary_price(added), basket.ordinary_price(extras))
   held = budget.held_by(had)
   lines = cheaper_lines(items_after(had, numbers, added), discounts, held)
-  waived = pricing.waive_above(lines, total(had) + most_due)
+  waived = waive_above(lines, total(had) + most_due)
   proof within_what_is_held(budget, held, had, lines)
   proof waiving_draws_nothing(lines, waived, had, budget)
   waived

@@ -46,15 +46,6 @@ pub spec fn best_for(group: Group) -> Int {
 // What a worker pays if each group gets the better of its public price and the staff discount.
 pub spec fn best_price(groups: [Group]) -> Int { groups.sum(group => best_for(group)) }
 
-spec fn unchanged_price(item: Item, discounts: Discounts) -> Int {
-  min(item.sale_price, item.price - min(full_discount(item), discounts.get(item.line) else 0))
-}
-
-// What the items that already have a staff discount cost, if they keep it.
-pub spec fn discounted_price(items: [Item], discounts: Discounts) -> Int {
-  items.filter(item => discounts.has(item.line)).sum(item => unchanged_price(item, discounts))
-}
-
 // The line has as much off as its staff discount would give, unless these amounts, which are what's
 // still unused, couldn't make up the difference.
 pub spec fn has_its_due(line: Line, general_left: Int, workwear_left: Int) -> Bool {

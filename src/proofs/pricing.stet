@@ -32,11 +32,11 @@ pub proof fn enough_in_any_order(budget: Budget, items: [Item], reordered: [Item
   claim is_enough(budget, items) == is_enough(budget, reordered)
 }
 
-proof fn enough_for_first(budget: Budget, first: [Item], rest: [Item]) {
+pub proof fn enough_for_first(budget: Budget, first: [Item], rest: [Item]) {
   claim if is_enough(budget, first + rest) { is_enough(budget, first) }
 }
 
-proof fn enough_for_one(budget: Budget, item: Item, rest: [Item]) {
+pub proof fn enough_for_one(budget: Budget, item: Item, rest: [Item]) {
   claim if is_enough(budget, [item] + rest) {
     need(item, :general) <= budget.available(item).general
       and need(item, :workwear) <= budget.available(item).workwear

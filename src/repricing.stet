@@ -1,6 +1,6 @@
 // What the lines of a receipt cost after a return or an exchange. Throughout, `had` is the lines
 // that it had, `numbers` are those that are returned, and `added` is the new items.
-part kept_discounts, refund_rules, proofs/repricing
+part kept_discounts, pools, refund_rules, proofs/repricing
 
 import ./allowance { Amounts, Cents }
 import ./basket { Item, Offer }
@@ -37,43 +37,6 @@ fn cheaper_lines(items: [Item], discounts: Discounts, budget: Budget) -> List<Li
   claim gets_best_prices(result, items, budget)
 
   better_of(price_around(items, discounts, budget), pricing.price(items, budget))
-}
-
-// The lines that share what's waived, which are those of one offer. An earlier version also waived
-// on lines in no offer. Each of those is on its own, or with the item that it's swapped for.
-type Pool = in_offer(Offer) | loose(line: Int, swapped_for: Int?)
-
-fn Pool.has(self, item: Item) -> Bool {
-  match self {
-    :in_offer(offer) => item.offer == offer
-    :loose(line, swapped_for) =>
-      item.offer is none and (item.line == line or item.line == swapped_for)
-  }
-}
-
-fn pool_of(item: Item) -> Pool {
-  if item.offer is some(offer) { :in_offer(offer) } else { :loose(item.line, none) }
-}
-
-// Finds lines that may need something waived, or need what's waived shared out again.
-fn unsettled_pool(had: [Line], numbers: [Int], added: [Item]) -> Pool? {
-  proved require are_new(added, had)
-  claim if result is some(pool) { is_unsettled(pool, had, numbers) }
-
-  for line in had {
-    is_returned = numbers.has(line.item.line)
-    if line.item.offer is some(offer) {
-      if is_returned or (line.waived > 0 and added.any(item => item.offer == offer)) {
-        return :in_offer(offer)
-      }
-    } else if is_returned and line.waived > 0 {
-      if added.first_where(item => item.has_same_terms(line.item)) is some(item) {
-        return :loose(line.item.line, item.line)
-      }
-    }
-  }
-
-  none
 }
 
 // Lowers the lines' total to `ceiling` if it's more than that, in proportion to what each costs.
@@ -213,10 +176,6 @@ fn improve(lines: [Line], discounts: Discounts, budget: Budget) -> List<Line> {
   pricing.sort_lines(edit improved, proof_only(items))
   proof same_in_any_order(unsorted, improved)
   improved
-}
-
-fn Pool.cost(self, lines: [Line]) -> Int {
-  lines.sum(line => if @has(line.item) { line.paid() } else { 0 })
 }
 
 // What the worker is owed for the returned lines, whatever happens to the rest.

@@ -1,4 +1,4 @@
-// Lemmas for the claims in repricing.stet.
+// Lemmas for the claims in repricing.stet and pools.stet.
 part of repricing
 
 spec fn inside(pool: Pool, lines: [Line]) -> [Line] { lines.filter(line => pool.has(line.item)) }
@@ -13,7 +13,7 @@ spec fn is_unsettled(pool: Pool, had: [Line], numbers: [Int]) -> Bool {
     :in_offer(offer) => any line in had {
       line.item.offer == offer and (line.waived > 0 or numbers.has(line.item.line))
     }
-    :loose(_, _) => (any line in had { pool.has(line.item) and line.waived > 0 })
+    :old_waiver(_) => (any line in had { pool.has(line.item) and line.waived > 0 })
       and every line in had { not pool.has(line.item) or numbers.has(line.item.line) }
   }
 }

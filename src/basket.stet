@@ -1,5 +1,5 @@
 // What's in a basket, how its items fall into groups, and what an ordinary customer pays for them.
-part customer_price, proofs/basket, proofs/best_price
+part best_price, customer_price, proofs/basket, proofs/best_price
 
 import json { Json }
 import ./allowance { Cents }

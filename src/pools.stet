@@ -49,8 +49,7 @@ fn OldWaiver.has(self, item: Item) -> Bool {
   item.offer is none and (item.line == @line or item.line == @swapped_for)
 }
 
-// `returned` is a line in no offer. Returns none unless it has a waiver for a new item to take
-// over.
+// `returned` is in no offer. Returns none unless it has a waiver that a new item takes over.
 fn swapped_old_waiver(returned: Line, added: [Item]) -> OldWaiver? {
   if returned.waived == 0 { return none }
   new = try added.first_where(item => item.has_same_terms(returned.item))

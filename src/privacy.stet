@@ -1,6 +1,7 @@
 // Proves that a worker's allowance, seasons and receipts are shown the same whatever another worker
 // has done. Nothing calls this code. A proof can't compare two walks of a table that has changed,
-// so main.tests tests the other lists, and purchases.stet only claims whose rows its two show.
+// so scenes/privacy.tests tests the other lists, and purchases.stet only claims whose rows its two
+// show.
 import error
 import ./access { Worker }
 import ./allowance { Allowance }
